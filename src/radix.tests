@@ -1,0 +1,37 @@
+import random
+import ./plain { row_of }
+
+fn check_sort(take rows: List<Row>) {
+  expected = plain.sorted_distinct(rows)
+  sort_distinct(edit rows)
+  expect rows == expected
+}
+
+test "agrees with a plain sort" (pairs: List<(u64, u64)>) {
+  check_sort(pairs.map(((key, value)) => row_of(key, value)))
+}
+
+type Spread = constant | narrow | full | skewed | at_the_top
+
+fn draw(spread: Spread, edit rng: random.Rng) -> u64 {
+  match spread {
+    :constant => 7
+    :narrow => rng.next() % 50
+    :full => rng.next()
+    :skewed => rng.next() >> rng.below(64)
+    :at_the_top => u64.max_value() - rng.next() % 3000
+  }
+}
+
+test "each way of sorting, on each spread of keys and values" {
+  size = each(24, 25, 4096, 4097, 10_000)
+  (keys, values) = (each(Spread.all), each(Spread.all))
+  var rng = random.new(1)
+  check_sort(List.filled_by(size, _ => row_of(draw(keys, edit rng), draw(values, edit rng))))
+}
+
+test "rows that are already in order, or in reverse" {
+  rows = List.filled_by(10_000, i => row_of(u64(i / 3), u64(i)))
+  check_sort(rows)
+  check_sort(rows.reversed())
+}
