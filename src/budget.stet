@@ -1,0 +1,58 @@
+// Divides the memory budget among the buffers that can be in use at one time.
+must not panic
+
+// The smallest budget that has room for a few rows in each buffer.
+pub const min_bytes = 1024
+
+pub type Bytes = Int where it >= min_bytes
+
+const row_bytes = 32
+
+// A merge keeps a file open for each run, and two merges have to stay within the usual limit
+// of 256.
+const max_fan_in = 64
+
+// A larger block would save few system calls, and no longer fit in the cache.
+const max_block_rows = 2048
+
+// The union-find that finishes in memory numbers its entries in 32 bits, and a link has two.
+pub const max_sort_rows = 1 << 31
+
+// Besides the merges' blocks, up to three are being read or written, and one is being packed.
+const other_blocks = 4
+
+pub data Plan {
+  // How many rows are sorted at once. It's also how many links are few enough to finish in memory.
+  sort_rows: Int where 1 <= it <= max_sort_rows,
+  // How many rows are read or written at once.
+  block_rows: Int where 1 <= it <= max_block_rows,
+  // How many runs are merged at once.
+  fan_in: Int where 2 <= it <= max_fan_in,
+}
+
+// The most that any stage holds. One merge is read while another is filled, and each has a block
+// for each run and a batch that's as large as all of those. A stage may need as much again beside
+// the rows that it sorts, for a heap or a union-find.
+spec fn peak_bytes(plan: Plan) -> Int {
+  merge = 2 * plan.fan_in * plan.block_rows
+  32 * (2 * plan.sort_rows + 2 * merge + 4 * plan.block_rows)
+}
+
+pub fn plan(budget: Bytes) -> Plan {
+  claim peak_bytes(result) <= budget
+
+  // The budget is put to use: the rows that are sorted at once take an eighth of it or more.
+  claim 32 * result.sort_rows >= budget / 8 or result.sort_rows == max_sort_rows
+
+  // About a quarter goes to blocks.
+  rows = budget / row_bytes
+  fan_in = (rows.isqrt() / 8).clamp(4, max_fan_in)
+  blocks = 4 * fan_in + other_blocks
+  block_rows = (rows / 4 / blocks).clamp(1, max_block_rows)
+  Plan { sort_rows: min((rows - blocks * block_rows) / 2, max_sort_rows), block_rows, fan_in }
+}
+
+expect plan(min_bytes) == Plan { sort_rows: 6, block_rows: 1, fan_in: 4 }
+expect plan(1 << 20) == Plan { sort_rows: 12_290, block_rows: 89, fan_in: 22 }
+expect plan(64 << 20) == Plan { sort_rows: 786_496, block_rows: 2016, fan_in: 64 }
+expect plan(Int.max_value()).sort_rows == max_sort_rows

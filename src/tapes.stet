@@ -1,0 +1,157 @@
+// A tape is a temporary file of rows, which is written once and then read in order.
+//
+// It has no name, so its space is freed when it's dropped, or however the program ends. It's a
+// series of blocks, all full but the last. Each is a byte that gives a width from 1 to 8, and then
+// every row's four entries in that many bytes each, lowest byte first. So while entry numbers are
+// below 16 million, a row takes 12 bytes and not 32.
+import file_changes
+import io
+import ./budget { Plan }
+import ./rows { Entry, Link, Row }
+
+// Where tapes go, and how much may be held in memory.
+pub data Workspace { folder: Path, plan: Plan }
+
+// A tape couldn't be made, written or read.
+pub data TapeError { reason: io.Error }
+
+type Width = Int where 1 <= it <= 8
+
+// Entries are moved 8 bytes at a time, so the last one may reach this far past the end of a block.
+const padding = 7
+
+pub type TapeWriter {
+  file: io.File,
+  block_rows: Size,
+  block: List<Row>,
+  row_count: Size,
+  end: Size,
+}
+
+pub fn TapeWriter.new(workspace: Workspace) -> TapeWriter {
+  file = file_changes.create_unnamed(workspace.folder) catch reason { fail TapeError { reason } }
+  TapeWriter { file, block_rows: workspace.plan.block_rows, block: [], row_count: 0, end: 0 }
+}
+
+pub inline fn TapeWriter.push(edit self, row: Row) {
+  @block.push(row)
+  if @block.size == @block_rows { @flush() }
+}
+
+fn TapeWriter.flush(edit self) {
+  bytes = pack(@block)
+  @file.write_at(@end, bytes) catch reason { fail TapeError { reason } }
+  @end += bytes.size
+  @row_count += @block.size
+  @block.clear()
+}
+
+pub fn TapeWriter.finish(take self) -> Tape {
+  if not @block.is_empty() { @flush() }
+  Tape { file: take @file, block_rows: @block_rows, row_count: @row_count }
+}
+
+// A tape holds no rows in memory until it's read, or after it's rewound.
+pub type Tape {
+  file: io.File,
+  block_rows: Size,
+  pub readonly row_count: Size,
+  block: List<Row> = [],
+  passed: Size = 0,  // How many of the block's rows have been read.
+  loaded_rows: Size = 0,
+  loaded_bytes: Size = 0,
+}
+
+pub fn Tape.of(rows: [Row], workspace: Workspace) -> Tape {
+  var writer = TapeWriter(workspace)
+  for row in rows { writer.push(row) }
+  writer.finish()
+}
+
+pub fn Tape.rewind(edit self) {
+  @block = []
+  @passed = 0
+  @loaded_rows = 0
+  @loaded_bytes = 0
+}
+
+// Returns false at the end of the tape. Otherwise `ahead` has at least one row.
+pub inline fn Tape.fill(edit self) -> Bool { @passed < @block.size or @load_block() }
+
+// The unread rows that are in memory.
+pub inline fn Tape.ahead(self) -> [Row] { @block[@passed..] }
+
+pub inline fn Tape.skip(edit self, count: Size) { @passed += count }
+
+// Reads on for as long as the keys are at most `limit`.
+pub inline fn Tape.each_up_to<E>(edit self, limit: Entry, visit: fn(Row) fails E | TapeError) {
+  while @fill() and @block[@passed].key <= limit {
+    @passed += 1
+    visit(@block[@passed - 1])
+  }
+}
+
+pub inline fn Tape.each<E>(edit self, visit: fn(Row) fails E | TapeError) {
+  @each_up_to(Entry.max_value(), visit)
+}
+
+fn Tape.load_block(edit self) -> Bool {
+  count = min(@row_count - @loaded_rows, @block_rows)
+  if count == 0 { return false }
+
+  var header = [u8(0)]
+  @read(@loaded_bytes, edit header)
+  width = Width.of(header[0]) else fail TapeError { reason: @file.error(:changed) }
+  size = count * 4 * width
+  var bytes = List.filled(size + padding, u8(0))
+  @read(@loaded_bytes + 1, edit bytes[..size])
+
+  @block = unpack(bytes, count, width)
+  @passed = 0
+  @loaded_rows += count
+  @loaded_bytes += 1 + size
+  true
+}
+
+fn Tape.read(self, offset: Size, edit into: [u8]) {
+  size = @file.read_at(offset, edit into) catch reason { fail TapeError { reason } }
+  if size < into.size { fail TapeError { reason: @file.error(:changed) } }
+}
+
+fn pack(rows: [Row]) -> List<u8> {
+  var all_bits = u64(1)
+  for row in rows {
+    all_bits |= row.key | row.value | row.link.first | row.link.second
+  }
+
+  width: Width = all_bits.bit_width().ceil_div(8)
+
+  size = 1 + rows.size * 4 * width
+  var bytes = List.filled(size + padding, u8(0))
+  bytes[0] = u8(width)
+  for i, row in rows {
+    at = 1 + i * 4 * width
+    bytes.store_le64(at, row.key)
+    bytes.store_le64(at + width, row.value)
+    bytes.store_le64(at + 2 * width, row.link.first)
+    bytes.store_le64(at + 3 * width, row.link.second)
+  }
+
+  bytes.truncate(size)
+  bytes
+}
+
+fn unpack(bytes: [u8], count: Size, width: Width) -> List<Row> {
+  mask = u64.max_value() >> (64 - 8 * width)
+  List.filled_by(count, i => {
+    at = i * 4 * width
+    Row {
+      key: bytes.load_le64(at) & mask,
+      value: bytes.load_le64(at + width) & mask,
+      link: Link {
+        first: bytes.load_le64(at + 2 * width) & mask,
+        second: bytes.load_le64(at + 3 * width) & mask,
+      },
+    }
+  })
+}

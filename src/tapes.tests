@@ -1,0 +1,64 @@
+import system { FakeDisk }
+import ./fixtures { TinyPlan, rest_of }
+import ./plain { row_of }
+
+with Fs, Disk, FileInfo, FileControl = FakeDisk.new()
+
+const tiny = TinyPlan { sort_rows: 1, block_rows: 2, fan_in: 2 }
+
+test "a tape reads back what was written, and again after a rewind" (
+  rows: List<Row>,
+  plan: TinyPlan,
+) {
+  var tape = Tape.of(rows, plan.workspace())
+  expect tape.row_count == rows.size
+  expect rest_of(edit tape) == rows
+  expect rest_of(edit tape) == []
+  tape.rewind()
+  expect rest_of(edit tape) == rows
+}
+
+test "any one entry can set a block's width" {
+  for bit in 0..64 {
+    for field in 0..4 {
+      var entries = [u64(1); 4]
+      entries[field] = u64(1) << bit
+      row = Row {
+        key: entries[0],
+        value: entries[1],
+        link: Link { first: entries[2], second: entries[3] },
+      }
+
+      expect pack([row]).size == 1 + 4 * (bit / 8 + 1)
+
+      var tape = Tape.of([row, row_of(0, 1), row], tiny.workspace())
+      expect rest_of(edit tape) == [row, row_of(0, 1), row]
+    }
+  }
+}
+
+test "reading stops after the last key within the limit" {
+  var tape = Tape.of([row_of(1, 0), row_of(4, 0), row_of(4, 1), row_of(5, 0)], tiny.workspace())
+  var keys = List<Entry>()
+  tape.each_up_to(4, row => keys.push(row.key))
+  expect keys == [1, 4, 4]
+  expect rest_of(edit tape) == [row_of(5, 0)]
+}
+
+test "a tape has no name" {
+  _tape = Tape.of([row_of(1, 2)], tiny.workspace())
+  expect io.list_names(".") == []
+}
+
+test "a full disk is reported" {
+  Fs.free_bytes = 0
+  expect Tape.of([row_of(1, 2)], tiny.workspace()) fails TapeError {
+    reason: io.Error { reason: :full, .. },
+  }
+}
+
+test "a tape that was cut short is reported" {
+  var tape = Tape.of([row_of(1, 2)], tiny.workspace())
+  tape.file.resize(each(0..5))
+  expect rest_of(edit tape) fails TapeError { reason: io.Error { reason: :changed, .. } }
+}
