@@ -1,6 +1,6 @@
 // What the tests of several modules set up and read back.
 import ./budget { Plan }
-import ./rows { Row }
+import ./rows { Entry, Link, Row }
 import ./tapes { Tape, Workspace }
 
 // A plan that's so small that a few rows fill every buffer.
@@ -21,4 +21,22 @@ pub fn rest_of(edit tape: Tape) -> List<Row> {
   var rows = List<Row>()
   tape.each(row => rows.push(row))
   rows
+}
+
+// One of so few entries that generated links often meet.
+pub type Person = Int where 0 <= it < 24
+
+// The entry numbers have every width, and include both ends of the range.
+fn entry_of(person: Person) -> Entry {
+  if person == 23 {
+    Entry.max_value()
+  } else if person < 8 {
+    u64(person)
+  } else {
+    u64(1) << (4 * person - 25)
+  }
+}
+
+pub fn links_between(pairs: [(Person, Person)]) -> List<Link> {
+  pairs.map(((first, second)) => Link { first: entry_of(first), second: entry_of(second) })
 }

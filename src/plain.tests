@@ -11,3 +11,58 @@ pub fn sorted_distinct(rows: [Row]) -> List<Row> {
   sorted.dedup()
   sorted
 }
+
+// Returns each entry and its cluster, in order. The lower name spreads along every link, until
+// nothing changes.
+pub fn clusters(links: [Link]) -> List<(Entry, Entry)> {
+  var names = Map<Entry, Entry>(), changed = true
+  for link in links {
+    names[link.first] = link.first
+    names[link.second] = link.second
+  }
+
+  while changed {
+    changed = false
+    for link in links {
+      first = names.get(link.first) else panic("it was added above")
+      second = names.get(link.second) else panic("it was added above")
+      if first != second {
+        names[link.first] = min(first, second)
+        names[link.second] = min(first, second)
+        changed = true
+      }
+    }
+  }
+
+  names.map((entry, name) => (entry, name)).sorted()
+}
+
+// Checks all that SPEC.md says of an answer, which lists entries and links with their clusters.
+pub fn check_answer(input: [Link], entries: [(Entry, Entry)], connecting: [(Link, Entry)]) {
+  expect entries == clusters(input)
+
+  for (link, cluster) in connecting {
+    expect input.has(link)
+    expect entries.has((link.first, cluster))
+  }
+
+  for (entry, cluster) in entries {
+    if entry == cluster {
+      expect connecting.count(listed => listed.1 == cluster)
+        == entries.count(listed => listed.1 == cluster) - 1
+    }
+  }
+
+  // The connecting links make the same clusters by themselves.
+  alone = entries.map(((entry, _)) => Link { first: entry, second: entry })
+  expect clusters(alone + connecting.map(listed => listed.0)) == entries
+}
+
+pub fn check_labels(input: [Link], labels: [Row]) {
+  joined = labels.filter(label => label.key != label.value)
+  check_answer(
+    input,
+    labels.map(label => (label.key, label.value)),
+    joined.map(label => (label.link, label.value)),
+  )
+}

@@ -7,8 +7,11 @@ pub type Entry = u64
 pub data Link { first: Entry, second: Entry }
 
 // Two entries, and the input link that they stand for. Rounds relabel `key` and `value`, but `link`
-// never changes, which is why every connecting link is a real one. Each stage says what its keys
-// and values mean.
+// never changes, which is why every connecting link is a real one.
+//
+//   Kind        key               value              link
+//   edge        the higher end    the lower end      the input link that it was relabeled from
+//   label       an entry          its cluster        the link by which it joined the cluster
 pub data Row { key: Entry, value: Entry, link: Link }
 
 // Rows are ordered by key, and then by value. Their links play no part.
@@ -20,3 +23,17 @@ pub inline fn Row.is_before(self, other: Row) -> Bool {
 
 // Swaps the key and the value, so that the row sorts by its other entry.
 pub fn Row.flipped(self) -> Row { Row { key: @value, value: @key, link: @link } }
+
+// The edge between two entries, which may be the same one.
+pub fn edge(one: Entry, other: Entry, link: Link) -> Row {
+  claim result.value <= result.key and result.link == link
+  claim (result.key, result.value) == (one, other) or (result.key, result.value) == (other, one)
+
+  Row { key: max(one, other), value: min(one, other), link }
+}
+
+// The label of the entry that a cluster is named for. It never joined another, so its link is only
+// a filler. That's why a cluster has one fewer connecting links than entries.
+pub fn name_label(name: Entry) -> Row {
+  Row { key: name, value: name, link: Link { first: name, second: name } }
+}
