@@ -11,6 +11,8 @@ pub data Link { first: Entry, second: Entry }
 //
 //   Kind        key               value              link
 //   edge        the higher end    the lower end      the input link that it was relabeled from
+//   attachment  a parent          its child          the link that joins the two
+//   member      an entry          its root           the link by which it attached
 //   label       an entry          its cluster        the link by which it joined the cluster
 pub data Row { key: Entry, value: Entry, link: Link }
 
