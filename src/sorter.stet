@@ -29,6 +29,13 @@ pub fn Sorter.finish(take self) -> Runs {
   take @runs
 }
 
+// Sorts the tape's unread rows by their values, which become their keys.
+pub fn by_value(take tape: Tape, workspace: Workspace) -> Runs {
+  var flipped = Sorter(workspace)
+  tape.each(row => flipped.push(row.flipped()))
+  flipped.finish()
+}
+
 // Sorted runs, which are merged as they're read. More can be added between reads, so they also
 // serve as a priority queue. The levels never rise from one run to the next.
 pub type Runs { workspace: Workspace, runs: List<Run> }
@@ -40,13 +47,24 @@ pub fn Runs.new(workspace: Workspace) -> Runs { Runs { workspace, runs: [] } }
 
 // Moves the rows to a new run.
 pub fn Runs.add(edit self, edit rows: List<Row>) {
+  if rows.is_empty() { return }
+  radix.sort_distinct(edit rows)
+  @add_tape(Tape.of(rows, @workspace))
+  rows.clear()
+}
+
+// The tape's rows have to be sorted and distinct.
+pub fn Runs.add_tape(edit self, take tape: Tape) {
   tested claim @runs.size <= max(old @runs.size, @workspace.plan.fan_in)
 
-  if rows.is_empty() { return }
   if @runs.size == @workspace.plan.fan_in { @merge_lowest_level() }
-  radix.sort_distinct(edit rows)
-  @runs.push(Run { tape: Tape.of(rows, @workspace), level: 0 })
-  rows.clear()
+  @runs.push(Run { tape, level: 0 })
+}
+
+pub fn Runs.into_tape(take self) -> Tape {
+  var merged = TapeWriter(@workspace)
+  @each(row => merged.push(row))
+  merged.finish()
 }
 
 // Makes room for another run. Leaving the higher levels alone means that long runs are seldom
@@ -54,10 +72,8 @@ pub fn Runs.add(edit self, edit rows: List<Row>) {
 fn Runs.merge_lowest_level(edit self) {
   level = @runs[@runs.size - 2].level  // The last may be alone on its level.
   higher = @runs.count(run => run.level > level)
-  var lowest = Runs { workspace: @workspace, runs: @runs.split_off(higher) }
-  var merged = TapeWriter(@workspace)
-  lowest.each(row => merged.push(row))
-  @runs.push(Run { tape: merged.finish(), level: level + 1 })
+  lowest = Runs { workspace: @workspace, runs: @runs.split_off(higher) }
+  @runs.push(Run { tape: lowest.into_tape(), level: level + 1 })
 }
 
 // Removes the rows whose keys are at most `limit`, and visits them in order.

@@ -83,16 +83,24 @@ pub inline fn Tape.ahead(self) -> [Row] { @block[@passed..] }
 
 pub inline fn Tape.skip(edit self, count: Size) { @passed += count }
 
-// Reads on for as long as the keys are at most `limit`.
-pub inline fn Tape.each_up_to<E>(edit self, limit: Entry, visit: fn(Row) fails E | TapeError) {
-  while @fill() and @block[@passed].key <= limit {
-    @passed += 1
-    visit(@block[@passed - 1])
+pub inline fn Tape.each<E>(edit self, visit: fn(Row) fails E | TapeError) {
+  while @fill() {
+    for row in @ahead() { visit(row) }
+    @passed = @block.size
   }
 }
 
-pub inline fn Tape.each<E>(edit self, visit: fn(Row) fails E | TapeError) {
-  @each_up_to(Entry.max_value(), visit)
+// On a sorted tape, skips the rows with lower keys, and returns the next if it has this key. That
+// row is left unread, so the same key can be sought again.
+pub inline fn Tape.seek(edit self, key: Entry) -> Row? {
+  while @fill() {
+    row = @block[@passed]
+    if row.key == key { return row }
+    if row.key > key { break }
+    @passed += 1
+  }
+
+  none
 }
 
 fn Tape.load_block(edit self) -> Bool {

@@ -37,12 +37,13 @@ test "any one entry can set a block's width" {
   }
 }
 
-test "reading stops after the last key within the limit" {
-  var tape = Tape.of([row_of(1, 0), row_of(4, 0), row_of(4, 1), row_of(5, 0)], tiny.workspace())
-  var keys = List<Entry>()
-  tape.each_up_to(4, row => keys.push(row.key))
-  expect keys == [1, 4, 4]
-  expect rest_of(edit tape) == [row_of(5, 0)]
+test "seeking finds a key's first row, and leaves it unread" {
+  var tape = Tape.of([row_of(1, 0), row_of(4, 0), row_of(4, 1), row_of(6, 0)], tiny.workspace())
+  expect tape.seek(0) == none
+  expect tape.seek(4) == row_of(4, 0) and tape.seek(4) == row_of(4, 0)
+  expect tape.seek(5) == none
+  expect rest_of(edit tape) == [row_of(6, 0)]
+  expect tape.seek(7) == none
 }
 
 test "a tape has no name" {

@@ -1,0 +1,67 @@
+import system { FakeDisk }
+import ./fixtures { Person, TinyPlan }
+import ./plain
+
+with Fs, Disk, FileInfo, FileControl = FakeDisk.new()
+
+// Checks the whole answer, and returns how many rounds it took.
+fn check_clusters(links: [Link], plan: TinyPlan) -> ignorable Int {
+  var graph = Graph(plan.workspace()), round_count = 0
+  for link in links { graph.add(link) }
+  var labels = graph.label_entries(progress => if progress is :shrank(..) { round_count += 1 })
+  plain.check_labels(links, fixtures.rest_of(edit labels))
+  round_count
+}
+
+fn link(first: Int, second: Int) -> Link { Link { first: u64(first), second: u64(second) } }
+
+const tiniest = TinyPlan { sort_rows: 1, block_rows: 1, fan_in: 2 }
+
+test "agrees with the plain version, whatever the plan" (
+  pairs: List<(Person, Person)>,
+  plan: TinyPlan,
+) {
+  check_clusters(fixtures.links_between(pairs), plan)
+}
+
+// Each bit says whether one of the ten possible links is there, four of which are to the same
+// entry.
+test "every graph on four entries" {
+  set_time_limit(120s)
+  chosen = each(0..1 << 10)
+  var links = List<Link>(), bit = 0
+  for first in 0..4 {
+    for second in first..4 {
+      if (chosen >> bit) & 1 == 1 { links.push(link(first, second)) }
+      bit += 1
+    }
+  }
+
+  check_clusters(links, tiniest)
+}
+
+test "links that fit in memory need no rounds" {
+  links = [link(1, 2), link(3, 2), link(4, 5)]
+  expect check_clusters(links, TinyPlan { ..tiniest, sort_rows: 3 }) == 0
+  expect check_clusters(links, TinyPlan { ..tiniest, sort_rows: 2 }) == 1
+}
+
+test "a rising chain takes one round" {
+  expect check_clusters(List.filled_by(100, i => link(i, i + 1)), tiniest) == 1
+}
+
+test "a star around the highest entry takes two" {
+  expect check_clusters(List.filled_by(100, i => link(100, i)), tiniest) == 2
+}
+
+test "one link that's repeated takes one" {
+  expect check_clusters(List.filled(100, link(8, 3)), tiniest) == 1
+}
+
+// Along this chain, every other entry is lower than both its neighbors, in every round.
+test "a chain that only halves in each round" {
+  var chain: List<Int> = [0]
+  while chain.size < 128 { chain = chain.flat_map(entry => [entry, entry + chain.size]) }
+  links = List.filled_by(127, place => link(chain[place], chain[place + 1]))
+  expect check_clusters(links, tiniest) == 6
+}
