@@ -8,12 +8,15 @@ import settings
 import ./budget
 import ./clusters { Graph, Progress }
 import ./input { BadLine }
+import ./made_up
 import ./output { Totals }
 import ./tapes { TapeError, Workspace }
 
 // Finds connected families among more links than memory holds.
 type Command =
-  | find(Find)  // list each entry's cluster, and the links that hold each cluster together
+  | find(Find)       // list each entry's cluster, and the links that hold each cluster together
+  | demo(Demo)       // do that for made-up entries, and describe each round
+  | make_up(MakeUp)  // print made-up links, as input for find
 
 data Find {
   file: cli.FileOrDash?,  // links, as two entry numbers on each line (default: standard input)
@@ -23,7 +26,20 @@ data Find {
   verbose: Bool,  // describe each round on standard error
 }
 
+data Demo {
+  entries: Size = 30,                                   // how many entries to make up
+  seed: u64 = 1,                                        // which families to make up
+  memory: Memory = Memory { bytes: budget.min_bytes },  // how much memory to use for links
+}
+
+data MakeUp {
+  entries: Size = 30,  // how many entries to make up
+  seed: u64 = 1,       // which families to make up
+}
+
 Command is cli.Cli
+Demo is cli.Cli { entries as "-n --entries", memory as "-m --memory SIZE" }
+MakeUp is cli.Cli { entries as "-n --entries" }
 
 Find is cli.Cli {
   file as "FILE"
@@ -68,6 +84,8 @@ fn main() -> u8 {
 fn run(command: Command) {
   match command {
     :find(options) => find(options)
+    :demo(options) => demo(options)
+    :make_up(options) => make_up(options)
   }
 }
 
@@ -87,6 +105,21 @@ fn find(options: Find) {
     input.each_link(io.reader_or_stdin(from), link => graph.add(link))
     answer(graph, workspace, options.verbose, add)
   })
+}
+
+fn demo(options: Demo) {
+  workspace = Workspace { folder: io.temp_folder(), plan: budget.plan(options.memory.bytes) }
+  io.with_stdout(add => {
+    var graph = Graph(workspace)
+    made_up.each_link(options.entries, options.seed, link => graph.add(link))
+    answer(graph, workspace, verbose: true, add)
+  })
+}
+
+fn make_up(options: MakeUp) {
+  io.with_stdout(
+    add => made_up.each_link(options.entries, options.seed, link => output.write_link(link, add))
+  )
 }
 
 fn answer(take graph: Graph, workspace: Workspace, verbose: Bool, add: fn([u8]) fails io.Error) {

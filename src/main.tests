@@ -120,3 +120,14 @@ test "files and budgets that can't be used" with scenarios {
     }
   })
 }
+
+test "the demo finds the clusters of what make-up prints, in several rounds" with scenarios {
+  var links = List<Link>()
+  made_up.each_link(30, 1, link => links.push(link))
+  with_tool(() => {
+    demonstration = run_command("demo")
+    check_output(links, demonstration.stdout)
+    expect demonstration.stderr.contains("round 2 unwound")
+    expect demonstration == run_command("find -v -m 1K", input: run_command("make-up").stdout)
+  })
+}

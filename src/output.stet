@@ -1,4 +1,4 @@
-// Writes the answer as text: every entry in order, and then the connecting links by cluster.
+// Writes answers and links as text.
 import io
 import ./rows { Entry, Link }
 import ./sorter
@@ -8,6 +8,7 @@ const piece_bytes = 1 << 16
 
 pub data Totals { entries: Size, clusters: Size, links: Size }
 
+// Lists every entry in order, and then the connecting links by cluster.
 pub fn write_answer(
   take labels: Tape,
   workspace: Workspace,
@@ -43,6 +44,14 @@ inline fn end_line(edit text: List<u8>, cluster: Entry, add: fn([u8]) fails io.E
     add(text)
     text.clear()
   }
+}
+
+// Writes a link as a line of input.
+pub fn write_link(link: Link, add: fn([u8]) fails io.Error) {
+  var line = List<u8>()
+  put_link(edit line, link)
+  line.push('\n')
+  add(line)
 }
 
 fn put_link(edit text: List<u8>, link: Link) {
