@@ -9,10 +9,10 @@ import ./rows { Row }
 const max_insertion_rows = 24
 
 // Up to this many rows fit in a core's cache twice, and are distributed from a copy.
-const max_cached_rows = 4096
+const max_cached_rows = 16_384
 
 // More buckets than these would make a distribution miss the cache.
-const cached_digit_bits = 11
+const cached_digit_bits = 13
 const in_place_digit_bits = 9
 
 // Sorts the rows, and keeps only one of any that have the same key and value.
@@ -20,7 +20,22 @@ pub fn sort_distinct(edit rows: List<Row>) {
   tested claim every i in 1..rows.size { rows[i - 1].is_before(rows[i]) }
 
   sort(edit rows)
-  rows.dedup_by(row => (row.key, row.value))
+  drop_repeats(edit rows)
+}
+
+// Repeats are rare after the first round, so nothing is moved until one is found. That's much
+// faster than `dedup_by`.
+fn drop_repeats(edit rows: List<Row>) {
+  var kept = min(rows.size, 1)
+  while kept < rows.size and rows[kept - 1].is_before(rows[kept]) { kept += 1 }
+  for i in kept + 1..rows.size {
+    row = rows[i]
+    is_new = rows[i - 1].is_before(row)
+    rows[kept] = row
+    kept += Int(is_new)
+  }
+
+  rows.truncate(kept)
 }
 
 // The order of ties isn't kept, but it doesn't depend on the number of cores.

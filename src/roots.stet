@@ -13,10 +13,14 @@ import ./tapes { Tape, TapeWriter, Workspace }
 
 // Takes attachments, with no more than one for each child. Returns a member for each, in order.
 pub fn find_roots(take attachments: Runs, workspace: Workspace) -> Tape {
+  // Short slices keep the heap small, but each makes a run, and those are best merged all at once.
+  plan = workspace.plan
+  slice_rows = min(attachments.row_count().ceil_div(plan.fan_in), plan.sort_rows)
+
   var sweep = Sweep { members: TapeWriter(workspace) }, far = Runs(workspace), slice = List<Row>()
   attachments.each(attachment => {
     slice.push(attachment)
-    if slice.size == workspace.plan.sort_rows { sweep.pass_slice(edit slice, edit far) }
+    if slice.size == slice_rows { sweep.pass_slice(edit slice, edit far) }
   })
 
   sweep.pass_slice(edit slice, edit far)

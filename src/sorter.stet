@@ -45,6 +45,9 @@ type Run { tape: Tape, level: Size }
 
 pub fn Runs.new(workspace: Workspace) -> Runs { Runs { workspace, runs: [] } }
 
+// Counts the rows that the runs began with, including those that are in several.
+pub fn Runs.row_count(self) -> Int { @runs.sum(run => run.tape.row_count) }
+
 // Moves the rows to a new run.
 pub fn Runs.add(edit self, edit rows: List<Row>) {
   if rows.is_empty() { return }

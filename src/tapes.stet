@@ -64,7 +64,11 @@ pub type Tape {
 
 pub fn Tape.of(rows: [Row], workspace: Workspace) -> Tape {
   var writer = TapeWriter(workspace)
-  for row in rows { writer.push(row) }
+  for block in rows.chunks(writer.block_rows) {
+    writer.block.extend(block)
+    writer.flush()
+  }
+
   writer.finish()
 }
 
