@@ -5,6 +5,8 @@
 import cli
 import io
 import settings
+import sockets
+import tasks
 import ./budget
 import ./clusters { Graph, Progress }
 import ./input { BadLine }
@@ -83,10 +85,22 @@ fn main() -> u8 {
 
 fn run(command: Command) {
   match command {
+    :find(options) if options.out?.file() is not none => cancel_on_signal(() => find(options))
     :find(options) => find(options)
     :demo(options) => demo(options)
     :make_up(options) => make_up(options)
   }
+}
+
+// A save that's canceled removes its unfinished file, where one that's killed leaves it behind.
+fn cancel_on_signal<E>(work: fn() fails E) {
+  (_, received) = sockets.until_signal([:int, :term, :hup], 10s, () => {
+    work() catch e {
+      if not tasks.is_canceled() { fail e }
+    }
+  })
+
+  if received is some(signal) { Signals.exit_with_signal(signal) }
 }
 
 fn find(options: Find) {

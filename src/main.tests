@@ -1,5 +1,8 @@
 // These tests run the real main on a simulated machine.
-import server/scenarios { CommandResult, read_file, run_command }
+import server/scenarios {
+  CommandResult, check_all_or_nothing, read_file, run_command, set_disk_fault, start_command,
+  write_file,
+}
 import ./fixtures { Person }
 import ./plain
 import ./rows { Entry, Link }
@@ -129,5 +132,66 @@ test "the demo finds the clusters of what make-up prints, in several rounds" wit
     check_output(links, demonstration.stdout)
     expect demonstration.stderr.contains("round 2 unwound")
     expect demonstration == run_command("find -v -m 1K", input: run_command("make-up").stdout)
+  })
+}
+
+// It has one link more than the least budget holds, so it needs a round.
+const seven_links = "5 1\n5 2\n3 4\n4 5\n7 8\n8 9\n9 7\n"
+
+test "whatever fails, the output file has the old answer or the whole new one" with scenarios {
+  set_time_limit(120s)
+  with_tool(() => {
+    write_file("in", seven_links)
+    write_file("out", family_answer)
+    check_all_or_nothing("find in -m 1K -o out")
+  })
+}
+
+test "a disk that fails at any point never gives a wrong answer" with scenarios {
+  set_time_limit(120s)
+  with_tool(() => {
+    expected = run_command("find -m 1K", input: seven_links)
+    outcome = simulate(() => run_command("find -m 1K", input: seven_links))
+    expect outcome == expected
+      or (outcome.exit_code != 0 and expected.stdout.starts_with(outcome.stdout))
+  })
+}
+
+test "two runs at once, with one temporary folder and one output" with scenarios {
+  set_time_limit(120s)
+  with_tool(() => {
+    write_file("other", seven_links)
+    scenarios.check_concurrent("find in -m 1K -o out", "find other -m 1K -o out")
+  })
+}
+
+test "a full disk is reported" with scenarios {
+  with_tool(() => {
+    set_disk_fault(:full)
+    outcome = run_command("find in")
+    expect outcome.exit_code == 2 and outcome.stdout == ""
+    expect outcome.stderr.starts_with("clusters: can't sort on disk: ")
+  })
+}
+
+test "Ctrl-C leaves the old output, and no unfinished file" with scenarios {
+  with_tool(() => {
+    write_file("out", "old")
+    before = scenarios.main_host().run_function(() => io.list_names("."))
+    process = start_command("find -m 1K -o out")
+    process.type_text(seven_links)
+    scenarios.wait(1s)
+    process.signal(:int)
+    expect process.wait_for_exit(1s) == 130 and process.stderr() == ""
+    expect read_file("out") == "old"
+    expect scenarios.main_host().run_function(() => io.list_names(".")) == before
+  })
+}
+
+test "a reader that goes away ends the tool with 141" with scenarios {
+  with_tool(() => {
+    process = start_command("find in")
+    process.close_output()
+    expect process.wait_for_exit(1m) == 141
   })
 }
