@@ -1,0 +1,62 @@
+"""Checks the built program's answers against SPEC.md, for inputs too large for the plain version."""
+import collections
+import os
+import subprocess
+
+PROGRAM = os.environ["PROGRAM"]
+
+
+def make_up(path, entries):
+    with open(path, "w") as file:
+        subprocess.run([PROGRAM, "make-up", "-n", str(entries)], stdout=file, check=True)
+
+
+def write_links(path, links):
+    with open(path, "w") as file:
+        file.writelines(f"{first} {second}\n" for first, second in links)
+
+
+def clusters_of(links):
+    """Names each entry's cluster, by a search from each lowest entry that's still unnamed."""
+    neighbors = collections.defaultdict(list)
+    for first, second in links:
+        neighbors[first].append(second)
+        neighbors[second].append(first)
+
+    names = {}
+    for name in sorted(neighbors):
+        waiting = [name]
+        while waiting:
+            entry = waiting.pop()
+            if entry not in names:
+                names[entry] = name
+                waiting.extend(neighbors[entry])
+
+    return names
+
+
+def check_answers(input_path, answer_paths):
+    with open(input_path) as file:
+        links = {tuple(map(int, line.split())) for line in file}
+    names = clusters_of(links)
+    expected_entries = sorted(names.items())
+    expected_link_counts = collections.Counter(name for entry, name in names.items() if entry != name)
+
+    for path in answer_paths:
+        entries, connecting, link_counts = [], [], collections.Counter()
+        with open(path) as file:
+            for line in file:
+                kind, *numbers, word, name = line.split()
+                assert kind in ("entry", "link") and word == "cluster", line
+                if kind == "entry":
+                    entries.append((*map(int, numbers), int(name)))
+                else:
+                    link = tuple(map(int, numbers))
+                    assert link in links and names[link[0]] == int(name), line
+                    connecting.append(link)
+                    link_counts[int(name)] += 1
+
+        assert entries == expected_entries, f"{path}: wrong entries or names"
+        assert link_counts == expected_link_counts, f"{path}: not one fewer links than entries"
+        connecting.extend((name, name) for name in set(names.values()))
+        assert clusters_of(connecting) == names, f"{path}: the links don't hold the clusters together"
