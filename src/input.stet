@@ -26,8 +26,8 @@ pub fn each_link<E>(take reader: io.Reader, visit: fn(Link) fails E | BadLine | 
     number += 1
     parsed = parse_line(line) catch problem { fail BadLine { number, problem } }
     if parsed is some(link) { visit(link) }
-  }) catch io.Error { reason: :too_large, .. } {
-    fail BadLine { number: number + 1, problem: :too_long }
+  }) catch io.Error { reason: :too_large, line_number, .. } {
+    fail BadLine { number: line_number, problem: :too_long }
   }
 }
 

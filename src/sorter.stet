@@ -39,6 +39,8 @@ pub fn by_value(take tape: Tape, workspace: Workspace) -> Runs {
 // Sorted runs, which are merged as they're read. More can be added between reads, so they also
 // serve as a priority queue. The levels never rise from one run to the next.
 pub type Runs { workspace: Workspace, runs: List<Run> }
+  // The budget has a block for each of this many.
+  claim @runs.size <= @workspace.plan.fan_in
 
 // The level is how many times, at most, its rows have been merged.
 type Run { tape: Tape, level: Size }
@@ -58,8 +60,6 @@ pub fn Runs.add(edit self, edit rows: List<Row>) {
 
 // The tape's rows have to be sorted and distinct.
 pub fn Runs.add_tape(edit self, take tape: Tape) {
-  tested claim @runs.size <= max(old @runs.size, @workspace.plan.fan_in)
-
   if @runs.size == @workspace.plan.fan_in { @merge_lowest_level() }
   @runs.push(Run { tape, level: 0 })
 }
@@ -74,7 +74,7 @@ pub fn Runs.into_tape(take self) -> Tape {
 // rewritten: with 64 at once, no row is merged here twice before there have been 2,000 runs.
 fn Runs.merge_lowest_level(edit self) {
   level = @runs[@runs.size - 2].level  // The last may be alone on its level.
-  higher = @runs.count(run => run.level > level)
+  higher = @runs[..@runs.size - 2].count(run => run.level > level)
   lowest = Runs { workspace: @workspace, runs: @runs.split_off(higher) }
   @runs.push(Run { tape: lowest.into_tape(), level: level + 1 })
 }
