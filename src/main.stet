@@ -104,21 +104,33 @@ fn cancel_on_signal<E>(work: fn() fails E) {
 }
 
 fn find(options: Find) {
-  from = options.file?.path()
   to = options.out?.path()
-  if from is some(source) and to is some(target) and io.is_same_file(source, target) {
-    fail OutputIsInput {}
-  }
-
   folder = options.temp?.path() else io.temp_folder()
   workspace = Workspace { folder, plan: budget.plan(options.memory.bytes) }
 
   // The output is opened first, so that a mistake in its name doesn't waste a long run.
   io.save_or_print(to, add => {
     var graph = Graph(workspace)
-    input.each_link(io.reader_or_stdin(from), link => graph.add(link))
+    input.each_link(open_input(options.file?.path(), to), link => graph.add(link))
     answer(graph, workspace, options.verbose, add)
   })
+}
+
+// Refuses an input that the answer would replace, whether it's named or redirected.
+fn open_input(from: Path?, to: Path?) -> io.Reader {
+  if from is some(source) {
+    if to is some(target) and io.is_same_file(source, target) { fail OutputIsInput {} }
+    return io.reader(source)
+  }
+
+  file = io.open_stdin() else return io.stdin()
+  if to is some(target)
+      and io.stat(target) is some(existing)
+      and existing.is_same_file(file.stat()) {
+    fail OutputIsInput {}
+  }
+
+  file.into_reader()
 }
 
 fn demo(options: Demo) {

@@ -33,6 +33,14 @@ diff expected out
 cat in | expect_exit 0 "$PROGRAM" find --out saved --temp .
 diff expected saved
 
+expect_exit 0 "$PROGRAM" find --out saved < in
+diff expected saved
+
+cp in original
+expect_exit 2 "$PROGRAM" find --out in < in
+expect_text err 'would overwrite the input'
+diff original in
+
 echo 1 | expect_exit 1 "$PROGRAM" find
 expect_text err 'line 1: expected two entry numbers'
 
