@@ -14,6 +14,8 @@ import ./made_up
 import ./output { Totals }
 import ./tapes { TapeError, Workspace }
 
+const default_bytes = 64 << 20
+
 // Finds connected families among more links than memory holds.
 type Command =
   | find(Find)       // list each entry's cluster, and the links that hold each cluster together
@@ -23,15 +25,15 @@ type Command =
 data Find {
   file: cli.FileOrDash?,  // links, as two entry numbers on each line (default: standard input)
   out: cli.FileOrDash?,  // save the answer here, in place of printing it
-  memory: Memory = Memory { bytes: 64 << 20 },  // how much memory to use for links
+  memory: Memory = Memory { bytes: default_bytes },  // how much memory to use for links
   temp: cli.File?,  // where to sort on disk (default: $TMPDIR, or /tmp)
   verbose: Bool,  // describe each round on standard error
 }
 
 data Demo {
-  entries: Size = 30,                                   // how many entries to make up
-  seed: u64 = 1,                                        // which families to make up
-  memory: Memory = Memory { bytes: budget.min_bytes },  // how much memory to use for links
+  entries: Size = 30,  // how many entries to make up
+  seed: u64 = 1,       // which families to make up
+  memory: Memory?,     // how much memory to use for links (default: too little for them all)
 }
 
 data MakeUp {
@@ -134,12 +136,18 @@ fn open_input(from: Path?, to: Path?) -> io.Reader {
 }
 
 fn demo(options: Demo) {
-  workspace = Workspace { folder: io.temp_folder(), plan: budget.plan(options.memory.bytes) }
+  bytes = options.memory?.bytes else demo_budget(options.entries)
+  workspace = Workspace { folder: io.temp_folder(), plan: budget.plan(bytes) }
   io.with_stdout(add => {
     var graph = Graph(workspace)
     made_up.each_link(options.entries, options.seed, link => graph.add(link))
     answer(graph, workspace, verbose: true, add)
   })
+}
+
+// Has room for about a tenth of the links, so that a demo of any size has rounds to show.
+fn demo_budget(entry_count: Size) -> budget.Bytes {
+  (8 * entry_count).clamp(budget.min_bytes, default_bytes)
 }
 
 fn make_up(options: MakeUp) {

@@ -135,6 +135,13 @@ test "the demo finds the clusters of what make-up prints, in several rounds" wit
   })
 }
 
+test "a larger demo gets a larger budget, unless it's given one" with scenarios {
+  with_tool(() => {
+    expect run_command("demo -n 512") == run_command("demo -n 512 -m 4K")
+    expect run_command("demo -n 512 -m 1M").stderr.starts_with("finishing in memory")
+  })
+}
+
 // It has one link more than the least budget holds, so it needs a round.
 const seven_links = "5 1\n5 2\n3 4\n4 5\n7 8\n8 9\n9 7\n"
 
