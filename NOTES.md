@@ -16,3 +16,16 @@
 5. More links never need more memory: the command keeps to its budget, apart from a small fixed
    amount.
 6. A run that fails says so, and never damages the input or leaves half an answer in the output file.
+
+## Other rules
+- An entry number is from 0 to 18,446,744,073,709,551,615. Leading zeros are ignored, and not printed.
+- A connecting link is printed with its two entries in the order that the input had them.
+- The same input and budget give the same output, on any number of cores.
+- The first bad line stops the run, with its number and no answer. A line with one number is bad, and
+  so is one of more than 64 KiB with its ending, even if it's a comment.
+- An empty input has an empty answer.
+- `--out` is refused if it's the input file, even one that's redirected to standard input.
+- Ctrl-C leaves no temporary files. A kill may leave a hidden, unfinished one beside `--out`.
+- The temporary folder is needed even when the links fit in memory.
+- If the answer is printed and the run then fails, part of it may be out. Only the exit code says so.
+- The K, M and G of `--memory` are powers of 1,024.

@@ -1,8 +1,8 @@
 #!/usr/bin/env python3
 """Times the built program on 13.6 million links, measures its memory, and checks its answers.
 
-Run it by hand, with the program's full path in PROGRAM. It takes several minutes, and the check
-needs about 10 GB of memory. GNU time does the measuring.
+Run it by hand, with the program's full path in PROGRAM. It takes about ten minutes, and the check
+needs about 8 GB of memory. GNU time does the measuring.
 """
 import os
 import subprocess
