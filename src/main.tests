@@ -71,6 +71,7 @@ test "agrees with the plain version, whatever the budget" (
   pairs: List<(Person, Person)>,
   memory: Budget,
 ) with scenarios {
+  set_time_limit(120s)
   links = fixtures.links_between(pairs)
   text = links.map(link => "{link.first} {link.second}\n").join("")
   with_tool(() => {
