@@ -1,6 +1,7 @@
 """Checks the built program's answers against SPEC.md, for inputs too large for the plain version."""
 import collections
 import os
+import random
 import subprocess
 
 PROGRAM = os.environ["PROGRAM"]
@@ -14,6 +15,35 @@ def make_up(path, entries):
 def write_links(path, links):
     with open(path, "w") as file:
         file.writelines(f"{first} {second}\n" for first, second in links)
+
+
+def member_trees(entries, generation=40):
+    """Yields the links of trees that each have their own block of 12-digit numbers.
+
+    A person's relatives are at most `generation` places back. About 3 links in 10 are a repeat or
+    close a loop, and 1 entry in 300 is matched to another tree.
+    """
+    rng = random.Random(1)
+    sizes, left = [], entries
+    while left:
+        sizes.append(min(left, int(60 * rng.paretovariate(1.1)), entries // 8))
+        left -= sizes[-1]
+
+    founders = rng.sample(range(10**11, 10**12, 2 * 10**6), len(sizes))
+    trees = list(zip(founders, sizes))
+    for founder, size in trees:
+        for person in range(founder + 1, founder + size):
+            earliest = max(founder, person - generation)
+            parent = rng.randrange(earliest, person)
+            yield parent, person
+            chance = rng.random()
+            if chance < 0.3:
+                yield person, rng.randrange(earliest, person)
+            elif chance < 0.4:
+                yield person, parent
+            elif chance < 0.4 + 1 / 300:
+                other_founder, other_size = rng.choice(trees)
+                yield person, other_founder + rng.randrange(other_size)
 
 
 def clusters_of(links):

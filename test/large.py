@@ -6,7 +6,7 @@ import subprocess
 import sys
 
 sys.dont_write_bytecode = True
-from checker import PROGRAM, check_answers, make_up, write_links
+from checker import PROGRAM, check_answers, make_up, member_trees, write_links
 
 
 def check(path, budgets):
@@ -20,6 +20,9 @@ def check(path, budgets):
 
 make_up("families", 750_000)
 check("families", ["1M", "64M"])
+
+write_links("member-trees", member_trees(200_000))
+check("member-trees", ["256K", "8M"])
 
 rng = random.Random(1)
 size = 30_000
