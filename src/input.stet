@@ -3,12 +3,15 @@
 must only panic explicitly
 
 import io
+import masks
+import ./decimal
 import ./rows { Entry, Link }
 
 // Without a limit, a file with no line breaks would be held in memory whole. It counts the line
 // ending.
 pub const max_line_bytes = 1 << 16
 
+const byte_order_mark = "\u{feff}"
 const blanks = ascii_set(" \t")
 const digits = ascii_set("0123456789")
 
@@ -20,15 +23,110 @@ pub table Problem | message: LogLine {
 
 pub data BadLine { number: Size, problem: Problem }
 
-pub fn each_link<E>(take reader: io.Reader, visit: fn(Link) fails E | BadLine | io.Error) {
-  var number: Size = 0
-  reader.each_line(max_line_bytes, line => {
-    number += 1
-    parsed = parse_line(line) catch problem { fail BadLine { number, problem } }
-    if parsed is some(link) { visit(link) }
-  }) catch io.Error { reason: :too_large, line_number, .. } {
-    fail BadLine { number: line_number, problem: :too_long }
+// `line_count` is how many lines have been read.
+pub unique type LinkReader { reader: io.Reader, pub readonly line_count: Size = 0 }
+
+pub fn LinkReader.new(take reader: io.Reader) -> LinkReader { LinkReader { reader } }
+
+pub fn LinkReader.each<E>(edit self, visit: fn(Link) fails E | BadLine | io.Error) {
+  var links = [Link { first: 0, second: 0 }; 64]
+  loop {
+    count = @read(edit links, Int.max_value())
+    for link in links[..count] { visit(link) }
+    if count < links.size { return }
   }
+}
+
+// Reads the lines that start before the offset `end`, and returns how many links they had. It only
+// stops sooner if `links` is full or the input has ended.
+pub fn LinkReader.read(edit self, edit links: [Link], end: Int) -> Size {
+  claim if succeeds { result <= links.size }
+
+  var count: Size = 0
+  while count < links.size and @reader.position() < end {
+    text = @reader.buffered()
+    (lines, bytes) = parse_usual_lines(text, end - @reader.position(), edit links[count..])
+    if lines > 0 {
+      @reader.skip(bytes)
+      @line_count += lines
+      count += lines
+    } else if @reader.fill(1) == 0 {
+      break
+    } else if @read_any_line() is some(link) {
+      links[count] = link
+      count += 1
+    }
+  }
+
+  count
+}
+
+// Returns none for a line that's skipped.
+fn LinkReader.read_any_line(edit self) -> Link? {
+  @line_count += 1
+  is_first = @reader.position() == 0
+  size = @buffer_line()
+  var line = @reader.buffered()[..size]
+  if is_first { line = line.strip_prefix(byte_order_mark) else line }
+  if size > max_line_bytes { fail BadLine { number: @line_count, problem: :too_long } }
+
+  line = line.strip_suffix("\r\n") else line.strip_suffix("\n") else line
+  link = parse_line(line) catch problem { fail BadLine { number: @line_count, problem } }
+  @reader.skip(size)
+  link
+}
+
+// Returns the size of the next line with its ending, or of as much as shows that it's too long.
+fn LinkReader.buffer_line(edit self) -> Size {
+  claim if succeeds { result <= @reader.buffered().size }
+
+  var searched: Size = 0
+  loop {
+    text = @reader.buffered()
+    if text[searched..].has('\n') { return text.find_or_end('\n') + 1 }
+    searched = text.size
+    if searched > max_line_bytes or @reader.fill(searched + 1) == searched { return searched }
+  }
+}
+
+// A usual line is two numbers of up to 16 digits with one byte between them, and fits in a window.
+const window = 32
+
+// Parsing a line may look this far past its start.
+const reach = window + 8
+
+// Parses lines until one isn't usual, is near the end of the text or doesn't start before `end`, or
+// until `links` is full. Returns how many lines and how many bytes it took.
+simd fn parse_usual_lines(text: [u8], end: Int, edit links: [Link]) -> (Size, Size) {
+  claim result.0 <= links.size and result.1 <= text.size
+
+  last_start = min(end - 1, text.size - reach)
+  var at: Size = 0, count: Size = 0
+  while at <= last_start and count < links.size {
+    line = text[at..at + reach]
+    others = masks.bitmask_x32(k => line[k] -% '0' > 9)
+    gap = others.trailing_zeros()
+    ending = (others & (others -% 1)).trailing_zeros()
+    second_size = ending - gap - 1
+    if not (1 <= gap <= 16 and 1 <= second_size <= 16 and ending < window) { break }
+    if line[gap] is not (' ' | '\t' | ',') { break }
+
+    var size = ending + 1
+    if line[ending] != '\n' {
+      if line[ending] != '\r' or line[ending + 1] != '\n' { break }
+      size += 1
+    }
+
+    links[count] = Link {
+      first: decimal.parse(line, 0, gap),
+      second: decimal.parse(line, gap + 1, second_size),
+    }
+
+    count += 1
+    at += size
+  }
+
+  (count, at)
 }
 
 // Returns none for a line that's skipped.

@@ -1,3 +1,8 @@
+import sim
+import system { FakeDisk }
+
+with Fs, Disk, FileInfo, FileControl = FakeDisk.new()
+
 table Gap | text: Str {
   space   | " "
   tab     | "\t"
@@ -38,4 +43,102 @@ test "anything else is refused" {
 test "the ends of the range" {
   expect parse_line("18446744073709551615 000") == Link { first: Entry.max_value(), second: 0 }
   expect parse_line(each("18446744073709551616 0", "0 18446744073709551616")) fails :too_high
+}
+
+// The links that come before the first bad line, and that line.
+data Reading { links: List<Link> = [], bad_line: BadLine? = none }
+
+// The plain version leaves lines to the library, and has no fast path.
+fn read_plainly(path: Path) -> Reading {
+  var reading = Reading {}, number: Size = 0
+  io.reader(path).each_line(max_line_bytes, line => {
+    number += 1
+    if parse_line(line) is some(link) { reading.links.push(link) }
+  }) catch failure {
+    reading.bad_line = match failure {
+      Problem(problem) => BadLine { number, problem }
+      io.Error(e) => BadLine { number: e.line_number, problem: :too_long }
+    }
+  }
+
+  reading
+}
+
+fn check_reading(text: [u8], at_once: Int) {
+  io.save("in", text)
+  expected = read_plainly("in")
+  var reader = LinkReader(io.reader("in")), reading = Reading {}
+  var links = List.filled(at_once, Link { first: 0, second: 0 }), count = at_once
+  while count == at_once {
+    count = reader.read(edit links, Int.max_value()) catch BadLine(line) {
+      expect line == expected.bad_line and expected.links.starts_with(reading.links)
+      return
+    }
+
+    reading.links.extend(links[..count])
+  }
+
+  expect reading == expected
+}
+
+fn any_number() -> Text {
+  List.filled_by(1 + Sim.below(sim.one_of([8, 19])), _ => "{Sim.below(10)}").join("")
+}
+
+fn any_line() -> Text {
+  if Sim.below(10) == 0 { return sim.one_of(["\n", "\r\n", "# 1 2\n", " 1 , 2 \n"]) }
+  "{any_number()}{sim.one_of(Gap.all).text}{any_number()}{sim.one_of(["\n", "\r\n"])}"
+}
+
+type LineCount = Int where 1 <= it <= 20
+type AtOnce = Int where 1 <= it <= 5
+
+test "generated lines read as in the plain version, even with one byte changed" (
+  line_count: LineCount,
+  at_once: AtOnce,
+  stray: u8?,
+) {
+  var text = List.filled_by(line_count, _ => any_line()).join("").into_bytes()
+  if stray is some(byte) { text[Sim.below(text.size)] = byte }
+  check_reading(text, at_once)
+}
+
+const usual_lines = "1 2\n".repeat(12)
+
+test "every pair of lengths" {
+  for first in 0..=21 {
+    for second in 0..=21 {
+      line = "{"123456789012345678901"[..first]} {"109876543210987654321"[..second]}"
+      check_reading("1 2\n{line}{each_ending[(first + second) % 2]}{usual_lines}", 3)
+    }
+  }
+}
+
+const each_ending: List<Text> = ["\n", "\r\n"]
+
+test "any byte, in each part of a usual line" {
+  at = each(4..12)
+  for byte in 0..256 {
+    var text = "1 2\n123 45\r\n{usual_lines}".into_bytes()
+    text[at] = u8(byte)
+    check_reading(text, 3)
+  }
+}
+
+test "a byte-order mark, and a last line with no ending" {
+  (mark, last) = (each("", byte_order_mark), each("", "3 4", "3 4\r", "\r", byte_order_mark))
+  check_reading("{mark}{each("", usual_lines)}{last}", 3)
+}
+
+test "lines near the longest" {
+  before = each("", byte_order_mark, usual_lines)
+  line = "#".repeat(max_line_bytes + each(-5..=1))
+  check_reading("{before}{line}{each("", "\n", "\r\n", "\n1 2\n")}", 3)
+}
+
+test "reading stops at the first line that starts at the end or after it" {
+  io.save("in", usual_lines.repeat(2))
+  end = each(0..=96)
+  var reader = LinkReader(io.reader("in")), links = [Link { first: 0, second: 0 }; 30]
+  expect reader.read(edit links, end) == end.ceil_div(4)
 }

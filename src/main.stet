@@ -9,7 +9,7 @@ import sockets
 import tasks
 import ./budget
 import ./clusters { Graph, Progress }
-import ./input { BadLine }
+import ./input { BadLine, LinkReader }
 import ./made_up
 import ./output { Totals }
 import ./tapes { TapeError, Workspace }
@@ -113,7 +113,8 @@ fn find(options: Find) {
   // The output is opened first, so that a mistake in its name doesn't waste a long run.
   io.save_or_print(to, add => {
     var graph = Graph(workspace)
-    input.each_link(open_input(options.file?.path(), to), link => graph.add(link))
+    var links = LinkReader(open_input(options.file?.path(), to))
+    links.each(link => graph.add(link))
     answer(graph, workspace, options.verbose, add)
   })
 }
