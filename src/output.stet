@@ -1,10 +1,15 @@
 // Writes answers and links as text.
 import io
+import ./decimal
 import ./rows { Entry, Link }
 import ./sorter
 import ./tapes { Tape, TapeError, Workspace }
 
-const piece_bytes = 1 << 16
+// Lines are gathered this many at a time, so that they're written in large pieces.
+const page_lines = 1024
+
+// Writing a line may overwrite this many bytes.
+const max_line_bytes = 96
 
 pub data Totals { entries: Size, clusters: Size, links: Size }
 
@@ -14,56 +19,74 @@ pub fn write_answer(
   workspace: Workspace,
   add: fn([u8]) fails io.Error,
 ) -> Totals {
-  var totals = Totals { entries: labels.row_count, clusters: 0, links: 0 }, text = List<u8>()
+  var totals = Totals { entries: labels.row_count, clusters: 0, links: 0 }, page = Page(page_lines)
   labels.each(label => {
-    text.extend("entry ")
-    put_entry(edit text, label.key)
-    end_line(edit text, label.value, add)
+    if page.is_full() { page.turn(add) }
+    page.add_entry(label.key, label.value)
     if label.key == label.value { totals.clusters += 1 }
   })
 
   labels.rewind()
   sorter.by_value(labels, workspace).each(row => {
     if row.key != row.value {
-      text.extend("link ")
-      put_link(edit text, row.link)
-      end_line(edit text, row.key, add)
+      if page.is_full() { page.turn(add) }
+      page.add_link(row.link, row.key)
       totals.links += 1
     }
   })
 
-  add(text)
+  page.turn(add)
   totals
 }
 
-inline fn end_line(edit text: List<u8>, cluster: Entry, add: fn([u8]) fails io.Error) {
-  text.extend(" cluster ")
-  put_entry(edit text, cluster)
-  text.push('\n')
-  if text.size >= piece_bytes {
-    add(text)
-    text.clear()
-  }
+// Some lines of an answer.
+pub type Page { bytes: List<u8>, size: Size = 0 }
+
+// It has room for at least this many lines.
+pub fn Page.new(line_count: Size) -> Page {
+  Page { bytes: List.filled(line_count * max_line_bytes, 0) }
+}
+
+fn Page.is_full(self) -> Bool { @size + max_line_bytes > @bytes.size }
+
+// Writes the lines, and empties the page.
+pub fn Page.turn(edit self, add: fn([u8]) fails io.Error) {
+  add(@bytes[..@size])
+  @size = 0
+}
+
+pub inline fn Page.add_entry(edit self, entry: Entry, cluster: Entry) {
+  edit line = @bytes[@size..@size + max_line_bytes]
+  line[..6].copy_from("entry ")
+  end = decimal.write(edit line, 6, entry)
+  @size += end_line(edit line, end, cluster)
+}
+
+pub inline fn Page.add_link(edit self, link: Link, cluster: Entry) {
+  edit line = @bytes[@size..@size + max_line_bytes]
+  line[..5].copy_from("link ")
+  end = put_link(edit line, 5, link)
+  @size += end_line(edit line, end, cluster)
 }
 
 // Writes a link as a line of input.
 pub fn write_link(link: Link, add: fn([u8]) fails io.Error) {
-  var line = List<u8>()
-  put_link(edit line, link)
-  line.push('\n')
-  add(line)
+  var line = [u8(0); max_line_bytes]
+  end = put_link(edit line, 0, link)
+  line[end] = '\n'
+  add(line[..end + 1])
 }
 
-fn put_link(edit text: List<u8>, link: Link) {
-  put_entry(edit text, link.first)
-  text.push(' ')
-  put_entry(edit text, link.second)
+// These two write at `at`, and return where they ended.
+inline fn put_link(edit line: [u8], at: Size, link: Link) -> Size {
+  gap = decimal.write(edit line, at, link.first)
+  line[gap] = ' '
+  decimal.write(edit line, gap + 1, link.second)
 }
 
-fn put_entry(edit text: List<u8>, entry: Entry) {
-  if Int.of(entry) is some(number) {
-    text.extend_number(number, 10)
-  } else {
-    text.extend("{entry}")
-  }
+inline fn end_line(edit line: [u8], at: Size, cluster: Entry) -> Size {
+  line[at..at + 9].copy_from(" cluster ")
+  end = decimal.write(edit line, at + 9, cluster)
+  line[end] = '\n'
+  end + 1
 }
