@@ -12,7 +12,8 @@ import ./clusters { Graph, Progress }
 import ./input { BadLine, LinkReader }
 import ./made_up
 import ./output { Totals }
-import ./tapes { TapeError, Workspace }
+import ./tapes { Workspace }
+import ./temporary { TempError }
 
 const default_bytes = 64 << 20
 
@@ -77,7 +78,7 @@ fn main() -> u8 {
     return match failure {
       BadLine(line) => io.report(1, "clusters: line {line.number}: {line.problem.message}")
       OutputIsInput(_) => io.report(2, "clusters: --out would overwrite the input")
-      TapeError(e) => io.report(2, "clusters: can't sort on disk: {e.reason}")
+      TempError(e) => io.report(2, "clusters: can't sort on disk: {e.reason}")
       io.Error(e) => io.report(2, "clusters: {e}")
     }
   }

@@ -3,7 +3,7 @@ import io
 import ./decimal
 import ./rows { Entry, Link }
 import ./sorter
-import ./tapes { Tape, TapeError, Workspace }
+import ./tapes { Tape, Workspace }
 
 // Lines are gathered this many at a time, so that they're written in large pieces.
 const page_lines = 1024

@@ -3,7 +3,8 @@
 // Of rows that have the same key and value, only one comes out.
 import ./radix
 import ./rows { Entry, Row }
-import ./tapes { Tape, TapeError, TapeWriter, Workspace }
+import ./tapes { Tape, TapeWriter, Workspace }
+import ./temporary { TempError }
 
 pub type Sorter { buffer: List<Row>, runs: Runs }
 
@@ -80,14 +81,14 @@ fn Runs.merge_lowest_level(edit self) {
 }
 
 // Removes the rows whose keys are at most `limit`, and visits them in order.
-pub inline fn Runs.each_up_to<E>(edit self, limit: Entry, visit: fn(Row) fails E | TapeError) {
+pub inline fn Runs.each_up_to<E>(edit self, limit: Entry, visit: fn(Row) fails E | TempError) {
   var batch = List<Row>()
   while @next_batch(limit, edit batch) {
     for row in batch { visit(row) }
   }
 }
 
-pub inline fn Runs.each<E>(edit self, visit: fn(Row) fails E | TapeError) {
+pub inline fn Runs.each<E>(edit self, visit: fn(Row) fails E | TempError) {
   @each_up_to(Entry.max_value(), visit)
 }
 

@@ -1,24 +1,16 @@
 // A tape is a temporary file of rows, which is written once and then read in order.
 //
-// It has no name, so its space is freed when it's dropped, or however the program ends. It's a
-// series of blocks, all full but the last. Each is a byte that gives a width from 1 to 8, and then
-// every row's four entries in that many bytes each, lowest byte first. So while entry numbers are
-// below 16 million, a row takes 12 bytes and not 32.
-import file_changes
+// It's a series of blocks, all full but the last. Each is a byte that gives a width from 1 to 8,
+// and then every row's four entries in that many bytes each, lowest byte first. So while entry
+// numbers are below 16 million, a row takes 12 bytes and not 32.
 import io
 import ./budget { Plan }
+import ./records { Width, padding }
 import ./rows { Entry, Link, Row }
+import ./temporary { TempError }
 
 // Where tapes go, and how much may be held in memory.
 pub data Workspace { folder: Path, plan: Plan }
-
-// A tape couldn't be made, written or read.
-pub data TapeError { reason: io.Error }
-
-type Width = Int where 1 <= it <= 8
-
-// Entries are moved 8 bytes at a time, so the last one may reach this far past the end of a block.
-const padding = 7
 
 pub type TapeWriter {
   file: io.File,
@@ -29,7 +21,7 @@ pub type TapeWriter {
 }
 
 pub fn TapeWriter.new(workspace: Workspace) -> TapeWriter {
-  file = file_changes.create_unnamed(workspace.folder) catch reason { fail TapeError { reason } }
+  file = temporary.create(workspace.folder)
   TapeWriter { file, block_rows: workspace.plan.block_rows, block: [], row_count: 0, end: 0 }
 }
 
@@ -40,7 +32,7 @@ pub inline fn TapeWriter.push(edit self, row: Row) {
 
 fn TapeWriter.flush(edit self) {
   bytes = pack(@block)
-  @file.write_at(@end, bytes) catch reason { fail TapeError { reason } }
+  temporary.write(@file, @end, bytes)
   @end += bytes.size
   @row_count += @block.size
   @block.clear()
@@ -87,7 +79,7 @@ pub inline fn Tape.ahead(self) -> [Row] { @block[@passed..] }
 
 pub inline fn Tape.skip(edit self, count: Size) { @passed += count }
 
-pub inline fn Tape.each<E>(edit self, visit: fn(Row) fails E | TapeError) {
+pub inline fn Tape.each<E>(edit self, visit: fn(Row) fails E | TempError) {
   while @fill() {
     for row in @ahead() { visit(row) }
     @passed = @block.size
@@ -112,11 +104,11 @@ fn Tape.load_block(edit self) -> Bool {
   if count == 0 { return false }
 
   var header = [u8(0)]
-  @read(@loaded_bytes, edit header)
-  width = Width.of(header[0]) else fail TapeError { reason: @file.error(:changed) }
+  temporary.read(@file, @loaded_bytes, edit header)
+  width = Width.of(header[0]) else fail TempError { reason: @file.error(:changed) }
   size = count * 4 * width
   var bytes = List.filled(size + padding, u8(0))
-  @read(@loaded_bytes + 1, edit bytes[..size])
+  temporary.read(@file, @loaded_bytes + 1, edit bytes[..size])
 
   @block = unpack(bytes, count, width)
   @passed = 0
@@ -125,19 +117,13 @@ fn Tape.load_block(edit self) -> Bool {
   true
 }
 
-fn Tape.read(self, offset: Size, edit into: [u8]) {
-  size = @file.read_at(offset, edit into) catch reason { fail TapeError { reason } }
-  if size < into.size { fail TapeError { reason: @file.error(:changed) } }
-}
-
 fn pack(rows: [Row]) -> List<u8> {
-  var all_bits = u64(1)
+  var all_bits = u64(0)
   for row in rows {
     all_bits |= row.key | row.value | row.link.first | row.link.second
   }
 
-  width: Width = all_bits.bit_width().ceil_div(8)
-
+  width = records.width_of(all_bits)
   size = 1 + rows.size * 4 * width
   var bytes = List.filled(size + padding, u8(0))
   bytes[0] = u8(width)

@@ -53,7 +53,7 @@ test "a tape has no name" {
 
 test "a full disk is reported" {
   Fs.free_bytes = 0
-  expect Tape.of([row_of(1, 2)], tiny.workspace()) fails TapeError {
+  expect Tape.of([row_of(1, 2)], tiny.workspace()) fails TempError {
     reason: io.Error { reason: :full, .. },
   }
 }
@@ -61,5 +61,5 @@ test "a full disk is reported" {
 test "a tape that was cut short is reported" {
   var tape = Tape.of([row_of(1, 2)], tiny.workspace())
   tape.file.resize(each(0..5))
-  expect rest_of(edit tape) fails TapeError { reason: io.Error { reason: :changed, .. } }
+  expect rest_of(edit tape) fails TempError { reason: io.Error { reason: :changed, .. } }
 }

@@ -1,0 +1,21 @@
+// Temporary files. They have no names, so their space is freed when they're dropped, or however the
+// program ends.
+import file_changes
+import io
+
+// A temporary file couldn't be made, written or read.
+pub data TempError { reason: io.Error }
+
+pub fn create(folder: Path) -> io.File {
+  file_changes.create_unnamed(folder) catch reason { fail TempError { reason } }
+}
+
+pub fn write(file: io.File, offset: Size, bytes: [u8]) {
+  file.write_at(offset, bytes) catch reason { fail TempError { reason } }
+}
+
+// Fills all of `into`.
+pub fn read(file: io.File, offset: Size, edit into: [u8]) {
+  size = file.read_at(offset, edit into) catch reason { fail TempError { reason } }
+  if size < into.size { fail TempError { reason: file.error(:changed) } }
+}
