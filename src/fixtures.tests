@@ -27,7 +27,7 @@ pub fn rest_of(edit tape: Tape) -> List<Row> {
 pub type Person = Int where 0 <= it < 24
 
 // The entry numbers have every width, and include both ends of the range.
-fn entry_of(person: Person) -> Entry {
+pub fn entry_of(person: Person) -> Entry {
   if person == 23 {
     Entry.max_value()
   } else if person < 8 {
