@@ -1,4 +1,5 @@
 // What the tests of several modules set up and read back.
+import random
 import ./budget { Plan }
 import ./rows { Entry, Link, Row }
 import ./tapes { Tape, Workspace }
@@ -39,4 +40,16 @@ pub fn entry_of(person: Person) -> Entry {
 
 pub fn links_between(pairs: [(Person, Person)]) -> List<Link> {
   pairs.map(((first, second)) => Link { first: entry_of(first), second: entry_of(second) })
+}
+
+pub type Spread = constant | narrow | full | skewed | at_the_top
+
+pub fn draw(spread: Spread, edit rng: random.Rng) -> u64 {
+  match spread {
+    :constant => 7
+    :narrow => rng.next() % 50
+    :full => rng.next()
+    :skewed => rng.next() >> rng.below(64)
+    :at_the_top => u64.max_value() - rng.next() % 3000
+  }
 }

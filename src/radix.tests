@@ -1,4 +1,5 @@
 import random
+import ./fixtures { Spread, draw }
 import ./plain { row_of }
 
 fn check_sort(take rows: List<Row>) {
@@ -9,18 +10,6 @@ fn check_sort(take rows: List<Row>) {
 
 test "agrees with a plain sort" (pairs: List<(u64, u64)>) {
   check_sort(pairs.map(((key, value)) => row_of(key, value)))
-}
-
-type Spread = constant | narrow | full | skewed | at_the_top
-
-fn draw(spread: Spread, edit rng: random.Rng) -> u64 {
-  match spread {
-    :constant => 7
-    :narrow => rng.next() % 50
-    :full => rng.next()
-    :skewed => rng.next() >> rng.below(64)
-    :at_the_top => u64.max_value() - rng.next() % 3000
-  }
 }
 
 test "each way of sorting, on each spread of keys and values" {

@@ -23,8 +23,11 @@ pub inline fn Layout.store<n>(self, edit bytes: [u8], at: Size, fields: [u64; n]
 }
 
 pub inline fn Layout.load(self, bytes: [u8], at: Size, field: Int) -> u64 {
-  bytes.load_le64(at + field * @width) & (u64.max_value() >> (64 - 8 * @width))
+  bytes.load_le64(at + field * @width) & @mask()
 }
+
+// The bits of a word that one field takes.
+pub inline fn Layout.mask(self) -> u64 { u64.max_value() >> (64 - 8 * @width) }
 
 // Adds to a temporary file in large pieces. It only borrows the file, since one that's made on
 // another core can't be handed back.
