@@ -21,6 +21,16 @@ pub const max_sort_rows = 1 << 31
 // Besides the merges' blocks, up to three are being read or written, and one is being packed.
 const other_blocks = 4
 
+// What one lane may hold as it sorts with bins.
+pub data Room {
+  // For the records that are sorted at once, whose offsets have 32 bits.
+  part_bytes: Int where 1 <= it <= 1 << 30,
+  // For the records that are waiting to fill a block.
+  slot_bytes: Size,
+  // For the bytes that are waiting to be written to one file.
+  spool_bytes: Int where 1 <= it <= 1 << 30,
+}
+
 pub data Plan {
   // How many rows are sorted at once. It's also how many links are few enough to finish in memory.
   sort_rows: Int where 1 <= it <= max_sort_rows,

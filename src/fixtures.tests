@@ -1,6 +1,6 @@
 // What the tests of several modules set up and read back.
 import random
-import ./budget { Plan }
+import ./budget { Plan, Room }
 import ./rows { Entry, Link, Row }
 import ./tapes { Tape, Workspace }
 
@@ -16,6 +16,17 @@ pub fn TinyPlan.workspace(self) -> Workspace {
     folder: ".",
     plan: Plan { sort_rows: @sort_rows, block_rows: @block_rows, fan_in: @fan_in },
   }
+}
+
+// Room for a few records in each buffer.
+pub data TinyRoom {
+  part_bytes: Int where 1 <= it <= 400,
+  slot_bytes: Int where 0 <= it <= 400,
+  spool_bytes: Int where 32 <= it <= 100,
+}
+
+pub fn TinyRoom.room(self) -> Room {
+  Room { part_bytes: @part_bytes, slot_bytes: @slot_bytes, spool_bytes: @spool_bytes }
 }
 
 pub fn rest_of(edit tape: Tape) -> List<Row> {

@@ -105,7 +105,7 @@ fn Tape.load_block(edit self) -> Bool {
 
   var header = [u8(0)]
   temporary.read(@file, @loaded_bytes, edit header)
-  width = Width.of(header[0]) else fail TempError { reason: @file.error(:changed) }
+  width = Width.of(header[0]) else fail temporary.damaged(@file)
   size = count * 4 * width
   var bytes = List.filled(size + padding, u8(0))
   temporary.read(@file, @loaded_bytes + 1, edit bytes[..size])

@@ -17,5 +17,8 @@ pub fn write(file: io.File, offset: Size, bytes: [u8]) {
 // Fills all of `into`.
 pub fn read(file: io.File, offset: Size, edit into: [u8]) {
   size = file.read_at(offset, edit into) catch reason { fail TempError { reason } }
-  if size < into.size { fail TempError { reason: file.error(:changed) } }
+  if size < into.size { fail damaged(file) }
 }
+
+// The file doesn't hold what was written to it.
+pub fn damaged(file: io.File) -> TempError { TempError { reason: file.error(:changed) } }

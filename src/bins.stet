@@ -1,0 +1,227 @@
+// Sorts more records than memory holds, by dealing them into bins on disk. Each bin is a range of
+// keys, and is meant to fit in memory. One that doesn't is dealt again.
+//
+// Several lanes can deal at once, each to its own file. A lane has a slot in memory for each bin,
+// and writes a full one as a block, after the offset of that bin's block before it. So a bin is a
+// chain of blocks in each file, which is read from the newest back, and no index grows with the
+// input.
+//
+// The order of records with the same key depends on the order of the lanes and of their pushes, but
+// not on where one lane ends and the next begins.
+import io
+import ./budget { Room }
+import ./parts { Part }
+import ./ranges { MaxCount, Ranges }
+import ./records { Layout, Spool, padding }
+import ./temporary { TempError }
+
+const header_bytes = 8
+
+// A slot of less than this makes reading slow, and one of more gains little.
+const min_slot_bytes = 1024
+const max_slot_bytes = 4096
+
+// About this many records sort within a core's cache, so larger bins are only a last resort.
+const ideal_bin_records = 24_000
+
+// With this many sampled keys for each bin, few turn out a third larger than was meant.
+const samples_per_bin = 64
+
+// Where bins go, what they hold, and how much memory a lane may use for them.
+pub data Format { folder: Path, room: Room, layout: Layout }
+
+// How many records fit in memory at once.
+fn Format.capacity(self) -> Size {
+  max(@room.part_bytes / (@layout.size() + parts.sorting_bytes), 1)
+}
+
+fn Format.max_bins(self) -> MaxCount {
+  (@room.slot_bytes / min_slot_bytes).clamp(ranges.least_max_count, 4096)
+}
+
+// How many records a bin is meant to have, if there's room for enough bins.
+pub fn Format.bin_records(self) -> Size { (@capacity() * 3 / 4).clamp(1, ideal_bin_records) }
+
+pub fn Format.max_samples(self) -> Size { samples_per_bin * @max_bins() }
+
+// One in how many of these records to sample.
+pub fn Format.stride(self, count: Size) -> Size {
+  max(max(@bin_records() / samples_per_bin, count.ceil_div(@max_samples())), 1)
+}
+
+// How many bins these records need, if they can be divided evenly.
+pub fn Format.bin_count(self, count: Size) -> Size {
+  count.ceil_div(@bin_records()).clamp(1, @max_bins())
+}
+
+// The sample has one in every `stride` of the keys.
+pub fn Format.ranges_for(self, take sample: List<u64>, stride: Size) -> Ranges {
+  Ranges.of_sample(sample, @bin_records() / stride, @max_bins())
+}
+
+// What one lane has put in one bin. Every block is full but the newest.
+pub data Chain { newest: Size = 0, count: Size = 0 }
+
+pub type Bins {
+  pub readonly format: Format,
+  ranges: Ranges,
+  block_records: Size,
+  files: List<io.File>,
+  chains_by_lane: List<List<Chain>> = [],
+}
+
+pub fn Bins.new(format: Format, take ranges: Ranges, lane_count: Size) -> Bins {
+  slot_bytes = min(format.room.slot_bytes / ranges.count(), max_slot_bytes)
+  block_records = (slot_bytes / format.layout.size()).clamp(1, format.capacity())
+  files = List.filled_by(lane_count, _ => temporary.create(format.folder))
+  Bins { format, ranges, block_records, files }
+}
+
+pub fn Bins.count(self) -> Size { @ranges.count() }
+
+pub fn Bins.bin_of(self, key: u64) -> Int { @ranges.find(key) }
+
+// Takes what a lane's dealer returned. The lanes have to be added in order.
+pub fn Bins.add_lane(edit self, take chains: List<Chain>) { @chains_by_lane.push(chains) }
+
+pub type Dealer {
+  ranges: read Ranges,
+  layout: Layout,
+  block_bytes: Size,
+  slots: List<u8>,
+  filled: List<u32>,  // How many bytes each slot holds.
+  chains: List<Chain>,
+  spool: Spool,
+}
+
+pub fn Bins.dealer(self, lane: Size) -> Dealer {
+  block_bytes = @block_records * @format.layout.size()
+  Dealer {
+    ranges: @ranges,
+    layout: @format.layout,
+    block_bytes,
+    slots: List.filled(@count() * (block_bytes + padding), 0),
+    filled: List.filled(@count(), 0),
+    chains: List.filled(@count(), Chain {}),
+    spool: Spool(@files[lane], @format.room.spool_bytes),
+  }
+}
+
+// The first field is the key.
+pub inline fn Dealer.push<n>(edit self, fields: [u64; n]) {
+  bin = @ranges.find(fields[0])
+  filled = Int(@filled[bin])
+  @layout.store(edit @slots, bin * (@block_bytes + padding) + filled, fields)
+  @filled[bin] = u32(filled + @layout.size())
+  if filled + @layout.size() == @block_bytes { @write_block(bin) }
+}
+
+fn Dealer.write_block(edit self, bin: Int) {
+  (start, size) = (bin * (@block_bytes + padding), Int(@filled[bin]))
+  earlier = @chains[bin]
+  @chains[bin] = Chain { newest: @spool.position(), count: earlier.count + size / @layout.size() }
+  @spool.add(u64(earlier.newest).le_bytes())
+  @spool.add(@slots[start..start + size])
+  @filled[bin] = 0
+}
+
+pub fn Dealer.finish(take self) -> List<Chain> {
+  for bin in 0..@filled.size {
+    if @filled[bin] > 0 { @write_block(bin) }
+  }
+
+  _ = (take @spool).finish()
+  take @chains
+}
+
+// Visits a bin's records in parts, which aren't sorted yet. No key is lower than one in an earlier
+// part. A key is only in several parts if it's too common for one, and then they have no other key,
+// and `is_common` is true.
+pub fn Bins.each_part<E>(self, bin: Int, visit: fn(take Part, Bool) fails E | TempError) {
+  var unread = @chains_by_lane.map(chains => chains[bin])
+  if record_count(unread) <= @format.capacity() {
+    if record_count(unread) > 0 { visit(@read_part(edit unread, @format.capacity()), false) }
+  } else if @ranges.has_one_key(bin) {
+    while record_count(unread) > 0 {
+      var part = @read_part(edit unread, max(@format.bin_records(), @block_records))
+      part.order.reverse()
+      visit(part, true)
+    }
+  } else {
+    finer = @deal_again(unread)
+    for finer_bin in 0..finer.count() { finer.each_part(finer_bin, visit) }
+  }
+}
+
+fn record_count(chains: [Chain]) -> Int { chains.sum(chain => chain.count) }
+
+// Removes the newest blocks from the chains, as many as have up to `max_count` records. Returns
+// those records in the order that they were pushed.
+fn Bins.read_part(self, edit chains: [Chain], max_count: Size) -> Part {
+  record_bytes = @format.layout.size()
+  end = header_bytes + min(record_count(chains), max_count) * record_bytes
+  var bytes = List.filled(end + padding, u8(0)), start = end, lane = chains.size - 1
+  while lane >= 0 {
+    chain = chains[lane]
+    if chain.count == 0 {
+      lane -= 1
+      continue
+    }
+
+    // The header lands just before its records, where the next block will overwrite it.
+    count = (chain.count - 1) % @block_records + 1
+    header = start - count * record_bytes - header_bytes
+    if header < 0 { break }
+    temporary.read(@files[lane], chain.newest, edit bytes[header..start])
+    newest = Size.of(bytes.load_le64(header)) else fail temporary.damaged(@files[lane])
+    chains[lane] = Chain { newest, count: chain.count - count }
+    start = header + header_bytes
+  }
+
+  order = List.filled_by((end - start) / record_bytes, i => u32(start + i * record_bytes))
+  Part { layout: @format.layout, bytes, order }
+}
+
+// It keeps within the memory of one part, since its caller may be dealing too.
+fn Bins.deal_again(self, chains: [Chain]) -> Bins {
+  part_bytes = @format.room.part_bytes
+  room = Room { part_bytes, slot_bytes: part_bytes / 2, spool_bytes: part_bytes / 8 + 1 }
+  format = Format { ..@format, room }
+
+  stride = format.stride(record_count(chains))
+  var sample = List<u64>(), passed: Size = 0
+  @each_block(chains, block => {
+    end = passed + block.order.size
+    ranges.each_sampled(
+      passed,
+      end,
+      stride,
+      i => sample.push(block.field(block.order[end - 1 - i], 0)),
+    )
+    passed = end
+  })
+
+  var finer = Bins(format, format.ranges_for(sample, stride), 1)
+  var dealer = finer.dealer(0)
+  @each_block(chains, block => {
+    for offset in reverse block.order { dealer.push_copy(block, offset) }
+  })
+
+  finer.add_lane(dealer.finish())
+  finer
+}
+
+// The newest comes first.
+fn Bins.each_block<E>(self, chains: [Chain], visit: fn(Part) fails E | TempError) {
+  var unread = chains.list()
+  while record_count(unread) > 0 { visit(@read_part(edit unread, @block_records)) }
+}
+
+inline fn Dealer.push_copy(edit self, part: Part, offset: u32) {
+  key = part.field(offset, 0)
+  match part.layout.fields {
+    2 => @push([key, part.field(offset, 1)])
+    3 => @push([key, part.field(offset, 1), part.field(offset, 2)])
+    else => panic("bins have two or three fields")
+  }
+}

@@ -1,0 +1,79 @@
+import random
+import system { FakeDisk }
+import ./fixtures { Person, Spread, TinyRoom }
+
+with Fs, Disk, FileInfo, FileControl = FakeDisk.new()
+
+type LaneCount = Int where 1 <= it <= 3
+
+// Each record is a key and its place among the keys.
+fn dealt(keys: [u64], sample: [u64], room: Room, lane_count: Int) -> Bins {
+  width = records.width_of(max(keys.max() else 0, u64(keys.size)))
+  format = Format { folder: ".", room, layout: Layout { fields: 2, width } }
+  var bins = Bins(format, format.ranges_for(sample.list(), 1), lane_count)
+  for lane in 0..lane_count {
+    var dealer = bins.dealer(lane)
+    for i in keys.size * lane / lane_count..keys.size * (lane + 1) / lane_count {
+      dealer.push([keys[i], u64(i)])
+    }
+
+    bins.add_lane(dealer.finish())
+  }
+
+  bins
+}
+
+fn sorted_records(bins: Bins) -> List<(u64, u64)> {
+  var sorted = List<(u64, u64)>()
+  for bin in 0..bins.count() {
+    bins.each_part(bin, (take part, is_common) => {
+      expect 1 <= part.order.size <= bins.format.capacity()
+      part.sort()
+      found = part.order.map(offset => (part.field(offset, 0), part.field(offset, 1)))
+      if is_common {
+        expect found.all(record => record.0 == found[0].0)
+      } else {
+        expect sorted.last()?.0 != found[0].0
+      }
+
+      sorted.extend(found)
+    })
+  }
+
+  sorted
+}
+
+fn check_bins(keys: [u64], sample: [u64], room: Room, lane_count: Int) {
+  sorted = sorted_records(dealt(keys, sample, room, lane_count))
+  expect sorted.is_sorted_by(record => record.0)
+  expect sorted.sorted_by(record => record.1) == List.filled_by(keys.size, i => (keys[i], u64(i)))
+  expect sorted == sorted_records(dealt(keys, sample, room, 1))
+}
+
+test "every record comes out in order, whatever the sample, and the same for any lanes" (
+  people: List<Person>,
+  sampled: List<Person>,
+  room: TinyRoom,
+  lane_count: LaneCount,
+) {
+  check_bins(people.map(fixtures.entry_of), sampled.map(fixtures.entry_of), room.room(), lane_count)
+}
+
+test "far more records than the bins were meant for" {
+  set_time_limit(120s)
+  spread = each(Spread.all)
+  var rng = random.new(1)
+  keys = List.filled_by(1500, _ => fixtures.draw(spread, edit rng))
+  check_bins(
+    keys,
+    keys[..each(0, 50)],
+    Room { part_bytes: 600, slot_bytes: 300, spool_bytes: 99 },
+    3,
+  )
+}
+
+test "a file that was cut short is reported" {
+  bins = dealt([3, 1, 2], [], Room { part_bytes: 600, slot_bytes: 300, spool_bytes: 99 }, 1)
+  bins.files[0].resize(each(0..14))
+  expect sorted_records(bins) fails TempError { reason: io.Error { reason: :changed, .. } }
+}
