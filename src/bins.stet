@@ -9,7 +9,7 @@
 // The order of records with the same key depends on the order of the lanes and of their pushes, but
 // not on where one lane ends and the next begins.
 import io
-import ./budget { Room }
+import ./budget { Room, samples_per_bin }
 import ./parts { Part }
 import ./ranges { MaxCount, Ranges }
 import ./records { Layout, Spool, padding }
@@ -17,15 +17,11 @@ import ./temporary { TempError }
 
 const header_bytes = 8
 
-// A slot of less than this makes reading slow, and one of more gains little.
-const min_slot_bytes = 1024
+// A larger slot would gain little.
 const max_slot_bytes = 4096
 
 // About this many records sort within a core's cache, so larger bins are only a last resort.
 const ideal_bin_records = 24_000
-
-// With this many sampled keys for each bin, few turn out a third larger than was meant.
-const samples_per_bin = 64
 
 // Where bins go, what they hold, and how much memory a lane may use for them.
 pub data Format { folder: Path, room: Room, layout: Layout }
@@ -35,28 +31,22 @@ fn Format.capacity(self) -> Size {
   max(@room.part_bytes / (@layout.size() + parts.sorting_bytes), 1)
 }
 
-fn Format.max_bins(self) -> MaxCount {
-  (@room.slot_bytes / min_slot_bytes).clamp(ranges.least_max_count, 4096)
-}
-
 // How many records a bin is meant to have, if there's room for enough bins.
 pub fn Format.bin_records(self) -> Size { (@capacity() * 3 / 4).clamp(1, ideal_bin_records) }
 
-pub fn Format.max_samples(self) -> Size { samples_per_bin * @max_bins() }
-
 // One in how many of these records to sample.
 pub fn Format.stride(self, count: Size) -> Size {
-  max(max(@bin_records() / samples_per_bin, count.ceil_div(@max_samples())), 1)
+  max(max(@bin_records() / samples_per_bin, count.ceil_div(@room.max_samples())), 1)
 }
 
 // How many bins these records need, if they can be divided evenly.
 pub fn Format.bin_count(self, count: Size) -> Size {
-  count.ceil_div(@bin_records()).clamp(1, @max_bins())
+  count.ceil_div(@bin_records()).clamp(1, @room.max_bins())
 }
 
 // The sample has one in every `stride` of the keys.
 pub fn Format.ranges_for(self, take sample: List<u64>, stride: Size) -> Ranges {
-  Ranges.of_sample(sample, @bin_records() / stride, @max_bins())
+  Ranges.of_sample(sample, @bin_records() / stride, @room.max_bins())
 }
 
 // What one lane has put in one bin. Every block is full but the newest.

@@ -1,6 +1,9 @@
 // Divides the memory budget among the buffers that can be in use at one time.
 must not panic
 
+import ./forest
+import ./ranges { MaxCount }
+
 // The smallest budget that has room for a few rows in each buffer.
 pub const min_bytes = 1024
 
@@ -20,16 +23,6 @@ pub const max_sort_rows = 1 << 31
 
 // Besides the merges' blocks, up to three are being read or written, and one is being packed.
 const other_blocks = 4
-
-// What one lane may hold as it sorts with bins.
-pub data Room {
-  // For the records that are sorted at once, whose offsets have 32 bits.
-  part_bytes: Int where 1 <= it <= 1 << 30,
-  // For the records that are waiting to fill a block.
-  slot_bytes: Size,
-  // For the bytes that are waiting to be written to one file.
-  spool_bytes: Int where 1 <= it <= 1 << 30,
-}
 
 pub data Plan {
   // How many rows are sorted at once. It's also how many links are few enough to finish in memory.
@@ -66,3 +59,41 @@ expect plan(min_bytes) == Plan { sort_rows: 6, block_rows: 1, fan_in: 4 }
 expect plan(1 << 20) == Plan { sort_rows: 12_290, block_rows: 89, fan_in: 22 }
 expect plan(64 << 20) == Plan { sort_rows: 786_496, block_rows: 2016, fan_in: 64 }
 expect plan(Int.max_value()).sort_rows == max_sort_rows
+
+// What one lane may hold as it sorts with bins.
+pub data Room {
+  // For the records that are sorted at once, whose offsets have 32 bits.
+  part_bytes: Int where 1 <= it <= 1 << 30,
+  // For the records that are waiting to fill a block.
+  slot_bytes: Size,
+  // For the bytes that are waiting to be written to one file.
+  spool_bytes: Int where 1 <= it <= 1 << 30,
+}
+
+// A slot of less than this would make reading a bin slow.
+const min_slot_bytes = 1024
+
+// With this many sampled keys for each bin, few turn out a third larger than was meant.
+pub const samples_per_bin = 64
+
+pub fn Room.max_bins(self) -> MaxCount {
+  (@slot_bytes / min_slot_bytes).clamp(ranges.least_max_count, 4096)
+}
+
+pub fn Room.max_samples(self) -> Size { samples_per_bin * @max_bins() }
+
+pub const max_lanes = 8
+
+// The plan for a first round that takes the links in batches.
+pub data Batching {
+  // How many cores may work at once. Nothing else here may depend on how many there are, or the
+  // choice of connecting links would.
+  lane_count: Int where 1 <= it <= max_lanes,
+  // An input with fewer links than this isn't batched.
+  head_links: Int where it >= 1,
+  // How much text is handed to a lane at once.
+  span_bytes: Int where it >= 1,
+  batch_entries: forest.Capacity,
+  // For sorting entries and links.
+  room: Room,
+}

@@ -1,6 +1,6 @@
 // What the tests of several modules set up and read back.
 import random
-import ./budget { Plan, Room }
+import ./budget { Batching, Plan, Room }
 import ./rows { Entry, Link, Row }
 import ./tapes { Tape, Workspace }
 
@@ -27,6 +27,28 @@ pub data TinyRoom {
 
 pub fn TinyRoom.room(self) -> Room {
   Room { part_bytes: @part_bytes, slot_bytes: @slot_bytes, spool_bytes: @spool_bytes }
+}
+
+pub data TinyBatching {
+  lane_count: Int where 1 <= it <= 3,
+  head_links: Int where 1 <= it <= 4,
+  span_bytes: Int where 1 <= it <= 300,
+  batch_entries: Int where 2 <= it <= 16,
+  room: TinyRoom,
+}
+
+pub fn TinyBatching.plan(self) -> Batching {
+  Batching {
+    lane_count: @lane_count,
+    head_links: @head_links,
+    span_bytes: @span_bytes,
+    batch_entries: @batch_entries,
+    room: @room.room(),
+  }
+}
+
+pub fn text_of(links: [Link]) -> Text {
+  links.map(link => "{link.first} {link.second}\n").join("")
 }
 
 pub fn rest_of(edit tape: Tape) -> List<Row> {

@@ -28,6 +28,27 @@ pub unique type LinkReader { reader: io.Reader, pub readonly line_count: Size = 
 
 pub fn LinkReader.new(take reader: io.Reader) -> LinkReader { LinkReader { reader } }
 
+// Reads the lines that start at `offset` or after it, in a file that had `size` bytes when it was
+// opened. What's been added since is ignored.
+pub fn LinkReader.of_lines_from(file: io.File, offset: Int, size: Size) -> LinkReader {
+  require 0 < offset <= size
+
+  var reader = file.reader(at: offset - 1, max_bytes: size - offset + 1)
+  if file.size() < size { fail file.error(:busy) }
+  while reader.fill(1) > 0 {
+    ending = reader.buffered().find('\n')
+    reader.skip(ending.map(at => at + 1) else reader.buffered().size)
+    if ending is not none { break }
+  }
+
+  LinkReader { reader }
+}
+
+pub fn LinkReader.position(self) -> Int { @reader.position() }
+
+// Returns none for a pipe or a terminal.
+pub fn LinkReader.size(self) -> Size? { @reader.size() }
+
 pub fn LinkReader.each<E>(edit self, visit: fn(Link) fails E | BadLine | io.Error) {
   var links = [Link { first: 0, second: 0 }; 64]
   loop {

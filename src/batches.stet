@@ -1,0 +1,188 @@
+// Reads a long input a batch at a time, and keeps each batch's forest on disk.
+//
+// The text is cut into spans of one size, and no batch crosses from one span to the next. So a file
+// can be divided among any number of lanes, each on its own core, and give the same batches as a
+// pipe does.
+import cores
+import io
+import ./budget { Batching }
+import ./forest { Builder, Forest }
+import ./input { BadLine, LinkReader }
+import ./ranges
+import ./records { Layout, Spool, Width }
+import ./rows { Entry, Link }
+import ./temporary { TempError }
+
+// An entry's position is where it is among all the forests, so it has one for each batch that it's
+// in.
+pub type Batches { files: List<io.File>, lanes: List<Lane>, pub readonly sample: Sample }
+
+// What one lane read.
+data Lane {
+  file_size: Size = 0,
+  line_count: Size = 0,
+  link_count: Size = 0,
+  position_count: Size = 0,
+  width: Width = 1,
+  bad_line: BadLine? = none,  // Its number counts from the start of the lane.
+}
+
+// The entries at about one position in every `stride`.
+pub data Sample { entries: List<Entry> = [], stride: Size }
+
+fn Sample.thin_out(edit self) {
+  @entries = List.filled_by(@entries.size / 2, i => @entries[2 * i + 1])
+  @stride *= 2
+}
+
+// The input, of which `head` has already been read. It's only divided if it has a file.
+pub unique type Source { head: List<Link>, rest: LinkReader, file: io.File? }
+
+pub fn Source.new(take reader: io.Reader, take file: io.File?, head_links: Size) -> Source {
+  var rest = LinkReader(reader), head = List.filled(head_links, Link { first: 0, second: 0 })
+  head.truncate(rest.read(edit head, Int.max_value()))
+  Source { head, rest, file }
+}
+
+pub fn Batches.read(take source: Source, folder: Path, plan: Batching) -> Batches {
+  Source { head, rest, file } = take source
+  (start, lines_before, seed) = (rest.position(), rest.line_count, u64(Random.below(1 << 62)))
+  size = rest.size() else 0
+  span_count = max(size - start, 0).ceil_div(plan.span_bytes)
+  lane_count = min(plan.lane_count, span_count)
+
+  if file is some(text) and lane_count > 1 {
+    files = List.filled_by(lane_count, _ => temporary.create(folder))
+    results = cores.map(List.filled_by(lane_count, lane => lane), lane => {
+      from = start + span_count * lane / lane_count * plan.span_bytes
+      to = start + span_count * (lane + 1) / lane_count * plan.span_bytes
+      var links = LinkReader.of_lines_from(text, from, size)
+      var shelf = Shelf(files[lane], plan, seed)
+      if lane == 0 { shelf.add(head) }
+      shelf.read_spans(edit links, from, to)
+    })
+
+    return Batches.gather(files, results, lines_before)
+  }
+
+  only_file = temporary.create(folder)
+  var shelf = Shelf(only_file, plan, seed), links = rest
+  shelf.add(head)
+  result = shelf.read_spans(edit links, start, Int.max_value())
+  Batches.gather([only_file], [result], 0)
+}
+
+fn Batches.gather(
+  take files: List<io.File>,
+  take results: List<(Lane, Sample)>,
+  lines_before: Size,
+) -> Batches {
+  var lanes = List<Lane>(), line_count = lines_before
+  var whole = Sample { stride: results.map(result => result.1.stride).max() else 1 }
+  for (lane, own_sample) in take results {
+    if lane.bad_line is some(line) { fail BadLine { ..line, number: line_count + line.number } }
+    line_count += lane.line_count
+    lanes.push(lane)
+
+    var sample = own_sample
+    while sample.stride < whole.stride { sample.thin_out() }
+    whole.entries.extend(sample.entries)
+  }
+
+  Batches { files, lanes, sample: whole }
+}
+
+// Fills one lane's file with forests.
+type Shelf { plan: Batching, builder: Builder, spool: Spool, lane: Lane = Lane {}, sample: Sample }
+
+fn Shelf.new(file: io.File, plan: Batching, seed: u64) -> Shelf {
+  Shelf {
+    plan,
+    builder: Builder(plan.batch_entries, seed),
+    spool: Spool(file, plan.room.spool_bytes),
+    sample: Sample { stride: plan.batch_entries.ceil_div(128) },
+  }
+}
+
+// A bad line is returned and not failed with, since a failure would stop the lanes before this one.
+fn Shelf.read_spans(take self, edit links: LinkReader, from: Int, to: Int) -> (Lane, Sample) {
+  var buffer = [Link { first: 0, second: 0 }; 256], span_start = from
+  while span_start < to and span_start <= links.position() {
+    count = links.read(edit buffer, span_start + @plan.span_bytes) catch BadLine(line) {
+      return (Lane { bad_line: line }, take @sample)
+    }
+
+    @add(buffer[..count])
+    if count < buffer.size {
+      @finish_batch()
+      span_start += @plan.span_bytes
+    }
+  }
+
+  (Lane { ..@lane, file_size: (take @spool).finish(), line_count: links.line_count }, take @sample)
+}
+
+fn Shelf.add(edit self, links: [Link]) {
+  var rest = links
+  while not rest.is_empty() {
+    if @builder.room() == 0 { @finish_batch() }
+    count = min(rest.size, @builder.room())
+    @builder.add(rest[..count])
+    rest = rest[count..]
+  }
+
+  @lane.link_count += links.size
+}
+
+fn Shelf.finish_batch(edit self) {
+  if @builder.count == 0 { return }
+  forest = @builder.finish()
+  forest.write(edit @spool)
+
+  start = @lane.position_count
+  ranges.each_sampled(start, start + forest.count, @sample.stride, position => {
+    @sample.entries.push(forest.entry(position - start))
+  })
+
+  while @sample.entries.size > @plan.room.max_samples() / budget.max_lanes + 1 {
+    @sample.thin_out()
+  }
+
+  @lane.position_count += forest.count
+  @lane.width = max(@lane.width, forest.width)
+}
+
+pub fn Batches.lane_count(self) -> Size { @lanes.size }
+
+pub fn Batches.link_count(self) -> Size { @lanes.sum(lane => lane.link_count) }
+
+// The width that every entry fits.
+pub fn Batches.width(self) -> Width { @lanes.map(lane => lane.width).max() else 1 }
+
+// A lane's positions end where the next one's start.
+pub fn Batches.first_position(self, lane: Size) -> Size {
+  @lanes[..lane].sum(earlier => earlier.position_count)
+}
+
+pub fn Batches.position_count(self) -> Size { @first_position(@lanes.size) }
+
+// Reads one lane's forests in order.
+pub type ForestReader {
+  file: read io.File,
+  size: Size,
+  offset: Size = 0,
+  position: Size,  // The first position of the next forest.
+}
+
+pub fn Batches.reader(self, lane: Size) -> ForestReader {
+  ForestReader { file: @files[lane], size: @lanes[lane].file_size, position: @first_position(lane) }
+}
+
+// Returns a forest and its first position.
+pub fn ForestReader.next(edit self) -> (Forest, Size)? {
+  if @offset >= @size { return none }
+  forest = Forest.read(@file, edit @offset)
+  start = @position
+  @position += forest.count
+  (forest, start)
+}

@@ -1,0 +1,69 @@
+import system { FakeDisk }
+import ./fixtures { Person, TinyBatching }
+import ./plain
+
+with Fs, Disk, FileInfo, FileControl = FakeDisk.new()
+
+fn open_source(plan: Batching, can_divide: Bool) -> Source {
+  Source(io.reader("in"), if can_divide { io.open("in") } else { none }, plan.head_links)
+}
+
+fn forests_of(plan: Batching, can_divide: Bool) -> List<(Forest, Size)> {
+  batches = Batches.read(open_source(plan, can_divide), ".", plan)
+  var found = List<(Forest, Size)>()
+  for lane in 0..batches.lane_count() {
+    var reader = batches.reader(lane)
+    while reader.next() is some(forest) { found.push(forest) }
+  }
+
+  expect batches.position_count() == found.sum(((forest, _)) => forest.count)
+  found
+}
+
+test "the forests make the same clusters as the links, and are the same in any lanes" (
+  pairs: List<(Person, Person)>,
+  tiny: TinyBatching,
+) {
+  links = fixtures.links_between(pairs)
+  io.save("in", fixtures.text_of(links))
+  forests = forests_of(tiny.plan(), can_divide: true)
+  expect forests == forests_of(tiny.plan(), can_divide: false)
+
+  kept = forests.flat_map(((forest, _)) => List.filled_by(forest.count, i => forest.link(i)))
+  expect plain.clusters(kept) == plain.clusters(links)
+}
+
+test "the first bad line has its number, whichever lane it's in" (
+  before: u8,
+  after: u8,
+  tiny: TinyBatching,
+) {
+  io.save("in", "{"1 2\n\n# 3\n".repeat(before % 40)}x\n{"4 5\ny\n".repeat(after % 40)}")
+  expect forests_of(tiny.plan(), each(true, false)) fails BadLine {
+    number: 3 * Int(before % 40) + 1,
+    problem: :not_a_link,
+  }
+}
+
+const three_lanes = Batching {
+  lane_count: 3,
+  head_links: 1,
+  span_bytes: 1000,
+  batch_entries: 8,
+  room: budget.Room { part_bytes: 100, slot_bytes: 100, spool_bytes: 100 },
+}
+
+test "a line that's too long is refused, even if it covers whole lanes" {
+  io.save("in", "1 2\n3 4\n{"#".repeat(input.max_line_bytes)}\n5 6\n")
+  expect forests_of(three_lanes, can_divide: true) fails BadLine { number: 3, problem: :too_long }
+}
+
+test "a file is read up to the size that it had, and can't get shorter" {
+  io.save("in", "1 2\n".repeat(1000))
+  (grown, shrunk) = (open_source(three_lanes, true), open_source(three_lanes, true))
+  file = io.open_to_write("in")
+  file.add("3 4\n")
+  expect Batches.read(grown, ".", three_lanes).link_count() == 1000
+  file.resize(2000)
+  expect Batches.read(shrunk, ".", three_lanes) fails io.Error { reason: :busy, .. }
+}
