@@ -3,11 +3,11 @@
 // The text is cut into spans of one size, and no batch crosses from one span to the next. So a file
 // can be divided among any number of lanes, each on its own core, and give the same batches as a
 // pipe does.
-import cores
 import io
 import ./budget { Batching }
 import ./forest { Builder, Forest }
 import ./input { BadLine, LinkReader }
+import ./lanes
 import ./ranges
 import ./records { Layout, Spool, Width }
 import ./rows { Entry, Link }
@@ -53,7 +53,7 @@ pub fn Batches.read(take source: Source, folder: Path, plan: Batching) -> Batche
 
   if file is some(text) and lane_count > 1 {
     files = List.filled_by(lane_count, _ => temporary.create(folder))
-    results = cores.map(List.filled_by(lane_count, lane => lane), lane => {
+    results = lanes.map(lane_count, lane => {
       from = start + span_count * lane / lane_count * plan.span_bytes
       to = start + span_count * (lane + 1) / lane_count * plan.span_bytes
       var links = LinkReader.of_lines_from(text, from, size)
@@ -77,19 +77,19 @@ fn Batches.gather(
   take results: List<(Lane, Sample)>,
   lines_before: Size,
 ) -> Batches {
-  var lanes = List<Lane>(), line_count = lines_before
+  var read_lanes = List<Lane>(), line_count = lines_before
   var whole = Sample { stride: results.map(result => result.1.stride).max() else 1 }
   for (lane, own_sample) in take results {
     if lane.bad_line is some(line) { fail BadLine { ..line, number: line_count + line.number } }
     line_count += lane.line_count
-    lanes.push(lane)
+    read_lanes.push(lane)
 
     var sample = own_sample
     while sample.stride < whole.stride { sample.thin_out() }
     whole.entries.extend(sample.entries)
   }
 
-  Batches { files, lanes, sample: whole }
+  Batches { files, lanes: read_lanes, sample: whole }
 }
 
 // Fills one lane's file with forests.

@@ -45,12 +45,15 @@ test "the first bad line has its number, whichever lane it's in" (
   }
 }
 
+const room = budget.Room { part_bytes: 100, slot_bytes: 100, spool_bytes: 100 }
+
 const three_lanes = Batching {
   lane_count: 3,
   head_links: 1,
   span_bytes: 1000,
   batch_entries: 8,
-  room: budget.Room { part_bytes: 100, slot_bytes: 100, spool_bytes: 100 },
+  room,
+  note_room: room,
 }
 
 test "a line that's too long is refused, even if it covers whole lanes" {

@@ -96,4 +96,6 @@ pub data Batching {
   batch_entries: forest.Capacity,
   // For sorting entries and links.
   room: Room,
+  // For sorting the notes on shared entries, which are usually few.
+  note_room: Room,
 }

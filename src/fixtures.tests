@@ -35,6 +35,7 @@ pub data TinyBatching {
   span_bytes: Int where 1 <= it <= 300,
   batch_entries: Int where 2 <= it <= 16,
   room: TinyRoom,
+  note_room: TinyRoom,
 }
 
 pub fn TinyBatching.plan(self) -> Batching {
@@ -44,6 +45,7 @@ pub fn TinyBatching.plan(self) -> Batching {
     span_bytes: @span_bytes,
     batch_entries: @batch_entries,
     room: @room.room(),
+    note_room: @note_room.room(),
   }
 }
 

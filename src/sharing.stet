@@ -1,0 +1,176 @@
+// Finds the entries that are in more than one batch, by sorting every batch's entries on disk, and
+// sends word of them back to their batches.
+//
+// That word is a note, whose key is twice the entry's position, plus one for all but one of its
+// positions. Its other field is what the entry is called: at first its own number, and in the end
+// its cluster's name.
+import io
+import ./batches { Batches, ForestReader }
+import ./bins { Bins, Format }
+import ./budget { Batching }
+import ./forest { Forest }
+import ./lanes
+import ./parts { Part }
+import ./ranges { Ranges }
+import ./records { Layout, Spool }
+import ./rows { Entry }
+import ./tapes { Tape }
+import ./temporary { TempError }
+
+// The notes of the shared entries, which the files have in order of entry.
+pub type Shared { format: Format, position_count: Size, files: List<io.File>, sizes: List<Size> }
+
+// Also returns the notes by position.
+pub fn find_shared(batches: Batches, folder: Path, plan: Batching) -> (Shared, Bins) {
+  position_count = batches.position_count()
+  width = max(batches.width(), records.width_of(u64(2 * position_count)))
+  layout = Layout { fields: 2, width }
+  by_entry = deal_positions(batches, Format { folder, room: plan.room, layout })
+
+  format = Format { folder, room: plan.note_room, layout }
+  lane_count = min(plan.lane_count, by_entry.count())
+  files = List.filled_by(lane_count, _ => temporary.create(folder))
+  var notes =
+    Bins(format, even_ranges(position_count, format.bin_count(position_count)), lane_count)
+  results = lanes.map(lane_count, lane => {
+    var dealer = notes.dealer(lane), spool = Spool(files[lane], plan.room.spool_bytes)
+    for bin in by_entry.count() * lane / lane_count..by_entry.count() * (lane + 1) / lane_count {
+      each_shared(by_entry, bin, note => {
+        dealer.push(note)
+        spool.push(layout, note)
+      })
+    }
+
+    (dealer.finish(), spool.finish())
+  })
+
+  for (chains, _) in results { notes.add_lane(chains) }
+  (Shared { format, position_count, files, sizes: results.map(result => result.1) }, notes)
+}
+
+// Each record is an entry and one of its positions.
+fn deal_positions(batches: Batches, format: Format) -> Bins {
+  by_entry = format.ranges_for(batches.sample.entries, batches.sample.stride)
+  var bins = Bins(format, by_entry, batches.lane_count())
+  results = lanes.map(batches.lane_count(), lane => {
+    var dealer = bins.dealer(lane), reader = batches.reader(lane)
+    while reader.next() is some((forest, start)) {
+      for place in 0..forest.count { dealer.push([forest.entry(place), u64(start + place)]) }
+    }
+
+    dealer.finish()
+  })
+
+  for chains in take results { bins.add_lane(chains) }
+  bins
+}
+
+fn even_ranges(position_count: Size, count: Size) -> Ranges {
+  step = max(position_count.ceil_div(count), 1)
+  Ranges.ending_at(List.filled_by(count - 1, i => u64(2 * step * (i + 1) - 1)))
+}
+
+// Visits the notes for one bin's entries, in order.
+fn each_shared<E>(by_entry: Bins, bin: Int, visit: fn([u64; 2]) fails E | TempError) {
+  var latest: Entry? = none
+  by_entry.each_part(bin, (take part, is_common) => {
+    if not is_common { drop_most_singles(edit part) }
+    part.sort()
+    for i, offset in part.order {
+      entry = part.field(offset, 0)
+      is_repeat = latest == entry
+      if is_repeat or is_common or part.order.get(i + 1).map(next => part.field(next, 0)) == entry {
+        visit([2 * part.field(offset, 1) + u64(Int(is_repeat)), entry])
+      }
+
+      latest = entry
+    }
+  })
+}
+
+// An entry whose hash no other record has isn't shared. That's usually nearly all of them, and it's
+// much quicker to see than sorting them is.
+fn drop_most_singles(edit part: Part) {
+  shift = 62 - u64(part.order.size).bit_width()
+  var counts = List.filled(1 << (64 - shift), u8(0)), kept = 0
+  for offset in part.order {
+    edit count = counts[hash(part.field(offset, 0), shift)]
+    count = min(count + 1, 2)
+  }
+
+  for i in 0..part.order.size {
+    offset = part.order[i]
+    part.order[kept] = offset
+    kept += Int(counts[hash(part.field(offset, 0), shift)] == 2)
+  }
+
+  part.order.truncate(kept)
+}
+
+// Entries that are close together never collide.
+inline fn hash(entry: Entry, shift: Int) -> Int { Int((entry *% 0x9e37_79b9_7f4a_7c15) >> shift) }
+
+// Returns the notes by position again, now with their clusters' names. A shared entry with no label
+// was left with no links, so it's the lowest in its cluster.
+pub fn Shared.into_named_notes(take self, edit labels: Tape) -> Bins {
+  Format { layout, room, .. } = @format
+  count = @format.bin_count(@sizes.sum() / layout.size())
+  var notes = Bins(@format, even_ranges(@position_count, count), 1)
+  var dealer = notes.dealer(0)
+  for lane, file in @files {
+    records.each_record<2>(file, @sizes[lane], layout, room.spool_bytes, note => {
+      dealer.push([note[0], labels.seek(note[1])?.value else note[1]])
+    })
+  }
+
+  labels.rewind()
+  notes.add_lane(dealer.finish())
+  notes
+}
+
+// One of a shared entry's positions is its `first`, so that it's listed once.
+pub type Role = private | first | repeat
+
+// A forest, and what its notes say. `names` has what each tree is called, at the place of its root.
+pub data Batch { forest: Forest, start: Size, roles: List<Role>, names: List<Entry> }
+
+// Visits one lane's batches in order.
+pub fn each_batch<E>(
+  batches: Batches,
+  notes: Bins,
+  lane: Size,
+  visit: fn(Batch) fails E | TempError,
+) {
+  var reader = batches.reader(lane)
+  var batch = next_batch(edit reader) else return
+  (start, end) = (batch.start, batches.first_position(lane + 1))
+  for bin in notes.bin_of(u64(2 * start))..=notes.bin_of(u64(2 * end - 1)) {
+    notes.each_part(bin, (take part, _) => {
+      part.sort()
+      for offset in part.order {
+        key = Int(part.field(offset, 0))
+        if not (start <= key / 2 < end) { continue }
+        while key / 2 >= batch.start + batch.forest.count {
+          visit(batch)
+          batch = next_batch(edit reader) else panic("a lane's positions are all in its forests")
+        }
+
+        place = key / 2 - batch.start
+        batch.roles[place] = if key % 2 == 0 { :first } else { :repeat }
+        batch.names[batch.forest.root(place)] = part.field(offset, 1)
+      }
+    })
+  }
+
+  loop {
+    visit(batch)
+    batch = next_batch(edit reader) else return
+  }
+}
+
+fn next_batch(edit reader: ForestReader) -> Batch? {
+  (forest, start) = try reader.next()
+  roles = List.filled(forest.count, Role.private)
+  names = List.filled_by(forest.count, place => forest.entry(place))
+  Batch { forest, start, roles, names }
+}

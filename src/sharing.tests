@@ -1,0 +1,57 @@
+import system { FakeDisk }
+import ./batches { Source }
+import ./fixtures { Person, TinyBatching, TinyPlan }
+import ./rows { Link, Row }
+
+with Fs, Disk, FileInfo, FileControl = FakeDisk.new()
+
+fn all_batches(batches: Batches, notes: Bins) -> List<Batch> {
+  var found = List<Batch>()
+  for lane in 0..batches.lane_count() {
+    each_batch(batches, notes, lane, batch => found.push(batch))
+  }
+
+  found
+}
+
+fn check_sharing(links: [Link], plan: Batching) {
+  io.save("in", fixtures.text_of(links))
+  batches = Batches.read(Source(io.reader("in"), io.open("in"), plan.head_links), ".", plan)
+  (shared, notes) = find_shared(batches, ".", plan)
+
+  var roles = Map<Entry, List<Role>>()
+  for batch in all_batches(batches, notes) {
+    for place, role in batch.roles {
+      roles.get_or_insert(batch.forest.entry(place), []).push(role)
+    }
+  }
+
+  expect roles.values().flatten().size == batches.position_count()
+  for _, found in roles {
+    expect found == [Role.private]
+      or (found.size > 1 and not found.has(:private) and found.count(role => role is :first) == 1)
+  }
+
+  // If every entry's label is 0, just the trees that have a shared entry are renamed.
+  zeros = roles.keys().sorted().map(entry => Row { ..rows.name_label(entry), value: 0 })
+  var labels = Tape.of(zeros, TinyPlan { sort_rows: 1, block_rows: 2, fan_in: 2 }.workspace())
+  for batch in all_batches(batches, shared.into_named_notes(edit labels)) {
+    places = List.filled_by(batch.forest.count, place => place)
+    for root in places.map(place => batch.forest.root(place)) {
+      is_open =
+        places.any(place => batch.forest.root(place) == root and batch.roles[place] is not :private)
+      expect batch.names[root] == if is_open { 0 } else { batch.forest.entry(root) }
+    }
+  }
+}
+
+test "an entry is shared if it's in several batches, and is first in one of them" (
+  pairs: List<(Person, Person)>,
+  tiny: TinyBatching,
+) {
+  check_sharing(fixtures.links_between(pairs), tiny.plan())
+}
+
+test "an entry that's in more batches than a part holds" (tiny: TinyBatching) {
+  check_sharing(List.filled_by(40, leaf => Link { first: 20, second: u64(leaf) }), tiny.plan())
+}
