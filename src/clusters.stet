@@ -1,16 +1,41 @@
 // Shrinks the graph until it fits in memory, finishes there, and unwinds the rounds.
+import io
+import ./batches { Batches, Source }
+import ./bins { Bins }
+import ./budget { Batching }
 import ./finish
+import ./first_round { Section }
 import ./rounds
 import ./rows { Link }
 import ./sorter { Sorter }
 import ./tapes { Tape, Workspace }
+import ./temporary { TempError }
+import ./input { BadLine }
 
 pub type Progress =
   | shrank(round: Size, links: Size, attached: Size)
+  | batched(links: Size, attached: Size)
   | finishing(links: Size)
   | unwound(round: Size, entries: Size)
 
-pub type Graph { workspace: Workspace, edges: Sorter }
+// Finds the clusters of a long input, and lists each section of the answer in turn.
+pub fn find_in_batches<E>(
+  take source: Source,
+  workspace: Workspace,
+  plan: Batching,
+  report: fn(Progress),
+  list: fn(Section, take Bins) fails E | BadLine | TempError | io.Error,
+) {
+  batches = Batches.read(source, workspace.folder, plan)
+  link_count = batches.link_count()
+  var graph = Graph { ..Graph(workspace), earlier_rounds: 1 }
+  (round, attached) =
+    first_round.shrink(batches, workspace.folder, plan, edge => graph.edges.push(edge))
+  report(:batched(link_count, attached))
+  round.unwind(graph.label_entries(report), list)
+}
+
+pub type Graph { workspace: Workspace, edges: Sorter, earlier_rounds: Size = 0 }
 
 pub fn Graph.new(workspace: Workspace) -> Graph { Graph { workspace, edges: Sorter(workspace) } }
 
@@ -23,7 +48,7 @@ pub fn Graph.label_entries(take self, report: fn(Progress)) -> Tape {
   var edges = take @edges, members_by_round = List<Tape>()
   while not edges.fits_in_memory() {
     rounds.Round { edge_count, members, remaining } = rounds.shrink(edges.finish(), @workspace)
-    report(:shrank(members_by_round.size + 1, edge_count, members.row_count))
+    report(:shrank(@earlier_rounds + members_by_round.size + 1, edge_count, members.row_count))
     members_by_round.push(members)
     edges = remaining
   }
@@ -34,7 +59,7 @@ pub fn Graph.label_entries(take self, report: fn(Progress)) -> Tape {
 
   while members_by_round.pop() is some(members) {
     labels = rounds.unwind(members, labels, @workspace)
-    report(:unwound(members_by_round.size + 1, labels.row_count))
+    report(:unwound(@earlier_rounds + members_by_round.size + 1, labels.row_count))
   }
 
   labels

@@ -1,6 +1,8 @@
 import system { FakeDisk }
-import ./fixtures { Person, TinyPlan }
+import ./fixtures { Person, TinyBatching, TinyPlan }
+import ./made_up
 import ./plain
+import ./rows { Entry }
 
 with Fs, Disk, FileInfo, FileControl = FakeDisk.new()
 
@@ -64,4 +66,60 @@ test "a chain that only halves in each round" {
   while chain.size < 128 { chain = chain.flat_map(entry => [entry, entry + chain.size]) }
   links = List.filled_by(127, place => link(chain[place], chain[place + 1]))
   expect check_clusters(links, tiniest) == 6
+}
+
+// Checks the whole answer, and returns the connecting links.
+fn check_batched(links: [Link], plan: TinyPlan, batching: Batching) -> List<(Link, Entry)> {
+  io.save("in", fixtures.text_of(links))
+  source = Source(io.reader("in"), io.open("in"), batching.head_links)
+  var entries = List<(Entry, Entry)>(), connecting = List<(Link, Entry)>()
+  find_in_batches(
+    source,
+    plan.workspace(),
+    batching,
+    _ => {},
+    (section, take bins) => {
+      for bin in 0..bins.count() {
+        bins.each_part(bin, (take part, _) => {
+          part.sort()
+          for offset in part.order {
+            (key, value) = (part.field(offset, 0), part.field(offset, 1))
+            if section is :entries {
+              entries.push((key, value))
+            } else {
+              connecting.push((Link { first: value, second: part.field(offset, 2) }, key))
+            }
+          }
+        })
+      }
+    },
+  )
+
+  plain.check_answer(links, entries, connecting)
+  expect connecting.is_sorted_by(listed => listed.1)
+  connecting
+}
+
+fn check_in_any_lanes(links: [Link], plan: TinyPlan, batching: Batching) {
+  expect check_batched(links, plan, batching)
+    == check_batched(links, plan, Batching { ..batching, lane_count: 1 })
+}
+
+test "batches agree with the plain version, and give the same links in any lanes" (
+  pairs: List<(Person, Person)>,
+  plan: TinyPlan,
+  tiny: TinyBatching,
+) {
+  check_in_any_lanes(fixtures.links_between(pairs), plan, tiny.plan())
+}
+
+test "made-up families whose loops cross from batch to batch" (
+  seed: u64,
+  plan: TinyPlan,
+  tiny: TinyBatching,
+) {
+  set_time_limit(120s)
+  var links = List<Link>()
+  made_up.each_link(60, seed, made => links.push(made))
+  check_in_any_lanes(links, plan, tiny.plan())
 }

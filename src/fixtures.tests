@@ -49,9 +49,7 @@ pub fn TinyBatching.plan(self) -> Batching {
   }
 }
 
-pub fn text_of(links: [Link]) -> Text {
-  links.map(link => "{link.first} {link.second}\n").join("")
-}
+pub fn text_of(links: [Link]) -> Text { links.map(link => "{link.first} {link.second}\n").join("") }
 
 pub fn rest_of(edit tape: Tape) -> List<Row> {
   var rows = List<Row>()

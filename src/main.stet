@@ -168,6 +168,7 @@ fn describe(progress: Progress) -> Text {
   match progress {
     :shrank(round, links, attached) =>
       "round {round}: sorted {links.with_noun("link")} on disk, and attached {entries(attached)}"
+    :batched(links, attached) => "round 1: sorted the ends of {links.with_noun("link")} on disk, and attached {entries(attached)}"
     :finishing(links) => "finishing in memory with {links.with_noun("link")}"
     :unwound(round, labeled) => "round {round} unwound: {entries(labeled)} labeled"
   }

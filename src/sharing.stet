@@ -131,8 +131,23 @@ pub fn Shared.into_named_notes(take self, edit labels: Tape) -> Bins {
 // One of a shared entry's positions is its `first`, so that it's listed once.
 pub type Role = private | first | repeat
 
-// A forest, and what its notes say. `names` has what each tree is called, at the place of its root.
-pub data Batch { forest: Forest, start: Size, roles: List<Role>, names: List<Entry> }
+pub data Note { place: u16, role: Role, name: Entry }
+
+// A forest, its first position, and the notes on its shared entries.
+pub data Batch { forest: Forest, start: Size, notes: List<Note> = [] }
+
+pub fn Batch.roles(self) -> List<Role> {
+  var roles = List.filled(@forest.count, Role.private)
+  for note in @notes { roles[note.place] = note.role }
+  roles
+}
+
+// Has what each tree is called, at the place of its root.
+pub fn Batch.names(self) -> List<Entry> {
+  var names = List.filled_by(@forest.count, place => @forest.entry(place))
+  for note in @notes { names[@forest.root(note.place)] = note.name }
+  names
+}
 
 // Visits one lane's batches in order.
 pub fn each_batch<E>(
@@ -155,9 +170,11 @@ pub fn each_batch<E>(
           batch = next_batch(edit reader) else panic("a lane's positions are all in its forests")
         }
 
-        place = key / 2 - batch.start
-        batch.roles[place] = if key % 2 == 0 { :first } else { :repeat }
-        batch.names[batch.forest.root(place)] = part.field(offset, 1)
+        batch.notes.push(Note {
+          place: u16(key / 2 - batch.start),
+          role: if key % 2 == 0 { :first } else { :repeat },
+          name: part.field(offset, 1),
+        })
       }
     })
   }
@@ -170,7 +187,5 @@ pub fn each_batch<E>(
 
 fn next_batch(edit reader: ForestReader) -> Batch? {
   (forest, start) = try reader.next()
-  roles = List.filled(forest.count, Role.private)
-  names = List.filled_by(forest.count, place => forest.entry(place))
-  Batch { forest, start, roles, names }
+  Batch { forest, start }
 }

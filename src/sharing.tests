@@ -21,7 +21,7 @@ fn check_sharing(links: [Link], plan: Batching) {
 
   var roles = Map<Entry, List<Role>>()
   for batch in all_batches(batches, notes) {
-    for place, role in batch.roles {
+    for place, role in batch.roles() {
       roles.get_or_insert(batch.forest.entry(place), []).push(role)
     }
   }
@@ -38,9 +38,10 @@ fn check_sharing(links: [Link], plan: Batching) {
   for batch in all_batches(batches, shared.into_named_notes(edit labels)) {
     places = List.filled_by(batch.forest.count, place => place)
     for root in places.map(place => batch.forest.root(place)) {
-      is_open =
-        places.any(place => batch.forest.root(place) == root and batch.roles[place] is not :private)
-      expect batch.names[root] == if is_open { 0 } else { batch.forest.entry(root) }
+      is_open = places.any(
+        place => batch.forest.root(place) == root and batch.roles()[place] is not :private
+      )
+      expect batch.names()[root] == if is_open { 0 } else { batch.forest.entry(root) }
     }
   }
 }

@@ -1,0 +1,174 @@
+// The first round of shrinking a long input, and the way back.
+//
+// An entry that's in only one batch has all its links there, so it can attach to its parent in that
+// batch's forest without waiting for any other. What's left are the shared entries and the roots.
+// Each of those is relabeled as an edge to the nearest one above it. A tree's links are usually
+// listed together, so few are left.
+import ./batches { Batches }
+import ./bins { Bins, Format }
+import ./budget { Batching }
+import ./lanes
+import ./ranges
+import ./records { Layout, Spool }
+import ./rows { Entry, Link, Row }
+import ./sharing { Batch, Shared }
+import ./tapes { Tape }
+import ./temporary { TempError }
+
+pub type FirstRound { folder: Path, plan: Batching, batches: Batches, shared: Shared }
+
+// Visits the edges that are left, and also returns how many entries attached.
+pub fn shrink<E>(
+  take batches: Batches,
+  folder: Path,
+  plan: Batching,
+  visit: fn(Row) fails E | TempError,
+) -> (FirstRound, Size) {
+  (shared, notes) = sharing.find_shared(batches, folder, plan)
+  layout = Layout { fields: 4, width: batches.width() }
+  files = List.filled_by(batches.lane_count(), _ => temporary.create(folder))
+  results = lanes.map(files.size, lane => {
+    var spool = Spool(files[lane], plan.room.spool_bytes), attached: Size = 0
+    sharing.each_batch(batches, notes, lane, batch => {
+      attached += attach(batch, layout, edit spool)
+    })
+
+    (spool.finish(), attached)
+  })
+
+  for lane, (size, _) in results {
+    records.each_record<4>(files[lane], size, layout, plan.room.spool_bytes, edge => {
+      visit(rows.edge(edge[0], edge[1], Link { first: edge[2], second: edge[3] }))
+    })
+  }
+
+  (FirstRound { folder, plan, batches, shared }, results.sum(result => result.1))
+}
+
+// Writes the edges that are left, and returns how many entries attached.
+fn attach(batch: Batch, layout: Layout, edit edges: Spool) -> Size {
+  forest = batch.forest
+
+  // A step up from each entry that attached. The others lead to themselves.
+  var above = List.filled_by(forest.count, place => u16(forest.parent(place)))
+  for note in batch.notes { above[note.place] = note.place }
+
+  for note in batch.notes {
+    parent = forest.parent(note.place)
+    if parent != note.place {
+      top = climb(edit above, u16(parent))
+      link = forest.link(note.place)
+      edges.push(layout, [forest.entry(note.place), forest.entry(top), link.first, link.second])
+    }
+  }
+
+  var attached: Size = 0
+  for place, step in above { attached += Int(step != u16(place)) }
+  attached
+}
+
+// It halves the path as it goes, so that long ones aren't climbed again and again.
+fn climb(edit above: [u16], start: u16) -> u16 {
+  var place = start
+  while above[place] != place {
+    above[place] = above[above[place]]
+    place = above[place]
+  }
+
+  place
+}
+
+// The two halves of an answer, and what their records hold.
+pub type Section =
+  | entries  // an entry, and its cluster
+  | links    // a cluster, and the two entries of one of its connecting links
+
+// Takes the labels of the entries that the round left linked, and lists each section in turn.
+pub fn FirstRound.unwind<E>(
+  take self,
+  take labels: Tape,
+  list: fn(Section, take Bins) fails E | TempError,
+) {
+  FirstRound { folder, plan, batches, shared } = take self
+  notes = shared.into_named_notes(edit labels)
+  layout = Layout { fields: 2, width: batches.width() }
+  entry_format = Format { folder, room: plan.room, layout }
+  link_format = Format { ..entry_format, layout: Layout { ..layout, fields: 3 } }
+
+  stride = link_format.stride(batches.position_count())
+  (entries, names) = deal_entries(batches, notes, entry_format, stride)
+  by_cluster = link_format.ranges_for(names, stride)
+  list(:entries, entries)
+  list(
+    :links,
+    deal_links(batches, notes, labels, Bins(link_format, by_cluster, batches.lane_count() + 1)),
+  )
+}
+
+// Also samples the connecting links' clusters. Every entry has one such link, unless it's the name.
+fn deal_entries(
+  batches: Batches,
+  notes: Bins,
+  format: Format,
+  stride: Size,
+) -> (Bins, List<Entry>) {
+  by_entry = format.ranges_for(batches.sample.entries, batches.sample.stride)
+  var bins = Bins(format, by_entry, batches.lane_count()), sample = List<Entry>()
+  results = lanes.map(batches.lane_count(), lane => {
+    var dealer = bins.dealer(lane), sampled = List<Entry>()
+    sharing.each_batch(batches, notes, lane, batch => {
+      (forest, roles, names) = (batch.forest, batch.roles(), batch.names())
+      for place, role in roles {
+        if role is not :repeat {
+          dealer.push([forest.entry(place), names[forest.root(place)]])
+        }
+      }
+
+      ranges.each_sampled(batch.start, batch.start + forest.count, stride, position => {
+        place = position - batch.start
+        name = names[forest.root(place)]
+        if roles[place] is not :repeat and name != forest.entry(place) { sampled.push(name) }
+      })
+    })
+
+    (dealer.finish(), sampled)
+  })
+
+  for (chains, sampled) in take results {
+    bins.add_lane(chains)
+    sample.extend(sampled)
+  }
+
+  (bins, sample)
+}
+
+// The bins have an extra lane, for the links that the later rounds chose.
+fn deal_links(batches: Batches, notes: Bins, take labels: Tape, take bins: Bins) -> Bins {
+  results = lanes.map(batches.lane_count(), lane => {
+    var dealer = bins.dealer(lane)
+    sharing.each_batch(batches, notes, lane, batch => {
+      (forest, names) = (batch.forest, batch.names())
+      for place, role in batch.roles() {
+        root = forest.root(place)
+        if role is :private and place != root {
+          link = forest.link(place)
+          dealer.push([names[root], link.first, link.second])
+        }
+      }
+    })
+
+    dealer.finish()
+  })
+
+  for chains in take results { bins.add_lane(chains) }
+
+  var dealer = bins.dealer(batches.lane_count())
+  labels.each(label => {
+    if label.key != label.value {
+      dealer.push([label.value, label.link.first, label.link.second])
+    }
+  })
+
+  bins.add_lane(dealer.finish())
+  bins
+}
