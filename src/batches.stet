@@ -36,12 +36,18 @@ fn Sample.thin_out(edit self) {
 }
 
 // The input, of which `head` has already been read. It's only divided if it has a file.
-pub unique type Source { head: List<Link>, rest: LinkReader, file: io.File? }
+pub unique type Source { pub readonly head: List<Link>, rest: LinkReader, file: read io.File? }
 
-pub fn Source.new(take reader: io.Reader, take file: io.File?, head_links: Size) -> Source {
+pub fn Source.new(take reader: io.Reader, file: read io.File?, head_links: Size) -> Source {
   var rest = LinkReader(reader), head = List.filled(head_links, Link { first: 0, second: 0 })
   head.truncate(rest.read(edit head, Int.max_value()))
   Source { head, rest, file }
+}
+
+// Reads the whole input in order, without batches.
+pub fn Source.each_link<E>(take self, visit: fn(Link) fails E | BadLine | io.Error) {
+  for link in @head { visit(link) }
+  @rest.each(visit)
 }
 
 pub fn Batches.read(take source: Source, folder: Path, plan: Batching) -> Batches {

@@ -4,12 +4,9 @@ import ./plain
 
 with Fs, Disk, FileInfo, FileControl = FakeDisk.new()
 
-fn open_source(plan: Batching, can_divide: Bool) -> Source {
-  Source(io.reader("in"), if can_divide { io.open("in") } else { none }, plan.head_links)
-}
-
 fn forests_of(plan: Batching, can_divide: Bool) -> List<(Forest, Size)> {
-  batches = Batches.read(open_source(plan, can_divide), ".", plan)
+  file = if can_divide { io.open("in") } else { none }
+  batches = Batches.read(Source(io.reader("in"), file, plan.head_links), ".", plan)
   var found = List<(Forest, Size)>()
   for lane in 0..batches.lane_count() {
     var reader = batches.reader(lane)
@@ -54,6 +51,7 @@ const three_lanes = Batching {
   batch_entries: 8,
   room,
   note_room: room,
+  page_lines: 1,
 }
 
 test "a line that's too long is refused, even if it covers whole lanes" {
@@ -63,7 +61,8 @@ test "a line that's too long is refused, even if it covers whole lanes" {
 
 test "a file is read up to the size that it had, and can't get shorter" {
   io.save("in", "1 2\n".repeat(1000))
-  (grown, shrunk) = (open_source(three_lanes, true), open_source(three_lanes, true))
+  text = io.open("in")
+  (grown, shrunk) = (Source(text.reader(), text, 1), Source(text.reader(), text, 1))
   file = io.open_to_write("in")
   file.add("3 4\n")
   expect Batches.read(grown, ".", three_lanes).link_count() == 1000

@@ -98,4 +98,39 @@ pub data Batching {
   room: Room,
   // For sorting the notes on shared entries, which are usually few.
   note_room: Room,
+  // How many lines of the answer a lane writes out at once.
+  page_lines: Int where it >= 1,
+}
+
+// With less, a batch would be too small to hold most families.
+const min_batching_bytes = 256 << 10
+
+// The most that the lanes hold between them, which is when they deal the entries and their
+// clusters. Each has a batch, a part of the notes, slots and a spool, and they share a sample.
+spec fn batching_peak_bytes(plan: Batching) -> Int {
+  batch = plan.batch_entries * 48
+  lane = batch + plan.note_room.part_bytes + plan.room.slot_bytes + plan.room.spool_bytes
+  plan.lane_count * lane + 8 * plan.room.max_samples()
+}
+
+// Returns none if the budget is too small for batches.
+pub fn batching(budget: Bytes, core_count: Int) -> Batching? {
+  require core_count >= 1
+  claim if result is some(chosen) { batching_peak_bytes(chosen) <= budget }
+
+  if budget < min_batching_bytes { return none }
+
+  lane_count = if budget < 16 << 20 { 4 } else { max_lanes }
+  lane_bytes = min(budget / lane_count, 1 << 30)
+  batch_entries = min(lane_bytes / 128, forest.max_entries)
+  spool_bytes = min(lane_bytes / 32, 1 << 17)
+  Batching {
+    lane_count: min(lane_count, core_count),
+    head_links: 4096,
+    span_bytes: 128 * batch_entries,
+    batch_entries,
+    room: Room { part_bytes: lane_bytes / 2, slot_bytes: lane_bytes / 2, spool_bytes },
+    note_room: Room { part_bytes: lane_bytes / 8, slot_bytes: lane_bytes / 8, spool_bytes },
+    page_lines: min(lane_bytes / 512, 4096),
+  }
 }

@@ -71,7 +71,8 @@ test "a chain that only halves in each round" {
 // Checks the whole answer, and returns the connecting links.
 fn check_batched(links: [Link], plan: TinyPlan, batching: Batching) -> List<(Link, Entry)> {
   io.save("in", fixtures.text_of(links))
-  source = Source(io.reader("in"), io.open("in"), batching.head_links)
+  file = io.open("in")
+  source = Source(file.reader(), file, batching.head_links)
   var entries = List<(Entry, Entry)>(), connecting = List<(Link, Entry)>()
   find_in_batches(
     source,

@@ -36,6 +36,7 @@ pub data TinyBatching {
   batch_entries: Int where 2 <= it <= 16,
   room: TinyRoom,
   note_room: TinyRoom,
+  page_lines: Int where 1 <= it <= 4,
 }
 
 pub fn TinyBatching.plan(self) -> Batching {
@@ -46,6 +47,7 @@ pub fn TinyBatching.plan(self) -> Batching {
     batch_entries: @batch_entries,
     room: @room.room(),
     note_room: @note_room.room(),
+    page_lines: @page_lines,
   }
 }
 

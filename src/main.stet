@@ -3,15 +3,18 @@
 // It exits with 1 if a line of the input isn't a link, and with 2 if the command line is wrong or a
 // file can't be used.
 import cli
+import cores
 import io
 import settings
 import sockets
 import tasks
+import ./batches { Source }
 import ./budget
 import ./clusters { Graph, Progress }
 import ./input { BadLine, LinkReader }
 import ./made_up
 import ./output { Totals }
+import ./records { Spool }
 import ./tapes { Workspace }
 import ./temporary { TempError }
 
@@ -109,42 +112,45 @@ fn cancel_on_signal<E>(work: fn() fails E) {
 fn find(options: Find) {
   to = options.out?.path()
   folder = options.temp?.path() else io.temp_folder()
-  workspace = Workspace { folder, plan: budget.plan(options.memory.bytes) }
 
   // The output is opened first, so that a mistake in its name doesn't waste a long run.
   io.save_or_print(to, add => {
-    var graph = Graph(workspace)
-    var links = LinkReader(open_input(options.file?.path(), to))
-    links.each(link => graph.add(link))
-    answer(graph, workspace, options.verbose, add)
+    file = open_input(options.file?.path(), to)
+    answer(file, folder, options.memory.bytes, options.verbose, add)
   })
 }
 
-// Refuses an input that the answer would replace, whether it's named or redirected.
-fn open_input(from: Path?, to: Path?) -> io.Reader {
+// Refuses an input that the answer would replace, whether it's named or redirected. Returns none
+// for a standard input that isn't a file.
+fn open_input(from: Path?, to: Path?) -> io.File? {
   if from is some(source) {
     if to is some(target) and io.is_same_file(source, target) { fail OutputIsInput {} }
-    return io.reader(source)
+    return io.open(source)
   }
 
-  file = io.open_stdin() else return io.stdin()
+  file = try io.open_stdin()
   if to is some(target)
       and io.stat(target) is some(existing)
       and existing.is_same_file(file.stat()) {
     fail OutputIsInput {}
   }
 
-  file.into_reader()
+  file
 }
 
 fn demo(options: Demo) {
+  folder = io.temp_folder()
+  text = temporary.create(folder)
+  var spool = Spool(text, 1 << 16)
+  made_up.each_link(
+    options.entries,
+    options.seed,
+    link => output.write_link(link, line => spool.add(line)),
+  )
+  _ = spool.finish()
+
   bytes = options.memory?.bytes else demo_budget(options.entries)
-  workspace = Workspace { folder: io.temp_folder(), plan: budget.plan(bytes) }
-  io.with_stdout(add => {
-    var graph = Graph(workspace)
-    made_up.each_link(options.entries, options.seed, link => graph.add(link))
-    answer(graph, workspace, verbose: true, add)
-  })
+  io.with_stdout(add => answer(text, folder, bytes, verbose: true, add))
 }
 
 // Has room for about a tenth of the links, so that a demo of any size has rounds to show.
@@ -158,10 +164,49 @@ fn make_up(options: MakeUp) {
   )
 }
 
-fn answer(take graph: Graph, workspace: Workspace, verbose: Bool, add: fn([u8]) fails io.Error) {
-  labels = graph.label_entries(progress => if verbose { io.print_error(describe(progress)) })
-  totals = output.write_answer(labels, workspace, add)
+// Reads standard input if there's no file.
+fn answer(
+  file: read io.File?,
+  folder: Path,
+  bytes: budget.Bytes,
+  verbose: Bool,
+  add: fn([u8]) fails io.Error,
+) {
+  workspace = Workspace { folder, plan: budget.plan(bytes) }
+  batching = budget.batching(bytes, cores.count())
+  reader = if file is some(opened) { opened.reader() } else { io.stdin() }
+  source = Source(reader, file, batching?.head_links else 0)
+
+  var totals = Totals {}
+  if batching is some(plan) and source.head.size == plan.head_links {
+    clusters.find_in_batches(
+      source,
+      workspace,
+      plan,
+      progress => report(progress, verbose),
+      (section, take bins) => {
+        line_count = output.write_section(section, bins, plan, add)
+        match section {
+          :entries => totals.entries = line_count
+          :links => totals.links = line_count
+        }
+      },
+    )
+  } else {
+    var graph = Graph(workspace)
+    source.each_link(link => graph.add(link))
+    totals = output.write_answer(
+      graph.label_entries(progress => report(progress, verbose)),
+      workspace,
+      add,
+    )
+  }
+
   if verbose { io.print_error(summarize(totals)) }
+}
+
+fn report(progress: Progress, verbose: Bool) {
+  if verbose { io.print_error(describe(progress)) }
 }
 
 fn describe(progress: Progress) -> Text {
@@ -175,7 +220,8 @@ fn describe(progress: Progress) -> Text {
 }
 
 fn summarize(totals: Totals) -> Text {
-  "{entries(totals.entries)} in {totals.clusters.with_noun("cluster")}, held together by {totals.links.with_noun("link")}"
+  cluster_count = totals.entries - totals.links
+  "{entries(totals.entries)} in {cluster_count.with_noun("cluster")}, held together by {totals.links.with_noun("link")}"
 }
 
 fn entries(number: Size) -> Text { number.with_noun("entry", "entries") }

@@ -73,11 +73,28 @@ test "agrees with the plain version, whatever the budget" (
 ) with scenarios {
   set_time_limit(120s)
   links = fixtures.links_between(pairs)
-  text = links.map(link => "{link.first} {link.second}\n").join("")
+  text = fixtures.text_of(links)
   with_tool(() => {
     outcome = run_command("find --memory {memory.size}", input: text)
     expect outcome.exit_code == 0 and outcome.stderr == ""
     check_output(links, outcome.stdout)
+  })
+}
+
+test "a long input is taken in batches, from a file or a pipe" with scenarios {
+  set_time_limit(120s)
+  var links = List<Link>()
+  made_up.each_link(3500, 1, link => links.push(link))
+  text = fixtures.text_of(links)
+  with_tool(() => {
+    write_file("in", text)
+    outcome = run_command("find in -v -m 256K")
+    expect outcome.stderr.starts_with("round 1: sorted the ends of ")
+    check_output(links, outcome.stdout)
+    expect run_command("find -v -m 256K", input: text) == outcome
+    expect run_command("demo -n 3500 -m 256K") == outcome
+    expect run_command("find in -m 256K -o out") == CommandResult {}
+    expect read_file("out") == outcome.stdout
   })
 }
 
@@ -152,6 +169,30 @@ test "whatever fails, the output file has the old answer or the whole new one" w
     write_file("in", seven_links)
     write_file("out", family_answer)
     check_all_or_nothing("find in -m 1K -o out")
+  })
+}
+
+// It has enough links to be taken in batches, and two spans at the least budget for that.
+const long_input = "{seven_links.repeat(600)}{"#".repeat(60_000)}\n{"#".repeat(9000)}\n9 2\n1 4\n"
+
+test "whatever fails on a long input, the output file has the old answer or the whole new one"
+    with scenarios {
+  set_time_limit(120s)
+  with_tool(() => {
+    write_file("in", long_input)
+    write_file("out", family_answer)
+    check_all_or_nothing("find in -m 256K -o out")
+  })
+}
+
+test "a disk that fails never gives a wrong answer for a long input" with scenarios {
+  set_time_limit(120s)
+  with_tool(() => {
+    write_file("in", long_input)
+    expected = run_command("find in -m 256K")
+    outcome = simulate(() => run_command("find in -m 256K"))
+    expect outcome == expected
+      or (outcome.exit_code != 0 and expected.stdout.starts_with(outcome.stdout))
   })
 }
 
