@@ -51,7 +51,8 @@ const three_lanes = Batching {
   batch_entries: 8,
   room,
   note_room: room,
-  page_lines: 1,
+  page_bytes: 100,
+  sync_bytes: 100,
 }
 
 test "a line that's too long is refused, even if it covers whole lanes" {

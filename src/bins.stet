@@ -21,7 +21,7 @@ const header_bytes = 8
 const max_slot_bytes = 4096
 
 // About this many records sort within a core's cache, so larger bins are only a last resort.
-const ideal_bin_records = 24_000
+const ideal_bin_records = 16_000
 
 // Where bins go, what they hold, and how much memory a lane may use for them.
 pub data Format { folder: Path, room: Room, layout: Layout }
@@ -68,6 +68,8 @@ pub fn Bins.new(format: Format, take ranges: Ranges, lane_count: Size) -> Bins {
 }
 
 pub fn Bins.count(self) -> Size { @ranges.count() }
+
+pub fn Bins.record_count(self) -> Size { @chains_by_lane.sum(chains => record_count(chains)) }
 
 pub fn Bins.bin_of(self, key: u64) -> Int { @ranges.find(key) }
 
@@ -124,23 +126,53 @@ pub fn Dealer.finish(take self) -> List<Chain> {
   take @chains
 }
 
-// Visits a bin's records in parts, which aren't sorted yet. No key is lower than one in an earlier
-// part. A key is only in several parts if it's too common for one, and then they have no other key,
-// and `is_common` is true.
-pub fn Bins.each_part<E>(self, bin: Int, visit: fn(take Part, Bool) fails E | TempError) {
-  var unread = @chains_by_lane.map(chains => chains[bin])
-  if record_count(unread) <= @format.capacity() {
-    if record_count(unread) > 0 { visit(@read_part(edit unread, @format.capacity()), false) }
-  } else if @ranges.has_one_key(bin) {
-    while record_count(unread) > 0 {
-      var part = @read_part(edit unread, max(@format.bin_records(), @block_records))
-      part.order.reverse()
-      visit(part, true)
+// How far some bins have been read.
+pub type Cursor {
+  bin: Int,
+  end: Int,
+  unread: List<Chain> = [],            // What's left of a bin that has one key, and doesn't fit.
+  finer: Box<(Bins, Cursor)>? = none,  // What any other bin that doesn't fit was dealt into.
+}
+
+// For the bins from `first` up to `end`.
+pub fn Cursor.new(first: Int, end: Int) -> Cursor { Cursor { bin: first, end } }
+
+// Returns the next records, which aren't sorted yet. No key is lower than one in an earlier part. A
+// key is only in several parts if it's too common for one, and then they have no other key.
+pub fn Bins.next_part(self, edit cursor: Cursor) -> Part? {
+  loop {
+    if edit cursor.finer is some(finer) {
+      if finer.value.0.next_part(edit finer.value.1) is some(part) { return part }
+      cursor.finer = none
     }
-  } else {
-    finer = @deal_again(unread)
-    for finer_bin in 0..finer.count() { finer.each_part(finer_bin, visit) }
+
+    if record_count(cursor.unread) > 0 {
+      var part = @read_part(edit cursor.unread, max(@format.bin_records(), @block_records))
+      part.order.reverse()
+      part.is_common = true
+      return part
+    }
+
+    if cursor.bin >= cursor.end { return none }
+    var chains = @chains_by_lane.map(lane => lane[cursor.bin])
+    is_one_key = @ranges.has_one_key(cursor.bin)
+    cursor.bin += 1
+    if record_count(chains) <= @format.capacity() {
+      if record_count(chains) > 0 { return @read_part(edit chains, @format.capacity()) }
+    } else if is_one_key {
+      cursor.unread = chains
+    } else {
+      finer = @deal_again(chains)
+      count = finer.count()
+      cursor.finer = Box.of((finer, Cursor(0, count)))
+    }
   }
+}
+
+pub fn Bins.next_sorted(self, edit cursor: Cursor) -> Part? {
+  var part = try @next_part(edit cursor)
+  part.sort()
+  part
 }
 
 fn record_count(chains: [Chain]) -> Int { chains.sum(chain => chain.count) }

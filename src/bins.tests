@@ -24,20 +24,17 @@ fn dealt(keys: [u64], sample: [u64], room: Room, lane_count: Int) -> Bins {
 }
 
 fn sorted_records(bins: Bins) -> List<(u64, u64)> {
-  var sorted = List<(u64, u64)>()
-  for bin in 0..bins.count() {
-    bins.each_part(bin, (take part, is_common) => {
-      expect 1 <= part.order.size <= bins.format.capacity()
-      part.sort()
-      found = part.order.map(offset => (part.field(offset, 0), part.field(offset, 1)))
-      if is_common {
-        expect found.all(record => record.0 == found[0].0)
-      } else {
-        expect sorted.last()?.0 != found[0].0
-      }
+  var sorted = List<(u64, u64)>(), cursor = Cursor(0, bins.count())
+  while bins.next_sorted(edit cursor) is some(part) {
+    expect 1 <= part.order.size <= bins.format.capacity()
+    found = part.order.map(offset => (part.field(offset, 0), part.field(offset, 1)))
+    if part.is_common {
+      expect found.all(record => record.0 == found[0].0)
+    } else {
+      expect sorted.last()?.0 != found[0].0
+    }
 
-      sorted.extend(found)
-    })
+    sorted.extend(found)
   }
 
   sorted

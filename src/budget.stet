@@ -98,8 +98,10 @@ pub data Batching {
   room: Room,
   // For sorting the notes on shared entries, which are usually few.
   note_room: Room,
-  // How many lines of the answer a lane writes out at once.
-  page_lines: Int where it >= 1,
+  // For the text that a lane has ready.
+  page_bytes: Size,
+  // How much of the answer is written between one sync and the next.
+  sync_bytes: Int where it >= 1,
 }
 
 // With less, a batch would be too small to hold most families.
@@ -131,6 +133,7 @@ pub fn batching(budget: Bytes, core_count: Int) -> Batching? {
     batch_entries,
     room: Room { part_bytes: lane_bytes / 2, slot_bytes: lane_bytes / 2, spool_bytes },
     note_room: Room { part_bytes: lane_bytes / 8, slot_bytes: lane_bytes / 8, spool_bytes },
-    page_lines: min(lane_bytes / 512, 4096),
+    page_bytes: min(lane_bytes * 3 / 8, 1 << 20),
+    sync_bytes: min(2 * lane_bytes, 4 << 20),
   }
 }

@@ -18,8 +18,35 @@ pub type Progress =
   | finishing(links: Size)
   | unwound(round: Size, entries: Size)
 
-// Finds the clusters of a long input, and lists each section of the answer in turn.
-pub fn find_in_batches<E>(
+// An answer is listed whole from a label for each entry, or else a section at a time.
+pub type Listing = labels(Tape, Workspace) | section(Section, Bins, Batching)
+
+// Only a long input is taken in batches, and only if the budget has a plan for that.
+pub fn find<E>(
+  file: read io.File?,
+  take reader: io.Reader,
+  workspace: Workspace,
+  batching: Batching?,
+  report: fn(Progress),
+  list: fn(take Listing) fails E | BadLine | TempError | io.Error,
+) {
+  source = Source(reader, file, batching?.head_links else 0)
+  if batching is some(plan) and source.head.size == plan.head_links {
+    return find_in_batches(
+      source,
+      workspace,
+      plan,
+      report,
+      (section, take bins) => list(:section(section, bins, plan)),
+    )
+  }
+
+  var graph = Graph(workspace)
+  source.each_link(link => graph.add(link))
+  list(:labels(graph.label_entries(report), workspace))
+}
+
+fn find_in_batches<E>(
   take source: Source,
   workspace: Workspace,
   plan: Batching,

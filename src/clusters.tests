@@ -1,4 +1,5 @@
 import system { FakeDisk }
+import ./bins { Cursor }
 import ./fixtures { Person, TinyBatching, TinyPlan }
 import ./made_up
 import ./plain
@@ -80,18 +81,15 @@ fn check_batched(links: [Link], plan: TinyPlan, batching: Batching) -> List<(Lin
     batching,
     _ => {},
     (section, take bins) => {
-      for bin in 0..bins.count() {
-        bins.each_part(bin, (take part, _) => {
-          part.sort()
-          for offset in part.order {
-            (key, value) = (part.field(offset, 0), part.field(offset, 1))
-            if section is :entries {
-              entries.push((key, value))
-            } else {
-              connecting.push((Link { first: value, second: part.field(offset, 2) }, key))
-            }
+      var cursor = Cursor(0, bins.count())
+      while bins.next_sorted(edit cursor) is some(part) {
+        for offset in part.order {
+          (key, value) = (part.field(offset, 0), part.field(offset, 1))
+          match section {
+            :entries => entries.push((key, value))
+            :links => connecting.push((Link { first: value, second: part.field(offset, 2) }, key))
           }
-        })
+        }
       }
     },
   )

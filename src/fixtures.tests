@@ -36,7 +36,8 @@ pub data TinyBatching {
   batch_entries: Int where 2 <= it <= 16,
   room: TinyRoom,
   note_room: TinyRoom,
-  page_lines: Int where 1 <= it <= 4,
+  page_bytes: Int where 0 <= it <= 300,
+  sync_bytes: Int where 1 <= it <= 300,
 }
 
 pub fn TinyBatching.plan(self) -> Batching {
@@ -47,7 +48,8 @@ pub fn TinyBatching.plan(self) -> Batching {
     batch_entries: @batch_entries,
     room: @room.room(),
     note_room: @note_room.room(),
-    page_lines: @page_lines,
+    page_bytes: @page_bytes,
+    sync_bytes: @sync_bytes,
   }
 }
 

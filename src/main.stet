@@ -4,16 +4,18 @@
 // file can't be used.
 import cli
 import cores
+import file_changes
+import file_details
 import io
 import settings
 import sockets
 import tasks
-import ./batches { Source }
 import ./budget
-import ./clusters { Graph, Progress }
+import ./clusters { Listing, Progress }
 import ./input { BadLine, LinkReader }
 import ./made_up
 import ./output { Totals }
+import ./pages
 import ./records { Spool }
 import ./tapes { Workspace }
 import ./temporary { TempError }
@@ -110,14 +112,32 @@ fn cancel_on_signal<E>(work: fn() fails E) {
 }
 
 fn find(options: Find) {
-  to = options.out?.path()
+  (from, to) = (options.file?.path(), options.out?.path())
   folder = options.temp?.path() else io.temp_folder()
+  job = Job { folder, bytes: options.memory.bytes, verbose: options.verbose }
+  var totals = Totals {}
 
   // The output is opened first, so that a mistake in its name doesn't waste a long run.
-  io.save_or_print(to, add => {
-    file = open_input(options.file?.path(), to)
-    answer(file, folder, options.memory.bytes, options.verbose, add)
-  })
+  if to is some(target) and is_ordinary_file(target) {
+    file_changes.save_by_writer(target, (edit out) => {
+      file = open_input(from, to)
+      answer(file, job, (take listing) => output.save(listing, edit totals, edit out))
+    })
+  } else {
+    io.save_or_print(to, add => {
+      file = open_input(from, to)
+      answer(file, job, (take listing) => output.write(listing, edit totals, add))
+    })
+  }
+
+  if options.verbose { io.print_error(summarize(totals)) }
+}
+
+// Whether the path is a regular file or a free name, which all cores can help to save. Any other,
+// such as a link, a pipe or /dev/stdout, is left to the rules of `io.save_or_print`.
+fn is_ordinary_file(path: Path) -> Bool {
+  found = file_details.metadata(path, follow: false) catch _ { return false }
+  (found?.kind else :file) is :file and not path.display().starts_with("/dev/")
 }
 
 // Refuses an input that the answer would replace, whether it's named or redirected. Returns none
@@ -145,12 +165,18 @@ fn demo(options: Demo) {
   made_up.each_link(
     options.entries,
     options.seed,
-    link => output.write_link(link, line => spool.add(line)),
+    link => pages.write_link(link, line => spool.add(line)),
   )
   _ = spool.finish()
 
   bytes = options.memory?.bytes else demo_budget(options.entries)
-  io.with_stdout(add => answer(text, folder, bytes, verbose: true, add))
+  job = Job { folder, bytes, verbose: true }
+  var totals = Totals {}
+  io.with_stdout(add => {
+    answer(text, job, (take listing) => output.write(listing, edit totals, add))
+  })
+
+  io.print_error(summarize(totals))
 }
 
 // Has room for about a tenth of the links, so that a demo of any size has rounds to show.
@@ -160,53 +186,25 @@ fn demo_budget(entry_count: Size) -> budget.Bytes {
 
 fn make_up(options: MakeUp) {
   io.with_stdout(
-    add => made_up.each_link(options.entries, options.seed, link => output.write_link(link, add))
+    add => made_up.each_link(options.entries, options.seed, link => pages.write_link(link, add))
   )
 }
 
+type Job { folder: Path, bytes: budget.Bytes, verbose: Bool }
+
 // Reads standard input if there's no file.
-fn answer(
-  file: read io.File?,
-  folder: Path,
-  bytes: budget.Bytes,
-  verbose: Bool,
-  add: fn([u8]) fails io.Error,
-) {
-  workspace = Workspace { folder, plan: budget.plan(bytes) }
-  batching = budget.batching(bytes, cores.count())
+fn answer(file: read io.File?, job: Job, list: fn(take Listing) fails io.Error | TempError) {
   reader = if file is some(opened) { opened.reader() } else { io.stdin() }
-  source = Source(reader, file, batching?.head_links else 0)
-
-  var totals = Totals {}
-  if batching is some(plan) and source.head.size == plan.head_links {
-    clusters.find_in_batches(
-      source,
-      workspace,
-      plan,
-      progress => report(progress, verbose),
-      (section, take bins) => {
-        line_count = output.write_section(section, bins, plan, add)
-        match section {
-          :entries => totals.entries = line_count
-          :links => totals.links = line_count
-        }
-      },
-    )
-  } else {
-    var graph = Graph(workspace)
-    source.each_link(link => graph.add(link))
-    totals = output.write_answer(
-      graph.label_entries(progress => report(progress, verbose)),
-      workspace,
-      add,
-    )
-  }
-
-  if verbose { io.print_error(summarize(totals)) }
-}
-
-fn report(progress: Progress, verbose: Bool) {
-  if verbose { io.print_error(describe(progress)) }
+  workspace = Workspace { folder: job.folder, plan: budget.plan(job.bytes) }
+  batching = budget.batching(job.bytes, cores.count())
+  clusters.find(
+    file,
+    reader,
+    workspace,
+    batching,
+    progress => if job.verbose { io.print_error(describe(progress)) },
+    list,
+  )
 }
 
 fn describe(progress: Progress) -> Text {

@@ -8,8 +8,8 @@ pub const sorting_bytes = 16
 const max_insertion_count = 24
 
 // The records stay where they were read. `order` has their offsets in `bytes`, and is what's
-// sorted.
-pub data Part { layout: Layout, bytes: List<u8>, order: List<u32> }
+// sorted. `is_common` says that they all have one key, which other parts have too.
+pub data Part { layout: Layout, bytes: List<u8>, order: List<u32>, is_common: Bool = false }
 
 pub inline fn Part.field(self, offset: u32, field: Int) -> u64 {
   @layout.load(@bytes, offset, field)

@@ -6,7 +6,7 @@
 // its cluster's name.
 import io
 import ./batches { Batches, ForestReader }
-import ./bins { Bins, Format }
+import ./bins { Bins, Cursor, Format }
 import ./budget { Batching }
 import ./forest { Forest }
 import ./lanes
@@ -34,12 +34,12 @@ pub fn find_shared(batches: Batches, folder: Path, plan: Batching) -> (Shared, B
     Bins(format, even_ranges(position_count, format.bin_count(position_count)), lane_count)
   results = lanes.map(lane_count, lane => {
     var dealer = notes.dealer(lane), spool = Spool(files[lane], plan.room.spool_bytes)
-    for bin in by_entry.count() * lane / lane_count..by_entry.count() * (lane + 1) / lane_count {
-      each_shared(by_entry, bin, note => {
-        dealer.push(note)
-        spool.push(layout, note)
-      })
-    }
+    (first, end) =
+      (by_entry.count() * lane / lane_count, by_entry.count() * (lane + 1) / lane_count)
+    each_shared(by_entry, Cursor(first, end), note => {
+      dealer.push(note)
+      spool.push(layout, note)
+    })
 
     (dealer.finish(), spool.finish())
   })
@@ -70,22 +70,24 @@ fn even_ranges(position_count: Size, count: Size) -> Ranges {
   Ranges.ending_at(List.filled_by(count - 1, i => u64(2 * step * (i + 1) - 1)))
 }
 
-// Visits the notes for one bin's entries, in order.
-fn each_shared<E>(by_entry: Bins, bin: Int, visit: fn([u64; 2]) fails E | TempError) {
+// Visits the notes for some bins' entries, in order.
+fn each_shared<E>(by_entry: Bins, take cursor: Cursor, visit: fn([u64; 2]) fails E | TempError) {
   var latest: Entry? = none
-  by_entry.each_part(bin, (take part, is_common) => {
-    if not is_common { drop_most_singles(edit part) }
+  while by_entry.next_part(edit cursor) is some(found) {
+    var part = found
+    if not part.is_common { drop_most_singles(edit part) }
     part.sort()
     for i, offset in part.order {
       entry = part.field(offset, 0)
       is_repeat = latest == entry
-      if is_repeat or is_common or part.order.get(i + 1).map(next => part.field(next, 0)) == entry {
+      is_repeated = part.order.get(i + 1).map(next => part.field(next, 0)) == entry
+      if is_repeat or is_repeated or part.is_common {
         visit([2 * part.field(offset, 1) + u64(Int(is_repeat)), entry])
       }
 
       latest = entry
     }
-  })
+  }
 }
 
 // An entry whose hash no other record has isn't shared. That's usually nearly all of them, and it's
@@ -159,24 +161,22 @@ pub fn each_batch<E>(
   var reader = batches.reader(lane)
   var batch = next_batch(edit reader) else return
   (start, end) = (batch.start, batches.first_position(lane + 1))
-  for bin in notes.bin_of(u64(2 * start))..=notes.bin_of(u64(2 * end - 1)) {
-    notes.each_part(bin, (take part, _) => {
-      part.sort()
-      for offset in part.order {
-        key = Int(part.field(offset, 0))
-        if not (start <= key / 2 < end) { continue }
-        while key / 2 >= batch.start + batch.forest.count {
-          visit(batch)
-          batch = next_batch(edit reader) else panic("a lane's positions are all in its forests")
-        }
-
-        batch.notes.push(Note {
-          place: u16(key / 2 - batch.start),
-          role: if key % 2 == 0 { :first } else { :repeat },
-          name: part.field(offset, 1),
-        })
+  var cursor = Cursor(notes.bin_of(u64(2 * start)), notes.bin_of(u64(2 * end - 1)) + 1)
+  while notes.next_sorted(edit cursor) is some(part) {
+    for offset in part.order {
+      key = Int(part.field(offset, 0))
+      if not (start <= key / 2 < end) { continue }
+      while key / 2 >= batch.start + batch.forest.count {
+        visit(batch)
+        batch = next_batch(edit reader) else panic("a lane's positions are all in its forests")
       }
-    })
+
+      batch.notes.push(Note {
+        place: u16(key / 2 - batch.start),
+        role: if key % 2 == 0 { :first } else { :repeat },
+        name: part.field(offset, 1),
+      })
+    }
   }
 
   loop {

@@ -1,0 +1,96 @@
+// Saves the lines for some bins from all lanes at once, and still in order.
+//
+// A lane takes the cursor to read a part, which gives that part its turn. It sorts the part and
+// makes the text by itself, and then takes the writer when the turn comes. So the text never leaves
+// the cache of the core that made it, and each lane holds one part at most.
+import file_changes { Writer }
+import io
+import tasks
+import ./bins { Bins, Cursor }
+import ./budget { Batching }
+import ./first_round { Section }
+import ./lanes
+import ./pages { Page }
+
+// The cursor and the writer are none while a lane has them.
+type Batons { cursor: Cursor?, parts_read: Size = 0, writer: Writer?, parts_written: Size = 0 }
+
+locked port Relay = Batons { take_cursor, return_cursor, take_writer, return_writer, finish }
+
+const returned = tasks.Notify.new()
+
+fn Batons.take_cursor(edit self) -> Cursor? { @cursor.take() }
+
+// Returns the turn of the part that was read with it.
+fn Batons.return_cursor(edit self, take cursor: Cursor) -> Size {
+  turn = @parts_read
+  @cursor = cursor
+  @parts_read += 1
+  returned.wake_all()
+  turn
+}
+
+fn Batons.take_writer(edit self, turn: Size) -> Writer? {
+  if turn == @parts_written { @writer.take() } else { none }
+}
+
+fn Batons.return_writer(edit self, take writer: Writer) {
+  @writer = writer
+  @parts_written += 1
+  returned.wake_all()
+}
+
+fn Batons.finish(edit self) -> Writer? { @writer.take() }
+
+// If it fails, the writer is lost.
+pub fn save_section(section: Section, bins: Bins, plan: Batching, edit out: Writer) {
+  canceled = io.Error { path: out.name, reason: :canceled }
+  with Relay = Batons { cursor: Cursor(0, bins.count()), writer: out.take() } {
+    _ = lanes.map(plan.lane_count, _ => run_lane(section, bins, plan, canceled))
+    out = Relay.finish() else panic("every lane has returned the writer")
+  }
+}
+
+fn run_lane(section: Section, bins: Bins, plan: Batching, canceled: io.Error) {
+  var page = Page(plan.page_bytes)
+  loop {
+    var cursor = wait_for(() => Relay.take_cursor()) else fail canceled
+    next = bins.next_part(edit cursor)
+    turn = Relay.return_cursor(cursor)
+    var part = next else return
+    part.sort()
+    on_page = page.fill(section, part, part.order)
+
+    var writer = wait_for(() => Relay.take_writer(turn)) else fail canceled
+    start = writer.position()
+    page.write_with(section, part, part.order[on_page..], text => writer.add(text))
+    if writer.position() / plan.sync_bytes > start / plan.sync_bytes { start_sync(edit writer) }
+    Relay.return_writer(writer)
+  }
+}
+
+// Returns none if the lane is canceled, as it is when another fails.
+fn wait_for<T: Owned>(pick: nonblocking fn() -> T?) -> T? {
+  match take returned.wait_for_item(pick) {
+    :ok(baton) => baton
+    else => none
+  }
+}
+
+// Has the disk start on what's been written, which would otherwise all be left for the sync that
+// ends the save. Only the wait is canceled. The sync goes on, and the next one says how it ended.
+fn start_sync(edit writer: Writer) {
+  (failure, _) = tasks.race(() => try_sync(edit writer), () => tasks.sleep(0s))
+  if failure is some(e) and e.reason is not :canceled { fail e }
+}
+
+fn try_sync(edit writer: Writer) -> io.Error? {
+  writer.sync() catch e { return e }
+  none
+}
+
+// Call it after the last section, or the save's own sync might only wait for one that began before
+// the last write.
+pub fn await_sync(plan: Batching, edit out: Writer) {
+  if out.position() >= plan.sync_bytes { out.sync() }
+}
