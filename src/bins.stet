@@ -240,10 +240,9 @@ fn Bins.each_block<E>(self, chains: [Chain], visit: fn(Part) fails E | TempError
 }
 
 inline fn Dealer.push_copy(edit self, part: Part, offset: u32) {
-  key = part.field(offset, 0)
   match part.layout.fields {
-    2 => @push([key, part.field(offset, 1)])
-    3 => @push([key, part.field(offset, 1), part.field(offset, 2)])
+    2 => @push(part.record<2>(offset))
+    3 => @push(part.record<3>(offset))
     else => panic("bins have two or three fields")
   }
 }

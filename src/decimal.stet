@@ -1,5 +1,7 @@
 // Converts decimal numbers eight digits at a time, as the bytes of one word.
 
+import hint
+
 // The bytes from `at` have to be `size` digits. It may look at what follows them.
 pub inline fn parse(text: [u8], at: Size, size: Int) -> u64 {
   require 1 <= size <= 16, at + max(size, 8) <= text.size
@@ -30,43 +32,40 @@ pub inline fn write(edit text: [u8], at: Size, number: u64) -> Size {
   require at + max_digits <= text.size
   claim at < result <= at + max_digits
 
-  if number < word_limit { return write_short(edit text, at, number) }
+  if number < word_limit { return write_short(edit text, at, u32(number)) }
 
-  (upper, lowest) = (number / word_limit, number % word_limit)
+  upper = number / word_limit
+  lowest = u32(number - upper * word_limit)
   if upper < word_limit {
-    end = write_short(edit text, at, upper)
-    text.store_le64(end, eight_digits(lowest) | zeros)
+    end = write_short(edit text, at, u32(upper))
+    text.store_le64(end, eight_digits(lowest))
     return end + 8
   }
 
-  end = write_short(edit text, at, upper / word_limit)
-  text.store_le64(end, eight_digits(upper % word_limit) | zeros)
-  text.store_le64(end + 8, eight_digits(lowest) | zeros)
+  hint.cold_path()
+  end = write_short(edit text, at, u32(upper / word_limit))
+  text.store_le64(end, eight_digits(u32(upper % word_limit)))
+  text.store_le64(end + 8, eight_digits(lowest))
   end + 16
 }
 
 // The lowest number whose digits don't fit in a word.
 const word_limit = 100_000_000
 
-const zeros: u64 = 0x3030_3030_3030_3030
-
-inline fn write_short(edit text: [u8], at: Size, number: u64) -> Size {
+inline fn write_short(edit text: [u8], at: Size, number: u32) -> Size {
   require at + 8 <= text.size, number < word_limit
 
+  // Only a zero has none of its low four bits set. The last digit stays, even if it's one.
   digits = eight_digits(number)
-  padding = min(digits.trailing_zeros(), 56) / 8  // The last digit stays, even if it's a zero.
-  text.store_le64(at, (digits | zeros) >> (8 * padding))
-  at + 8 - padding
+  padding_bits = ((digits & 0x0f0f_0f0f_0f0f_0f0f) | (1 << 56)).trailing_zeros() & 56
+  text.store_le64(at, digits >> padding_bits)
+  at + 8 - padding_bits / 8
 }
 
-// Returns a digit in each byte, with the highest in the lowest. Each step halves every group of
-// digits at once, and divides by multiplying and shifting.
-inline fn eight_digits(number: u64) -> u64 {
+inline fn eight_digits(number: u32) -> u64 {
   require number < word_limit
 
-  fours = (number / 10_000) | ((number % 10_000) << 32)
-  hundreds = ((fours * 10_486) >> 20) & 0x0000_007f_0000_007f
-  pairs = hundreds | ((fours - 100 * hundreds) << 16)
-  tens = ((pairs * 103) >> 10) & 0x000f_000f_000f_000f
-  tens | ((pairs - 10 * tens) << 8)
+  u64(four_digits[number / 10_000]) | (u64(four_digits[number % 10_000]) << 32)
 }
+
+const four_digits: List<u32> = List.filled_by(10_000, n => n.zero_pad(4).bytes.load_le32(0))

@@ -158,7 +158,7 @@ fn Forest.blank(count: Size, width: Width) -> Forest {
 inline fn Forest.stride(self) -> Size { 4 + @width }
 
 pub inline fn Forest.entry(self, place: Int) -> Entry {
-  Layout { fields: 1, width: @width }.load(@bytes, place * @stride() + 4, 0)
+  Layout { fields: 1, width: @width }.load<1>(@bytes, place * @stride() + 4)[0]
 }
 
 pub inline fn Forest.root(self, place: Int) -> Int { @bytes.load_le16(place * @stride() + 2) }

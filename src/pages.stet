@@ -23,16 +23,43 @@ pub fn Page.turn<E>(edit self, add: fn([u8]) fails E) {
 
 // Adds a line for each of these records of a part, while they fit. Returns how many did.
 pub fn Page.fill(edit self, section: Section, part: Part, offsets: [u32]) -> Size {
-  for i, offset in offsets {
-    if @is_full() { return i }
-    (key, value) = (part.field(offset, 0), part.field(offset, 1))
-    match section {
-      :entries => @add_entry(key, value)
-      :links => @add_link(Link { first: value, second: part.field(offset, 2) }, key)
+  match section {
+    :entries => fill_with<2>(edit @bytes, edit @size, part, offsets, (edit line, record) => {
+      (start_entry(edit line, record[0]), record[1])
+    })
+    :links => fill_with<3>(edit @bytes, edit @size, part, offsets, (edit line, record) => {
+      (start_link(edit line, Link { first: record[1], second: record[2] }), record[0])
+    })
+  }
+}
+
+// `start_line` returns where it ended, and the line's cluster. That's often the same as the line
+// before's, and then the rest of the line is copied.
+inline fn fill_with<n>(
+  edit text: [u8],
+  edit size: Size,
+  part: Part,
+  offsets: [u32],
+  start_line: fn(edit [u8], [u64; n]) -> (Size, Entry),
+) -> Size {
+  var at = size, count: Size = 0
+  var latest: Entry = 0, ending_start = 0, ending_size = 0
+  while count < offsets.size and at + max_line_bytes <= text.size {
+    edit line = text[at..at + max_line_bytes]
+    (middle, cluster) = start_line(edit line, part.record<n>(offsets[count]))
+    if cluster == latest and count > 0 {
+      text.copy32(ending_start, at + middle)
+    } else {
+      ending_size = end_line(edit line, middle, cluster) - middle
+      (latest, ending_start) = (cluster, at + middle)
     }
+
+    at += middle + ending_size
+    count += 1
   }
 
-  offsets.size
+  size = at
+  count
 }
 
 // Writes what's on the page, and then the lines for these records.
@@ -53,15 +80,13 @@ pub fn Page.write_with<E>(
 
 pub inline fn Page.add_entry(edit self, entry: Entry, cluster: Entry) {
   edit line = @bytes[@size..@size + max_line_bytes]
-  line[..6].copy_from("entry ")
-  end = decimal.write(edit line, 6, entry)
+  end = start_entry(edit line, entry)
   @size += end_line(edit line, end, cluster)
 }
 
 pub inline fn Page.add_link(edit self, link: Link, cluster: Entry) {
   edit line = @bytes[@size..@size + max_line_bytes]
-  line[..5].copy_from("link ")
-  end = put_link(edit line, 5, link)
+  end = start_link(edit line, link)
   @size += end_line(edit line, end, cluster)
 }
 
@@ -73,7 +98,17 @@ pub fn write_link<E>(link: Link, add: fn([u8]) fails E) {
   add(line[..end + 1])
 }
 
-// These two write at `at`, and return where they ended.
+// These write a piece of a line, and return where they ended.
+inline fn start_entry(edit line: [u8], entry: Entry) -> Size {
+  line[..8].copy_from("entry   ")  // A whole word is the quickest to write.
+  decimal.write(edit line, 6, entry)
+}
+
+inline fn start_link(edit line: [u8], link: Link) -> Size {
+  line[..8].copy_from("link    ")
+  put_link(edit line, 5, link)
+}
+
 inline fn put_link(edit line: [u8], at: Size, link: Link) -> Size {
   gap = decimal.write(edit line, at, link.first)
   line[gap] = ' '

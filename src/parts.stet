@@ -12,8 +12,10 @@ const max_insertion_count = 24
 pub data Part { layout: Layout, bytes: List<u8>, order: List<u32>, is_common: Bool = false }
 
 pub inline fn Part.field(self, offset: u32, field: Int) -> u64 {
-  @layout.load(@bytes, offset, field)
+  @bytes.load_le64(offset + field * @layout.width) & @layout.mask()
 }
+
+pub inline fn Part.record<n>(self, offset: u32) -> [u64; n] { @layout.load<n>(@bytes, offset) }
 
 // Records with the same key stay in order.
 pub fn Part.sort(edit self) {

@@ -5,8 +5,9 @@ import ./temporary { TempError }
 pub type Width = Int where 1 <= it <= 8
 pub type FieldCount = Int where 1 <= it <= 4
 
-// Numbers are moved 8 bytes at a time, so the last one may reach this far past its record.
-pub const padding = 7
+// A record is moved as whole words after one check of its bounds, so this much has to follow the
+// last.
+pub const padding = 4 * 7
 
 pub fn width_of(highest: u64) -> Width { max(highest.bit_width().ceil_div(8), 1) }
 
@@ -19,11 +20,16 @@ pub inline fn Layout.size(self) -> Size { @fields * @width }
 pub inline fn Layout.store<n>(self, edit bytes: [u8], at: Size, fields: [u64; n]) {
   require n == @fields
 
-  for i in 0..n { bytes.store_le64(at + i * @width, fields[i]) }
+  edit words = bytes[at..at + 8 * n]
+  for i in 0..n { words.store_le64(i * @width, fields[i]) }
 }
 
-pub inline fn Layout.load(self, bytes: [u8], at: Size, field: Int) -> u64 {
-  bytes.load_le64(at + field * @width) & @mask()
+// Returns a record's first fields.
+pub inline fn Layout.load<n>(self, bytes: [u8], at: Size) -> [u64; n] {
+  words = bytes[at..at + 8 * n]
+  var fields = [u64(0); n]
+  for i in 0..n { fields[i] = words.load_le64(i * @width) & @mask() }
+  fields
 }
 
 // The bits of a word that one field takes.
@@ -81,13 +87,10 @@ pub inline fn each_record<n, E>(
   visit: fn([u64; n]) fails E | TempError,
 ) {
   step = max(buffer_bytes / layout.size(), 1) * layout.size()
-  var buffer = List.filled(min(step, size) + padding, u8(0)), fields = [u64(0); n]
+  var buffer = List.filled(min(step, size) + padding, u8(0))
   for offset in 0..size by step {
     filled = min(step, size - offset)
     temporary.read(file, offset, edit buffer[..filled])
-    for at in 0..filled by layout.size() {
-      for i in 0..n { fields[i] = layout.load(buffer, at, i) }
-      visit(fields)
-    }
+    for at in 0..filled by layout.size() { visit(layout.load<n>(buffer, at)) }
   }
 }
