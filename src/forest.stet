@@ -2,113 +2,182 @@
 //
 // Each entry of the batch has a place, in the order that they first appeared. Every entry but a
 // tree's lowest, which is its root, is attached to a neighbor by one input link.
+import hint
 import io
 import ./records { Layout, Spool, Width, padding }
 import ./rows { Entry, Link }
 import ./temporary
 
-// A place has to fit in 15 bits, and so does the size of a tree.
+// A place has to fit in 15 bits.
 pub const max_entries = (1 << 15) - 1
 
 pub type Capacity = Int where 2 <= it <= max_entries
-
-// The most that a Builder holds for each entry, in its table, its lists and the finished forest.
-pub const building_bytes = 16 + 16 + 12
 
 // Twice the place of an entry's parent, plus one if their link has the child first. A root is its
 // own parent.
 type Attachment = u16
 
+// No place is this high, so it marks an empty slot of the table.
+const no_place: u16 = 0xffff
+
+// Links are added this many at a time.
+const group_size = 128
+
 pub type Builder {
   seed: u64,
-  shift: Int where 0 <= it < 64,
-  table: List<u16>,  // A hash table of places plus one, which is at most a quarter full.
+  table: List<u16>,  // A hash table of places, which is at most a quarter full.
   pub readonly count: Size = 0,
   entries: List<Entry>,
-  attachments: List<Attachment>,
-  leaders: List<u16>,  // A union-find, whose leaders are the trees' present roots.
-  sizes: List<u16>,
+  attachments: List<Attachment>,  // It has a spare at the end, for writes that aren't wanted.
+  leaders: List<u16>,             // A union-find, whose leaders are the trees' present tops.
 }
 
 // The seed keeps an input from being made to collide in the table. It has no effect on the forest.
 pub fn Builder.new(capacity: Capacity, seed: u64) -> Builder {
-  bits = u64(4 * capacity - 1).bit_width()
   Builder {
     seed,
-    shift: 64 - bits,
-    table: List.filled(1 << bits, 0),
+    table: List.filled(1 << u64(4 * capacity - 1).bit_width(), no_place),
     entries: List.filled(capacity, 0),
-    attachments: List.filled_by(capacity, place => u16(2 * place)),
-    leaders: List.filled_by(capacity, place => u16(place)),
-    sizes: List.filled(capacity, 1),
+    attachments: List.filled_by(capacity + 1, place => u16(2 * place)),
+    leaders: List.filled(capacity, 0),
   }
 }
 
 // How many more links are sure to fit.
 pub fn Builder.room(self) -> Int { (@entries.size - @count) / 2 }
 
+// Each step is a loop of its own, and none branches on what's hard to predict: whether an entry is
+// new, and so whether a link closes a loop.
 pub fn Builder.add(edit self, links: [Link]) {
   require links.size <= @room()
 
-  // Apart, the lookups overlap, and don't wait on the joins' unpredictable branches.
-  var places = [(u16(0), u16(0)); 64]
-  for group in links.chunks(places.size) {
-    for i, link in group { places[i] = (@place_of(link.first), @place_of(link.second)) }
-    for (first, second) in places[..group.size] { @join(first, second) }
+  var pairs = [(u16(0), u16(0)); group_size]
+  for group in links.chunks(group_size) {
+    known = @count
+    @count = find_places(group, edit pairs, edit @table, edit @entries, known, @seed)
+    left = attach_new_entries(edit pairs[..group.size], edit @attachments, known)
+    inherit_leaders(edit @leaders[..@count], @attachments[..@count], known)
+    for (first, second) in pairs[..left] { join(edit @attachments, edit @leaders, first, second) }
   }
 }
 
-// Gives a new entry the next place. Nothing branches on whether it's new, which is hard to predict.
-inline fn Builder.place_of(edit self, entry: Entry) -> u16 {
-  mixed = (entry ^ @seed) *% 0x9e37_79b9_7f4a_7c15
-  var slot = Int(((mixed ^ (mixed >> 32)) *% 0xd6e8_feb8_6659_fd93) >> @shift)
-  @entries[@count] = entry
+// Finds the places of each link's entries, and gives a new entry the next. Returns the new count.
+simd fn find_places(
+  links: [Link],
+  edit pairs: [(u16, u16); group_size],
+  edit table: [u16],
+  edit entries: [Entry],
+  known: Size,
+  seed: u64,
+) -> Size {
+  require links.size <= group_size, table.size >= 2
+
+  var count = u16(known)
+  shift = 65 - u64(table.size).bit_width()
+  for i, link in links {
+    pairs[i].0 = place_of(link.first, edit table, edit entries, edit count, seed, shift)
+    pairs[i].1 = place_of(link.second, edit table, edit entries, edit count, seed, shift)
+  }
+
+  count
+}
+
+inline fn place_of(
+  entry: Entry,
+  edit table: [u16],
+  edit entries: [Entry],
+  edit count: u16,
+  seed: u64,
+  shift: Int,
+) -> u16 {
+  var slot = Int(((entry ^ seed) *% 0x9e37_79b9_7f4a_7c15) >> shift)
+  entries[count] = entry
   loop {
-    found = Int(@table[slot])
-    is_new = Int(found == 0)
-    place = found + is_new * (@count + 1) - 1
-    if @entries[place] == entry {
-      @table[slot] = u16(place + 1)
-      @count += is_new
-      return u16(place)
+    place = min(table[slot], count)
+    if entries[place] == entry {
+      table[slot] = place
+      count += u16(Int(place == count))
+      return place
     }
 
-    slot = (slot + 1) & (@table.size - 1)
+    hint.cold_path()
+    slot = (slot + 1) & (table.size - 1)
   }
 }
 
-// Hangs the smaller tree from the larger, unless they're the same.
-inline fn Builder.join(edit self, first: u16, second: u16) {
-  (one, other) = (@leader_of(first), @leader_of(second))
+// A link with a new entry can't close a loop, so that entry attaches to the other. Moves the other
+// links to the front, and returns how many they are.
+simd fn attach_new_entries(
+  edit pairs: [(u16, u16)],
+  edit attachments: [Attachment],
+  known: Size,
+) -> Size {
+  var next_new = known, left: Size = 0
+  spare = attachments.size - 1
+  for i in 0..pairs.size {
+    (first, second) = pairs[i]
+    child = Int(max(first, second))
+    is_new = Int(child >= next_new)
+    attachments[spare + is_new * (child - spare)] =
+      2 * min(first, second) + u16(Int(first > second))
+    next_new = max(next_new, child + 1)
+    pairs[left] = (first, second)
+    left += 1 - is_new
+  }
+
+  left
+}
+
+fn inherit_leaders(edit leaders: [u16], attachments: [Attachment], known: Size) {
+  require attachments.size == leaders.size
+
+  for place in known..leaders.size {
+    leaders[place] = u16(place)
+    leaders[place] = leaders[attachments[place] / 2]
+  }
+}
+
+inline fn join(edit attachments: [Attachment], edit leaders: [u16], first: u16, second: u16) {
+  if leaders[first] != leaders[second] { join_trees(edit attachments, edit leaders, first, second) }
+}
+
+// Hangs one tree from the other, unless they're the same. It's the one whose entry is nearer its
+// top, so the work is never more than the size of the smaller.
+fn join_trees(edit attachments: [Attachment], edit leaders: [u16], first: u16, second: u16) {
+  (one, other) = (leader_of(edit leaders, first), leader_of(edit leaders, second))
   if one == other { return }
 
-  size = @sizes[one] + @sizes[other]
-  if @sizes[one] < @sizes[other] {
-    @hang(first, 2 * second + 1)
-    @leaders[one] = other
-    @sizes[other] = size
+  var above_first = first, above_second = second
+  while above_first != one and above_second != other {
+    above_first = attachments[above_first] / 2
+    above_second = attachments[above_second] / 2
+  }
+
+  if above_second == other {
+    hang(edit attachments, second, 2 * first)
+    leaders[other] = one
   } else {
-    @hang(second, 2 * first)
-    @leaders[other] = one
-    @sizes[one] = size
+    hang(edit attachments, first, 2 * second + 1)
+    leaders[one] = other
   }
 }
 
-inline fn Builder.leader_of(edit self, place: u16) -> u16 {
-  var leader = @leaders[place]
-  while @leaders[leader] != leader {
-    leader = @leaders[leader]
-    @leaders[place] = leader
+inline fn leader_of(edit leaders: [u16], start: u16) -> u16 {
+  var leader = leaders[start]
+  while leaders[leader] != leader {
+    leaders[leader] = leaders[leaders[leader]]
+    leader = leaders[leader]
   }
 
+  leaders[start] = leader
   leader
 }
 
 // Makes an entry the top of its tree, by turning the links above it around, and then attaches it.
-inline fn Builder.hang(edit self, top: u16, attachment: Attachment) {
+inline fn hang(edit attachments: [Attachment], top: u16, attachment: Attachment) {
   var place = top, wanted = attachment
   loop {
-    had = replace(edit @attachments[place], wanted)
+    had = replace(edit attachments[place], wanted)
     if had / 2 == place { return }
     wanted = 2 * place + (1 - had % 2)
     place = had / 2
@@ -117,35 +186,32 @@ inline fn Builder.hang(edit self, top: u16, attachment: Attachment) {
 
 // Returns the forest, and is then ready for another batch.
 pub fn Builder.finish(edit self) -> Forest {
-  var lowest = List.filled_by(@count, place => u16(place)), all_bits = u64(0)
-  for place in 0..@count {
-    leader = @leader_of(u16(place))
-    if @entries[place] < @entries[lowest[leader]] { lowest[leader] = u16(place) }
-    all_bits |= @entries[place]
+  entries = @entries[..@count]
+  edit leaders = @leaders[..@count]
+  var lowest = List.filled_by(entries.size, place => u16(place)), all_bits = u64(0)
+  for place, entry in entries {
+    leader = leader_of(edit leaders, u16(place))
+    if entry < entries[lowest[leader]] { lowest[leader] = u16(place) }
+    all_bits |= entry
   }
 
-  for place in 0..@count {
-    if @leaders[place] == u16(place) { @hang(lowest[place], 2 * lowest[place]) }
+  for place, leader in leaders {
+    if leader == u16(place) { hang(edit @attachments, lowest[place], 2 * lowest[place]) }
   }
 
-  var forest = Forest.blank(@count, records.width_of(all_bits))
-  for place in 0..@count {
-    at = place * forest.stride()
-    forest.bytes.store_le16(at, @attachments[place])
-    forest.bytes.store_le16(at + 2, lowest[@leaders[place]])
-    forest.bytes.store_le64(at + 4, @entries[place])
+  var forest = Forest.blank(entries.size, records.width_of(all_bits))
+  stride = forest.stride()
+  for place, entry in entries {
+    edit record = forest.bytes[place * stride..][..12]
+    record.store_le16(0, @attachments[place])
+    record.store_le16(2, lowest[leaders[place]])
+    record.store_le64(4, entry)
   }
 
-  @clear()
-  forest
-}
-
-fn Builder.clear(edit self) {
-  @table.fill(0)
-  @sizes[..@count].fill(1)
-  for place, edit attachment in @attachments[..@count] { attachment = u16(2 * place) }
-  for place, edit leader in @leaders[..@count] { leader = u16(place) }
+  @table.fill(no_place)
+  for place, edit attachment in @attachments { attachment = u16(2 * place) }
   @count = 0
+  forest
 }
 
 // For each entry, `bytes` has its attachment, the place of its root, and the entry itself.

@@ -17,7 +17,13 @@ fn labels_of(forest: Forest) -> List<Row> {
 }
 
 fn check_forest(links: [Link], edit builder: Builder) -> ignorable Forest {
-  for link in links { builder.add([link]) }
+  var rest = links
+  while not rest.is_empty() {
+    group = rest.first_items(builder.room())
+    builder.add(group)
+    rest = rest[group.size..]
+  }
+
   forest = builder.finish()
   plain.check_labels(links, labels_of(forest))
 
@@ -34,16 +40,16 @@ test "agrees with the plain version, batch after batch, whatever the seed" (
   batches: List<List<(Person, Person)>>,
   seed: u64,
 ) {
-  var builder = Builder(26, seed)
+  var builder = Builder(60, seed)
   for pairs in batches.first_items(3) {
     links = fixtures.links_between(pairs)
-    var unseeded = Builder(26, 0)
+    var unseeded = Builder(60, 0)
     expect check_forest(links, edit builder) == check_forest(links, edit unseeded)
   }
 }
 
 test "large trees that meet" {
-  var links = List<Link>(), builder = Builder(302, 1)
+  var links = List<Link>(), builder = Builder(900, 1)
   made_up.each_link(300, 1, link => links.push(link))
   check_forest(links.sorted_by(link => link.first), edit builder)
 }
