@@ -147,7 +147,7 @@ fn Shelf.finish_batch(edit self) {
 
   start = @lane.position_count
   ranges.each_sampled(start, start + forest.count, @sample.stride, position => {
-    @sample.entries.push(forest.entry(position - start))
+    @sample.entries.push(forest.at(u16(position - start)).entry)
   })
 
   while @sample.entries.size > @plan.room.max_samples() / budget.max_lanes + 1 {

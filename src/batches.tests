@@ -13,7 +13,7 @@ fn forests_of(plan: Batching, can_divide: Bool) -> List<(Forest, Size)> {
     while reader.next() is some(forest) { found.push(forest) }
   }
 
-  expect batches.position_count() == found.sum(((forest, _)) => forest.count)
+  expect batches.position_count() == found.sum(((forest, _)) => Int(forest.count))
   found
 }
 
@@ -26,7 +26,9 @@ test "the forests make the same clusters as the links, and are the same in any l
   forests = forests_of(tiny.plan(), can_divide: true)
   expect forests == forests_of(tiny.plan(), can_divide: false)
 
-  kept = forests.flat_map(((forest, _)) => List.filled_by(forest.count, i => forest.link(i)))
+  kept = forests.flat_map(
+    ((forest, _)) => List.filled_by(forest.count, i => forest.link(forest.at(u16(i))))
+  )
   expect plain.clusters(kept) == plain.clusters(links)
 }
 

@@ -8,6 +8,7 @@
 //
 // The order of records with the same key depends on the order of the lanes and of their pushes, but
 // not on where one lane ends and the next begins.
+import hint
 import io
 import ./budget { Room, samples_per_bin }
 import ./parts { Part }
@@ -71,7 +72,7 @@ pub fn Bins.count(self) -> Size { @ranges.count() }
 
 pub fn Bins.record_count(self) -> Size { @chains_by_lane.sum(chains => record_count(chains)) }
 
-pub fn Bins.bin_of(self, key: u64) -> Int { @ranges.find(key) }
+pub fn Bins.bin_of(self, key: u64) -> Int { @ranges.range_of(key) }
 
 // Takes what a lane's dealer returned. The lanes have to be added in order.
 pub fn Bins.add_lane(edit self, take chains: List<Chain>) { @chains_by_lane.push(chains) }
@@ -80,20 +81,28 @@ pub type Dealer {
   ranges: read Ranges,
   layout: Layout,
   block_bytes: Size,
-  slots: List<u8>,
-  filled: List<u32>,  // How many bytes each slot holds.
+  bytes: List<u8>,
+  slots: List<Slot>,
   chains: List<Chain>,
   spool: Spool,
+  latest_bin: Int = 0,
 }
+
+// Where in a dealer's bytes a bin's next record goes, and where its block ends.
+data Slot { next: u32, end: u32 }
 
 pub fn Bins.dealer(self, lane: Size) -> Dealer {
   block_bytes = @block_records * @format.layout.size()
+  stride = block_bytes + padding
   Dealer {
     ranges: @ranges,
     layout: @format.layout,
     block_bytes,
-    slots: List.filled(@count() * (block_bytes + padding), 0),
-    filled: List.filled(@count(), 0),
+    bytes: List.filled(@count() * stride, 0),
+    slots: List.filled_by(@count(), bin => Slot {
+      next: u32(bin * stride),
+      end: u32(bin * stride + block_bytes),
+    }),
     chains: List.filled(@count(), Chain {}),
     spool: Spool(@files[lane], @format.room.spool_bytes),
   }
@@ -101,25 +110,39 @@ pub fn Bins.dealer(self, lane: Size) -> Dealer {
 
 // The first field is the key.
 pub inline fn Dealer.push<n>(edit self, fields: [u64; n]) {
-  bin = @ranges.find(fields[0])
-  filled = Int(@filled[bin])
-  @layout.store(edit @slots, bin * (@block_bytes + padding) + filled, fields)
-  @filled[bin] = u32(filled + @layout.size())
-  if filled + @layout.size() == @block_bytes { @write_block(bin) }
+  bin = @bin_of(fields[0])
+  @push_to(bin, fields)
+}
+
+pub inline fn Dealer.bin_of(edit self, key: u64) -> Int { @ranges.find(key, edit @latest_bin) }
+
+// The bin has to be the key's.
+pub inline fn Dealer.push_to<n>(edit self, bin: Int, fields: [u64; n]) {
+  edit slot = @slots[bin]
+  @layout.store(edit @bytes, slot.next, fields)
+  slot.next += u32(n * @layout.width)
+  if slot.next == slot.end { @write_block(bin) }
 }
 
 fn Dealer.write_block(edit self, bin: Int) {
-  (start, size) = (bin * (@block_bytes + padding), Int(@filled[bin]))
+  hint.no_inline()
+  edit slot = @slots[bin]
+  start = slot.end - u32(@block_bytes)
+  block = @bytes[start..slot.next]
   earlier = @chains[bin]
-  @chains[bin] = Chain { newest: @spool.position(), count: earlier.count + size / @layout.size() }
+  @chains[bin] = Chain {
+    newest: @spool.position(),
+    count: earlier.count + block.size / @layout.size(),
+  }
+
   @spool.add(u64(earlier.newest).le_bytes())
-  @spool.add(@slots[start..start + size])
-  @filled[bin] = 0
+  @spool.add(block)
+  slot.next = start
 }
 
 pub fn Dealer.finish(take self) -> List<Chain> {
-  for bin in 0..@filled.size {
-    if @filled[bin] > 0 { @write_block(bin) }
+  for bin in 0..@slots.size {
+    if Int(@slots[bin].end - @slots[bin].next) < @block_bytes { @write_block(bin) }
   }
 
   _ = (take @spool).finish()

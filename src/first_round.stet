@@ -5,13 +5,14 @@
 // Each of those is relabeled as an edge to the nearest one above it. A tree's links are usually
 // listed together, so few are left.
 import ./batches { Batches }
-import ./bins { Bins, Format }
+import ./bins { Bins, Dealer, Format }
 import ./budget { Batching }
+import ./forest { Forest }
 import ./lanes
 import ./ranges
 import ./records { Layout, Spool }
 import ./rows { Entry, Link, Row }
-import ./sharing { Batch, Shared }
+import ./sharing { Batch, Names, Role, Shared }
 import ./tapes { Tape }
 import ./temporary { TempError }
 
@@ -50,15 +51,15 @@ fn attach(batch: Batch, layout: Layout, edit edges: Spool) -> Size {
   forest = batch.forest
 
   // A step up from each entry that attached. The others lead to themselves.
-  var above = List.filled_by(forest.count, place => u16(forest.parent(place)))
+  var above = List.filled_by(forest.count, place => forest.at(u16(place)).parent)
   for note in batch.notes { above[note.place] = note.place }
 
   for note in batch.notes {
-    parent = forest.parent(note.place)
-    if parent != note.place {
-      top = climb(edit above, u16(parent))
-      link = forest.link(note.place)
-      edges.push(layout, [forest.entry(note.place), forest.entry(top), link.first, link.second])
+    member = forest.at(note.place)
+    if member.parent != note.place {
+      top = forest.at(climb(edit above, member.parent))
+      link = forest.link(member)
+      edges.push(layout, [member.entry, top.entry, link.first, link.second])
     }
   }
 
@@ -117,17 +118,13 @@ fn deal_entries(
   results = lanes.map(batches.lane_count(), lane => {
     var dealer = bins.dealer(lane), sampled = List<Entry>()
     sharing.each_batch(batches, notes, lane, batch => {
-      (forest, roles, names) = (batch.forest, batch.roles(), batch.names())
-      for place, role in roles {
-        if role is not :repeat {
-          dealer.push([forest.entry(place), names[forest.root(place)]])
-        }
-      }
-
-      ranges.each_sampled(batch.start, batch.start + forest.count, stride, position => {
-        place = position - batch.start
-        name = names[forest.root(place)]
-        if roles[place] is not :repeat and name != forest.entry(place) { sampled.push(name) }
+      (roles, names) = (batch.roles(), batch.names())
+      deal_batch_entries(batch.forest, roles, names, edit dealer)
+      ranges.each_sampled(batch.start, batch.start + roles.size, stride, position => {
+        place = u16(position - batch.start)
+        member = batch.forest.at(place)
+        name = names.of(member.root)
+        if roles[place] is not :repeat and name != member.entry { sampled.push(name) }
       })
     })
 
@@ -142,19 +139,22 @@ fn deal_entries(
   (bins, sample)
 }
 
+// A tree's entries are usually side by side, so its name is only looked up when the root changes.
+simd fn deal_batch_entries(forest: Forest, roles: [Role], names: Names, edit dealer: Dealer) {
+  var root = u16.max_value(), name: Entry = 0
+  for place in 0..forest.count {
+    member = forest.at(place)
+    if member.root != root { (root, name) = (member.root, names.of(member.root)) }
+    if roles[place] is not :repeat { dealer.push([member.entry, name]) }
+  }
+}
+
 // The bins have an extra lane, for the links that the later rounds chose.
 fn deal_links(batches: Batches, notes: Bins, take labels: Tape, take bins: Bins) -> Bins {
   results = lanes.map(batches.lane_count(), lane => {
     var dealer = bins.dealer(lane)
     sharing.each_batch(batches, notes, lane, batch => {
-      (forest, names) = (batch.forest, batch.names())
-      for place, role in batch.roles() {
-        root = forest.root(place)
-        if role is :private and place != root {
-          link = forest.link(place)
-          dealer.push([names[root], link.first, link.second])
-        }
-      }
+      deal_batch_links(batch.forest, batch.roles(), batch.names(), edit dealer)
     })
 
     dealer.finish()
@@ -171,4 +171,20 @@ fn deal_links(batches: Batches, notes: Bins, take labels: Tape, take bins: Bins)
 
   bins.add_lane(dealer.finish())
   bins
+}
+
+simd fn deal_batch_links(forest: Forest, roles: [Role], names: Names, edit dealer: Dealer) {
+  var root = u16.max_value(), name: Entry = 0, bin = 0
+  for place in 0..forest.count {
+    member = forest.at(place)
+    if member.root != root {
+      (root, name) = (member.root, names.of(member.root))
+      bin = dealer.bin_of(name)
+    }
+
+    if roles[place] is :private and place != root {
+      link = forest.link(member)
+      dealer.push_to(bin, [name, link.first, link.second])
+    }
+  }
 }

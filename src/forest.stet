@@ -199,7 +199,7 @@ pub fn Builder.finish(edit self) -> Forest {
     if leader == u16(place) { hang(edit @attachments, lowest[place], 2 * lowest[place]) }
   }
 
-  var forest = Forest.blank(entries.size, records.width_of(all_bits))
+  var forest = Forest.blank(u16(entries.size), records.width_of(all_bits))
   stride = forest.stride()
   for place, entry in entries {
     edit record = forest.bytes[place * stride..][..12]
@@ -215,35 +215,42 @@ pub fn Builder.finish(edit self) -> Forest {
 }
 
 // For each entry, `bytes` has its attachment, the place of its root, and the entry itself.
-pub type Forest { pub readonly count: Size, pub readonly width: Width, bytes: List<u8> }
+pub type Forest { pub readonly count: u16, pub readonly width: Width, mask: u64, bytes: List<u8> }
 
-fn Forest.blank(count: Size, width: Width) -> Forest {
-  Forest { count, width, bytes: List.filled(count * (4 + width) + padding, 0) }
+// An entry of a forest, and the places of its parent and its root.
+pub data Member { entry: Entry, parent: u16, root: u16, is_first_in_link: Bool }
+
+fn Forest.blank(count: u16, width: Width) -> Forest {
+  mask = Layout { fields: 1, width }.mask()
+  Forest { count, width, mask, bytes: List.filled(Int(count) * (4 + width) + padding, 0) }
 }
 
 inline fn Forest.stride(self) -> Size { 4 + @width }
 
-pub inline fn Forest.entry(self, place: Int) -> Entry {
-  Layout { fields: 1, width: @width }.load<1>(@bytes, place * @stride() + 4)[0]
+pub inline fn Forest.at(self, place: u16) -> Member {
+  record = @bytes[Int(place) * @stride()..][..12]
+  Member {
+    entry: record.load_le64(4) & @mask,
+    parent: record.load_le16(0) / 2,
+    root: record.load_le16(2),
+    is_first_in_link: record.load_le16(0) % 2 == 1,
+  }
 }
 
-pub inline fn Forest.root(self, place: Int) -> Int { @bytes.load_le16(place * @stride() + 2) }
-
-pub inline fn Forest.parent(self, place: Int) -> Int { @bytes.load_le16(place * @stride()) / 2 }
-
-// The input link between an entry and its parent.
-pub inline fn Forest.link(self, place: Int) -> Link {
-  parent = @parent(place)
-  step = (place - parent) * Int(@bytes.load_le16(place * @stride()) % 2)
-  Link { first: @entry(parent + step), second: @entry(place - step) }
+// The input link between a member and its parent. Which comes first is hard to predict, so they're
+// swapped without a branch.
+pub inline fn Forest.link(self, member: Member) -> Link {
+  parent = @at(member.parent).entry
+  swap = (parent ^ member.entry) * u64(Int(member.is_first_in_link))
+  Link { first: parent ^ swap, second: member.entry ^ swap }
 }
 
 const header_bytes = 3
 
 pub fn Forest.write(self, edit spool: Spool) {
-  spool.add(u16(@count).le_bytes())
+  spool.add(@count.le_bytes())
   spool.add([u8(@width)])
-  spool.add(@bytes[..@count * @stride()])
+  spool.add(@bytes[..Int(@count) * @stride()])
 }
 
 // Reads the forest at `offset`, and moves that past it.
@@ -252,7 +259,7 @@ pub fn Forest.read(file: io.File, edit offset: Size) -> Forest {
   temporary.read(file, offset, edit header)
   width = Width.of(header[2]) else fail temporary.damaged(file)
   var forest = Forest.blank(header.load_le16(0), width)
-  size = forest.count * forest.stride()
+  size = Int(forest.count) * forest.stride()
   temporary.read(file, offset + header_bytes, edit forest.bytes[..size])
   offset += header_bytes + size
   forest

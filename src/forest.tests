@@ -7,13 +7,14 @@ import ./rows { Row }
 with Fs, Disk, FileInfo, FileControl = FakeDisk.new()
 
 fn labels_of(forest: Forest) -> List<Row> {
-  List
-    .filled_by(forest.count, place => Row {
-      key: forest.entry(place),
-      value: forest.entry(forest.root(place)),
-      link: forest.link(place),
-    })
-    .sorted_by(label => label.key)
+  members = List.filled_by(forest.count, place => forest.at(u16(place)))
+  labels = members.map(member => Row {
+    key: member.entry,
+    value: members[member.root].entry,
+    link: forest.link(member),
+  })
+
+  labels.sorted_by(label => label.key)
 }
 
 fn check_forest(links: [Link], edit builder: Builder) -> ignorable Forest {
@@ -29,8 +30,8 @@ fn check_forest(links: [Link], edit builder: Builder) -> ignorable Forest {
 
   for start in 0..forest.count {
     var place = start
-    for _ in 0..forest.count { place = forest.parent(place) }
-    expect place == forest.root(start)
+    for _ in 0..forest.count { place = forest.at(place).parent }
+    expect place == forest.at(start).root
   }
 
   forest
@@ -64,7 +65,7 @@ test "the largest batch" {
 
   forest = builder.finish()
   expect forest.count == max_entries
-  expect forest.link(max_entries - 2) == Link { first: next - 1, second: next - 2 }
+  expect forest.link(forest.at(max_entries - 2)) == Link { first: next - 1, second: next - 2 }
 }
 
 test "forests read back as they were written" (batches: List<List<(Person, Person)>>) {

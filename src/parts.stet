@@ -31,7 +31,7 @@ inline fn Keys.at(self, offset: u32) -> u64 { @bytes.load_le64(offset) & @mask }
 
 // Makes about as many buckets as there are records, so one pass does nearly all the work unless the
 // keys are bunched.
-fn radix_sort(keys: Keys, edit order: [u32], edit spare: [u32]) {
+simd fn radix_sort(keys: Keys, edit order: [u32], edit spare: [u32]) {
   require spare.size == order.size
 
   if order.size <= max_insertion_count { return insertion_sort(keys, edit order) }
@@ -65,13 +65,17 @@ fn radix_sort(keys: Keys, edit order: [u32], edit spare: [u32]) {
 
   if shift == 0 { return }
 
+  // One pass of insertion sort finishes all the small buckets between two large ones.
+  var sorted = u32(0)
   if fullest > max_insertion_count {
     for (start, end) in large_buckets(next) {
+      insertion_sort(keys, edit order[sorted..start])
       radix_sort(keys, edit order[start..end], edit spare[start..end])
+      sorted = end
     }
   }
 
-  insertion_sort(keys, edit order)  // One pass finishes all the small buckets.
+  insertion_sort(keys, edit order[sorted..])
 }
 
 // It frees the list of ends, so that only one is held however deep the sort goes.

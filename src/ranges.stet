@@ -1,4 +1,5 @@
 // Divides all keys into ranges that hold about the same number of records, judging by a sample.
+import hint
 import sorted/numbers
 
 // With fewer, a sample with two common keys might not be divided at all.
@@ -28,7 +29,6 @@ pub fn Ranges.ending_at(take highs: List<u64>) -> Ranges {
     first_in_cell.push(u16(range))
   }
 
-  first_in_cell.push(u16(highs.size - 1))
   Ranges { highs, base, shift, first_in_cell }
 }
 
@@ -75,13 +75,33 @@ pub fn Ranges.has_one_key(self, range: Int) -> Bool {
   @highs[range] == if range == 0 { 0 } else { @highs[range - 1] + 1 }
 }
 
-pub inline fn Ranges.find(self, key: u64) -> Int {
-  cell = Int(min(key.saturating_sub(@base) >> @shift, u64(@first_in_cell.size - 2)))
+// Where keys are bunched, a cell has many ranges. `latest` remembers which of those was found last,
+// since the next key is often in the same.
+pub inline fn Ranges.find(self, key: u64, edit latest: Int) -> Int {
+  cell = Int(min(key.saturating_sub(@base) >> @shift, u64(@first_in_cell.size - 1)))
   var range = Int(@first_in_cell[cell])
   range += Int(@highs[range] < key)
   if key <= @highs[range] { return range }
 
-  range + @highs[range..Int(@first_in_cell[cell + 1])].partition_point(high => high < key)
+  if not (latest > 0 and @highs[latest - 1] < key <= @highs[latest]) {
+    latest = @search(key, range)
+  }
+
+  latest
+}
+
+pub fn Ranges.range_of(self, key: u64) -> Int { @highs.partition_point(high => high < key) }
+
+// Takes longer and longer steps, since the range is usually close.
+fn Ranges.search(self, key: u64, below: Int) -> Int {
+  hint.no_inline()
+  var low = below, step = 1
+  while low + step < @highs.size and @highs[low + step] < key {
+    low += step
+    step *= 2
+  }
+
+  low + @highs[low..min(low + step, @highs.size)].partition_point(high => high < key)
 }
 
 // Visits about one in every `stride` of the positions from `start` up to `end`. They're unevenly

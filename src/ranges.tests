@@ -6,16 +6,18 @@ fn check_ranges(sample: [u64], share: Int, max_count: MaxCount) {
   ranges = Ranges.of_sample(sample.list(), share, max_count)
   expect ranges.count() <= max_count
 
+  var latest = 0
   for key in sample.list() + [0, u64.max_value()] {
     for near in [key -% 1, key, key +% 1] {
-      expect ranges.find(near) == ranges.highs.find_where(high => near <= high)
+      expect ranges.range_of(near) == ranges.highs.find_where(high => near <= high)
+      expect ranges.find(near, edit latest) == ranges.highs.find_where(high => near <= high)
     }
   }
 
   // Otherwise dividing a range again and again might never end.
   if sample.first() is some(first) {
-    range = ranges.find(first)
-    expect ranges.has_one_key(range) or sample.any(key => ranges.find(key) != range)
+    range = ranges.range_of(first)
+    expect ranges.has_one_key(range) or sample.any(key => ranges.range_of(key) != range)
   }
 }
 
@@ -31,12 +33,14 @@ test "keys that repeat, and have every width" (
   check_ranges(people.map(fixtures.entry_of), share % 8, max_count)
 }
 
+test "ranges that cover nearly every key" { check_ranges([2, 17_870_283_321_406_128_129], 0, 5) }
+
 test "even keys get even ranges, and a common key gets its own" {
   keys = List.filled_by(30, i => u64(10 * i))
   expect Ranges.of_sample(keys, 10, 9).highs == [99, 199, u64.max_value()]
 
   with_common = Ranges.of_sample(keys + List.filled(10, u64(55)), 10, 9)
-  expect with_common.has_one_key(with_common.find(55))
+  expect with_common.has_one_key(with_common.range_of(55))
 }
 
 test "the sampled positions don't depend on how they're divided" (middle: u8, stride: u8) {

@@ -16,10 +16,9 @@ pub data Layout { fields: FieldCount, width: Width }
 
 pub inline fn Layout.size(self) -> Size { @fields * @width }
 
-// The fields have to fit the width. It overwrites the padding that follows the record.
+// It takes all the fields, which have to fit the width. It overwrites the padding that follows the
+// record.
 pub inline fn Layout.store<n>(self, edit bytes: [u8], at: Size, fields: [u64; n]) {
-  require n == @fields
-
   edit words = bytes[at..at + 8 * n]
   for i in 0..n { words.store_le64(i * @width, fields[i]) }
 }

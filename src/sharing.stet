@@ -6,7 +6,7 @@
 // its cluster's name.
 import io
 import ./batches { Batches, ForestReader }
-import ./bins { Bins, Cursor, Format }
+import ./bins { Bins, Cursor, Dealer, Format }
 import ./budget { Batching }
 import ./forest { Forest }
 import ./lanes
@@ -54,15 +54,17 @@ fn deal_positions(batches: Batches, format: Format) -> Bins {
   var bins = Bins(format, by_entry, batches.lane_count())
   results = lanes.map(batches.lane_count(), lane => {
     var dealer = bins.dealer(lane), reader = batches.reader(lane)
-    while reader.next() is some((forest, start)) {
-      for place in 0..forest.count { dealer.push([forest.entry(place), u64(start + place)]) }
-    }
+    while reader.next() is some((forest, start)) { deal_forest(forest, start, edit dealer) }
 
     dealer.finish()
   })
 
   for chains in take results { bins.add_lane(chains) }
   bins
+}
+
+simd fn deal_forest(forest: Forest, start: Size, edit dealer: Dealer) {
+  for place in 0..forest.count { dealer.push([forest.at(place).entry, u64(start + place)]) }
 }
 
 fn even_ranges(position_count: Size, count: Size) -> Ranges {
@@ -92,7 +94,7 @@ fn each_shared<E>(by_entry: Bins, take cursor: Cursor, visit: fn([u64; 2]) fails
 
 // An entry whose hash no other record has isn't shared. That's usually nearly all of them, and it's
 // much quicker to see than sorting them is.
-fn drop_most_singles(edit part: Part) {
+simd fn drop_most_singles(edit part: Part) {
   shift = 62 - u64(part.order.size).bit_width()
   var counts = List.filled(1 << (64 - shift), u8(0)), kept = 0
   for offset in part.order {
@@ -144,11 +146,17 @@ pub fn Batch.roles(self) -> List<Role> {
   roles
 }
 
-// Has what each tree is called, at the place of its root.
-pub fn Batch.names(self) -> List<Entry> {
-  var names = List.filled_by(@forest.count, place => @forest.entry(place))
-  for note in @notes { names[@forest.root(note.place)] = note.name }
-  names
+// What each tree of a batch is called.
+pub type Names { batch: read Batch, note_by_root: List<u16> }
+
+pub fn Batch.names(self) -> Names {
+  var note_by_root = List.filled(@forest.count, u16.max_value())
+  for i, note in @notes { note_by_root[@forest.at(note.place).root] = u16(i) }
+  Names { batch: self, note_by_root }
+}
+
+pub inline fn Names.of(self, root: u16) -> Entry {
+  @batch.notes.get(@note_by_root[root])?.name else @batch.forest.at(root).entry
 }
 
 // Visits one lane's batches in order.

@@ -22,7 +22,7 @@ fn check_sharing(links: [Link], plan: Batching) {
   var roles = Map<Entry, List<Role>>()
   for batch in all_batches(batches, notes) {
     for place, role in batch.roles() {
-      roles.get_or_insert(batch.forest.entry(place), []).push(role)
+      roles.get_or_insert(batch.forest.at(u16(place)).entry, []).push(role)
     }
   }
 
@@ -36,12 +36,12 @@ fn check_sharing(links: [Link], plan: Batching) {
   zeros = roles.keys().sorted().map(entry => Row { ..rows.name_label(entry), value: 0 })
   var labels = Tape.of(zeros, TinyPlan { sort_rows: 1, block_rows: 2, fan_in: 2 }.workspace())
   for batch in all_batches(batches, shared.into_named_notes(edit labels)) {
-    places = List.filled_by(batch.forest.count, place => place)
-    for root in places.map(place => batch.forest.root(place)) {
+    places = List.filled_by(batch.forest.count, place => u16(place))
+    for root in places.map(place => batch.forest.at(place).root) {
       is_open = places.any(
-        place => batch.forest.root(place) == root and batch.roles()[place] is not :private
+        place => batch.forest.at(place).root == root and batch.roles()[place] is not :private
       )
-      expect batch.names()[root] == if is_open { 0 } else { batch.forest.entry(root) }
+      expect batch.names().of(root) == if is_open { 0 } else { batch.forest.at(root).entry }
     }
   }
 }
