@@ -4,13 +4,11 @@ import ./batches { Batches, Source }
 import ./bins { Bins }
 import ./budget { Batching }
 import ./finish
-import ./first_round { Section }
+import ./first_round { Unwound }
 import ./rounds
 import ./rows { Link }
 import ./sorter { Sorter }
 import ./tapes { Tape, Workspace }
-import ./temporary { TempError }
-import ./input { BadLine }
 
 pub type Progress =
   | shrank(round: Size, links: Size, attached: Size)
@@ -18,48 +16,40 @@ pub type Progress =
   | finishing(links: Size)
   | unwound(round: Size, entries: Size)
 
-// An answer is listed whole from a label for each entry, or else a section at a time.
-pub type Listing = labels(Tape, Workspace) | section(Section, Bins, Batching)
+// It's a label for each entry, in order, or what's left of a first round that took batches.
+pub type Answer = labels(Tape, Workspace) | batched(Unwound)
 
 // Only a long input is taken in batches, and only if the budget has a plan for that.
-pub fn find<E>(
+pub fn find(
   file: read io.File?,
   take reader: io.Reader,
   workspace: Workspace,
   batching: Batching?,
   report: fn(Progress),
-  list: fn(take Listing) fails E | BadLine | TempError | io.Error,
-) {
+) -> Answer {
   source = Source(reader, file, batching?.head_links else 0)
   if batching is some(plan) and source.head.size == plan.head_links {
-    return find_in_batches(
-      source,
-      workspace,
-      plan,
-      report,
-      (section, take bins) => list(:section(section, bins, plan)),
-    )
+    return :batched(find_in_batches(source, workspace, plan, report))
   }
 
   var graph = Graph(workspace)
   source.each_link(link => graph.add(link))
-  list(:labels(graph.label_entries(report), workspace))
+  :labels(graph.label_entries(report), workspace)
 }
 
-fn find_in_batches<E>(
+fn find_in_batches(
   take source: Source,
   workspace: Workspace,
   plan: Batching,
   report: fn(Progress),
-  list: fn(Section, take Bins) fails E | BadLine | TempError | io.Error,
-) {
+) -> Unwound {
   batches = Batches.read(source, workspace.folder, plan)
   link_count = batches.link_count()
   var graph = Graph { ..Graph(workspace), earlier_rounds: 1 }
   (round, attached) =
     first_round.shrink(batches, workspace.folder, plan, edge => graph.edges.push(edge))
   report(:batched(link_count, attached))
-  round.unwind(graph.label_entries(report), list)
+  round.unwind(graph.label_entries(report))
 }
 
 pub type Graph { workspace: Workspace, edges: Sorter, earlier_rounds: Size = 0 }

@@ -1,5 +1,5 @@
 import system { FakeDisk }
-import ./bins { Cursor }
+import ./bins { Bins, Cursor }
 import ./fixtures { Person, TinyBatching, TinyPlan }
 import ./made_up
 import ./plain
@@ -69,30 +69,26 @@ test "a chain that only halves in each round" {
   expect check_clusters(links, tiniest) == 6
 }
 
+fn sorted_records<n>(bins: Bins) -> List<[u64; n]> {
+  var sorted = List<[u64; n]>(), cursor = Cursor(0, bins.count())
+  while bins.next_sorted(edit cursor) is some(part) {
+    for offset in part.order { sorted.push(part.record<n>(offset)) }
+  }
+
+  sorted
+}
+
 // Checks the whole answer, and returns the connecting links.
 fn check_batched(links: [Link], plan: TinyPlan, batching: Batching) -> List<(Link, Entry)> {
   io.save("in", fixtures.text_of(links))
   file = io.open("in")
   source = Source(file.reader(), file, batching.head_links)
-  var entries = List<(Entry, Entry)>(), connecting = List<(Link, Entry)>()
-  find_in_batches(
-    source,
-    plan.workspace(),
-    batching,
-    _ => {},
-    (section, take bins) => {
-      var cursor = Cursor(0, bins.count())
-      while bins.next_sorted(edit cursor) is some(part) {
-        for offset in part.order {
-          (key, value) = (part.field(offset, 0), part.field(offset, 1))
-          match section {
-            :entries => entries.push((key, value))
-            :links => connecting.push((Link { first: value, second: part.field(offset, 2) }, key))
-          }
-        }
-      }
-    },
-  )
+  unwound = find_in_batches(source, plan.workspace(), batching, _ => {})
+  entries = sorted_records<2>(unwound.entries).map(record => (record[0], record[1]))
+  dealt = List.filled_by(unwound.lane_count(), lane => unwound.deal_links(lane))
+  links_by_cluster = sorted_records<3>(unwound.into_links(dealt))
+  connecting =
+    links_by_cluster.map(record => (Link { first: record[1], second: record[2] }, record[0]))
 
   plain.check_answer(links, entries, connecting)
   expect connecting.is_sorted_by(listed => listed.1)

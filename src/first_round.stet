@@ -5,7 +5,7 @@
 // Each of those is relabeled as an edge to the nearest one above it. A tree's links are usually
 // listed together, so few are left.
 import ./batches { Batches }
-import ./bins { Bins, Dealer, Format }
+import ./bins { Bins, Chain, Dealer, Format }
 import ./budget { Batching }
 import ./forest { Forest }
 import ./lanes
@@ -84,12 +84,19 @@ pub type Section =
   | entries  // an entry, and its cluster
   | links    // a cluster, and the two entries of one of its connecting links
 
-// Takes the labels of the entries that the round left linked, and lists each section in turn.
-pub fn FirstRound.unwind<E>(
-  take self,
-  take labels: Tape,
-  list: fn(Section, take Bins) fails E | TempError,
-) {
+// The entries are in their bins. The links aren't yet, so that they can be dealt while the entries
+// are being written.
+pub type Unwound {
+  pub readonly plan: Batching,
+  pub readonly entries: Bins,
+  links: Bins,
+  batches: Batches,
+  notes: Bins,
+  labels: Tape,
+}
+
+// Takes the labels of the entries that the round left linked.
+pub fn FirstRound.unwind(take self, take labels: Tape) -> Unwound {
   FirstRound { folder, plan, batches, shared } = take self
   notes = shared.into_named_notes(edit labels)
   layout = Layout { fields: 2, width: batches.width() }
@@ -98,12 +105,10 @@ pub fn FirstRound.unwind<E>(
 
   stride = link_format.stride(batches.position_count())
   (entries, names) = deal_entries(batches, notes, entry_format, stride)
-  by_cluster = link_format.ranges_for(names, stride)
-  list(:entries, entries)
-  list(
-    :links,
-    deal_links(batches, notes, labels, Bins(link_format, by_cluster, batches.lane_count() + 1)),
-  )
+
+  // There's an extra lane, for the links that the later rounds chose.
+  links = Bins(link_format, link_format.ranges_for(names, stride), batches.lane_count() + 1)
+  Unwound { plan, entries, links, batches, notes, labels }
 }
 
 // Also samples the connecting links' clusters. Every entry has one such link, unless it's the name.
@@ -149,28 +154,34 @@ simd fn deal_batch_entries(forest: Forest, roles: [Role], names: Names, edit dea
   }
 }
 
-// The bins have an extra lane, for the links that the later rounds chose.
-fn deal_links(batches: Batches, notes: Bins, take labels: Tape, take bins: Bins) -> Bins {
-  results = lanes.map(batches.lane_count(), lane => {
-    var dealer = bins.dealer(lane)
-    sharing.each_batch(batches, notes, lane, batch => {
-      deal_batch_links(batch.forest, batch.roles(), batch.names(), edit dealer)
-    })
+pub fn Unwound.lane_count(self) -> Size { @batches.lane_count() }
 
-    dealer.finish()
+// Deals the links by which one lane's entries attached.
+pub fn Unwound.deal_links(self, lane: Size) -> List<Chain> {
+  var dealer = @links.dealer(lane)
+  sharing.each_batch(@batches, @notes, lane, batch => {
+    deal_batch_links(batch.forest, batch.roles(), batch.names(), edit dealer)
   })
 
-  for chains in take results { bins.add_lane(chains) }
+  dealer.finish()
+}
 
-  var dealer = bins.dealer(batches.lane_count())
-  labels.each(label => {
+// Takes what `deal_links` returned for each lane.
+pub fn Unwound.into_links(take self, take dealt: List<List<Chain>>) -> Bins {
+  require dealt.size == @lane_count()
+
+  var links = take @links
+  for chains in take dealt { links.add_lane(chains) }
+
+  var dealer = links.dealer(@batches.lane_count())
+  @labels.each(label => {
     if label.key != label.value {
       dealer.push([label.value, label.link.first, label.link.second])
     }
   })
 
-  bins.add_lane(dealer.finish())
-  bins
+  links.add_lane(dealer.finish())
+  links
 }
 
 simd fn deal_batch_links(forest: Forest, roles: [Role], names: Names, edit dealer: Dealer) {

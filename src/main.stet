@@ -11,7 +11,7 @@ import settings
 import sockets
 import tasks
 import ./budget
-import ./clusters { Listing, Progress }
+import ./clusters { Answer, Progress }
 import ./input { BadLine, LinkReader }
 import ./made_up
 import ./output { Totals }
@@ -121,12 +121,12 @@ fn find(options: Find) {
   if to is some(target) and is_ordinary_file(target) {
     file_changes.save_by_writer(target, (edit out) => {
       file = open_input(from, to)
-      answer(file, job, (take listing) => output.save(listing, edit totals, edit out))
+      totals = output.save(answer(file, job), edit out)
     })
   } else {
     io.save_or_print(to, add => {
       file = open_input(from, to)
-      answer(file, job, (take listing) => output.write(listing, edit totals, add))
+      totals = output.write(answer(file, job), add)
     })
   }
 
@@ -172,10 +172,7 @@ fn demo(options: Demo) {
   bytes = options.memory?.bytes else demo_budget(options.entries)
   job = Job { folder, bytes, verbose: true }
   var totals = Totals {}
-  io.with_stdout(add => {
-    answer(text, job, (take listing) => output.write(listing, edit totals, add))
-  })
-
+  io.with_stdout(add => { totals = output.write(answer(text, job), add) })
   io.print_error(summarize(totals))
 }
 
@@ -193,18 +190,16 @@ fn make_up(options: MakeUp) {
 type Job { folder: Path, bytes: budget.Bytes, verbose: Bool }
 
 // Reads standard input if there's no file.
-fn answer(file: read io.File?, job: Job, list: fn(take Listing) fails io.Error | TempError) {
+fn answer(file: read io.File?, job: Job) -> Answer {
   reader = if file is some(opened) { opened.reader() } else { io.stdin() }
   workspace = Workspace { folder: job.folder, plan: budget.plan(job.bytes) }
   batching = budget.batching(job.bytes, cores.count())
-  clusters.find(
-    file,
-    reader,
-    workspace,
-    batching,
-    progress => if job.verbose { io.print_error(describe(progress)) },
-    list,
-  )
+
+  // The budget has room for one lane's buffers on each core, and for no more cores than that.
+  if batching is some(plan) { cores.at_most(plan.lane_count) }
+  clusters.find(file, reader, workspace, batching, progress => {
+    if job.verbose { io.print_error(describe(progress)) }
+  })
 }
 
 fn describe(progress: Progress) -> Text {

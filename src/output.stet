@@ -2,8 +2,9 @@
 import file_changes { Writer }
 import io
 import ./bins { Bins, Cursor }
-import ./clusters { Listing }
+import ./clusters { Answer }
 import ./first_round { Section }
+import ./lanes
 import ./pages { Page }
 import ./sorter
 import ./tapes { Tape, Workspace }
@@ -11,51 +12,54 @@ import ./turns
 
 const page_bytes = 1 << 16
 
-// How many lines of each kind have been written.
+// How many lines of each kind were written.
 pub data Totals { entries: Size = 0, links: Size = 0 }
 
 // Writes from one core, since `add` can't be called on others.
-pub fn write(take listing: Listing, edit totals: Totals, add: fn([u8]) fails io.Error) {
-  match take listing {
-    :labels(labels, workspace) => write_labels(labels, workspace, edit totals, add)
-    :section(section, bins, _) => {
-      var page = Page(page_bytes), cursor = Cursor(0, bins.count())
-      while bins.next_sorted(edit cursor) is some(part) {
-        page.write_with(section, part, part.order, add)
-      }
-
-      totals.count(section, bins)
+pub fn write(take answer: Answer, add: fn([u8]) fails io.Error) -> Totals {
+  match take answer {
+    :labels(labels, workspace) => write_labels(labels, workspace, add)
+    :batched(unwound) => {
+      entries = write_section(:entries, unwound.entries, add)
+      dealt = lanes.map(unwound.lane_count(), lane => unwound.deal_links(lane))
+      Totals { entries, links: write_section(:links, unwound.into_links(dealt), add) }
     }
   }
+}
+
+fn write_section(section: Section, bins: Bins, add: fn([u8]) fails io.Error) -> Size {
+  var page = Page(page_bytes), cursor = Cursor(0, bins.count())
+  while bins.next_sorted(edit cursor) is some(part) {
+    page.write_with(section, part, part.order, add)
+  }
+
+  bins.record_count()
 }
 
 // Writes the same from all cores.
-pub fn save(take listing: Listing, edit totals: Totals, edit out: Writer) {
-  match take listing {
-    :labels(labels, workspace) =>
-      write_labels(labels, workspace, edit totals, text => out.add(text))
-    :section(section, bins, plan) => {
-      turns.save_section(section, bins, plan, edit out)
-      if section is :links { turns.await_sync(plan, edit out) }
-      totals.count(section, bins)
+pub fn save(take answer: Answer, edit out: Writer) -> Totals {
+  match take answer {
+    :labels(labels, workspace) => write_labels(labels, workspace, text => out.add(text))
+    :batched(unwound) => {
+      (plan, entries) = (unwound.plan, unwound.entries.record_count())
+      dealt = turns.save_section(
+        :entries,
+        unwound.entries,
+        plan,
+        edit out,
+        unwound.lane_count(),
+        lane => unwound.deal_links(lane),
+      )
+      links = unwound.into_links(dealt)
+      _ = turns.save_section(:links, links, plan, edit out, 0, job => job)
+      turns.await_sync(plan, edit out)
+      Totals { entries, links: links.record_count() }
     }
   }
 }
 
-fn Totals.count(edit self, section: Section, bins: Bins) {
-  match section {
-    :entries => @entries += bins.record_count()
-    :links => @links += bins.record_count()
-  }
-}
-
-fn write_labels(
-  take labels: Tape,
-  workspace: Workspace,
-  edit totals: Totals,
-  add: fn([u8]) fails io.Error,
-) {
-  var page = Page(page_bytes)
+fn write_labels(take labels: Tape, workspace: Workspace, add: fn([u8]) fails io.Error) -> Totals {
+  var page = Page(page_bytes), totals = Totals {}
   labels.each(label => {
     if page.is_full() { page.turn(add) }
     page.add_entry(label.key, label.value)
@@ -72,4 +76,5 @@ fn write_labels(
   })
 
   page.turn(add)
+  totals
 }

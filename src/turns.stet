@@ -11,6 +11,7 @@ import ./budget { Batching }
 import ./first_round { Section }
 import ./lanes
 import ./pages { Page }
+import ./temporary { TempError }
 
 // The cursor and the writer are none while a lane has them.
 type Batons { cursor: Cursor?, parts_read: Size = 0, writer: Writer?, parts_written: Size = 0 }
@@ -42,12 +43,28 @@ fn Batons.return_writer(edit self, take writer: Writer) {
 
 fn Batons.finish(edit self) -> Writer? { @writer.take() }
 
-// If it fails, the writer is lost.
-pub fn save_section(section: Section, bins: Bins, plan: Batching, edit out: Writer) {
+// Writing is the slowest step, so one core can be spared for other jobs meanwhile. It returns their
+// results. If it fails, the writer is lost.
+pub fn save_section<R: Copy + Owned>(
+  section: Section,
+  bins: Bins,
+  plan: Batching,
+  edit out: Writer,
+  job_count: Size,
+  job: concurrent fn(Size) -> R fails io.Error | TempError,
+) -> List<R> {
   canceled = io.Error { path: out.name, reason: :canceled }
+  first_job = plan.lane_count - 1
   with Relay = Batons { cursor: Cursor(0, bins.count()), writer: out.take() } {
-    _ = lanes.map(plan.lane_count, _ => run_lane(section, bins, plan, canceled))
+    // Each core takes the next of these when it's free, so the last lane starts after the jobs.
+    results = lanes.map(plan.lane_count + job_count, i => {
+      if first_job <= i < first_job + job_count { return some(job(i - first_job)) }
+      run_lane(section, bins, plan, canceled)
+      none
+    })
+
     out = Relay.finish() else panic("every lane has returned the writer")
+    results.filter_map(result => result)
   }
 }
 
