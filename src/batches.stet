@@ -4,18 +4,24 @@
 // can be divided among any number of lanes, each on its own core, and give the same batches as a
 // pipe does.
 import io
+import ./bins { Format }
 import ./budget { Batching }
 import ./forest { Builder, Forest }
 import ./input { BadLine, LinkReader }
 import ./lanes
-import ./ranges
+import ./ranges { Ranges }
 import ./records { Layout, Spool, Width }
 import ./rows { Entry, Link }
 import ./temporary { TempError }
 
 // An entry's position is where it is among all the forests, so it has one for each batch that it's
 // in.
-pub type Batches { files: List<io.File>, lanes: List<Lane>, pub readonly sample: Sample }
+pub type Batches {
+  files: List<io.File>,
+  lanes: List<Lane>,
+  pub readonly format: Format,    // For an entry and a position.
+  pub readonly by_entry: Ranges,  // These divide the positions evenly.
+}
 
 // What one lane read.
 data Lane {
@@ -28,7 +34,7 @@ data Lane {
 }
 
 // The entries at about one position in every `stride`.
-pub data Sample { entries: List<Entry> = [], stride: Size }
+data Sample { entries: List<Entry> = [], stride: Size }
 
 fn Sample.thin_out(edit self) {
   @entries = List.filled_by(@entries.size / 2, i => @entries[2 * i + 1])
@@ -68,20 +74,22 @@ pub fn Batches.read(take source: Source, folder: Path, plan: Batching) -> Batche
       shelf.read_spans(edit links, from, to)
     })
 
-    return Batches.gather(files, results, lines_before)
+    return Batches.gather(files, results, lines_before, folder, plan)
   }
 
   only_file = temporary.create(folder)
   var shelf = Shelf(only_file, plan, seed), links = rest
   shelf.add(head)
   result = shelf.read_spans(edit links, start, Int.max_value())
-  Batches.gather([only_file], [result], 0)
+  Batches.gather([only_file], [result], 0, folder, plan)
 }
 
 fn Batches.gather(
   take files: List<io.File>,
   take results: List<(Lane, Sample)>,
   lines_before: Size,
+  folder: Path,
+  plan: Batching,
 ) -> Batches {
   var read_lanes = List<Lane>(), line_count = lines_before
   var whole = Sample { stride: results.map(result => result.1.stride).max() else 1 }
@@ -95,7 +103,16 @@ fn Batches.gather(
     whole.entries.extend(sample.entries)
   }
 
-  Batches { files, lanes: read_lanes, sample: whole }
+  // A note's key is up to twice a position.
+  position_width = records.width_of(u64(2 * read_lanes.sum(lane => lane.position_count)))
+  width = max(read_lanes.map(lane => lane.width).max() else 1, position_width)
+  format = Format { folder, room: plan.room, layout: Layout { fields: 2, width } }
+  Batches {
+    files,
+    lanes: read_lanes,
+    format,
+    by_entry: format.ranges_for(take whole.entries, whole.stride),
+  }
 }
 
 // Fills one lane's file with forests.
@@ -106,7 +123,7 @@ fn Shelf.new(file: io.File, plan: Batching, seed: u64) -> Shelf {
     plan,
     builder: Builder(plan.batch_entries, seed),
     spool: Spool(file, plan.room.spool_bytes),
-    sample: Sample { stride: plan.batch_entries.ceil_div(128) },
+    sample: Sample { stride: plan.batch_entries.ceil_div(64) },
   }
 }
 

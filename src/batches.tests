@@ -55,6 +55,8 @@ const three_lanes = Batching {
   note_room: room,
   page_bytes: 100,
   sync_bytes: 100,
+  finish_rows: 0,
+  later: budget.plan(1024),
 }
 
 test "a line that's too long is refused, even if it covers whole lanes" {

@@ -22,7 +22,7 @@ const header_bytes = 8
 const max_slot_bytes = 4096
 
 // About this many records sort within a core's cache, so larger bins are only a last resort.
-const ideal_bin_records = 16_000
+const ideal_bin_records = 15_000
 
 // Where bins go, what they hold, and how much memory a lane may use for them.
 pub data Format { folder: Path, room: Room, layout: Layout }
@@ -62,8 +62,10 @@ pub type Bins {
 }
 
 pub fn Bins.new(format: Format, take ranges: Ranges, lane_count: Size) -> Bins {
-  slot_bytes = min(format.room.slot_bytes / ranges.count(), max_slot_bytes)
-  block_records = (slot_bytes / format.layout.size()).clamp(1, format.capacity())
+  ideal_bytes =
+    (budget.max_reused_bytes / ranges.count()).clamp(budget.min_slot_bytes, max_slot_bytes)
+  slot_bytes = min(format.room.slot_bytes / ranges.count(), ideal_bytes) - padding
+  block_records = (slot_bytes / format.layout.size()).clamp(1, format.bin_records())
   files = List.filled_by(lane_count, _ => temporary.create(format.folder))
   Bins { format, ranges, block_records, files }
 }
@@ -160,52 +162,77 @@ pub type Cursor {
 // For the bins from `first` up to `end`.
 pub fn Cursor.new(first: Int, end: Int) -> Cursor { Cursor { bin: first, end } }
 
-// Returns the next records, which aren't sorted yet. No key is lower than one in an earlier part. A
-// key is only in several parts if it's too common for one, and then they have no other key.
-pub fn Bins.next_part(self, edit cursor: Cursor) -> Part? {
+// It has room for any of the parts, unless they're dealt again.
+pub fn Bins.empty_part(self) -> Part {
+  var largest: Size = 0
+  for bin in 0..@count() {
+    largest = max(largest, min(record_count(@chains_of(bin)), @max_part_records(bin)))
+  }
+
+  Part(@format.layout, largest)
+}
+
+fn Bins.chains_of(self, bin: Int) -> List<Chain> { @chains_by_lane.map(lane => lane[bin]) }
+
+// A bin with one key needs no sorting, so it gains nothing from being read whole.
+fn Bins.max_part_records(self, bin: Int) -> Size {
+  if @ranges.has_one_key(bin) { @format.bin_records() } else { @format.capacity() }
+}
+
+// Reads the next records, which aren't sorted yet, or returns false if there are none. No key is
+// lower than one in an earlier part. A key is only in several parts if it's too common for one, and
+// then they have no other key.
+pub fn Bins.next_part(self, edit cursor: Cursor, edit part: Part) -> Bool {
   loop {
     if edit cursor.finer is some(finer) {
-      if finer.value.0.next_part(edit finer.value.1) is some(part) { return part }
+      if finer.value.0.next_part(edit finer.value.1, edit part) { return true }
       cursor.finer = none
     }
 
-    if record_count(cursor.unread) > 0 {
-      var part = @read_part(edit cursor.unread, max(@format.bin_records(), @block_records))
+    part.is_common = record_count(cursor.unread) > 0
+    if part.is_common {
+      @read(edit cursor.unread, @format.bin_records(), edit part)
       part.order.reverse()
-      part.is_common = true
-      return part
+      return true
     }
 
-    if cursor.bin >= cursor.end { return none }
-    var chains = @chains_by_lane.map(lane => lane[cursor.bin])
-    is_one_key = @ranges.has_one_key(cursor.bin)
+    if cursor.bin >= cursor.end { return false }
+    bin = cursor.bin
     cursor.bin += 1
-    if record_count(chains) <= @format.capacity() {
-      if record_count(chains) > 0 { return @read_part(edit chains, @format.capacity()) }
-    } else if is_one_key {
+    var chains = @chains_of(bin)
+    if record_count(chains) <= @max_part_records(bin) {
+      @read(edit chains, @format.capacity(), edit part)
+      if not part.order.is_empty() { return true }
+    } else if @ranges.has_one_key(bin) {
       cursor.unread = chains
     } else {
+      part = Part(@format.layout, 0)  // Its memory is needed.
       finer = @deal_again(chains)
+      part = finer.empty_part()
       count = finer.count()
       cursor.finer = Box.of((finer, Cursor(0, count)))
     }
   }
 }
 
-pub fn Bins.next_sorted(self, edit cursor: Cursor) -> Part? {
-  var part = try @next_part(edit cursor)
-  part.sort()
-  part
+// Visits the sorted parts of the bins from `first` up to `end`.
+pub inline fn Bins.each_sorted<E>(self, first: Int, end: Int, visit: fn(Part) fails E | TempError) {
+  var cursor = Cursor(first, end), part = @empty_part()
+  while @next_part(edit cursor, edit part) {
+    part.sort()
+    visit(part)
+  }
 }
 
 fn record_count(chains: [Chain]) -> Int { chains.sum(chain => chain.count) }
 
-// Removes the newest blocks from the chains, as many as have up to `max_count` records. Returns
-// those records in the order that they were pushed.
-fn Bins.read_part(self, edit chains: [Chain], max_count: Size) -> Part {
+// Removes the newest blocks from the chains, as many as have up to `max_count` records. The
+// part has those records in the order that they were pushed.
+fn Bins.read(self, edit chains: [Chain], max_count: Size, edit part: Part) {
   record_bytes = @format.layout.size()
   end = header_bytes + min(record_count(chains), max_count) * record_bytes
-  var bytes = List.filled(end + padding, u8(0)), start = end, lane = chains.size - 1
+  part.make_room(end + padding)
+  var start = end, lane = chains.size - 1
   while lane >= 0 {
     chain = chains[lane]
     if chain.count == 0 {
@@ -217,14 +244,13 @@ fn Bins.read_part(self, edit chains: [Chain], max_count: Size) -> Part {
     count = (chain.count - 1) % @block_records + 1
     header = start - count * record_bytes - header_bytes
     if header < 0 { break }
-    temporary.read(@files[lane], chain.newest, edit bytes[header..start])
-    newest = Size.of(bytes.load_le64(header)) else fail temporary.damaged(@files[lane])
+    temporary.read(@files[lane], chain.newest, edit part.bytes[header..start])
+    newest = Size.of(part.bytes.load_le64(header)) else fail temporary.damaged(@files[lane])
     chains[lane] = Chain { newest, count: chain.count - count }
     start = header + header_bytes
   }
 
-  order = List.filled_by((end - start) / record_bytes, i => u32(start + i * record_bytes))
-  Part { layout: @format.layout, bytes, order }
+  part.select(start, end)
 }
 
 // It keeps within the memory of one part, since its caller may be dealing too.
@@ -258,8 +284,11 @@ fn Bins.deal_again(self, chains: [Chain]) -> Bins {
 
 // The newest comes first.
 fn Bins.each_block<E>(self, chains: [Chain], visit: fn(Part) fails E | TempError) {
-  var unread = chains.list()
-  while record_count(unread) > 0 { visit(@read_part(edit unread, @block_records)) }
+  var unread = chains.list(), block = Part(@format.layout, 0)
+  while record_count(unread) > 0 {
+    @read(edit unread, @block_records, edit block)
+    visit(block)
+  }
 }
 
 inline fn Dealer.push_copy(edit self, part: Part, offset: u32) {

@@ -24,8 +24,8 @@ fn dealt(keys: [u64], sample: [u64], room: Room, lane_count: Int) -> Bins {
 }
 
 fn sorted_records(bins: Bins) -> List<(u64, u64)> {
-  var sorted = List<(u64, u64)>(), cursor = Cursor(0, bins.count())
-  while bins.next_sorted(edit cursor) is some(part) {
+  var sorted = List<(u64, u64)>()
+  bins.each_sorted(0, bins.count(), part => {
     expect 1 <= part.order.size <= bins.format.capacity()
     found = part.order.map(offset => (part.field(offset, 0), part.field(offset, 1)))
     if part.is_common {
@@ -35,7 +35,7 @@ fn sorted_records(bins: Bins) -> List<(u64, u64)> {
     }
 
     sorted.extend(found)
-  }
+  })
 
   sorted
 }

@@ -71,7 +71,7 @@ pub data Room {
 }
 
 // A slot of less than this would make reading a bin slow.
-const min_slot_bytes = 1024
+pub const min_slot_bytes = 1024
 
 // With this many sampled keys for each bin, few turn out a third larger than was meant.
 pub const samples_per_bin = 64
@@ -102,38 +102,74 @@ pub data Batching {
   page_bytes: Size,
   // How much of the answer is written between one sync and the next.
   sync_bytes: Int where it >= 1,
+  // How many of the links that it leaves are few enough to finish in memory at once.
+  finish_rows: Int where 0 <= it <= max_sort_rows,
+  // For the later rounds, if there are more.
+  later: Plan,
 }
 
 // With less, a batch would be too small to hold most families.
 const min_batching_bytes = 256 << 10
 
-// The most that the lanes hold between them, which is when they deal the entries and their
-// clusters. Each has a batch, a part of the notes, slots and a spool, and they share a sample.
-spec fn batching_peak_bytes(plan: Batching) -> Int {
-  batch = plan.batch_entries * 48
-  lane = batch + plan.note_room.part_bytes + plan.room.slot_bytes + plan.room.spool_bytes
-  plan.lane_count * lane + 8 * plan.room.max_samples()
+// A larger batch would leave fewer links for later, but be slower to build.
+const max_batch_entries = 1 << 14
+
+// Four lanes are at their fastest with this much between them.
+const ample_bytes = 8 << 20
+
+// The allocator reuses blocks up to this size for anything. It keeps a larger one for its own kind,
+// so each stage's would add to the last's.
+pub const max_reused_bytes = 800_000
+
+// A row, its two entries, and their places in a union-find.
+const finish_row_bytes = row_bytes + 2 * 8 + 2 * 4
+
+// The most that the lanes hold between them. To deal, each has a batch, slots, a spool and a part
+// of the notes, and they share a sample. To find shared entries or to write, each has a part and a
+// few smaller buffers.
+spec fn lanes_peak_bytes(plan: Batching) -> Int {
+  (room, notes) = (plan.room, plan.note_room)
+  dealing = 32 * plan.batch_entries + room.slot_bytes + room.spool_bytes + notes.part_bytes
+  sharing = room.part_bytes + notes.slot_bytes + 2 * room.spool_bytes
+  writing = room.part_bytes + plan.page_bytes
+  plan.lane_count * max(dealing, max(sharing, writing)) + 8 * room.max_samples()
+}
+
+spec fn later_peak_bytes(plan: Batching) -> Int {
+  max(peak_bytes(plan.later), 56 * plan.finish_rows)
 }
 
 // Returns none if the budget is too small for batches.
 pub fn batching(budget: Bytes, core_count: Int) -> Batching? {
   require core_count >= 1
-  claim if result is some(chosen) { batching_peak_bytes(chosen) <= budget }
+  claim (result is none) == (budget < 256 << 10)
+  claim if result is some(chosen) {
+    lanes_peak_bytes(chosen) <= budget and later_peak_bytes(chosen) <= budget
+  }
+
+  // A core may keep the memory that its lane has freed, so the two together are limited too.
+  claim if result is some(chosen) {
+    lanes_peak_bytes(chosen) + later_peak_bytes(chosen) <= budget + (6 << 20)
+  }
 
   if budget < min_batching_bytes { return none }
 
-  lane_count = if budget < 16 << 20 { 4 } else { max_lanes }
-  lane_bytes = min(budget / lane_count, 1 << 30)
-  batch_entries = min(lane_bytes / 128, forest.max_entries)
-  spool_bytes = min(lane_bytes / 32, 1 << 17)
+  lanes_bytes = max(budget / 2, min(budget, ample_bytes))
+  later_bytes = budget / 2 + min(budget, ample_bytes) / 4
+  lane_count = if lanes_bytes < 2 * ample_bytes { 4 } else { max_lanes }
+  lane_bytes = min(lanes_bytes / lane_count, 1 << 30)
+  batch_entries = min(lane_bytes / 128, max_batch_entries)
+  spool_bytes = min(lane_bytes / 32, 1 << 16)
   Batching {
     lane_count: min(lane_count, core_count),
     head_links: 4096,
     span_bytes: 128 * batch_entries,
     batch_entries,
-    room: Room { part_bytes: lane_bytes / 2, slot_bytes: lane_bytes / 2, spool_bytes },
+    room: Room { part_bytes: lane_bytes * 7 / 16, slot_bytes: lane_bytes * 7 / 16, spool_bytes },
     note_room: Room { part_bytes: lane_bytes / 8, slot_bytes: lane_bytes / 8, spool_bytes },
-    page_bytes: min(lane_bytes * 3 / 8, 1 << 20),
+    page_bytes: min(lane_bytes * 7 / 16, max_reused_bytes),
     sync_bytes: min(2 * lane_bytes, 4 << 20),
+    finish_rows: min(later_bytes / finish_row_bytes, max_sort_rows),
+    later: plan(later_bytes),
   }
 }

@@ -6,7 +6,7 @@ import ./budget { Batching }
 import ./finish
 import ./first_round { Unwound }
 import ./rounds
-import ./rows { Link }
+import ./rows { Link, Row }
 import ./sorter { Sorter }
 import ./tapes { Tape, Workspace }
 
@@ -29,7 +29,7 @@ pub fn find(
 ) -> Answer {
   source = Source(reader, file, batching?.head_links else 0)
   if batching is some(plan) and source.head.size == plan.head_links {
-    return :batched(find_in_batches(source, workspace, plan, report))
+    return :batched(find_in_batches(source, workspace.folder, plan, report))
   }
 
   var graph = Graph(workspace)
@@ -39,16 +39,26 @@ pub fn find(
 
 fn find_in_batches(
   take source: Source,
-  workspace: Workspace,
+  folder: Path,
   plan: Batching,
   report: fn(Progress),
 ) -> Unwound {
-  batches = Batches.read(source, workspace.folder, plan)
+  batches = Batches.read(source, folder, plan)
   link_count = batches.link_count()
+  (round, remainder) = first_round.shrink(batches, folder, plan)
+  report(:batched(link_count, round.attached))
+
+  workspace = Workspace { folder, plan: plan.later }
+  if remainder.count() <= plan.finish_rows {
+    report(:finishing(remainder.count()))
+    var edges = List<Row>()
+    edges.reserve_exact(remainder.count())
+    remainder.each(edge => edges.push(edge))
+    return round.unwind(finish.label_entries(edges, workspace))
+  }
+
   var graph = Graph { ..Graph(workspace), earlier_rounds: 1 }
-  (round, attached) =
-    first_round.shrink(batches, workspace.folder, plan, edge => graph.edges.push(edge))
-  report(:batched(link_count, attached))
+  remainder.each(edge => graph.edges.push(edge))
   round.unwind(graph.label_entries(report))
 }
 

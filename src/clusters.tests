@@ -70,20 +70,20 @@ test "a chain that only halves in each round" {
 }
 
 fn sorted_records<n>(bins: Bins) -> List<[u64; n]> {
-  var sorted = List<[u64; n]>(), cursor = Cursor(0, bins.count())
-  while bins.next_sorted(edit cursor) is some(part) {
+  var sorted = List<[u64; n]>()
+  bins.each_sorted(0, bins.count(), part => {
     for offset in part.order { sorted.push(part.record<n>(offset)) }
-  }
+  })
 
   sorted
 }
 
 // Checks the whole answer, and returns the connecting links.
-fn check_batched(links: [Link], plan: TinyPlan, batching: Batching) -> List<(Link, Entry)> {
+fn check_batched(links: [Link], batching: Batching) -> List<(Link, Entry)> {
   io.save("in", fixtures.text_of(links))
   file = io.open("in")
   source = Source(file.reader(), file, batching.head_links)
-  unwound = find_in_batches(source, plan.workspace(), batching, _ => {})
+  unwound = find_in_batches(source, ".", batching, _ => {})
   entries = sorted_records<2>(unwound.entries).map(record => (record[0], record[1]))
   dealt = List.filled_by(unwound.lane_count(), lane => unwound.deal_links(lane))
   links_by_cluster = sorted_records<3>(unwound.into_links(dealt))
@@ -95,26 +95,21 @@ fn check_batched(links: [Link], plan: TinyPlan, batching: Batching) -> List<(Lin
   connecting
 }
 
-fn check_in_any_lanes(links: [Link], plan: TinyPlan, batching: Batching) {
-  expect check_batched(links, plan, batching)
-    == check_batched(links, plan, Batching { ..batching, lane_count: 1 })
+fn check_in_any_lanes(links: [Link], batching: Batching) {
+  expect check_batched(links, batching)
+    == check_batched(links, Batching { ..batching, lane_count: 1 })
 }
 
 test "batches agree with the plain version, and give the same links in any lanes" (
   pairs: List<(Person, Person)>,
-  plan: TinyPlan,
   tiny: TinyBatching,
 ) {
-  check_in_any_lanes(fixtures.links_between(pairs), plan, tiny.plan())
+  check_in_any_lanes(fixtures.links_between(pairs), tiny.plan())
 }
 
-test "made-up families whose loops cross from batch to batch" (
-  seed: u64,
-  plan: TinyPlan,
-  tiny: TinyBatching,
-) {
+test "made-up families whose loops cross from batch to batch" (seed: u64, tiny: TinyBatching) {
   set_time_limit(120s)
   var links = List<Link>()
   made_up.each_link(60, seed, made => links.push(made))
-  check_in_any_lanes(links, plan, tiny.plan())
+  check_in_any_lanes(links, tiny.plan())
 }

@@ -1,5 +1,4 @@
 // Finds the clusters of a graph that fits in memory.
-import graph { UnionFind }
 import sorted/numbers
 import ./budget
 import ./radix
@@ -16,13 +15,13 @@ pub fn label_entries(take edges: List<Row>, workspace: Workspace) -> Tape {
   for edit edge in edges { edge = edge.flipped() }
   replace_keys_with_positions(edit edges, entries)
 
-  var sets = keep_connecting(edit edges)
+  var sets = keep_connecting(edit edges, entries.size)
   radix.sort_distinct(edit edges)
 
   // Positions are in the same order as entries, so a set's smallest member is the cluster's name.
   var labels = TapeWriter(workspace), next_edge = 0
   for position, entry in entries {
-    name = entries[sets.find(position)]
+    name = entries[smallest_in_set(edit sets, u32(position))]
     if name == entry {
       labels.push(rows.name_label(entry))
     } else {
@@ -55,17 +54,31 @@ fn replace_keys_with_positions(edit edges: List<Row>, entries: [Entry]) {
 
 // Keeps only the edges that join two sets. Each is keyed by the higher of the two sets' smallest
 // members, so every position that isn't the smallest in its set ends up as the key of just one.
-fn keep_connecting(edit edges: List<Row>) -> UnionFind {
-  var sets = UnionFind(), kept = 0
+// Returns a union-find, in which each position leads to a lower one of its set, or to itself.
+fn keep_connecting(edit edges: List<Row>, position_count: Size) -> List<u32> {
+  var sets = List.filled_by(position_count, position => u32(position)), kept = 0
   for i in 0..edges.size {
     edge = edges[i]
-    (first, second) = (sets.find(Size(edge.key)), sets.find(Size(edge.value)))
-    if sets.union(first, second) {
-      edges[kept] = Row { ..edge, key: u64(max(first, second)) }
+    first = smallest_in_set(edit sets, u32(edge.key))
+    second = smallest_in_set(edit sets, u32(edge.value))
+    if first != second {
+      sets[max(first, second)] = min(first, second)
+      edges[kept] = Row { ..edge, key: max(first, second) }
       kept += 1
     }
   }
 
   edges.truncate(kept)
   sets
+}
+
+// It halves the path as it goes, so that long ones aren't climbed again and again.
+fn smallest_in_set(edit sets: [u32], start: u32) -> u32 {
+  var position = start
+  while sets[position] != position {
+    sets[position] = sets[sets[position]]
+    position = sets[position]
+  }
+
+  position
 }

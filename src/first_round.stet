@@ -4,6 +4,7 @@
 // batch's forest without waiting for any other. What's left are the shared entries and the roots.
 // Each of those is relabeled as an edge to the nearest one above it. A tree's links are usually
 // listed together, so few are left.
+import io
 import ./batches { Batches }
 import ./bins { Bins, Chain, Dealer, Format }
 import ./budget { Batching }
@@ -16,34 +17,43 @@ import ./sharing { Batch, Names, Role, Shared }
 import ./tapes { Tape }
 import ./temporary { TempError }
 
-pub type FirstRound { folder: Path, plan: Batching, batches: Batches, shared: Shared }
-
-// Visits the edges that are left, and also returns how many entries attached.
-pub fn shrink<E>(
-  take batches: Batches,
+pub type FirstRound {
   folder: Path,
   plan: Batching,
-  visit: fn(Row) fails E | TempError,
-) -> (FirstRound, Size) {
+  batches: Batches,
+  shared: Shared,
+  pub readonly attached: Size,  // How many entries attached.
+}
+
+// The edges that the round left, in a file for each lane.
+pub type Remainder { layout: Layout, buffer_bytes: Size, files: List<io.File>, sizes: List<Size> }
+
+pub fn Remainder.count(self) -> Size { @sizes.sum() / @layout.size() }
+
+pub inline fn Remainder.each<E>(take self, visit: fn(Row) fails E | TempError) {
+  for lane, file in @files {
+    records.each_record<4>(file, @sizes[lane], @layout, @buffer_bytes, edge => {
+      visit(rows.edge(edge[0], edge[1], Link { first: edge[2], second: edge[3] }))
+    })
+  }
+}
+
+pub fn shrink(take batches: Batches, folder: Path, plan: Batching) -> (FirstRound, Remainder) {
   (shared, notes) = sharing.find_shared(batches, folder, plan)
   layout = Layout { fields: 4, width: batches.width() }
   files = List.filled_by(batches.lane_count(), _ => temporary.create(folder))
   results = lanes.map(files.size, lane => {
-    var spool = Spool(files[lane], plan.room.spool_bytes), attached: Size = 0
+    var spool = Spool(files[lane], plan.room.spool_bytes), count: Size = 0
     sharing.each_batch(batches, notes, lane, batch => {
-      attached += attach(batch, layout, edit spool)
+      count += attach(batch, layout, edit spool)
     })
 
-    (spool.finish(), attached)
+    (spool.finish(), count)
   })
 
-  for lane, (size, _) in results {
-    records.each_record<4>(files[lane], size, layout, plan.room.spool_bytes, edge => {
-      visit(rows.edge(edge[0], edge[1], Link { first: edge[2], second: edge[3] }))
-    })
-  }
-
-  (FirstRound { folder, plan, batches, shared }, results.sum(result => result.1))
+  (sizes, attached) = (results.map(result => result.0), results.sum(result => result.1))
+  remainder = Remainder { layout, buffer_bytes: plan.room.spool_bytes, files, sizes }
+  (FirstRound { folder, plan, batches, shared, attached }, remainder)
 }
 
 // Writes the edges that are left, and returns how many entries attached.
@@ -97,7 +107,7 @@ pub type Unwound {
 
 // Takes the labels of the entries that the round left linked.
 pub fn FirstRound.unwind(take self, take labels: Tape) -> Unwound {
-  FirstRound { folder, plan, batches, shared } = take self
+  FirstRound { folder, plan, batches, shared, .. } = take self
   notes = shared.into_named_notes(edit labels)
   layout = Layout { fields: 2, width: batches.width() }
   entry_format = Format { folder, room: plan.room, layout }
@@ -118,8 +128,7 @@ fn deal_entries(
   format: Format,
   stride: Size,
 ) -> (Bins, List<Entry>) {
-  by_entry = format.ranges_for(batches.sample.entries, batches.sample.stride)
-  var bins = Bins(format, by_entry, batches.lane_count()), sample = List<Entry>()
+  var bins = Bins(format, batches.by_entry, batches.lane_count()), sample = List<Entry>()
   results = lanes.map(batches.lane_count(), lane => {
     var dealer = bins.dealer(lane), sampled = List<Entry>()
     sharing.each_batch(batches, notes, lane, batch => {

@@ -38,6 +38,8 @@ pub data TinyBatching {
   note_room: TinyRoom,
   page_bytes: Int where 0 <= it <= 300,
   sync_bytes: Int where 1 <= it <= 300,
+  finish_rows: Int where 0 <= it <= 12,
+  later: TinyPlan,
 }
 
 pub fn TinyBatching.plan(self) -> Batching {
@@ -50,6 +52,8 @@ pub fn TinyBatching.plan(self) -> Batching {
     note_room: @note_room.room(),
     page_bytes: @page_bytes,
     sync_bytes: @sync_bytes,
+    finish_rows: @finish_rows,
+    later: @later.workspace().plan,
   }
 }
 

@@ -25,7 +25,7 @@ const group_size = 128
 
 pub type Builder {
   seed: u64,
-  table: List<u16>,  // A hash table of places, which is at most a quarter full.
+  table: List<u16>,  // A hash table of places, which is at most an eighth full.
   pub readonly count: Size = 0,
   entries: List<Entry>,
   attachments: List<Attachment>,  // It has a spare at the end, for writes that aren't wanted.
@@ -36,7 +36,7 @@ pub type Builder {
 pub fn Builder.new(capacity: Capacity, seed: u64) -> Builder {
   Builder {
     seed,
-    table: List.filled(1 << u64(4 * capacity - 1).bit_width(), no_place),
+    table: List.filled(1 << u64(8 * capacity - 1).bit_width(), no_place),
     entries: List.filled(capacity, 0),
     attachments: List.filled_by(capacity + 1, place => u16(2 * place)),
     leaders: List.filled(capacity, 0),

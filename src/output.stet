@@ -28,11 +28,8 @@ pub fn write(take answer: Answer, add: fn([u8]) fails io.Error) -> Totals {
 }
 
 fn write_section(section: Section, bins: Bins, add: fn([u8]) fails io.Error) -> Size {
-  var page = Page(page_bytes), cursor = Cursor(0, bins.count())
-  while bins.next_sorted(edit cursor) is some(part) {
-    page.write_with(section, part, part.order, add)
-  }
-
+  var page = Page(page_bytes)
+  bins.each_sorted(0, bins.count(), part => page.write_with(section, part, part.order, add))
   bins.record_count()
 }
 

@@ -8,17 +8,18 @@ test "lines are as interpolation makes them, on a page of any size" (
   page_bytes: u16,
 ) {
   layout = Layout { fields: 3, width: 8 }
-  var bytes = List.filled(triples.size * layout.size() + records.padding, u8(0)), expected = ""
+  var part = Part(layout, 0), expected = ""
+  part.make_room(triples.size * layout.size() + records.padding)
   for i, triple in triples {
     fields = arrays.map([triple.0 / 8 * 11, triple.1, triple.2], fixtures.entry_of)
-    layout.store(edit bytes, i * layout.size(), fields)
+    layout.store(edit part.bytes, i * layout.size(), fields)
     expected.add(match section {
       :entries => "entry {fields[0]} cluster {fields[1]}\n"
       :links => "link {fields[1]} {fields[2]} cluster {fields[0]}\n"
     })
   }
 
-  part = Part { layout, bytes, order: List.filled_by(triples.size, i => u32(i * layout.size())) }
+  part.select(0, triples.size * layout.size())
   var page = Page(page_bytes % 1000), written = List<u8>()
   page.write_with(section, part, part.order, text => written.extend(text))
   expect written == expected.bytes

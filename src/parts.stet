@@ -4,12 +4,59 @@ import ./records { Layout }
 // What sorting takes for each record, besides the record: two offsets and up to two counts.
 pub const sorting_bytes = 16
 
+// The most that `bytes` needs beyond its records.
+const max_margin = 64
+
 // Up to this many records are left to insertion sort.
 const max_insertion_count = 24
 
 // The records stay where they were read. `order` has their offsets in `bytes`, and is what's
 // sorted. `is_common` says that they all have one key, which other parts have too.
-pub data Part { layout: Layout, bytes: List<u8>, order: List<u32>, is_common: Bool = false }
+//
+// A lane uses one Part for all that it reads, since buffers of many sizes would fragment its heap.
+pub type Part {
+  pub readonly layout: Layout,
+  pub bytes: List<u8> = [],
+  pub order: List<u32> = [],
+  pub is_common: Bool = false,
+  spare: List<u32> = [],
+  counts: List<u32> = [],
+}
+
+// It's empty, and has room for `count` records.
+pub fn Part.new(layout: Layout, count: Size) -> Part {
+  var part = Part { layout }
+  part.bytes.reserve_exact(count * layout.size() + max_margin)
+  part.order.reserve_exact(count)
+  part.spare.reserve_exact(count)
+  part.counts.reserve_exact(2 * count)
+  part
+}
+
+// Makes room for this many bytes, which may be left as they were.
+pub fn Part.make_room(edit self, size: Size) { grow_exactly(edit @bytes, size, 0) }
+
+// Takes the records between two offsets.
+pub fn Part.select(edit self, start: Size, end: Size) {
+  step = u32(@layout.size())
+  count = (end - start) / @layout.size()
+  grow_exactly(edit @order, count, 0)
+  @order.truncate(count)
+  var offset = u32(start)
+  for edit item in @order {
+    item = offset
+    offset += step
+  }
+}
+
+// Doubling might go past the budget.
+fn grow_exactly<T: Copy>(edit list: List<T>, size: Int, filler: T) {
+  from filler
+
+  if size <= list.size { return }
+  list.reserve_exact(size - list.size)
+  list.grow_to(size, filler)
+}
 
 pub inline fn Part.field(self, offset: u32, field: Int) -> u64 {
   @bytes.load_le64(offset + field * @layout.width) & @layout.mask()
@@ -21,8 +68,9 @@ pub inline fn Part.record<n>(self, offset: u32) -> [u64; n] { @layout.load<n>(@b
 pub fn Part.sort(edit self) {
   tested claim @order.is_sorted_by(offset => @field(offset, 0))
 
-  var spare = List.filled(@order.size, u32(0))
-  radix_sort(Keys { bytes: @bytes, mask: @layout.mask() }, edit @order, edit spare)
+  grow_exactly(edit @spare, @order.size, 0)
+  keys = Keys { bytes: @bytes, mask: @layout.mask() }
+  radix_sort(keys, edit @order, edit @spare[..@order.size], edit @counts)
 }
 
 type Keys { bytes: [u8], mask: u64 }
@@ -31,7 +79,7 @@ inline fn Keys.at(self, offset: u32) -> u64 { @bytes.load_le64(offset) & @mask }
 
 // Makes about as many buckets as there are records, so one pass does nearly all the work unless the
 // keys are bunched.
-simd fn radix_sort(keys: Keys, edit order: [u32], edit spare: [u32]) {
+simd fn radix_sort(keys: Keys, edit order: [u32], edit spare: [u32], edit counts: List<u32>) {
   require spare.size == order.size
 
   if order.size <= max_insertion_count { return insertion_sort(keys, edit order) }
@@ -47,7 +95,9 @@ simd fn radix_sort(keys: Keys, edit order: [u32], edit spare: [u32]) {
   if descents == 0 { return }
 
   shift = max((highest - lowest).bit_width() - u64(order.size).bit_width(), 0)
-  var next = List.filled(Int((highest - lowest) >> shift) + 1, u32(0))
+  counts.clear()
+  grow_exactly(edit counts, Int((highest - lowest) >> shift) + 1, 0)
+  edit next = counts[..]
   for offset in order { next[Int((keys.at(offset) - lowest) >> shift)] += 1 }
 
   var total = u32(0), fullest = u32(0)
@@ -70,7 +120,7 @@ simd fn radix_sort(keys: Keys, edit order: [u32], edit spare: [u32]) {
   if fullest > max_insertion_count {
     for (start, end) in large_buckets(next) {
       insertion_sort(keys, edit order[sorted..start])
-      radix_sort(keys, edit order[start..end], edit spare[start..end])
+      radix_sort(keys, edit order[start..end], edit spare[start..end], edit counts)
       sorted = end
     }
   }
@@ -78,8 +128,7 @@ simd fn radix_sort(keys: Keys, edit order: [u32], edit spare: [u32]) {
   insertion_sort(keys, edit order[sorted..])
 }
 
-// It frees the list of ends, so that only one is held however deep the sort goes.
-fn large_buckets(take ends: List<u32>) -> List<(u32, u32)> {
+fn large_buckets(ends: [u32]) -> List<(u32, u32)> {
   var large = List<(u32, u32)>(), start = u32(0)
   for end in ends {
     if end - start > max_insertion_count { large.push((start, end)) }

@@ -3,10 +3,11 @@ import ./fixtures { Spread }
 
 fn check_sort(keys: [u64]) {
   layout = Layout { fields: 1, width: records.width_of(keys.max() else 0) }
-  var bytes = List.filled(keys.size * layout.size() + records.padding, u8(0))
-  for i, key in keys { layout.store(edit bytes, i * layout.size(), [key]) }
+  var part = Part(layout, 0)
+  part.make_room(keys.size * layout.size() + records.padding)
+  for i, key in keys { layout.store(edit part.bytes, i * layout.size(), [key]) }
+  part.select(0, keys.size * layout.size())
 
-  var part = Part { layout, bytes, order: List.filled_by(keys.size, i => u32(i * layout.size())) }
   expected = part.order.sorted_by(offset => keys[Int(offset) / layout.size()])
   part.sort()
   expect part.order == expected

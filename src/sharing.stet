@@ -23,9 +23,8 @@ pub type Shared { format: Format, position_count: Size, files: List<io.File>, si
 // Also returns the notes by position.
 pub fn find_shared(batches: Batches, folder: Path, plan: Batching) -> (Shared, Bins) {
   position_count = batches.position_count()
-  width = max(batches.width(), records.width_of(u64(2 * position_count)))
-  layout = Layout { fields: 2, width }
-  by_entry = deal_positions(batches, Format { folder, room: plan.room, layout })
+  layout = batches.format.layout
+  by_entry = deal_positions(batches)
 
   format = Format { folder, room: plan.note_room, layout }
   lane_count = min(plan.lane_count, by_entry.count())
@@ -49,9 +48,8 @@ pub fn find_shared(batches: Batches, folder: Path, plan: Batching) -> (Shared, B
 }
 
 // Each record is an entry and one of its positions.
-fn deal_positions(batches: Batches, format: Format) -> Bins {
-  by_entry = format.ranges_for(batches.sample.entries, batches.sample.stride)
-  var bins = Bins(format, by_entry, batches.lane_count())
+fn deal_positions(batches: Batches) -> Bins {
+  var bins = Bins(batches.format, batches.by_entry, batches.lane_count())
   results = lanes.map(batches.lane_count(), lane => {
     var dealer = bins.dealer(lane), reader = batches.reader(lane)
     while reader.next() is some((forest, start)) { deal_forest(forest, start, edit dealer) }
@@ -74,9 +72,8 @@ fn even_ranges(position_count: Size, count: Size) -> Ranges {
 
 // Visits the notes for some bins' entries, in order.
 fn each_shared<E>(by_entry: Bins, take cursor: Cursor, visit: fn([u64; 2]) fails E | TempError) {
-  var latest: Entry? = none
-  while by_entry.next_part(edit cursor) is some(found) {
-    var part = found
+  var latest: Entry? = none, part = by_entry.empty_part()
+  while by_entry.next_part(edit cursor, edit part) {
     if not part.is_common { drop_most_singles(edit part) }
     part.sort()
     for i, offset in part.order {
@@ -169,8 +166,7 @@ pub fn each_batch<E>(
   var reader = batches.reader(lane)
   var batch = next_batch(edit reader) else return
   (start, end) = (batch.start, batches.first_position(lane + 1))
-  var cursor = Cursor(notes.bin_of(u64(2 * start)), notes.bin_of(u64(2 * end - 1)) + 1)
-  while notes.next_sorted(edit cursor) is some(part) {
+  notes.each_sorted(notes.bin_of(u64(2 * start)), notes.bin_of(u64(2 * end - 1)) + 1, part => {
     for offset in part.order {
       key = Int(part.field(offset, 0))
       if not (start <= key / 2 < end) { continue }
@@ -185,7 +181,7 @@ pub fn each_batch<E>(
         name: part.field(offset, 1),
       })
     }
-  }
+  })
 
   loop {
     visit(batch)

@@ -69,12 +69,12 @@ pub fn save_section<R: Copy + Owned>(
 }
 
 fn run_lane(section: Section, bins: Bins, plan: Batching, canceled: io.Error) {
-  var page = Page(plan.page_bytes)
+  var page = Page(plan.page_bytes), part = bins.empty_part()
   loop {
     var cursor = wait_for(() => Relay.take_cursor()) else fail canceled
-    next = bins.next_part(edit cursor)
+    has_part = bins.next_part(edit cursor, edit part)
     turn = Relay.return_cursor(cursor)
-    var part = next else return
+    if not has_part { return }
     part.sort()
     on_page = page.fill(section, part, part.order)
 

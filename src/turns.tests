@@ -47,6 +47,8 @@ test "however the lanes take turns and the disk fails, a save is whole and durab
     note_room: room,
     page_bytes: 120,
     sync_bytes: 50,
+    finish_rows: 0,
+    later: fixtures.TinyPlan { sort_rows: 1, block_rows: 1, fan_in: 2 },
   }.plan()
 
   entries = List.filled_by(12, i => u64(i * 7 % 9))
