@@ -121,8 +121,8 @@ const ample_bytes = 8 << 20
 // so each stage's would add to the last's.
 pub const max_reused_bytes = 800_000
 
-// A row, its two entries, and their places in a union-find.
-const finish_row_bytes = row_bytes + 2 * 8 + 2 * 4
+// For each of a link's two entries: the entry, its place in a union-find and a connecting link.
+const finish_row_bytes = 2 * (8 + 4 + 16)
 
 // The most that the lanes hold between them. To deal, each has a batch, slots, a spool and a part
 // of the notes, and they share a sample. To find shared entries or to write, each has a part and a

@@ -6,9 +6,9 @@ import ./budget { Batching }
 import ./finish
 import ./first_round { Unwound }
 import ./rounds
-import ./rows { Link, Row }
+import ./rows { Link }
 import ./sorter { Sorter }
-import ./tapes { Tape, Workspace }
+import ./tapes { Tape, TapeWriter, Workspace }
 
 pub type Progress =
   | shrank(round: Size, links: Size, attached: Size)
@@ -51,10 +51,9 @@ fn find_in_batches(
   workspace = Workspace { folder, plan: plan.later }
   if remainder.count() <= plan.finish_rows {
     report(:finishing(remainder.count()))
-    var edges = List<Row>()
-    edges.reserve_exact(remainder.count())
+    var edges = TapeWriter(workspace)
     remainder.each(edge => edges.push(edge))
-    return round.unwind(finish.label_entries(edges, workspace))
+    return round.unwind(finish.label_tape(edges.finish(), workspace))
   }
 
   var graph = Graph { ..Graph(workspace), earlier_rounds: 1 }
