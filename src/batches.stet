@@ -9,6 +9,7 @@ import ./budget { Batching }
 import ./forest { Builder, Forest }
 import ./input { BadLine, LinkReader }
 import ./lanes
+import ./overlap { Overlap }
 import ./ranges { Ranges }
 import ./records { Layout, Spool, Width }
 import ./rows { Entry, Link }
@@ -30,6 +31,7 @@ data Lane {
   link_count: Size = 0,
   position_count: Size = 0,
   width: Width = 1,
+  overlap: Overlap = Overlap(),
   bad_line: BadLine? = none,  // Its number counts from the start of the lane.
 }
 
@@ -159,6 +161,7 @@ fn Shelf.add(edit self, links: [Link]) {
 
 fn Shelf.finish_batch(edit self) {
   if @builder.count == 0 { return }
+  @lane.overlap.add(@builder.entries_so_far())
   forest = @builder.finish()
   forest.write(edit @spool)
 
@@ -178,6 +181,31 @@ fn Shelf.finish_batch(edit self) {
 pub fn Batches.lane_count(self) -> Size { @lanes.size }
 
 pub fn Batches.link_count(self) -> Size { @lanes.sum(lane => lane.link_count) }
+
+pub fn Batches.shared_percent(self) -> Int {
+  var whole = Overlap()
+  for lane in @lanes { whole.merge(lane.overlap) }
+  whole.shared_percent()
+}
+
+// Visits the links that the forests kept, and a link to itself for an entry that has no other.
+pub fn Batches.each_link<E>(take self, visit: fn(Link) fails E | TempError) {
+  for lane in 0..@lanes.size {
+    var reader = @reader(lane)
+    while reader.next() is some((forest, _)) {
+      var is_parent = List.filled(forest.count, false)
+      for place in 0..forest.count {
+        parent = forest.at(place).parent
+        if parent != place { is_parent[parent] = true }
+      }
+
+      for place in 0..forest.count {
+        member = forest.at(place)
+        if member.parent != place or not is_parent[place] { visit(forest.link(member)) }
+      }
+    }
+  }
+}
 
 // The width that every entry fits.
 pub fn Batches.width(self) -> Width { @lanes.map(lane => lane.width).max() else 1 }

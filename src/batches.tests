@@ -32,6 +32,19 @@ test "the forests make the same clusters as the links, and are the same in any l
   expect plain.clusters(kept) == plain.clusters(links)
 }
 
+test "the links that are kept are real, and make the same clusters" (
+  pairs: List<(Person, Person)>,
+  tiny: TinyBatching,
+) {
+  links = fixtures.links_between(pairs)
+  io.save("in", fixtures.text_of(links))
+  file = io.open("in")
+  var kept = List<Link>()
+  batches = Batches.read(Source(file.reader(), file, tiny.head_links), ".", tiny.plan())
+  batches.each_link(link => kept.push(link))
+  expect kept.all(link => links.has(link)) and plain.clusters(kept) == plain.clusters(links)
+}
+
 test "the first bad line has its number, whichever lane it's in" (
   before: u8,
   after: u8,

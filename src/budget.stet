@@ -155,7 +155,7 @@ pub fn batching(budget: Bytes, core_count: Int) -> Batching? {
   if budget < min_batching_bytes { return none }
 
   lanes_bytes = max(budget / 2, min(budget, ample_bytes))
-  later_bytes = budget / 2 + min(budget, ample_bytes) / 4
+  finish_bytes = budget / 2 + min(budget, ample_bytes) / 4
   lane_count = if lanes_bytes < 2 * ample_bytes { 4 } else { max_lanes }
   lane_bytes = min(lanes_bytes / lane_count, 1 << 30)
   batch_entries = min(lane_bytes / 128, max_batch_entries)
@@ -169,7 +169,7 @@ pub fn batching(budget: Bytes, core_count: Int) -> Batching? {
     note_room: Room { part_bytes: lane_bytes / 8, slot_bytes: lane_bytes / 8, spool_bytes },
     page_bytes: min(lane_bytes * 7 / 16, max_reused_bytes),
     sync_bytes: min(2 * lane_bytes, 4 << 20),
-    finish_rows: min(later_bytes / finish_row_bytes, max_sort_rows),
-    later: plan(later_bytes),
+    finish_rows: min(finish_bytes / finish_row_bytes, max_sort_rows),
+    later: plan(budget / 8 * 3),
   }
 }

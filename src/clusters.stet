@@ -28,22 +28,30 @@ pub fn find(
   report: fn(Progress),
 ) -> Answer {
   source = Source(reader, file, batching?.head_links else 0)
+  var graph = Graph(workspace)
   if batching is some(plan) and source.head.size == plan.head_links {
-    return :batched(find_in_batches(source, workspace.folder, plan, report))
+    batches = Batches.read(source, workspace.folder, plan)
+    if batches.shared_percent() <= max_shared_percent {
+      return :batched(find_in_batches(batches, workspace.folder, plan, report))
+    }
+
+    batches.each_link(link => graph.add(link))
+  } else {
+    source.each_link(link => graph.add(link))
   }
 
-  var graph = Graph(workspace)
-  source.each_link(link => graph.add(link))
   :labels(graph.label_entries(report), workspace)
 }
 
+// Beyond this, as when the lines are in no order, the first round would cost more than it saves.
+const max_shared_percent = 66
+
 fn find_in_batches(
-  take source: Source,
+  take batches: Batches,
   folder: Path,
   plan: Batching,
   report: fn(Progress),
 ) -> Unwound {
-  batches = Batches.read(source, folder, plan)
   link_count = batches.link_count()
   (round, remainder) = first_round.shrink(batches, folder, plan)
   report(:batched(link_count, round.attached))

@@ -83,7 +83,7 @@ fn check_batched(links: [Link], batching: Batching) -> List<(Link, Entry)> {
   io.save("in", fixtures.text_of(links))
   file = io.open("in")
   source = Source(file.reader(), file, batching.head_links)
-  unwound = find_in_batches(source, ".", batching, _ => {})
+  unwound = find_in_batches(Batches.read(source, ".", batching), ".", batching, _ => {})
   entries = sorted_records<2>(unwound.entries).map(record => (record[0], record[1]))
   dealt = List.filled_by(unwound.lane_count(), lane => unwound.deal_links(lane))
   links_by_cluster = sorted_records<3>(unwound.into_links(dealt))

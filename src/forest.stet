@@ -43,6 +43,8 @@ pub fn Builder.new(capacity: Capacity, seed: u64) -> Builder {
   }
 }
 
+pub fn Builder.entries_so_far(self) -> [Entry] { @entries[..@count] }
+
 // How many more links are sure to fit.
 pub fn Builder.room(self) -> Int { (@entries.size - @count) / 2 }
 

@@ -98,6 +98,16 @@ test "a long input is taken in batches, from a file or a pipe" with scenarios {
   })
 }
 
+test "a long input whose batches overlap goes straight to the other rounds" with scenarios {
+  set_time_limit(120s)
+  links = List.filled_by(4100, i => Link { first: u64(i * i % 701), second: u64(i * 7 % 997) })
+  with_tool(() => {
+    outcome = run_command("find -v -m 256K", input: fixtures.text_of(links))
+    expect outcome.exit_code == 0 and not outcome.stderr.contains("the ends of")
+    check_output(links, outcome.stdout)
+  })
+}
+
 test "--verbose describes the rounds" with scenarios {
   star = List.filled_by(8, leaf => "9 {leaf}\n").join("")
   with_tool(() => {
