@@ -12,7 +12,7 @@ import hint
 import io
 import ./budget { Room, samples_per_bin }
 import ./parts { Part }
-import ./ranges { MaxCount, Ranges }
+import ./ranges { Ranges }
 import ./records { Layout, Spool, padding }
 import ./temporary { TempError }
 

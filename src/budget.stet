@@ -1,9 +1,6 @@
 // Divides the memory budget among the buffers that can be in use at one time.
 must not panic
 
-import ./forest
-import ./ranges { MaxCount }
-
 // The smallest budget that has room for a few rows in each buffer.
 pub const min_bytes = 1024
 
@@ -76,8 +73,14 @@ pub const min_slot_bytes = 1024
 // With this many sampled keys for each bin, few turn out a third larger than was meant.
 pub const samples_per_bin = 64
 
-pub fn Room.max_bins(self) -> MaxCount {
-  (@slot_bytes / min_slot_bytes).clamp(ranges.least_max_count, 4096)
+// With fewer, a sample with two common keys might not be divided at all.
+pub const fewest_bins = 5
+const most_bins = 4096
+
+pub type BinLimit = Int where fewest_bins <= it <= most_bins
+
+pub fn Room.max_bins(self) -> BinLimit {
+  (@slot_bytes / min_slot_bytes).clamp(fewest_bins, most_bins)
 }
 
 pub fn Room.max_samples(self) -> Size { samples_per_bin * @max_bins() }
@@ -93,7 +96,7 @@ pub data Batching {
   head_links: Int where it >= 1,
   // How much text is handed to a lane at once.
   span_bytes: Int where it >= 1,
-  batch_entries: forest.Capacity,
+  batch_entries: Int where 2 <= it <= max_batch_entries,
   // For sorting entries and links.
   room: Room,
   // For sorting the notes on shared entries, which are usually few.
@@ -115,7 +118,7 @@ const min_batching_bytes = 256 << 10
 const max_batch_entries = 1 << 14
 
 // Four lanes are at their fastest with this much between them.
-const ample_bytes = 8 << 20
+const ample_bytes = 7 << 20
 
 // The allocator reuses blocks up to this size for anything. It keeps a larger one for its own kind,
 // so each stage's would add to the last's.
@@ -170,6 +173,6 @@ pub fn batching(budget: Bytes, core_count: Int) -> Batching? {
     page_bytes: min(lane_bytes * 7 / 16, max_reused_bytes),
     sync_bytes: min(2 * lane_bytes, 4 << 20),
     finish_rows: min(finish_bytes / finish_row_bytes, max_sort_rows),
-    later: plan(budget / 8 * 3),
+    later: plan(budget / 3),
   }
 }

@@ -1,11 +1,7 @@
 // Divides all keys into ranges that hold about the same number of records, judging by a sample.
 import hint
 import sorted/numbers
-
-// With fewer, a sample with two common keys might not be divided at all.
-pub const least_max_count = 5
-
-pub type MaxCount = Int where least_max_count <= it <= 1 << 14
+import ./budget { BinLimit }
 
 // `highs` has the highest key of each range. To find a key's range quickly, the keys from `base` up
 // are cut into equal cells, and `first_in_cell` has the range of each one's lowest key.
@@ -34,7 +30,7 @@ pub fn Ranges.ending_at(take highs: List<u64>) -> Ranges {
 
 // Gives each range up to `share` of the sample's keys, or more if that would make too many ranges.
 // A key that fills a share has a range to itself. No range has all of the sample, unless it's that.
-pub fn Ranges.of_sample(take sample: List<u64>, share: Int, max_count: MaxCount) -> Ranges {
+pub fn Ranges.of_sample(take sample: List<u64>, share: Int, max_count: BinLimit) -> Ranges {
   numbers.sort_u64s(edit sample)
   half = sample.size.ceil_div(2)
   var tried = max(max(share, sample.size / max_count), 1)

@@ -1,8 +1,8 @@
 import ./fixtures { Person }
 
-type FewRanges = Int where least_max_count <= it <= 12
+type FewRanges = Int where budget.fewest_bins <= it <= 12
 
-fn check_ranges(sample: [u64], share: Int, max_count: MaxCount) {
+fn check_ranges(sample: [u64], share: Int, max_count: BinLimit) {
   ranges = Ranges.of_sample(sample.list(), share, max_count)
   expect ranges.count() <= max_count
 
