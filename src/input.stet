@@ -125,18 +125,16 @@ simd fn parse_usual_lines(text: [u8], end: Int, edit links: [Link]) -> (Size, Si
   var at: Size = 0, count: Size = 0
   while at <= last_start and count < links.size {
     line = text[at..at + reach]
+
+    // The next line can't start until this is known, so it's found by the shortest route.
+    newline = masks.bitmask_x32(k => line[k] == '\n').trailing_zeros()
     others = masks.bitmask_x32(k => line[k] -% '0' > 9)
     gap = others.trailing_zeros()
     ending = (others & (others -% 1)).trailing_zeros()
     second_size = ending - gap - 1
-    if not (1 <= gap <= 16 and 1 <= second_size <= 16 and ending < window) { break }
-    if line[gap] is not (' ' | '\t' | ',') { break }
-
-    var size = ending + 1
-    if line[ending] != '\n' {
-      if line[ending] != '\r' or line[ending + 1] != '\n' { break }
-      size += 1
-    }
+    if not (1 <= gap <= 16 and 1 <= second_size <= 16 and newline < window) { break }
+    if line[gap] != ' ' and line[gap] is not ('\t' | ',') { break }
+    if ending != newline and not (ending + 1 == newline and line[ending] == '\r') { break }
 
     links[count] = Link {
       first: decimal.parse(line, 0, gap),
@@ -144,7 +142,7 @@ simd fn parse_usual_lines(text: [u8], end: Int, edit links: [Link]) -> (Size, Si
     }
 
     count += 1
-    at += size
+    at += newline + 1
   }
 
   (count, at)
