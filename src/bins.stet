@@ -2,9 +2,9 @@
 // keys, and is meant to fit in memory. One that doesn't is dealt again.
 //
 // Several lanes can deal at once, each to its own file. A lane has a slot in memory for each bin,
-// and writes a full one as a block, after the offset of that bin's block before it. So a bin is a
-// chain of blocks in each file, which is read from the newest back, and no index grows with the
-// input.
+// and writes a full one as a block, after a header that leads to that bin's block before. So a bin
+// is a chain of blocks in each file, which is read from the newest back, and no index grows with
+// the input.
 //
 // The order of records with the same key depends on the order of the lanes and of their pushes, but
 // not on where one lane ends and the next begins.
@@ -16,7 +16,8 @@ import ./ranges { Ranges }
 import ./records { Layout, Spool, padding }
 import ./temporary { TempError }
 
-const header_bytes = 8
+// A block starts with the offset of the one before it, and that one's count of records.
+const header_bytes = 8 + 2
 
 // A larger slot would gain little.
 const max_slot_bytes = 4096
@@ -50,13 +51,14 @@ pub fn Format.ranges_for(self, take sample: List<u64>, stride: Size) -> Ranges {
   Ranges.of_sample(sample, @bin_records() / stride, @room.max_bins())
 }
 
-// What one lane has put in one bin. Every block is full but the newest.
-pub data Chain { newest: Size = 0, count: Size = 0 }
+// What one lane has put in one bin: where its newest block is, how many records that has, and how
+// many all the blocks have.
+pub data Chain { newest: Size = 0, newest_count: u16 = 0, count: Size = 0 }
 
 pub type Bins {
   pub readonly format: Format,
   ranges: Ranges,
-  block_records: Size,
+  slot_records: Size,
   files: List<io.File>,
   chains_by_lane: List<List<Chain>> = [],
 }
@@ -65,10 +67,12 @@ pub fn Bins.new(format: Format, take ranges: Ranges, lane_count: Size) -> Bins {
   ideal_bytes =
     (budget.max_reused_bytes / ranges.count()).clamp(budget.min_slot_bytes, max_slot_bytes)
   slot_bytes = min(format.room.slot_bytes / ranges.count(), ideal_bytes) - padding
-  block_records = (slot_bytes / format.layout.size()).clamp(1, format.bin_records())
+  slot_records = (slot_bytes / format.layout.size()).clamp(1, format.bin_records())
   files = List.filled_by(lane_count, _ => temporary.create(format.folder))
-  Bins { format, ranges, block_records, files }
+  Bins { format, ranges, slot_records, files }
 }
+
+fn Bins.max_block_records(self) -> Size { max(@slot_records, @format.bin_records() / 8) }
 
 pub fn Bins.count(self) -> Size { @ranges.count() }
 
@@ -82,31 +86,34 @@ pub fn Bins.add_lane(edit self, take chains: List<Chain>) { @chains_by_lane.push
 pub type Dealer {
   ranges: read Ranges,
   layout: Layout,
-  block_bytes: Size,
+  slot_size: Size,
   bytes: List<u8>,
   slots: List<Slot>,
   chains: List<Chain>,
   spool: Spool,
-  latest_bin: Int = 0,
+  max_block_records: Size,
+  latest_bin: Int = 0,  // This is a hint for finding bins.
+  last_written: Int? = none,
 }
 
-// Where in a dealer's bytes a bin's next record goes, and where its block ends.
+// Where in a dealer's bytes a bin's next record goes, and where its slot ends.
 data Slot { next: u32, end: u32 }
 
 pub fn Bins.dealer(self, lane: Size) -> Dealer {
-  block_bytes = @block_records * @format.layout.size()
-  stride = block_bytes + padding
+  slot_size = @slot_records * @format.layout.size()
+  stride = slot_size + padding
   Dealer {
     ranges: @ranges,
     layout: @format.layout,
-    block_bytes,
+    slot_size,
     bytes: List.filled(@count() * stride, 0),
     slots: List.filled_by(@count(), bin => Slot {
       next: u32(bin * stride),
-      end: u32(bin * stride + block_bytes),
+      end: u32(bin * stride + slot_size),
     }),
     chains: List.filled(@count(), Chain {}),
     spool: Spool(@files[lane], @format.room.spool_bytes),
+    max_block_records: @max_block_records(),
   }
 }
 
@@ -123,28 +130,37 @@ pub inline fn Dealer.push_to<n>(edit self, bin: Int, fields: [u64; n]) {
   edit slot = @slots[bin]
   @layout.store(edit @bytes, slot.next, fields)
   slot.next += u32(n * @layout.width)
-  if slot.next == slot.end { @write_block(bin) }
+  if slot.next == slot.end { @empty_slot(bin) }
 }
 
-fn Dealer.write_block(edit self, bin: Int) {
+fn Dealer.empty_slot(edit self, bin: Int) {
   hint.no_inline()
   edit slot = @slots[bin]
-  start = slot.end - u32(@block_bytes)
-  block = @bytes[start..slot.next]
-  earlier = @chains[bin]
-  @chains[bin] = Chain {
-    newest: @spool.position(),
-    count: earlier.count + block.size / @layout.size(),
+  start = slot.end - u32(@slot_size)
+  filled = @bytes[start..slot.next]
+  count = u16(filled.size / @layout.size())
+  edit chain = @chains[bin]
+
+  // Where records come nearly in order, a bin fills its slot many times running. It's quicker to
+  // read those as one block.
+  if @last_written == bin and Int(chain.newest_count) + count <= @max_block_records {
+    chain.newest_count += count
+  } else {
+    offset = @spool.position()
+    @spool.add(u64(chain.newest).le_bytes())
+    @spool.add(chain.newest_count.le_bytes())
+    (chain.newest, chain.newest_count) = (offset, count)
   }
 
-  @spool.add(u64(earlier.newest).le_bytes())
-  @spool.add(block)
+  @spool.add(filled)
+  chain.count += count
+  @last_written = bin
   slot.next = start
 }
 
 pub fn Dealer.finish(take self) -> List<Chain> {
   for bin in 0..@slots.size {
-    if Int(@slots[bin].end - @slots[bin].next) < @block_bytes { @write_block(bin) }
+    if Int(@slots[bin].end - @slots[bin].next) < @slot_size { @empty_slot(bin) }
   }
 
   _ = (take @spool).finish()
@@ -241,12 +257,17 @@ fn Bins.read(self, edit chains: [Chain], max_count: Size, edit part: Part) {
     }
 
     // The header lands just before its records, where the next block will overwrite it.
-    count = (chain.count - 1) % @block_records + 1
+    count = Int(chain.newest_count)
     header = start - count * record_bytes - header_bytes
     if header < 0 { break }
     temporary.read(@files[lane], chain.newest, edit part.bytes[header..start])
     newest = Size.of(part.bytes.load_le64(header)) else fail temporary.damaged(@files[lane])
-    chains[lane] = Chain { newest, count: chain.count - count }
+    chains[lane] = Chain {
+      newest,
+      newest_count: part.bytes.load_le16(header + 8),
+      count: chain.count - count,
+    }
+
     start = header + header_bytes
   }
 
@@ -286,7 +307,7 @@ fn Bins.deal_again(self, chains: [Chain]) -> Bins {
 fn Bins.each_block<E>(self, chains: [Chain], visit: fn(Part) fails E | TempError) {
   var unread = chains.list(), block = Part(@format.layout, 0)
   while record_count(unread) > 0 {
-    @read(edit unread, @block_records, edit block)
+    @read(edit unread, @max_block_records(), edit block)
     visit(block)
   }
 }

@@ -69,8 +69,15 @@ test "far more records than the bins were meant for" {
   )
 }
 
+test "records that come in order make long blocks" {
+  keys = List.filled_by(3000, i => u64(i / 2 + i % 3))
+  room = Room { part_bytes: 20_000, slot_bytes: 250, spool_bytes: 99 }
+  check_bins(keys, keys, room, 2)
+  expect dealt(keys, keys, room, 1).files[0].size() < 3000 * 4 * 11 / 10
+}
+
 test "a file that was cut short is reported" {
   bins = dealt([3, 1, 2], [], Room { part_bytes: 600, slot_bytes: 300, spool_bytes: 99 }, 1)
-  bins.files[0].resize(each(0..14))
+  bins.files[0].resize(each(0..16))
   expect sorted_records(bins) fails TempError { reason: io.Error { reason: :changed, .. } }
 }
