@@ -8,7 +8,6 @@
 //
 // The order of records with the same key depends on the order of the lanes and of their pushes, but
 // not on where one lane ends and the next begins.
-import hint
 import io
 import ./budget { Room, samples_per_bin }
 import ./parts { Part }
@@ -134,7 +133,6 @@ pub inline fn Dealer.push_to<n>(edit self, bin: Int, fields: [u64; n]) {
 }
 
 fn Dealer.empty_slot(edit self, bin: Int) {
-  hint.no_inline()
   edit slot = @slots[bin]
   start = slot.end - u32(@slot_size)
   filled = @bytes[start..slot.next]

@@ -127,15 +127,16 @@ pub const max_reused_bytes = 800_000
 // For each of a link's two entries: the entry, its place in a union-find and a connecting link.
 const finish_row_bytes = 2 * (8 + 4 + 16)
 
-// The most that the lanes hold between them. To deal, each has a batch, slots, a spool and a part
-// of the notes, and they share a sample. To find shared entries or to write, each has a part and a
-// few smaller buffers.
+// The most that the lanes hold between them. To read, each has a batch and its hash table. To deal,
+// each has a batch, slots, a spool and a part of the notes. To find shared entries or to write,
+// each has a part and a few smaller buffers. They share a sample.
 spec fn lanes_peak_bytes(plan: Batching) -> Int {
   (room, notes) = (plan.room, plan.note_room)
-  dealing = 32 * plan.batch_entries + room.slot_bytes + room.spool_bytes + notes.part_bytes
+  reading = 64 * plan.batch_entries + room.spool_bytes
+  dealing = 40 * plan.batch_entries + room.slot_bytes + room.spool_bytes + notes.part_bytes
   sharing = room.part_bytes + notes.slot_bytes + 2 * room.spool_bytes
   writing = room.part_bytes + plan.page_bytes
-  plan.lane_count * max(dealing, max(sharing, writing)) + 8 * room.max_samples()
+  plan.lane_count * max(max(reading, dealing), max(sharing, writing)) + 8 * room.max_samples()
 }
 
 spec fn later_peak_bytes(plan: Batching) -> Int {
@@ -174,5 +175,12 @@ pub fn batching(budget: Bytes, core_count: Int) -> Batching? {
     sync_bytes: min(2 * lane_bytes, 4 << 20),
     finish_rows: min(finish_bytes / finish_row_bytes, max_sort_rows),
     later: plan(budget / 3),
+  }
+}
+
+pub proof fn cores_only_decide_the_lanes(budget: Bytes, core_count: Int) {
+  require core_count >= 1
+  claim if batching(budget, core_count) is some(chosen) {
+    batching(budget, 1) == Batching { ..chosen, lane_count: 1 }
   }
 }

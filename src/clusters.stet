@@ -1,7 +1,6 @@
 // Shrinks the graph until it fits in memory, finishes there, and unwinds the rounds.
 import io
 import ./batches { Batches, Source }
-import ./bins { Bins }
 import ./budget { Batching }
 import ./finish
 import ./first_round { Unwound }

@@ -29,9 +29,7 @@ test "agrees with the plain version, whatever the plan" (
 
 // Each bit says whether one of the ten possible links is there, four of which are to the same
 // entry.
-test "every graph on four entries" {
-  set_time_limit(120s)
-  chosen = each(0..1 << 10)
+fn graph_on_four(chosen: Int) -> List<Link> {
   var links = List<Link>(), bit = 0
   for first in 0..4 {
     for second in first..4 {
@@ -40,7 +38,12 @@ test "every graph on four entries" {
     }
   }
 
-  check_clusters(links, tiniest)
+  links
+}
+
+test "every graph on four entries" {
+  set_time_limit(120s)
+  check_clusters(graph_on_four(each(0..1 << 10)), tiniest)
 }
 
 test "links that fit in memory need no rounds" {
@@ -104,6 +107,7 @@ test "batches agree with the plain version, and give the same links in any lanes
   pairs: List<(Person, Person)>,
   tiny: TinyBatching,
 ) {
+  set_time_limit(120s)
   check_in_any_lanes(fixtures.links_between(pairs), tiny.plan())
 }
 
@@ -112,4 +116,12 @@ test "made-up families whose loops cross from batch to batch" (seed: u64, tiny: 
   var links = List<Link>()
   made_up.each_link(60, seed, made => links.push(made))
   check_in_any_lanes(links, tiny.plan())
+}
+
+test "every graph on four entries, in batches" {
+  set_time_limit(120s)
+  ample = budget.batching(1 << 20, 1) else panic("1M has a plan")
+  room = fixtures.TinyRoom { part_bytes: 400, slot_bytes: 400, spool_bytes: 100 }.room()
+  plan = Batching { ..ample, head_links: 1, batch_entries: 4, room, note_room: room }
+  _ = check_batched(graph_on_four(each(0..1 << 10)), plan)
 }

@@ -1,7 +1,5 @@
 // Converts decimal numbers eight digits at a time, as the bytes of one word.
 
-import hint
-
 // The bytes from `at` have to be `size` digits. It may look at what follows them.
 pub inline fn parse(text: [u8], at: Size, size: Int) -> u64 {
   require 1 <= size <= 16, at + max(size, 8) <= text.size
@@ -42,7 +40,6 @@ pub inline fn write(edit text: [u8], at: Size, number: u64) -> Size {
     return end + 8
   }
 
-  hint.cold_path()
   end = write_short(edit text, at, u32(upper / word_limit))
   text.store_le64(end, eight_digits(u32(upper % word_limit)))
   text.store_le64(end + 8, eight_digits(lowest))

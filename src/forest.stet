@@ -2,7 +2,6 @@
 //
 // Each entry of the batch has a place, in the order that they first appeared. Every entry but a
 // tree's lowest, which is its root, is attached to a neighbor by one input link.
-import hint
 import io
 import ./records { Layout, Spool, Width, padding }
 import ./rows { Entry, Link }
@@ -102,7 +101,6 @@ inline fn place_of(
       return place
     }
 
-    hint.cold_path()
     slot = (slot + 1) & (table.size - 1)
   }
 }

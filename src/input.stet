@@ -69,7 +69,7 @@ pub fn LinkReader.read(edit self, edit links: [Link], end: Int) -> Size {
     (lines, bytes) = parse_usual_lines(text, end - @reader.position(), edit links[count..])
     if lines > 0 {
       @reader.skip(bytes)
-      @line_count += lines
+      @line_count = Size.of(@line_count + lines) else panic("no input has 2^56 lines")
       count += lines
     } else if @reader.fill(1) == 0 {
       break
@@ -119,6 +119,7 @@ const reach = window + 8
 // Parses lines until one isn't usual, is near the end of the text or doesn't start before `end`, or
 // until `links` is full. Returns how many lines and how many bytes it took.
 simd fn parse_usual_lines(text: [u8], end: Int, edit links: [Link]) -> (Size, Size) {
+  require end > 0
   claim result.0 <= links.size and result.1 <= text.size
 
   last_start = min(end - 1, text.size - reach)

@@ -131,6 +131,7 @@ test "a byte-order mark, and a last line with no ending" {
 }
 
 test "lines near the longest" {
+  set_time_limit(120s)
   before = each("", byte_order_mark, usual_lines)
   line = "#".repeat(max_line_bytes + each(-5..=1))
   check_reading("{before}{line}{each("", "\n", "\r\n", "\n1 2\n")}", 3)

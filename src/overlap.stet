@@ -2,7 +2,6 @@
 //
 // Those are the entries with the lowest hashes. That choice needs no word between lanes, and
 // doesn't depend on how the batches are divided among them.
-import hint
 import ./rows { Entry }
 
 const max_watched = 256
@@ -28,7 +27,6 @@ pub fn Overlap.merge(edit self, other: Overlap) {
 }
 
 fn Overlap.watch(edit self, seen: Watched) {
-  hint.no_inline()
   at = @watched.partition_point(watched => watched.hash < seen.hash)
   if @watched.get(at)?.hash == seen.hash {
     @watched[at].batch_count += seen.batch_count

@@ -1,5 +1,4 @@
-import arrays
-import ./fixtures { Person }
+import ./fixtures { Person, entry_of }
 import ./records { Layout }
 
 test "lines are as interpolation makes them, on a page of any size" (
@@ -11,7 +10,7 @@ test "lines are as interpolation makes them, on a page of any size" (
   var part = Part(layout, 0), expected = ""
   part.make_room(triples.size * layout.size() + records.padding)
   for i, triple in triples {
-    fields = arrays.map([triple.0 / 8 * 11, triple.1, triple.2], fixtures.entry_of)
+    fields = [entry_of(triple.0 / 8 * 11), entry_of(triple.1), entry_of(triple.2)]
     layout.store(edit part.bytes, i * layout.size(), fields)
     expected.add(match section {
       :entries => "entry {fields[0]} cluster {fields[1]}\n"

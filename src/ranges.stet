@@ -1,5 +1,4 @@
 // Divides all keys into ranges that hold about the same number of records, judging by a sample.
-import hint
 import sorted/numbers
 import ./budget { BinLimit }
 
@@ -90,7 +89,6 @@ pub fn Ranges.range_of(self, key: u64) -> Int { @highs.partition_point(high => h
 
 // Takes longer and longer steps, since the range is usually close.
 fn Ranges.search(self, key: u64, below: Int) -> Int {
-  hint.no_inline()
   var low = below, step = 1
   while low + step < @highs.size and @highs[low + step] < key {
     low += step

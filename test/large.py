@@ -24,6 +24,20 @@ check("families", ["1M", "64M"])
 write_links("member-trees", member_trees(200_000))
 check("member-trees", ["256K", "8M"])
 
+# The answer is the same from a pipe, printed, and on any number of cores.
+with open("member-trees", "rb") as links, open("8M", "rb") as saved:
+    text, answer = links.read(), saved.read()
+assert subprocess.run([PROGRAM, "find", "-m", "8M"], input=text, stdout=subprocess.PIPE, check=True).stdout == answer
+for cores in ["1", "3", "9"]:
+    find = [PROGRAM, "find", "member-trees", "-m", "8M", "-o", "again"]
+    subprocess.run(find, env={**os.environ, "STET_CORES": cores}, check=True)
+    with open("again", "rb") as again:
+        assert again.read() == answer
+
+# Large trees whose relatives are far apart leave links for the later rounds.
+write_links("distant-relatives", member_trees(200_000, generation=200_000))
+check("distant-relatives", ["512K", "8M"])
+
 rng = random.Random(1)
 size = 30_000
 scattered = [rng.getrandbits(64) for _ in range(size)]
@@ -36,4 +50,4 @@ shapes = {
 }
 for name, links in shapes.items():
     write_links(name, links)
-    check(name, ["16K", "2M", "1G"])
+    check(name, ["16K", "256K", "2M", "1G"])
