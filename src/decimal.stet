@@ -1,4 +1,5 @@
 // Converts decimal numbers eight digits at a time, as the bytes of one word.
+must not panic
 
 // The bytes from `at` have to be `size` digits. It may look at what follows them.
 pub inline fn parse(text: [u8], at: Size, size: Int) -> u64 {
