@@ -1,9 +1,14 @@
 # Notes
 
 ## Open questions
+- SPEC.md has the command sort the links on disk, and let each entry attach to a neighbor. For a long
+  input, the first round attaches entries a batch at a time in the input's order, and then sorts the
+  links' ends on disk. Only the links that it leaves are sorted whole, and on family trees those often
+  fit in memory at once. Is that close enough to the method? The rounds alone take ten times as long.
 - SPEC.md fixes a cluster's name whatever the budget, but not its connecting links. Where links form
-  a loop, another budget may choose others. Should the choice be the same at every budget too? That
-  would mean sorting every link in both directions.
+  a loop, another budget or another order of the lines may choose others, and for a long input they may
+  differ from those of the version before batches. Should the choice be the same at every budget too?
+  That would mean sorting every link in both directions.
 - SPEC.md doesn't say what an entry number looks like. Here it's a whole number that fits in 64 bits.
   Do any of the members' trees use letters?
 
@@ -20,12 +25,15 @@
 ## Other rules
 - An entry number is from 0 to 18,446,744,073,709,551,615. Leading zeros are ignored, and not printed.
 - A connecting link is printed with its two entries in the order that the input had them.
-- The same input and budget give the same output, on any number of cores.
+- A cluster's connecting links come in no particular order.
+- The same input and budget give the same output, on any number of cores, from a file or a pipe.
+- From a budget of 256K it uses at most four cores, and from 28M at most eight.
 - The first bad line stops the run, with its number and no answer. A line with one number is bad, and
   so is one of more than 64 KiB with its ending, even if it's a comment.
 - An empty input has an empty answer.
 - `--out` is refused if it's the input file, even one that's redirected to standard input.
 - Ctrl-C leaves no temporary files. A kill may leave a hidden, unfinished one beside `--out`.
-- The temporary folder is needed even when the links fit in memory.
+- The temporary folder is needed even when the links fit in memory. The demo keeps its made-up links
+  there too.
 - If the answer is printed and the run then fails, part of it may be out. Only the exit code says so.
 - The K, M and G of `--memory` are powers of 1,024.

@@ -1,7 +1,7 @@
 #!/usr/bin/env python3
 """Times the built program on about 14 million links, measures its memory, and checks its answers.
 
-Run it by hand, with the program's full path in PROGRAM. It takes about a quarter of an hour, and
+Run it by hand, with the program's full path in PROGRAM. It takes about twenty minutes, and
 the check needs about 8 GB of memory. GNU time does the measuring.
 """
 import os
