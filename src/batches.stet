@@ -13,6 +13,7 @@ import ./overlap { Overlap }
 import ./ranges { Ranges }
 import ./records { Layout, Spool, Width }
 import ./rows { Entry, Link }
+import ./samples { Pick, Sample }
 import ./temporary { TempError }
 
 // An entry's position is where it is among all the forests, so it has one for each batch that it's
@@ -33,14 +34,6 @@ data Lane {
   width: Width = 1,
   overlap: Overlap = Overlap(),
   bad_line: BadLine? = none,  // Its number counts from the start of the lane.
-}
-
-// The entries at about one position in every `stride`.
-data Sample { entries: List<Entry> = [], stride: Size }
-
-fn Sample.thin_out(edit self) {
-  @entries = List.filled_by(@entries.size / 2, i => @entries[2 * i + 1])
-  @stride *= 2
 }
 
 // The input, of which `head` has already been read. It's only divided if it has a file.
@@ -71,7 +64,7 @@ pub fn Batches.read(take source: Source, folder: Path, plan: Batching) -> Batche
       from = start + span_count * lane / lane_count * plan.span_bytes
       to = start + span_count * (lane + 1) / lane_count * plan.span_bytes
       var links = LinkReader.of_lines_from(text, from, size)
-      var shelf = Shelf(files[lane], plan, seed)
+      var shelf = Shelf(files[lane], plan, seed, from)
       if lane == 0 { shelf.add(head) }
       shelf.read_spans(edit links, from, to)
     })
@@ -80,7 +73,7 @@ pub fn Batches.read(take source: Source, folder: Path, plan: Batching) -> Batche
   }
 
   only_file = temporary.create(folder)
-  var shelf = Shelf(only_file, plan, seed), links = rest
+  var shelf = Shelf(only_file, plan, seed, start), links = rest
   shelf.add(head)
   result = shelf.read_spans(edit links, start, Int.max_value())
   Batches.gather([only_file], [result], 0, folder, plan)
@@ -94,38 +87,53 @@ fn Batches.gather(
   plan: Batching,
 ) -> Batches {
   var read_lanes = List<Lane>(), line_count = lines_before
-  var whole = Sample { stride: results.map(result => result.1.stride).max() else 1 }
-  for (lane, own_sample) in take results {
+  var whole = empty_sample(plan)
+  for (lane, sample) in take results {
     if lane.bad_line is some(line) { fail BadLine { ..line, number: line_count + line.number } }
     line_count += lane.line_count
     read_lanes.push(lane)
-
-    var sample = own_sample
-    while sample.stride < whole.stride { sample.thin_out() }
-    whole.entries.extend(sample.entries)
+    whole.append(sample)
   }
 
   // A note's key is up to twice a position.
   position_width = records.width_of(u64(2 * read_lanes.sum(lane => lane.position_count)))
   width = max(read_lanes.map(lane => lane.width).max() else 1, position_width)
   format = Format { folder, room: plan.room, layout: Layout { fields: 2, width } }
-  Batches {
-    files,
-    lanes: read_lanes,
-    format,
-    by_entry: format.ranges_for(take whole.entries, whole.stride),
-  }
+  stride = offer_stride(plan) << whole.min_rank
+  by_entry = format.ranges_for(whole.picks.map(pick => pick.entry), stride)
+  Batches { files, lanes: read_lanes, format, by_entry }
+}
+
+fn empty_sample(plan: Batching) -> Sample { Sample(plan.room.max_samples() / 2) }
+
+// One in this many positions is offered to the sample.
+fn offer_stride(plan: Batching) -> Int { plan.batch_entries.ceil_div(64) }
+
+// The sample decides the order of a cluster's links, so it mustn't depend on the lanes. It can't go
+// by positions, which a lane doesn't know yet. Instead each span numbers its own entries, starting
+// from a hash of where it is in the input.
+fn first_number(span_start: Int) -> Size {
+  mixed = u64(span_start) *% 0x9e37_79b9_7f4a_7c15
+  Size(((mixed ^ (mixed >> 32)) *% 0x9e37_79b9_7f4a_7c15) >> 16)
 }
 
 // Fills one lane's file with forests.
-type Shelf { plan: Batching, builder: Builder, spool: Spool, lane: Lane = Lane {}, sample: Sample }
+type Shelf {
+  plan: Batching,
+  builder: Builder,
+  spool: Spool,
+  lane: Lane = Lane {},
+  sample: Sample,
+  next_number: Size,
+}
 
-fn Shelf.new(file: io.File, plan: Batching, seed: u64) -> Shelf {
+fn Shelf.new(file: io.File, plan: Batching, seed: u64, span_start: Int) -> Shelf {
   Shelf {
     plan,
     builder: Builder(plan.batch_entries, seed),
     spool: Spool(file, plan.room.spool_bytes),
-    sample: Sample { stride: plan.batch_entries.ceil_div(64) },
+    sample: empty_sample(plan),
+    next_number: first_number(span_start),
   }
 }
 
@@ -141,6 +149,7 @@ fn Shelf.read_spans(take self, edit links: LinkReader, from: Int, to: Int) -> (L
     if count < buffer.size {
       @finish_batch()
       span_start += @plan.span_bytes
+      @next_number = first_number(span_start)
     }
   }
 
@@ -165,15 +174,13 @@ fn Shelf.finish_batch(edit self) {
   forest = @builder.finish()
   forest.write(edit @spool)
 
-  start = @lane.position_count
-  ranges.each_sampled(start, start + forest.count, @sample.stride, position => {
-    @sample.entries.push(forest.at(u16(position - start)).entry)
+  (start, stride) = (@next_number, offer_stride(@plan))
+  ranges.each_sampled(start, start + forest.count, stride, number => {
+    entry = forest.at(u16(number - start)).entry
+    @sample.offer(Pick { entry, rank: u64(number / stride).trailing_zeros() })
   })
 
-  while @sample.entries.size > @plan.room.max_samples() / budget.max_lanes + 1 {
-    @sample.thin_out()
-  }
-
+  @next_number += forest.count
   @lane.position_count += forest.count
   @lane.width = max(@lane.width, forest.width)
 }

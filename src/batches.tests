@@ -1,12 +1,17 @@
 import system { FakeDisk }
 import ./fixtures { Person, TinyBatching }
+import ./made_up
 import ./plain
 
 with Fs, Disk, FileInfo, FileControl = FakeDisk.new()
 
-fn forests_of(plan: Batching, can_divide: Bool) -> List<(Forest, Size)> {
+fn batches_of(plan: Batching, can_divide: Bool) -> Batches {
   file = if can_divide { io.open("in") } else { none }
-  batches = Batches.read(Source(io.reader("in"), file, plan.head_links), ".", plan)
+  Batches.read(Source(io.reader("in"), file, plan.head_links), ".", plan)
+}
+
+fn forests_of(plan: Batching, can_divide: Bool) -> List<(Forest, Size)> {
+  batches = batches_of(plan, can_divide)
   var found = List<(Forest, Size)>()
   for lane in 0..batches.lane_count() {
     var reader = batches.reader(lane)
@@ -30,6 +35,15 @@ test "the forests make the same clusters as the links, and are the same in any l
     ((forest, _)) => List.filled_by(forest.count, i => forest.link(forest.at(u16(i))))
   )
   expect plain.clusters(kept) == plain.clusters(links)
+}
+
+// The ranges decide the order of a cluster's links. There are too many entries to sample them all.
+test "the entries' ranges are the same in any lanes" (seed: u64, tiny: TinyBatching) {
+  var links = List<Link>()
+  made_up.each_link(200, seed, made => links.push(made))
+  io.save("in", fixtures.text_of(links))
+  expect batches_of(tiny.plan(), can_divide: true).by_entry
+    == batches_of(tiny.plan(), can_divide: false).by_entry
 }
 
 test "the links that are kept are real, and make the same clusters" (

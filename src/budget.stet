@@ -127,16 +127,17 @@ pub const max_reused_bytes = 800_000
 // For each of a link's two entries: the entry, its place in a union-find and a connecting link.
 const finish_row_bytes = 2 * (8 + 4 + 16)
 
-// The most that the lanes hold between them. To read, each has a batch and its hash table. To deal,
-// each has a batch, slots, a spool and a part of the notes. To find shared entries or to write,
-// each has a part and a few smaller buffers. They share a sample.
+// The most that the lanes hold between them. To read, each has a batch, its hash table and a
+// sample. To deal, each has a batch, slots, a spool and a part of the notes. To find shared entries
+// or to write, each has a part and a few smaller buffers. After reading, they share one sample.
 spec fn lanes_peak_bytes(plan: Batching) -> Int {
   (room, notes) = (plan.room, plan.note_room)
-  reading = 64 * plan.batch_entries + room.spool_bytes
+  reading = 64 * plan.batch_entries + room.spool_bytes + 16 * room.max_samples()
   dealing = 40 * plan.batch_entries + room.slot_bytes + room.spool_bytes + notes.part_bytes
   sharing = room.part_bytes + notes.slot_bytes + 2 * room.spool_bytes
   writing = room.part_bytes + plan.page_bytes
-  plan.lane_count * max(max(reading, dealing), max(sharing, writing)) + 8 * room.max_samples()
+  sorting = plan.lane_count * max(dealing, max(sharing, writing)) + 8 * room.max_samples()
+  max(plan.lane_count * reading, sorting)
 }
 
 spec fn later_peak_bytes(plan: Batching) -> Int {

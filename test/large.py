@@ -18,25 +18,33 @@ def check(path, budgets):
     check_answers(path, budgets)
 
 
-make_up("families", 750_000)
+def check_same_every_way(path, budget):
+    """The answer is the same printed or saved, from a file or a pipe, and on any number of cores."""
+    with open(path, "rb") as links:
+        printed = subprocess.run([PROGRAM, "find", "-m", budget], input=links.read(), stdout=subprocess.PIPE, check=True)
+
+    for cores in ["1", "2", "3", "4", "9"]:
+        find = [PROGRAM, "find", path, "-m", budget, "-o", "again"]
+        subprocess.run(find, env={**os.environ, "STET_CORES": cores}, check=True)
+        with open("again", "rb") as again:
+            assert again.read() == printed.stdout, f"{path} at {budget}: {cores} cores differ from a pipe"
+
+
+# At the smaller budgets, there are more entries than can be sampled and than the bins were meant for.
+make_up("families", 1_000_000)
 check("families", ["1M", "64M"])
+for budget in ["256K", "1M", "64M"]:
+    check_same_every_way("families", budget)
 
 write_links("member-trees", member_trees(200_000))
 check("member-trees", ["256K", "8M"])
-
-# The answer is the same from a pipe, printed, and on any number of cores.
-with open("member-trees", "rb") as links, open("8M", "rb") as saved:
-    text, answer = links.read(), saved.read()
-assert subprocess.run([PROGRAM, "find", "-m", "8M"], input=text, stdout=subprocess.PIPE, check=True).stdout == answer
-for cores in ["1", "3", "9"]:
-    find = [PROGRAM, "find", "member-trees", "-m", "8M", "-o", "again"]
-    subprocess.run(find, env={**os.environ, "STET_CORES": cores}, check=True)
-    with open("again", "rb") as again:
-        assert again.read() == answer
+for budget in ["256K", "8M"]:
+    check_same_every_way("member-trees", budget)
 
 # Large trees whose relatives are far apart leave links for the later rounds.
 write_links("distant-relatives", member_trees(200_000, generation=200_000))
 check("distant-relatives", ["512K", "8M"])
+check_same_every_way("distant-relatives", "512K")
 
 rng = random.Random(1)
 size = 30_000
@@ -51,3 +59,4 @@ shapes = {
 for name, links in shapes.items():
     write_links(name, links)
     check(name, ["16K", "256K", "2M", "1G"])
+    check_same_every_way(name, "256K")
