@@ -17,6 +17,16 @@ def write_links(path, links):
         file.writelines(f"{first} {second}\n" for first, second in links)
 
 
+def measure(links, megabytes, answer, cores):
+    """Runs `find` with this budget, and returns the seconds and the peak megabytes that GNU time saw."""
+    find = [PROGRAM, "find", links, "-m", f"{int(megabytes * 1024)}K", "-o", answer]
+    environment = {**os.environ, "STET_CORES": str(cores)}
+    timed = subprocess.run(["time", "-f", "%e %M", *find], env=environment, stderr=subprocess.PIPE, text=True)
+    assert timed.returncode == 0, f"{links} at {megabytes}M: {timed.stderr}"
+    seconds, kilobytes = timed.stderr.split()
+    return float(seconds), int(kilobytes) / 1024
+
+
 def member_trees(entries, generation=40):
     """Yields the links of trees that each have their own block of 12-digit numbers.
 
