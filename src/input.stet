@@ -91,10 +91,16 @@ fn LinkReader.read_any_line(edit self) -> Link? {
   if is_first { line = line.strip_prefix(byte_order_mark) else line }
   if size > max_line_bytes { fail BadLine { number: @line_count, problem: :too_long } }
 
-  line = line.strip_suffix("\r\n") else line.strip_suffix("\n") else line
-  link = parse_line(line) catch problem { fail BadLine { number: @line_count, problem } }
+  link = parse_line(without_ending(line)) catch problem {
+    fail BadLine { number: @line_count, problem }
+  }
+
   @reader.skip(size)
   link
+}
+
+fn without_ending(line: [u8]) -> [u8] {
+  line.strip_suffix("\r\n") else line.strip_suffix("\n") else line
 }
 
 // Returns the size of the next line with its ending, or of as much as shows that it's too long.
@@ -116,37 +122,99 @@ const window = 32
 // Parsing a line may look this far past its start.
 const reach = window + 8
 
+// Where a line starts, counting from 0.
+spec fn line_start(text: [u8], number: Int) -> Int {
+  claim 0 <= result <= text.size
+
+  if number <= 0 { return 0 }
+  previous = line_start(text, number - 1)
+  min(previous + text[previous..].find_or_end('\n') + 1, text.size)
+}
+
 // Parses lines until one isn't usual, is near the end of the text or doesn't start before `end`, or
 // until `links` is full. Returns how many lines and how many bytes it took.
 simd fn parse_usual_lines(text: [u8], end: Int, edit links: [Link]) -> (Size, Size) {
   require end > 0
   claim result.0 <= links.size and result.1 <= text.size
 
+  // It takes whole lines, and reads each as the slow way would.
+  claim result.1 == line_start(text, result.0) and (result.0 == 0 or text[result.1 - 1] == '\n')
+  claim every i in 0..result.0 {
+    reads_as(text[line_start(text, i)..line_start(text, i + 1)], links[i])
+  }
+
   last_start = min(end - 1, text.size - reach)
   var at: Size = 0, count: Size = 0
   while at <= last_start and count < links.size {
-    line = text[at..at + reach]
-
-    // The next line can't start until this is known, so it's found by the shortest route.
-    newline = masks.bitmask_x32(k => line[k] == '\n').trailing_zeros()
-    others = masks.bitmask_x32(k => line[k] -% '0' > 9)
-    gap = others.trailing_zeros()
-    ending = (others & (others -% 1)).trailing_zeros()
-    second_size = ending - gap - 1
-    if not (1 <= gap <= 16 and 1 <= second_size <= 16 and newline < window) { break }
-    if line[gap] != ' ' and line[gap] is not ('\t' | ',') { break }
-    if ending != newline and not (ending + 1 == newline and line[ending] == '\r') { break }
-
-    links[count] = Link {
-      first: decimal.parse(line, 0, gap),
-      second: decimal.parse(line, gap + 1, second_size),
+    invariant at == line_start(text, count) and (count == 0 or text[at - 1] == '\n')
+    invariant every i in 0..count {
+      reads_as(text[line_start(text, i)..line_start(text, i + 1)], links[i])
     }
 
+    (link, size) = parse_usual_line(text[at..at + reach]) else break
+    prove text[at..].find_or_end('\n') == size - 1
+    prove text[at..at + reach][..size] == text[at..at + size]
+    links[count] = link
     count += 1
-    at += newline + 1
+    at += size
   }
 
   (count, at)
+}
+
+spec fn reads_as(line: [u8], link: Link) -> Bool {
+  opaque
+
+  line.size <= window and parse_line(without_ending(line)) returns found and found == link
+}
+
+// Also returns the line's size with its ending.
+inline fn parse_usual_line(line: [u8]) -> (Link, Size)? {
+  require line.size == reach
+  claim if result is some((link, size)) {
+    1 <= size <= window and line.find_or_end('\n') == size - 1 and reads_as(line[..size], link)
+  }
+
+  // The next line can't start until this is known, so it's found by the shortest route.
+  newline = masks.bitmask_x32(k => line[k] == '\n').trailing_zeros()
+  others = masks.bitmask_x32(k => line[k] -% '0' > 9)
+  gap = others.trailing_zeros()
+  ending = (others & (others -% 1)).trailing_zeros()
+  second_size = ending - gap - 1
+  if not (1 <= gap <= 16 and 1 <= second_size <= 16 and newline < window) { return none }
+  if line[gap] != ' ' and line[gap] is not ('\t' | ',') { return none }
+  if ending != newline and not (ending + 1 == newline and line[ending] == '\r') { return none }
+
+  prove every k in 0..32 {
+    if k < ending and k != gap { (others >> k) & 1 == 0 }
+  } by bits
+
+  prove every k in 0..ending { k == gap or '0' <= line[k] <= '9' }
+  prove line[newline] == '\n'
+  link = Link {
+    first: decimal.parse(line, 0, gap),
+    second: decimal.parse(line, gap + 1, second_size),
+  }
+
+  prove without_ending(line[..newline + 1]) == line[..ending]
+  prove line[..ending][..gap] == line[0..gap]
+    and line[..ending][gap + 1..] == line[gap + 1..gap + 1 + second_size]
+  proof two_numbers_are_a_link(line[..ending], gap, link)
+  (link, Size(newline + 1))
+}
+
+// Two numbers with a space, a tab or a comma between them are read as those numbers.
+pub proof fn two_numbers_are_a_link(line: [u8], gap: Size, link: Link) {
+  require 0 < gap < line.size - 1, line[gap] is ' ' | '\t' | ','
+  require decimal.are_digits(line[..gap]), value_of_digits(line[..gap], 10) == link.first
+  require decimal.are_digits(line[gap + 1..]), value_of_digits(line[gap + 1..], 10) == link.second
+  claim parse_line(line) == link
+
+  prove every k in 0..line.size { k == gap or '0' <= line[k] <= '9' }
+  prove line.skip(0, blanks) == 0
+  prove line.skip(0, digits) == gap
+  prove line.skip(gap + 1, blanks) == gap + 1
+  prove line.skip(gap + 1, digits) == line.size
 }
 
 // Returns none for a line that's skipped.
