@@ -7,8 +7,36 @@ import ./rows { Entry, Link }
 // Writing a line may overwrite this many bytes.
 const max_line_bytes = 96
 
+spec fn entry_line(entry: Entry, cluster: Entry) -> [u8] {
+  "entry " + signed_decimal(entry) + ending(cluster)
+}
+
+spec fn link_line(link: Link, cluster: Entry) -> [u8] {
+  "link " + link_text(link) + ending(cluster)
+}
+
+spec fn link_text(link: Link) -> [u8] {
+  signed_decimal(link.first) + " " + signed_decimal(link.second)
+}
+
+spec fn ending(cluster: Entry) -> [u8] { " cluster " + signed_decimal(cluster) + "\n" }
+
+// The line for a record of a part.
+spec fn line_of(section: Section, part: Part, offset: u32) -> [u8] {
+  match section {
+    :entries => entry_line(part.field_at(offset, 0), part.field_at(offset, 1))
+    :links => link_line(
+      Link { first: part.field_at(offset, 1), second: part.field_at(offset, 2) },
+      part.field_at(offset, 0),
+    )
+  }
+}
+
 // Some lines of an answer.
 pub type Page { bytes: List<u8>, size: Size = 0 }
+  claim @size <= @bytes.size
+
+spec fn Page.text(self) -> [u8] { @bytes[..@size] }
 
 // It has room for at least one line.
 pub fn Page.new(size: Size) -> Page { Page { bytes: List.filled(max(size, max_line_bytes), 0) } }
@@ -23,30 +51,45 @@ pub fn Page.turn<E>(edit self, add: fn([u8]) fails E) {
 
 // Adds a line for each of these records of a part, while they fit. Returns how many did.
 pub fn Page.fill(edit self, section: Section, part: Part, offsets: [u32]) -> Size {
+  claim result <= offsets.size
+  claim @text()
+    == (old self).text() + offsets[..result].flat_map(offset => line_of(section, part, offset))
+
   match section {
-    :entries => fill_with<2>(edit @bytes, edit @size, part, offsets, (edit line, record) => {
-      (start_entry(edit line, record[0]), record[1])
-    })
-    :links => fill_with<3>(edit @bytes, edit @size, part, offsets, (edit line, record) => {
-      (start_link(edit line, Link { first: record[1], second: record[2] }), record[0])
-    })
+    :entries => fill_with(edit @bytes, edit @size, :entries, part, offsets)
+    :links => fill_with(edit @bytes, edit @size, :links, part, offsets)
   }
 }
 
-// `start_line` returns where it ended, and the line's cluster. That's often the same as the line
-// before's, and then the rest of the line is copied.
-inline fn fill_with<n>(
+// A line's cluster is often the same as the line before's, and then the rest of the line is copied.
+inline fn fill_with(
   edit text: [u8],
   edit size: Size,
+  section: Section,
   part: Part,
   offsets: [u32],
-  start_line: fn(edit [u8], [u64; n]) -> (Size, Entry),
 ) -> Size {
+  proved require size <= text.size
+  claim result <= offsets.size and size <= text.size
+  claim text[..size]
+    == (old text)[..old size] + offsets[..result].flat_map(offset => line_of(section, part, offset))
+
   var at = size, count: Size = 0
   var latest: Entry = 0, ending_start = 0, ending_size = 0
   while count < offsets.size and at + max_line_bytes <= text.size {
+    invariant at <= text.size
+    invariant text[..at]
+      == (old text)[..size] + offsets[..count].flat_map(offset => line_of(section, part, offset))
+    invariant count == 0
+      or (0 <= ending_start
+        and ending_start + ending_size <= at
+        and 0 <= ending_size <= 32
+        and text[ending_start..ending_start + ending_size] == ending(latest))
+
+    spec before = text[..at]
     edit line = text[at..at + max_line_bytes]
-    (middle, cluster) = start_line(edit line, part.record<n>(offsets[count]))
+    (middle, cluster) = start_line(edit line, section, part, offsets[count])
+    spec start = line[..middle]
     if cluster == latest and count > 0 {
       text.copy32(ending_start, at + middle)
     } else {
@@ -54,12 +97,33 @@ inline fn fill_with<n>(
       (latest, ending_start) = (cluster, at + middle)
     }
 
+    prove text[..at] == before
+    prove text[at..at + middle] == start
+    prove text[at + middle..at + middle + ending_size] == ending(cluster)
+    prove text[..at + middle + ending_size] == before + line_of(section, part, offsets[count])
     at += middle + ending_size
     count += 1
   }
 
   size = at
   count
+}
+
+// Returns where it ended, and the line's cluster.
+inline fn start_line(edit line: [u8], section: Section, part: Part, offset: u32) -> (Size, Entry) {
+  claim result.0 <= 46 and result.0 <= line.size
+  claim line[..result.0] + ending(result.1) == line_of(section, part, offset)
+
+  match section {
+    :entries => {
+      record = part.record<2>(offset)
+      (start_entry(edit line, record[0]), record[1])
+    }
+    :links => {
+      record = part.record<3>(offset)
+      (start_link(edit line, Link { first: record[1], second: record[2] }), record[0])
+    }
+  }
 }
 
 // Writes what's on the page, and then the lines for these records.
@@ -79,12 +143,16 @@ pub fn Page.write_with<E>(
 }
 
 pub inline fn Page.add_entry(edit self, entry: Entry, cluster: Entry) {
+  claim @text() == (old self).text() + entry_line(entry, cluster)
+
   edit line = @bytes[@size..@size + max_line_bytes]
   end = start_entry(edit line, entry)
   @size += end_line(edit line, end, cluster)
 }
 
 pub inline fn Page.add_link(edit self, link: Link, cluster: Entry) {
+  claim @text() == (old self).text() + link_line(link, cluster)
+
   edit line = @bytes[@size..@size + max_line_bytes]
   end = start_link(edit line, link)
   @size += end_line(edit line, end, cluster)
@@ -100,22 +168,31 @@ pub fn write_link<E>(link: Link, add: fn([u8]) fails E) {
 
 // These write a piece of a line, and return where they ended.
 inline fn start_entry(edit line: [u8], entry: Entry) -> Size {
+  claim result <= min(26, line.size) and line[..result] == "entry " + signed_decimal(entry)
+
   line[..8].copy_from("entry   ")  // A whole word is the quickest to write.
   decimal.write(edit line, 6, entry)
 }
 
 inline fn start_link(edit line: [u8], link: Link) -> Size {
+  claim result <= min(46, line.size) and line[..result] == "link " + link_text(link)
+
   line[..8].copy_from("link    ")
   put_link(edit line, 5, link)
 }
 
 inline fn put_link(edit line: [u8], at: Size, link: Link) -> Size {
+  claim result <= min(at + 41, line.size) and line[..result] == (old line)[..at] + link_text(link)
+
   gap = decimal.write(edit line, at, link.first)
   line[gap] = ' '
   decimal.write(edit line, gap + 1, link.second)
 }
 
 inline fn end_line(edit line: [u8], at: Size, cluster: Entry) -> Size {
+  claim at < result <= min(at + 30, line.size)
+    and line[..result] == (old line)[..at] + ending(cluster)
+
   line[at..at + 9].copy_from(" cluster ")
   end = decimal.write(edit line, at + 9, cluster)
   line[end] = '\n'

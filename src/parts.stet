@@ -58,7 +58,14 @@ fn grow_exactly<T: Copy>(edit list: List<T>, size: Int, filler: T) {
   list.grow_to(size, filler)
 }
 
+// It's 0 where `field` would be out of bounds.
+pub spec fn Part.field_at(self, offset: u32, field: Int) -> u64 {
+  (@bytes.le64(offset + field * @layout.width) else 0) & @layout.mask()
+}
+
 pub inline fn Part.field(self, offset: u32, field: Int) -> u64 {
+  claim result == @field_at(offset, field)
+
   @bytes.load_le64(offset + field * @layout.width) & @layout.mask()
 }
 
