@@ -1,4 +1,7 @@
 // Records that are few enough to sort in memory. A record's key is its first field.
+part proofs/parts
+
+import ./proofs/sorting { are_bounds, in_order, is_cut }
 import ./records { Layout }
 
 // What sorting takes for each record, besides the record: two offsets and up to two counts.
@@ -73,7 +76,8 @@ pub inline fn Part.record<n>(self, offset: u32) -> [u64; n] { @layout.load<n>(@b
 
 // Records with the same key stay in order.
 pub fn Part.sort(edit self) {
-  tested claim @order.is_sorted_by(offset => @field(offset, 0))
+  claim in_order(@order, offset => Int(@field_at(offset, 0))) and is_permutation(@order, old @order)
+  claim @bytes == old @bytes and @layout == old @layout
 
   grow_exactly(edit @spare, @order.size, 0)
   keys = Keys { bytes: @bytes, mask: @layout.mask() }
@@ -82,17 +86,25 @@ pub fn Part.sort(edit self) {
 
 type Keys { bytes: [u8], mask: u64 }
 
-inline fn Keys.at(self, offset: u32) -> u64 { @bytes.load_le64(offset) & @mask }
+inline fn Keys.at(self, offset: u32) -> u64 {
+  claim result == @rank(offset)
+
+  @bytes.load_le64(offset) & @mask
+}
 
 // Makes about as many buckets as there are records, so one pass does nearly all the work unless the
 // keys are bunched.
 simd fn radix_sort(keys: Keys, edit order: [u32], edit spare: [u32], edit counts: List<u32>) {
   require spare.size == order.size
+  claim is_sorted(keys, order) and is_permutation(order, old order)
 
   if order.size <= max_insertion_count { return insertion_sort(keys, edit order) }
 
   var lowest = u64.max_value(), highest = u64(0), descents = 0
-  for offset in order {
+  for i, offset in order {
+    invariant every k in 0..i { lowest <= keys.rank(order[k]) <= highest }
+    invariant descents >= 0 and (descents > 0 or is_sorted(keys, order[..i]))
+
     key = keys.at(offset)
     descents += Int(key < highest)
     lowest = min(lowest, key)
@@ -102,42 +114,138 @@ simd fn radix_sort(keys: Keys, edit order: [u32], edit spare: [u32], edit counts
   if descents == 0 { return }
 
   shift = max((highest - lowest).bit_width() - u64(order.size).bit_width(), 0)
+  digit = Digit { keys, lowest, shift }
   counts.clear()
   grow_exactly(edit counts, Int((highest - lowest) >> shift) + 1, 0)
-  edit next = counts[..]
-  for offset in order { next[Int((keys.at(offset) - lowest) >> shift)] += 1 }
-
-  var total = u32(0), fullest = u32(0)
-  for edit place in next {
-    fullest = max(fullest, place)
-    (place, total) = (total, total + place)
-  }
-
+  edit ends = counts[..]
+  prove every offset in order { 0 <= digit.bucket_of(offset) < ends.size } by { cases shift }
+  fullest = find_starts(digit, order, edit ends)
+  spec bounds = bounds_of(ends, order.size)
   spare.copy_from(order)
-  for offset in spare {
-    edit place = next[Int((keys.at(offset) - lowest) >> shift)]
-    order[place] = offset
-    place += 1
-  }
-
+  distribute(digit, spare, edit order, edit ends)
+  proof buckets_are_apart(digit, order, bounds)
   if shift == 0 { return }
 
   // One pass of insertion sort finishes all the small buckets between two large ones.
   var sorted = u32(0)
   if fullest > max_insertion_count {
-    for (start, end) in large_buckets(next) {
+    large = large_buckets(ends)
+    for i, (start, end) in large {
+      invariant is_permutation(order, old order) and is_sorted_up_to(keys, order, sorted)
+      invariant every k in i..large.size {
+        sorted <= large[k].0
+          and is_apart(keys, order, large[k].0)
+          and is_apart(keys, order, large[k].1)
+      }
+
+      spec first = order
       insertion_sort(keys, edit order[sorted..start])
+      proof sorting.sorted_further(order, first, offset => keys.rank(offset), sorted, start)
+      spec second = order
       radix_sort(keys, edit order[start..end], edit spare[start..end], edit counts)
+      proof sorting.sorted_further(order, second, offset => keys.rank(offset), start, end)
       sorted = end
     }
   }
 
+  spec before = order
   insertion_sort(keys, edit order[sorted..])
+  proof sorting.sorted_further(order, before, offset => keys.rank(offset), sorted, order.size)
+}
+
+// The highest bits in which some keys differ.
+type Digit { keys: Keys, lowest: u64, shift: Int where 0 <= it < 64 }
+
+inline fn Digit.bucket(self, offset: u32) -> Int {
+  claim result == @bucket_of(offset)
+
+  Int((@keys.at(offset) - @lowest) >> @shift)
+}
+
+// Finds where each bucket will start, and returns the size of the fullest.
+inline fn find_starts(digit: Digit, order: [u32], edit starts: [u32]) -> u32 {
+  proved require every start in starts { start == 0 }
+  proved require every offset in order { 0 <= digit.bucket_of(offset) < starts.size }
+  claim are_bounds(bounds_of(starts, order.size), order, offset => digit.bucket_of(offset))
+
+  for i, offset in order {
+    invariant every b in 0..starts.size {
+      starts[b] == order[..i].count(each => digit.bucket_of(each) == b)
+    }
+
+    starts[digit.bucket(offset)] += 1
+  }
+
+  spec counts = starts
+  var total = u32(0), fullest = u32(0)
+  for b, edit place in starts {
+    invariant total == order.count(each => digit.bucket_of(each) < b)
+    invariant every k in 0..starts.size {
+      starts[k] == if k < b { order.count(each => digit.bucket_of(each) < k) } else { counts[k] }
+    }
+
+    fullest = max(fullest, place)
+    (place, total) = (total, total + place)
+  }
+
+  proof sorting.counts_are_bounds(
+    bounds_of(starts, order.size),
+    order,
+    offset => digit.bucket_of(offset),
+  )
+  fullest
+}
+
+// Takes where each bucket starts, and leaves where it ends.
+inline fn distribute(digit: Digit, from: [u32], edit order: [u32], edit next: [u32]) {
+  proved require order.size == from.size
+    and are_bounds(bounds_of(next, from.size), from, offset => digit.bucket_of(offset))
+  claim is_permutation(order, from)
+  claim every b in 0..next.size { next[b] == bounds_of(old next, from.size)[b + 1] }
+  claim sorting.is_dealt(order, offset => digit.bucket_of(offset), bounds_of(old next, from.size))
+
+  spec bounds = bounds_of(next, from.size)
+  for i, offset in from {
+    invariant every b in 0..next.size {
+      next[b] == bounds[b] + from[..i].count(each => digit.bucket_of(each) == b)
+        and bounds[b] <= next[b] <= bounds[b + 1]
+    }
+
+    invariant every b in 0..next.size {
+      order[bounds[b]..next[b]] == from[..i].filter(each => digit.bucket_of(each) == b)
+    }
+
+    spec own = digit.bucket_of(offset)
+    proof sorting.one_more_to_come(from, each => digit.bucket_of(each), i)
+    prove next[own] < bounds[own + 1]
+    edit place = next[digit.bucket(offset)]
+    order[place] = offset
+    place += 1
+  }
+
+  proof sorting.dealing_keeps_items(order, from, offset => digit.bucket_of(offset), bounds)
 }
 
 fn large_buckets(ends: [u32]) -> List<(u32, u32)> {
+  claim every (start, end) in result {
+    start <= end and (start == 0 or ends.has(start)) and ends.has(end)
+  }
+
+  claim every j in 0..result.size {
+    every i in 0..j { result[i].1 <= result[j].0 }
+  }
+
   var large = List<(u32, u32)>(), start = u32(0)
   for end in ends {
+    invariant start == 0 or ends.has(start)
+    invariant every bucket in large {
+      bucket.0 <= bucket.1 <= start and (bucket.0 == 0 or ends.has(bucket.0)) and ends.has(bucket.1)
+    }
+
+    invariant every j in 0..large.size {
+      every i in 0..j { large[i].1 <= large[j].0 }
+    }
+
     if end - start > max_insertion_count { large.push((start, end)) }
     start = end
   }
@@ -146,11 +254,24 @@ fn large_buckets(ends: [u32]) -> List<(u32, u32)> {
 }
 
 fn insertion_sort(keys: Keys, edit order: [u32]) {
+  claim is_sorted(keys, order) and is_permutation(order, old order)
+
   for i in 1..order.size {
+    invariant is_sorted(keys, order.first_items(i)) and is_permutation(order, old order)
+
     offset = order[i]
     key = keys.at(offset)
     var place = i
     while place > 0 and key < keys.at(order[place - 1]) {
+      invariant 0 <= place <= i and is_permutation(order.with_item_at(place, offset), old order)
+      invariant every k in 0..i + 1 {
+        every j in 0..k {
+          j == place or k == place or keys.rank(order[j]) <= keys.rank(order[k])
+        }
+      }
+
+      invariant every k in place + 1..i + 1 { key <= keys.rank(order[k]) }
+
       order[place] = order[place - 1]
       place -= 1
     }

@@ -36,13 +36,8 @@ proof fn lower_bucket_first(digit: Digit, one: Row, other: Row) {
   claim rank(one) < rank(other) by { cases digit.shift }
 }
 
-// Each bucket's places have only its own rows.
 spec fn is_dealt(rows: [Row], digit: Digit, bounds: [Int]) -> Bool {
-  every b in 0..bounds.size - 1 {
-    every i in 0..rows.size {
-      if bounds[b] <= i < bounds[b + 1] { bucket_of(digit, rows[i]) == b }
-    }
-  }
+  sorting.is_dealt(rows, row => bucket_of(digit, row), bounds)
 }
 
 spec fn bucket_of(digit: Digit, row: Row) -> Int {

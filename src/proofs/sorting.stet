@@ -44,6 +44,26 @@ pub proof fn totals_are_bounds<T: Exact>(bounds: [Int], items: [T], bucket: fn(T
   }
 }
 
+pub proof fn counts_are_bounds<T: Exact>(bounds: [Int], items: [T], bucket: fn(T) -> Int) {
+  require bounds.size > 0, every item in items { 0 <= bucket(item) < bounds.size - 1 }
+  require every b in 0..bounds.size - 1 { bounds[b] == items.count(item => bucket(item) < b) }
+  require bounds[bounds.size - 1] == items.size
+  claim are_bounds(bounds, items, bucket)
+
+  prove every b in 0..bounds.size { bounds[b] == items.count(item => bucket(item) < b) }
+
+  totals_are_bounds(bounds, items, bucket)
+}
+
+// Each bucket's places have only its own items.
+pub spec fn is_dealt<T: Exact>(items: [T], bucket: fn(T) -> Int, bounds: [Int]) -> Bool {
+  every b in 0..bounds.size - 1 {
+    every i in 0..items.size {
+      if bounds[b] <= i < bounds[b + 1] { bucket(items[i]) == b }
+    }
+  }
+}
+
 // Putting each bucket's items between its bounds loses none, and repeats none.
 pub proof fn dealing_keeps_items<T: Exact>(
   dealt: [T],
@@ -56,7 +76,17 @@ pub proof fn dealing_keeps_items<T: Exact>(
     dealt[bounds[b]..bounds[b + 1]] == items.filter(item => bucket(item) == b)
   }
 
-  claim is_permutation(dealt, items)
+  claim is_permutation(dealt, items) and is_dealt(dealt, bucket, bounds)
+
+  prove every b in 0..bounds.size - 1 {
+    every i in 0..items.size {
+      if bounds[b] <= i < bounds[b + 1] { bucket(dealt[i]) == b }
+    }
+  } by {
+    prove if bounds[b] <= i < bounds[b + 1] {
+      dealt[i] == items.filter(item => bucket(item) == b)[i - bounds[b]]
+    }
+  }
 
   prove every x in dealt + items { dealt.count_of(x) == items.count_of(x) } by {
     prove every b in 0..bounds.size {
@@ -165,4 +195,35 @@ pub proof fn reordering_keeps_all<T: Exact>(after: [T], before: [T]) {
   claim every item in after { before.has(item) }
 
   permutation_has_same_items(after, before)
+}
+
+// Sorting the next stretch between two cuts leaves the later cuts as they were.
+pub proof fn sorted_further<T: Exact>(
+  after: [T],
+  before: [T],
+  rank: fn(T) -> Int,
+  start: Int,
+  end: Int,
+) {
+  require is_reordered(after, before, start, end), in_order(after[start..end], rank)
+  require in_order(before[..start], rank), is_cut(before, rank, start)
+  claim is_permutation(after, before) and in_order(after[..end], rank)
+  claim every at in end..after.size + 1 {
+    if is_cut(before, rank, at) { is_cut(after, rank, at) }
+  }
+
+  reordering_keeps_items(after, before, start, end)
+  prove every i in 0..after.size { start <= i < end or after[i] == before[i] } by {
+    prove if i < start { after[..start][i] == before[..start][i] }
+    prove if i >= end { after[end..][i - end] == before[end..][i - end] }
+  }
+
+  prove every j in 0..end {
+    every i in 0..j { rank(after[i]) <= rank(after[j]) }
+  } by {
+    if j < start { prove rank(before[..start][i]) <= rank(before[..start][j]) }
+    if i >= start {
+      prove rank(after[start..end][i - start]) <= rank(after[start..end][j - start])
+    }
+  }
 }
