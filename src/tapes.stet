@@ -18,6 +18,7 @@ pub type TapeWriter {
   block: List<Row>,
   row_count: Size,
   end: Size,
+  pub readonly written: ProofOnly<List<Row>> = proof_only([]),
 }
 
 pub fn TapeWriter.new(workspace: Workspace) -> TapeWriter {
@@ -26,6 +27,9 @@ pub fn TapeWriter.new(workspace: Workspace) -> TapeWriter {
 }
 
 pub inline fn TapeWriter.push(edit self, row: Row) {
+  claim @written == old @written + [row]
+
+  @written = proof_only(@written + [row])
   @block.push(row)
   if @block.size == @block_rows { @flush() }
 }
@@ -39,8 +43,10 @@ fn TapeWriter.flush(edit self) {
 }
 
 pub fn TapeWriter.finish(take self) -> Tape {
+  claim if succeeds { result.written == old @written }
+
   if not @block.is_empty() { @flush() }
-  Tape { file: take @file, block_rows: @block_rows, row_count: @row_count }
+  Tape { file: take @file, block_rows: @block_rows, row_count: @row_count, written: @written }
 }
 
 // A tape holds no rows in memory until it's read, or after it's rewound.
@@ -48,6 +54,7 @@ pub type Tape {
   file: io.File,
   block_rows: Size,
   pub readonly row_count: Size,
+  pub readonly written: ProofOnly<List<Row>>,
   block: List<Row> = [],
   passed: Size = 0,  // How many of the block's rows have been read.
   loaded_rows: Size = 0,
@@ -57,6 +64,7 @@ pub type Tape {
 pub fn Tape.of(rows: [Row], workspace: Workspace) -> Tape {
   var writer = TapeWriter(workspace)
   for block in rows.chunks(writer.block_rows) {
+    writer.written = proof_only(writer.written + block)
     writer.block.extend(block)
     writer.flush()
   }
