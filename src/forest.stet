@@ -2,6 +2,8 @@
 //
 // Each entry of the batch has a place, in the order that they first appeared. Every entry but a
 // tree's lowest, which is its root, is attached to a neighbor by one input link.
+part proofs/forest
+
 import io
 import ./records { Layout, Spool, Width, padding }
 import ./rows { Entry, Link }
@@ -28,8 +30,16 @@ pub type Builder {
   pub readonly count: Size = 0,
   entries: List<Entry>,
   attachments: List<Attachment>,  // It has a spare at the end, for writes that aren't wanted.
-  leaders: List<u16>,             // A union-find, whose leaders are the trees' present tops.
+  leaders: List<u16>,  // A union-find, whose leaders are the trees' present tops.
+  pub readonly links: ProofOnly<List<Link>> = proof_only([]),  // All of the batch's so far.
+  pairs: ProofOnly<List<Pair>> = proof_only([]),  // The same.
 }
+  claim @count <= @entries.size <= max_entries
+  claim finds_all(@table, @entries[..@count], @seed)
+  claim are_places(@pairs, @links, @entries[..@count])
+
+// The places of a link's two entries.
+type Pair = (u16, u16)
 
 // The seed keeps an input from being made to collide in the table. It has no effect on the forest.
 pub fn Builder.new(capacity: Capacity, seed: u64) -> Builder {
@@ -51,31 +61,65 @@ pub fn Builder.room(self) -> Int { (@entries.size - @count) / 2 }
 // new, and so whether a link closes a loop.
 pub fn Builder.add(edit self, links: [Link]) {
   require links.size <= @room()
+  claim @links == old @links + links
+
+  var added: Size = 0
+  while added < links.size {
+    invariant added <= links.size and @links == old @links + links[..added]
+
+    group = links[added..].first_items(group_size)
+    @add_group(group)
+    added += group.size
+  }
+}
+
+inline fn Builder.add_group(edit self, group: [Link]) {
+  require group.size <= group_size
+  claim @links == old @links + group
 
   var pairs = [(u16(0), u16(0)); group_size]
-  for group in links.chunks(group_size) {
-    known = @count
-    @count = find_places(group, edit pairs, edit @table, edit @entries, known, @seed)
-    left = attach_new_entries(edit pairs[..group.size], edit @attachments, known)
-    inherit_leaders(edit @leaders[..@count], @attachments[..@count], known)
-    for (first, second) in pairs[..left] { join(edit @attachments, edit @leaders, first, second) }
-  }
+  known = @count
+  @count = find_places(group, edit pairs, edit @table, edit @entries, known, @seed)
+  proof places_of_both(@pairs, @links, pairs[..group.size], group, @entries[..@count], known)
+  @links = proof_only(@links + group)
+  @pairs = proof_only(@pairs + pairs[..group.size])
+  left = attach_new_entries(edit pairs[..group.size], edit @attachments, known)
+  inherit_leaders(edit @leaders[..@count], @attachments[..@count], known)
+  for (first, second) in pairs[..left] { join(edit @attachments, edit @leaders, first, second) }
 }
 
 // Finds the places of each link's entries, and gives a new entry the next. Returns the new count.
 simd fn find_places(
   links: [Link],
-  edit pairs: [(u16, u16); group_size],
+  edit pairs: [Pair; group_size],
   edit table: [u16],
   edit entries: [Entry],
   known: Size,
   seed: u64,
 ) -> Size {
   require links.size <= group_size, table.size >= 2
+  proved require known <= entries.size <= max_entries and finds_all(table, entries[..known], seed)
+  claim known <= result <= entries.size and entries[..known] == (old entries)[..known]
+  claim finds_all(table, entries[..result], seed)
+  claim are_their_places(pairs[..links.size], links, entries[..result])
+  claim every place in known..result { is_used(pairs[..links.size], place) }
 
   var count = u16(known)
-  shift = 65 - u64(table.size).bit_width()
+  shift = shift_for(table.size)
   for i, link in links {
+    invariant known <= count <= entries.size and entries[..known] == (old entries)[..known]
+    invariant finds_all(table, entries[..count], seed)
+    invariant every k in 0..i {
+      pairs[k].0 < count
+        and pairs[k].1 < count
+        and entries[pairs[k].0] == links[k].first
+        and entries[pairs[k].1] == links[k].second
+    }
+
+    invariant every place in known..Int(count) {
+      any k in 0..i { pairs[k].0 == place or pairs[k].1 == place }
+    }
+
     pairs[i].0 = place_of(link.first, edit table, edit entries, edit count, seed, shift)
     pairs[i].1 = place_of(link.second, edit table, edit entries, edit count, seed, shift)
   }
@@ -91,18 +135,43 @@ inline fn place_of(
   seed: u64,
   shift: Int,
 ) -> u16 {
-  var slot = Int(((entry ^ seed) *% 0x9e37_79b9_7f4a_7c15) >> shift)
+  proved require count <= entries.size <= max_entries and finds_all(table, entries[..count], seed)
+  proved require shift == shift_for(table.size)
+  claim result < count <= entries.size and entries[result] == entry
+  claim count == old count or (count == old count + 1 and result == old count)
+  claim every place in 0..Int(old count) { entries[place] == (old entries)[place] }
+  claim finds_all(table, entries[..count], seed)
+
+  var slot = first_slot(entry, seed, shift)
   entries[count] = entry
+  prove entries[..count] == (old entries)[..count]
   loop {
+    invariant table == old table and count == old count and slot >= 0
+    invariant every passed in 0..table.size {
+      if is_between(first_slot(entry, seed, shift), passed, slot) {
+        table[passed] < count and entries[table[passed]] != entry
+      }
+    }
+
     place = min(table[slot], count)
     if entries[place] == entry {
+      proof probing_ends(table, entries, count, seed, slot)
       table[slot] = place
       count += u16(Int(place == count))
       return place
     }
 
+    proof masking_wraps(slot, table.size)
     slot = (slot + 1) & (table.size - 1)
   }
+}
+
+inline fn shift_for(table_size: Size) -> Int { 65 - u64(table_size).bit_width() }
+
+inline fn first_slot(entry: Entry, seed: u64, shift: Int) -> Int {
+  require 1 <= shift < 64
+
+  Int(((entry ^ seed) *% 0x9e37_79b9_7f4a_7c15) >> shift)
 }
 
 // A link with a new entry can't close a loop, so that entry attaches to the other. Moves the other
@@ -211,6 +280,7 @@ pub fn Builder.finish(edit self) -> Forest {
   @table.fill(no_place)
   for place, edit attachment in @attachments { attachment = u16(2 * place) }
   @count = 0
+  (@links, @pairs) = (proof_only([]), proof_only([]))
   forest
 }
 
