@@ -10,6 +10,7 @@
 // not on where one lane ends and the next begins.
 import io
 import ./budget { Room, samples_per_bin }
+import ./buffers
 import ./parts { Part }
 import ./ranges { Ranges }
 import ./records { Layout, Spool, padding }
@@ -105,7 +106,7 @@ pub fn Bins.dealer(self, lane: Size) -> Dealer {
     ranges: @ranges,
     layout: @format.layout,
     slot_size,
-    bytes: List.filled(@count() * stride, 0),
+    bytes: buffers.zeros(@count() * stride, min(@format.room.slot_bytes, budget.max_reused_bytes)),
     slots: List.filled_by(@count(), bin => Slot {
       next: u32(bin * stride),
       end: u32(bin * stride + slot_size),
@@ -222,7 +223,7 @@ pub fn Bins.next_part(self, edit cursor: Cursor, edit part: Part) -> Bool {
     } else {
       part = Part(@format.layout, 0)  // Its memory is needed.
       finer = @deal_again(chains)
-      part = finer.empty_part()
+      part = Part(@format.layout, @format.capacity())
       count = finer.count()
       cursor.finer = Box.of((finer, Cursor(0, count)))
     }
@@ -272,7 +273,8 @@ fn Bins.read(self, edit chains: [Chain], max_count: Size, edit part: Part) {
   part.select(start, end)
 }
 
-// It keeps within the memory of one part, since its caller may be dealing too.
+// It keeps within the memory of one part, since its caller may be dealing too. A long input has
+// many bins dealt again, so their buffers have fixed capacities, for the reason in buffers.stet.
 fn Bins.deal_again(self, chains: [Chain]) -> Bins {
   part_bytes = @format.room.part_bytes
   room = Room { part_bytes, slot_bytes: part_bytes / 2, spool_bytes: part_bytes / 8 + 1 }
@@ -280,6 +282,7 @@ fn Bins.deal_again(self, chains: [Chain]) -> Bins {
 
   stride = format.stride(record_count(chains))
   var sample = List<u64>(), passed: Size = 0
+  sample.reserve_exact(room.max_samples() + 1)
   @each_block(chains, block => {
     end = passed + block.order.size
     ranges.each_sampled(
@@ -303,7 +306,7 @@ fn Bins.deal_again(self, chains: [Chain]) -> Bins {
 
 // The newest comes first.
 fn Bins.each_block<E>(self, chains: [Chain], visit: fn(Part) fails E | TempError) {
-  var unread = chains.list(), block = Part(@format.layout, 0)
+  var unread = chains.list(), block = Part(@format.layout, @max_block_records())
   while record_count(unread) > 0 {
     @read(edit unread, @max_block_records(), edit block)
     visit(block)

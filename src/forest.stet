@@ -6,6 +6,7 @@ part proofs/forest
 
 import io
 import ./answers { are_joined, is_answer }
+import ./buffers
 import ./records { Layout, Spool, Width, padding }
 import ./rows { Entry, Link, Row }
 import ./temporary
@@ -541,7 +542,8 @@ pub data Member { entry: Entry, parent: u16, root: u16, is_first_in_link: Bool }
 
 fn Forest.blank(count: u16, width: Width) -> Forest {
   mask = Layout { fields: 1, width }.mask()
-  Forest { count, width, mask, bytes: List.filled(Int(count) * (4 + width) + padding, 0) }
+  size = Int(count) * (4 + width) + padding
+  Forest { count, width, mask, bytes: buffers.zeros(size, 1 << u64(size - 1).bit_width()) }
 }
 
 inline fn Forest.stride(self) -> Size { 4 + @width }

@@ -164,15 +164,16 @@ pub fn each_batch<E>(
   visit: fn(Batch) fails E | TempError,
 ) {
   var reader = batches.reader(lane)
-  var batch = next_batch(edit reader) else return
-  (start, end) = (batch.start, batches.first_position(lane + 1))
+  (forest, start) = reader.next() else return
+  end = batches.first_position(lane + 1)
+  var batch = Batch { forest, start }
   notes.each_sorted(notes.bin_of(u64(2 * start)), notes.bin_of(u64(2 * end - 1)) + 1, part => {
     for offset in part.order {
       key = Int(part.field(offset, 0))
       if not (start <= key / 2 < end) { continue }
       while key / 2 >= batch.start + batch.forest.count {
         visit(batch)
-        batch = next_batch(edit reader) else panic("a lane's positions are all in its forests")
+        if not batch.advance(edit reader) { panic("a lane's positions are all in its forests") }
       }
 
       batch.notes.push(Note {
@@ -185,11 +186,14 @@ pub fn each_batch<E>(
 
   loop {
     visit(batch)
-    batch = next_batch(edit reader) else return
+    if not batch.advance(edit reader) { return }
   }
 }
 
-fn next_batch(edit reader: ForestReader) -> Batch? {
-  (forest, start) = try reader.next()
-  Batch { forest, start }
+// Becomes the next batch, or returns false if there's none. It keeps the notes' buffer.
+fn Batch.advance(edit self, edit reader: ForestReader) -> Bool {
+  (forest, start) = reader.next() else return false
+  (@forest, @start) = (forest, start)
+  @notes.clear()
+  true
 }
