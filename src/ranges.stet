@@ -10,9 +10,38 @@ pub type Ranges {
   shift: Int where 0 <= it < 64,
   first_in_cell: List<u16>,
 }
+  claim rise(@highs) and @highs.last() == u64.max_value()
+  claim every cell, range in @first_in_cell {
+    range < @highs.size
+      and (range == 0 or (cell > 0 and @highs[range - 1] < @base + (cell << @shift)))
+  }
 
-// Each range but the last ends at one of these keys, which have to rise.
+spec fn rise(keys: [u64]) -> Bool {
+  every j in 0..keys.size {
+    every i in 0..j { keys[i] <= keys[j] }
+  }
+}
+
+pub spec fn Ranges.has(self, range: Int, key: u64) -> Bool {
+  0 <= range < @highs.size and key <= @highs[range] and (range == 0 or @highs[range - 1] < key)
+}
+
+// So sorting each range sorts them all, and equal keys always meet.
+pub proof fn lower_ranges_have_lower_keys(
+  ranges: Ranges,
+  lower: Int,
+  one: u64,
+  higher: Int,
+  other: u64,
+) {
+  require ranges.has(lower, one), ranges.has(higher, other), lower < higher
+  claim one < other
+}
+
+// Each range but the last ends at one of these keys.
 pub fn Ranges.ending_at(take highs: List<u64>) -> Ranges {
+  proved require rise(highs)
+
   (base, top) = (highs.first() else 0, highs.last() else 0)
   if top < u64.max_value() { highs.push(u64.max_value()) }
 
@@ -20,6 +49,14 @@ pub fn Ranges.ending_at(take highs: List<u64>) -> Ranges {
   shift = max((top - base).bit_width() - u64(highs.size).bit_width() - 2, 0)
   var first_in_cell = List<u16>(), range = 0
   for cell in 0..=Int((top - base) >> shift) {
+    invariant first_in_cell.size == cell
+      and 0 <= range < highs.size
+      and (range == 0 or (cell > 0 and highs[range - 1] < base + (cell << shift)))
+    invariant every done, first in first_in_cell {
+      first < highs.size
+        and (first == 0 or (done > 0 and highs[first - 1] < base + (done << shift)))
+    }
+
     while highs[range] < base + (u64(cell) << shift) { range += 1 }
     first_in_cell.push(u16(range))
   }
@@ -41,8 +78,15 @@ pub fn Ranges.of_sample(take sample: List<u64>, share: Int, max_count: BinLimit)
 }
 
 fn cut(sorted: [u64], share: Int) -> List<u64> {
+  proved require rise(sorted)
+  claim rise(result)
+
   var highs = List<u64>(), range_start = 0, start = 0
   while start < sorted.size {
+    invariant rise(highs)
+      and 0 <= start
+      and every high in highs { start >= sorted.size or high < sorted[start] }
+
     key = sorted[start]
     var end = start + 1
     while end < sorted.size and sorted[end] == key { end += 1 }
@@ -67,14 +111,21 @@ fn cut(sorted: [u64], share: Int) -> List<u64> {
 pub fn Ranges.count(self) -> Size { @highs.size }
 
 pub fn Ranges.has_one_key(self, range: Int) -> Bool {
+  claim every key: u64 {
+    if result and @has(range, key) { key == @highs[range] }
+  }
+
   @highs[range] == if range == 0 { 0 } else { @highs[range - 1] + 1 }
 }
 
 // Where keys are bunched, a cell has many ranges. `latest` remembers which of those was found last,
 // since the next key is often in the same.
 pub inline fn Ranges.find(self, key: u64, edit latest: Int) -> Int {
+  claim @has(result, key)
+
   cell = Int(min(key.saturating_sub(@base) >> @shift, u64(@first_in_cell.size - 1)))
   var range = Int(@first_in_cell[cell])
+  prove cell == 0 or @base + (cell << @shift) <= key by { cases @shift }
   range += Int(@highs[range] < key)
   if key <= @highs[range] { return range }
 
@@ -85,10 +136,17 @@ pub inline fn Ranges.find(self, key: u64, edit latest: Int) -> Int {
   latest
 }
 
-pub fn Ranges.range_of(self, key: u64) -> Int { @highs.partition_point(high => high < key) }
+pub fn Ranges.range_of(self, key: u64) -> Int {
+  claim @has(result, key)
+
+  @highs.partition_point(high => high < key)
+}
 
 // Takes longer and longer steps, since the range is usually close.
 fn Ranges.search(self, key: u64, below: Int) -> Int {
+  proved require 0 <= below < @highs.size and @highs[below] < key
+  claim @has(result, key)
+
   var low = below, step = 1
   while low + step < @highs.size and @highs[low + step] < key {
     low += step

@@ -92,24 +92,84 @@ fn each_shared<E>(by_entry: Bins, take cursor: Cursor, visit: fn([u64; 2]) fails
 // An entry whose hash no other record has isn't shared. That's usually nearly all of them, and it's
 // much quicker to see than sorting them is.
 simd fn drop_most_singles(edit part: Part) {
+  // An entry that has several records keeps them all, and none gains one.
+  claim every entry: Entry {
+    spec (had, has) =
+      (records_of(old part, old part.order, entry), records_of(old part, part.order, entry))
+    has == had or (had.size == 1 and has.is_empty())
+  }
+
+  claim part.bytes == old part.bytes and part.layout == old part.layout
+
   shift = 62 - u64(part.order.size).bit_width()
   var counts = List.filled(1 << (64 - shift), u8(0)), kept = 0
-  for offset in part.order {
+  for i, offset in part.order {
+    invariant every slot, count in counts {
+      count == min(part.order[..i].count(each => hash_of(part, each, shift) == slot), 2)
+    }
+
+    invariant every k in 0..i { 0 <= hash_of(part, part.order[k], shift) < counts.size }
+
     edit count = counts[hash(part.field(offset, 0), shift)]
     count = min(count + 1, 2)
   }
 
   for i in 0..part.order.size {
+    invariant 0 <= kept <= i
+      and part.order.size == old part.order.size
+      and part.order[i..] == (old part.order)[i..]
+    invariant part.order[..kept]
+      == (old part.order)[..i].filter(each => counts.get(hash_of(old part, each, shift)) == 2)
+
     offset = part.order[i]
     part.order[kept] = offset
     kept += Int(counts[hash(part.field(offset, 0), shift)] == 2)
   }
 
   part.order.truncate(kept)
+  prove every entry: Entry {
+    records_of(old part, part.order, entry)
+      == if counts.get(hash(entry, shift)) == 2 {
+        records_of(old part, old part.order, entry)
+      } else {
+        []
+      }
+  }
+
+  prove every entry: Entry {
+    records_of(old part, old part.order, entry).size
+      <= (old part.order).count(each => hash_of(old part, each, shift) == hash(entry, shift))
+  } by {
+    same_entry_same_hash(old part, old part.order, entry, shift)
+  }
+}
+
+proof fn same_entry_same_hash(part: Part, offsets: [u32], entry: Entry, shift: Int) {
+  require 1 <= shift < 64
+  claim records_of(part, offsets, entry).size
+    <= offsets.count(each => hash_of(part, each, shift) == hash(entry, shift))
+
+  if offsets.size > 0 {
+    same_entry_same_hash(part, offsets[..offsets.size - 1], entry, shift)
+  }
+}
+
+spec fn records_of(part: Part, offsets: [u32], entry: Entry) -> [u32] {
+  offsets.filter(offset => part.field_at(offset, 0) == entry)
+}
+
+spec fn hash_of(part: Part, offset: u32, shift: Int) -> Int {
+  require 1 <= shift < 64
+
+  hash(part.field_at(offset, 0), shift)
 }
 
 // Entries that are close together never collide.
-inline fn hash(entry: Entry, shift: Int) -> Int { Int((entry *% 0x9e37_79b9_7f4a_7c15) >> shift) }
+inline fn hash(entry: Entry, shift: Int) -> Int {
+  require 1 <= shift < 64
+
+  Int((entry *% 0x9e37_79b9_7f4a_7c15) >> shift)
+}
 
 // Returns the notes by position again, now with their clusters' names. A shared entry with no label
 // was left with no links, so it's the lowest in its cluster.
