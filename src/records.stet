@@ -9,7 +9,50 @@ pub type FieldCount = Int where 1 <= it <= 4
 // last.
 pub const padding = 4 * 7
 
-pub fn width_of(highest: u64) -> Width { max(highest.bit_width().ceil_div(8), 1) }
+pub fn width_of(highest: u64) -> Width {
+  claim highest < 1 << (8 * result) and (result == 1 or highest >= 1 << (8 * result - 8))
+
+  max(highest.bit_width().ceil_div(8), 1)
+}
+
+// The number in the `width` bytes from `at`, if there's a whole word there.
+pub spec fn number_at(bytes: [u8], at: Int, width: Width) -> u64 {
+  (bytes.le64(at) else 0) & (u64.max_value() >> (64 - 8 * width))
+}
+
+pub proof fn only_its_bytes_count(one: [u8], other: [u8], at: Int, width: Width) {
+  require one.size == other.size, 0 <= at, at + width <= one.size
+  require every i in at..at + width { one[i] == other[i] }
+  claim number_at(one, at, width) == number_at(other, at, width)
+
+  if at + 8 <= one.size {
+    prove one[at..at + width] == other[at..at + width]
+    bytes_of_a_number(one, at, width)
+    bytes_of_a_number(other, at, width)
+  }
+}
+
+proof fn bytes_of_a_number(bytes: [u8], at: Int, width: Width) {
+  require 0 <= at, at + 8 <= bytes.size
+  claim number_at(bytes, at, width) == little_endian(bytes[at..at + width]) by {
+    cases width
+    unfold little_endian 9
+  }
+}
+
+// Stores a whole word, which leaves the numbers before it as they were.
+pub inline fn store_number(edit bytes: [u8], at: Size, width: ProofOnly<Width>, number: u64) {
+  claim if number < 1 << (8 * width) { number_at(bytes, at, width) == number } by { cases width }
+  claim every earlier in 0..at - width + 1 {
+    number_at(bytes, earlier, width) == number_at(old bytes, earlier, width)
+  } by {
+    only_its_bytes_count(bytes, old bytes, earlier, width)
+  }
+
+  claim bytes[..at] == (old bytes)[..at]
+
+  bytes.store_le64(at, number)
+}
 
 // Each field has `width` bytes, lowest byte first.
 pub data Layout { fields: FieldCount, width: Width }
@@ -19,12 +62,26 @@ pub inline fn Layout.size(self) -> Size { @fields * @width }
 // It takes all the fields, which have to fit the width. It overwrites the padding that follows the
 // record.
 pub inline fn Layout.store<n>(self, edit bytes: [u8], at: Size, fields: [u64; n]) {
+  claim every i, field in fields {
+    if field <= @mask() { number_at(bytes, at + i * @width, @width) == field }
+  }
+
+  claim bytes[..at] == (old bytes)[..at]
+
   edit words = bytes[at..at + 8 * n]
-  for i in 0..n { words.store_le64(i * @width, fields[i]) }
+  for i in 0..n {
+    invariant every k in 0..i {
+      if fields[k] <= @mask() { number_at(words, k * @width, @width) == fields[k] }
+    }
+
+    store_number(edit words, i * @width, proof_only(@width), fields[i])
+  }
 }
 
 // Returns a record's first fields.
 pub inline fn Layout.load<n>(self, bytes: [u8], at: Size) -> [u64; n] {
+  claim every i, field in result { field == number_at(bytes, at + i * @width, @width) }
+
   words = bytes[at..at + 8 * n]
   var fields = [u64(0); n]
   for i in 0..n { fields[i] = words.load_le64(i * @width) & @mask() }

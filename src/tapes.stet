@@ -5,7 +5,7 @@
 // numbers are below 16 million, a row takes 12 bytes and not 32.
 import io
 import ./budget { Plan }
-import ./records { Width, padding }
+import ./records { Width, number_at, padding, store_number }
 import ./rows { Entry, Link, Row }
 import ./temporary { TempError }
 
@@ -125,9 +125,32 @@ fn Tape.load_block(edit self) -> Bool {
   true
 }
 
+// The row at this position, among the bytes that follow a block's width.
+spec fn row_at(bytes: [u8], position: Int, width: Width) -> Row {
+  at = position * 4 * width
+  Row {
+    key: number_at(bytes, at, width),
+    value: number_at(bytes, at + width, width),
+    link: Link {
+      first: number_at(bytes, at + 2 * width, width),
+      second: number_at(bytes, at + 3 * width, width),
+    },
+  }
+}
+
 fn pack(rows: [Row]) -> List<u8> {
+  // With any padding after it, the block unpacks to the same rows.
+  claim result.size > 0 and 1 <= result[0] <= 8 and result.size == 1 + rows.size * 4 * result[0]
+  claim every after: [u8; padding] {
+    every i, row in rows { row_at(result[1..] + after, i, result[0]) == row }
+  }
+
   var all_bits = u64(0)
-  for row in rows {
+  for i, row in rows {
+    invariant every k in 0..i {
+      max(max(rows[k].key, rows[k].value), max(rows[k].link.first, rows[k].link.second)) <= all_bits
+    }
+
     all_bits |= row.key | row.value | row.link.first | row.link.second
   }
 
@@ -135,19 +158,45 @@ fn pack(rows: [Row]) -> List<u8> {
   size = 1 + rows.size * 4 * width
   var bytes = List.filled(size + padding, u8(0))
   bytes[0] = u8(width)
+  edit body = bytes[1..]
   for i, row in rows {
-    at = 1 + i * 4 * width
-    bytes.store_le64(at, row.key)
-    bytes.store_le64(at + width, row.value)
-    bytes.store_le64(at + 2 * width, row.link.first)
-    bytes.store_le64(at + 3 * width, row.link.second)
+    invariant every k in 0..i { row_at(body, k, width) == rows[k] }
+
+    at = i * 4 * width
+    store_number(edit body, at, proof_only(width), row.key)
+    store_number(edit body, at + width, proof_only(width), row.value)
+    store_number(edit body, at + 2 * width, proof_only(width), row.link.first)
+    store_number(edit body, at + 3 * width, proof_only(width), row.link.second)
   }
 
+  spec padded = body
   bytes.truncate(size)
+  prove every after: [u8; padding] {
+    every i in 0..rows.size {
+      row_at(bytes[1..] + after, i, width) == row_at(padded, i, width)
+    }
+  } by {
+    padding_is_ignored(bytes[1..] + after, padded, i, width)
+  }
+
   bytes
 }
 
+proof fn padding_is_ignored(one: [u8], other: [u8], position: Int, width: Width) {
+  require one.size == other.size, position >= 0, (position + 1) * 4 * width <= one.size - padding
+  require every at in 0..one.size - padding { one[at] == other[at] }
+  claim row_at(one, position, width) == row_at(other, position, width)
+
+  spec at = position * 4 * width
+  records.only_its_bytes_count(one, other, at, width)
+  records.only_its_bytes_count(one, other, at + width, width)
+  records.only_its_bytes_count(one, other, at + 2 * width, width)
+  records.only_its_bytes_count(one, other, at + 3 * width, width)
+}
+
 fn unpack(bytes: [u8], count: Size, width: Width) -> List<Row> {
+  claim result.size == count and every i, row in result { row == row_at(bytes, i, width) }
+
   mask = u64.max_value() >> (64 - 8 * width)
   List.filled_by(count, i => {
     at = i * 4 * width
