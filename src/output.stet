@@ -1,7 +1,8 @@
 // Writes the answer: every entry in order, and then the connecting links by cluster.
 import file_changes { Writer }
 import io
-import ./bins { Bins, Cursor }
+import ./balance { Balance }
+import ./bins { Bins }
 import ./clusters { Answer }
 import ./first_round { Section }
 import ./lanes
@@ -20,15 +21,22 @@ pub fn write(take answer: Answer, add: fn([u8]) fails io.Error) -> Totals {
   match take answer {
     :labels(labels, workspace) => write_labels(labels, workspace, add)
     :batched(unwound) => {
-      entries = write_section(:entries, unwound.entries, add)
+      var page = Page(page_bytes)
+      entries = write_section(:entries, unwound.entries, edit page, add)
       dealt = lanes.map(unwound.lane_count(), lane => unwound.deal_links(lane))
-      Totals { entries, links: write_section(:links, unwound.into_links(dealt), add) }
+      links = write_section(:links, unwound.into_links(dealt), edit page, add)
+      check(page.balance)
+      Totals { entries, links }
     }
   }
 }
 
-fn write_section(section: Section, bins: Bins, add: fn([u8]) fails io.Error) -> Size {
-  var page = Page(page_bytes)
+fn write_section(
+  section: Section,
+  bins: Bins,
+  edit page: Page,
+  add: fn([u8]) fails io.Error,
+) -> Size {
   bins.each_sorted(0, bins.count(), part => page.write_with(section, part, part.order, add))
   bins.record_count()
 }
@@ -39,16 +47,19 @@ pub fn save(take answer: Answer, edit out: Writer) -> Totals {
     :labels(labels, workspace) => write_labels(labels, workspace, text => out.add(text))
     :batched(unwound) => {
       (plan, entries) = (unwound.plan, unwound.entries.record_count())
+      var balance = Balance()
       dealt = turns.save_section(
         :entries,
         unwound.entries,
         plan,
         edit out,
+        edit balance,
         unwound.lane_count(),
         lane => unwound.deal_links(lane),
       )
       links = unwound.into_links(dealt)
-      _ = turns.save_section(:links, links, plan, edit out, 0, job => job)
+      _ = turns.save_section(:links, links, plan, edit out, edit balance, 0, job => job)
+      check(balance)
       turns.await_sync(plan, edit out)
       Totals { entries, links: links.record_count() }
     }
@@ -73,5 +84,11 @@ fn write_labels(take labels: Tape, workspace: Workspace, add: fn([u8]) fails io.
   })
 
   page.turn(add)
+  check(page.balance)
   totals
+}
+
+// It comes before a save is finished, so a wrong answer doesn't replace the output file.
+fn check(balance: Balance) {
+  if not balance.is_even() { panic("a cluster doesn't have one fewer links than entries") }
 }

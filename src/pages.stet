@@ -1,4 +1,5 @@
 // Makes the text of answers and links.
+import ./balance { Balance }
 import ./decimal
 import ./first_round { Section }
 import ./parts { Part }
@@ -32,8 +33,8 @@ spec fn line_of(section: Section, part: Part, offset: u32) -> [u8] {
   }
 }
 
-// Some lines of an answer.
-pub type Page { bytes: List<u8>, size: Size = 0 }
+// Some lines of an answer. The balance is of all that it has ever had.
+pub type Page { bytes: List<u8>, size: Size = 0, pub readonly balance: Balance = Balance() }
   claim @size <= @bytes.size
 
 spec fn Page.text(self) -> [u8] { @bytes[..@size] }
@@ -56,8 +57,8 @@ pub fn Page.fill(edit self, section: Section, part: Part, offsets: [u32]) -> Siz
     == (old self).text() + offsets[..result].flat_map(offset => line_of(section, part, offset))
 
   match section {
-    :entries => fill_with(edit @bytes, edit @size, :entries, part, offsets)
-    :links => fill_with(edit @bytes, edit @size, :links, part, offsets)
+    :entries => fill_with(edit @bytes, edit @size, edit @balance, :entries, part, offsets)
+    :links => fill_with(edit @bytes, edit @size, edit @balance, :links, part, offsets)
   }
 }
 
@@ -65,6 +66,7 @@ pub fn Page.fill(edit self, section: Section, part: Part, offsets: [u32]) -> Siz
 inline fn fill_with(
   edit text: [u8],
   edit size: Size,
+  edit balance: Balance,
   section: Section,
   part: Part,
   offsets: [u32],
@@ -88,7 +90,7 @@ inline fn fill_with(
 
     spec before = text[..at]
     edit line = text[at..at + max_line_bytes]
-    (middle, cluster) = start_line(edit line, section, part, offsets[count])
+    (middle, cluster) = start_line(edit line, edit balance, section, part, offsets[count])
     spec start = line[..middle]
     if cluster == latest and count > 0 {
       text.copy32(ending_start, at + middle)
@@ -110,17 +112,25 @@ inline fn fill_with(
 }
 
 // Returns where it ended, and the line's cluster.
-inline fn start_line(edit line: [u8], section: Section, part: Part, offset: u32) -> (Size, Entry) {
+inline fn start_line(
+  edit line: [u8],
+  edit balance: Balance,
+  section: Section,
+  part: Part,
+  offset: u32,
+) -> (Size, Entry) {
   claim result.0 <= 46 and result.0 <= line.size
   claim line[..result.0] + ending(result.1) == line_of(section, part, offset)
 
   match section {
     :entries => {
       record = part.record<2>(offset)
+      balance.add_entry(record[0], record[1])
       (start_entry(edit line, record[0]), record[1])
     }
     :links => {
       record = part.record<3>(offset)
+      balance.add_link(record[0])
       (start_link(edit line, Link { first: record[1], second: record[2] }), record[0])
     }
   }
@@ -148,6 +158,7 @@ pub inline fn Page.add_entry(edit self, entry: Entry, cluster: Entry) {
   edit line = @bytes[@size..@size + max_line_bytes]
   end = start_entry(edit line, entry)
   @size += end_line(edit line, end, cluster)
+  @balance.add_entry(entry, cluster)
 }
 
 pub inline fn Page.add_link(edit self, link: Link, cluster: Entry) {
@@ -156,6 +167,7 @@ pub inline fn Page.add_link(edit self, link: Link, cluster: Entry) {
   edit line = @bytes[@size..@size + max_line_bytes]
   end = start_link(edit line, link)
   @size += end_line(edit line, end, cluster)
+  @balance.add_link(cluster)
 }
 
 // Writes a link as a line of input.

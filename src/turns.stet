@@ -6,6 +6,7 @@
 import file_changes { Writer }
 import io
 import tasks
+import ./balance { Balance }
 import ./bins { Bins, Cursor }
 import ./budget { Batching }
 import ./first_round { Section }
@@ -50,6 +51,7 @@ pub fn save_section<R: Copy + Owned>(
   bins: Bins,
   plan: Batching,
   edit out: Writer,
+  edit balance: Balance,
   job_count: Size,
   job: concurrent fn(Size) -> R fails io.Error | TempError,
 ) -> List<R> {
@@ -58,23 +60,24 @@ pub fn save_section<R: Copy + Owned>(
   with Relay = Batons { cursor: Cursor(0, bins.count()), writer: out.take() } {
     // Each core takes the next of these when it's free, so the last lane starts after the jobs.
     results = lanes.map(plan.lane_count + job_count, i => {
-      if first_job <= i < first_job + job_count { return some(job(i - first_job)) }
-      run_lane(section, bins, plan, canceled)
-      none
+      if first_job <= i < first_job + job_count { return (some(job(i - first_job)), Balance()) }
+      no_job: R? = none
+      (no_job, run_lane(section, bins, plan, canceled))
     })
 
     out = Relay.finish() else panic("every lane has returned the writer")
-    results.filter_map(result => result)
+    for (_, written) in results { balance.merge(written) }
+    results.filter_map(result => result.0)
   }
 }
 
-fn run_lane(section: Section, bins: Bins, plan: Batching, canceled: io.Error) {
+fn run_lane(section: Section, bins: Bins, plan: Batching, canceled: io.Error) -> Balance {
   var page = Page(plan.page_bytes), part = bins.empty_part()
   loop {
     var cursor = wait_for(() => Relay.take_cursor()) else fail canceled
     has_part = bins.next_part(edit cursor, edit part)
     turn = Relay.return_cursor(cursor)
-    if not has_part { return }
+    if not has_part { return page.balance }
     part.sort()
     on_page = page.fill(section, part, part.order)
 

@@ -19,7 +19,8 @@ fn bins_of(entries: [u64], plan: Batching) -> Bins {
 
 fn save(bins: Bins, plan: Batching) {
   file_changes.save_by_writer("out", (edit out) => {
-    results = save_section(:entries, bins, plan, edit out, 2, job => 10 * job)
+    var balance = Balance()
+    results = save_section(:entries, bins, plan, edit out, edit balance, 2, job => 10 * job)
     expect results == [0, 10]
     await_sync(plan, edit out)
   })
