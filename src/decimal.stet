@@ -33,16 +33,8 @@ inline fn join_digits(word: u64) -> u64 {
 
   ones = word & 0x0f0f_0f0f_0f0f_0f0f
   pairs = ((ones *% (1 + (10 << 8))) >> 8) & 0x00ff_00ff_00ff_00ff
-  prove every k in 0..4 {
-    Int((pairs >> (16 * k)) & 0xff) == 10 * digit(word, 2 * k) + digit(word, 2 * k + 1)
-  } by bits
-
   fours = ((pairs *% (1 + (100 << 16))) >> 16) & 0x0000_ffff_0000_ffff
-  prove Int(fours & 0xffff) == 100 * Int(pairs & 0xff) + Int((pairs >> 16) & 0xff) by bits
-  prove Int(fours >> 32) == 100 * Int((pairs >> 32) & 0xff) + Int((pairs >> 48) & 0xff) by bits
-  eights = (fours *% (1 + (10_000 << 32))) >> 32
-  prove Int(eights) == 10_000 * Int(fours & 0xffff) + Int(fours >> 32) by bits
-  eights
+  (fours *% (1 + (10_000 << 32))) >> 32
 }
 
 expect parse("12345678", 0, 3) == 123
@@ -110,10 +102,8 @@ inline fn write_eight(edit text: [u8], at: Size, number: u32, start: ProofOnly<S
 
   digits = eight_digits(number)
   text.store_le64(at, digits)
-  prove every k in 0..8 { text[at + k] == '0' + digit(digits, k) }
   proof word_has_value(text, at, 8)
   proof eight_more_digits(text, start, at)
-  prove text[start..at] == (old text)[start..at]
   at + 8
 }
 

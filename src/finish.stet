@@ -47,7 +47,6 @@ fn write_labels(take found: UnionFind, workspace: Workspace) -> Tape {
 
   var labels = TapeWriter(workspace)
   for position in 0..found.entries.size {
-    invariant found.labels() == (old found).labels() and found.entries == old found.entries
     invariant labels.written == found.labels()[..position]
 
     labels.push(found.label(u32(position)))

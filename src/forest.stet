@@ -72,8 +72,6 @@ pub fn Builder.add(edit self, links: [Link]) {
 
   var added: Size = 0
   while added < links.size {
-    invariant added <= links.size and @links == old @links + links[..added]
-
     group = links[added..].first_items(group_size)
     @add_group(group)
     added += group.size
@@ -87,7 +85,6 @@ inline fn Builder.add_group(edit self, group: [Link]) {
   var pairs = [(u16(0), u16(0)); group_size]
   known = @count
   @count = find_places(group, edit pairs, edit @table, edit @entries, known, @seed)
-  proof places_of_both(@pairs, @links, pairs[..group.size], group, @entries[..@count], known)
   @links = proof_only(@links + group)
   @pairs = proof_only(@pairs + pairs[..group.size])
   join_pairs(
@@ -125,12 +122,10 @@ inline fn join_pairs(
   left = attach_new_entries(edit pairs, edit attachments, known)
   inherit_leaders(edit leaders, attachments, known, count, edit shape)
   spec inherited = shape
-  prove every pair in old pairs { is_in_one_tree(pair, inherited) or pairs[..left].has(pair) }
   for i, (first, second) in pairs[..left] {
     invariant shape.tops.size == count
       and is_joined_by(given, attachments, leaders, shape)
       and only_merged(shape, inherited)
-    invariant every place in count..leaders.size { attachments[place] == 2 * place }
     invariant every k in 0..i { is_in_one_tree(pairs[k], shape) }
 
     if leaders[first] != leaders[second] {
@@ -158,15 +153,6 @@ simd fn find_places(
   var count = u16(known)
   shift = shift_for(table.size)
   for i, link in links {
-    invariant known <= count <= entries.size and entries[..known] == (old entries)[..known]
-    invariant finds_all(table, entries[..count], seed)
-    invariant every k in 0..i {
-      pairs[k].0 < count
-        and pairs[k].1 < count
-        and entries[pairs[k].0] == links[k].first
-        and entries[pairs[k].1] == links[k].second
-    }
-
     invariant every place in known..Int(count) {
       any k in 0..i { pairs[k].0 == place or pairs[k].1 == place }
     }
@@ -195,9 +181,8 @@ inline fn place_of(
 
   var slot = first_slot(entry, seed, shift)
   entries[count] = entry
-  prove entries[..count] == (old entries)[..count]
   loop {
-    invariant table == old table and count == old count and slot >= 0
+    // Each slot so far has another entry, so an empty one shows that this entry is new.
     invariant every passed in 0..table.size {
       if is_between(first_slot(entry, seed, shift), passed, slot) {
         table[passed] < count and entries[table[passed]] != entry
@@ -251,11 +236,6 @@ simd fn attach_new_entries(
     invariant left <= i
       and next_new >= known
       and every k in i..pairs.size { pairs[k] == (old pairs)[k] }
-    invariant every k in 0..left { (old pairs).has(pairs[k]) }
-    invariant every place in 0..spare {
-      attachments[place] == (old attachments)[place]
-        or (place >= known and is_attached_by(old pairs, place, attachments[place]))
-    }
 
     invariant every j in 0..i {
       spec pair = (old pairs)[j]
@@ -293,9 +273,6 @@ inline fn inherit_leaders(
   claim every place in 0..known { shape.tops[place] == (old shape).tops[place] }
 
   for place in known..count {
-    invariant shape.tops.size == place and has_shape(attachments, shape) and lead_to(leaders, shape)
-    invariant every earlier in 0..known { shape.tops[earlier] == (old shape).tops[earlier] }
-
     leaders[place] = u16(place)
     leaders[place] = leaders[attachments[place] / 2]
     shape = proof_only(with_child(shape, attachments[place] / 2))
@@ -351,13 +328,6 @@ inline fn leader_of(edit leaders: [u16], start: u16, shape: ProofOnly<Shape>) ->
 
   var leader = leaders[start]
   while leaders[leader] != leader {
-    invariant lead_to(leaders, shape)
-      and leader < shape.tops.size
-      and shape.tops[leader] == shape.tops[start]
-    invariant every place in 0..shape.tops.size {
-      if (old leaders)[place] == shape.tops[place] { leaders[place] == shape.tops[place] }
-    }
-
     leaders[leader] = leaders[leaders[leader]]
     leader = leaders[leader]
   }
@@ -476,7 +446,6 @@ inline fn hang_from_lowest(
     and every place, leader in leaders { shape.tops[place] == lowest[leader] }
 
   for place, leader in leaders {
-    invariant has_shape(attachments, shape) and are_real(given, attachments, shape.tops.size)
     invariant shape.tops.size == leaders.size and every each, top in leaders {
       shape.tops[each] == if top < place { lowest[top] } else { top }
     }
@@ -504,14 +473,6 @@ inline fn pack(
 
   var forest = Forest.blank(u16(entries.size), width)
   for place, entry in entries {
-    invariant forest.count == entries.size and forest.width == width
-    invariant every done in 0..place {
-      done < min(attachments.size, leaders.size)
-        and leaders[done] < lowest.size
-        and forest.member(done)
-          == member_of(entries[done], attachments[done], lowest[leaders[done]])
-    }
-
     forest.put(place, entry, attachments[place], lowest[leaders[place]])
   }
 
@@ -522,10 +483,8 @@ inline fn pack(
 inline fn Forest.put(edit self, place: Size, entry: Entry, attachment: Attachment, root: u16) {
   proved require entry <= @mask
   claim @count == old @count and @width == old @width
-  claim @member(place) == member_of(entry, attachment, root) by { cases @width }
-  claim every earlier in 0..place { @member(earlier) == (old self).member(earlier) } by {
-    cases @width
-  }
+  claim @member(place) == member_of(entry, attachment, root)
+  claim every earlier in 0..place { @member(earlier) == (old self).member(earlier) }
 
   edit record = @bytes[place * @stride()..][..12]
   record.store_le16(0, attachment)

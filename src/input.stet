@@ -146,14 +146,7 @@ simd fn parse_usual_lines(text: [u8], end: Int, edit links: [Link]) -> (Size, Si
   last_start = min(end - 1, text.size - reach)
   var at: Size = 0, count: Size = 0
   while at <= last_start and count < links.size {
-    invariant at == line_start(text, count) and (count == 0 or text[at - 1] == '\n')
-    invariant every i in 0..count {
-      reads_as(text[line_start(text, i)..line_start(text, i + 1)], links[i])
-    }
-
     (link, size) = parse_usual_line(text[at..at + reach]) else break
-    prove text[at..].find_or_end('\n') == size - 1
-    prove text[at..at + reach][..size] == text[at..at + size]
     links[count] = link
     count += 1
     at += size
@@ -189,16 +182,12 @@ inline fn parse_usual_line(line: [u8]) -> (Link, Size)? {
     if k < ending and k != gap { (others >> k) & 1 == 0 }
   } by bits
 
-  prove every k in 0..ending { k == gap or '0' <= line[k] <= '9' }
   prove line[newline] == '\n'
   link = Link {
     first: decimal.parse(line, 0, gap),
     second: decimal.parse(line, gap + 1, second_size),
   }
 
-  prove without_ending(line[..newline + 1]) == line[..ending]
-  prove line[..ending][..gap] == line[0..gap]
-    and line[..ending][gap + 1..] == line[gap + 1..gap + 1 + second_size]
   proof two_numbers_are_a_link(line[..ending], gap, link)
   (link, Size(newline + 1))
 }
@@ -211,10 +200,6 @@ pub proof fn two_numbers_are_a_link(line: [u8], gap: Size, link: Link) {
   claim parse_line(line) == link
 
   prove every k in 0..line.size { k == gap or '0' <= line[k] <= '9' }
-  prove line.skip(0, blanks) == 0
-  prove line.skip(0, digits) == gap
-  prove line.skip(gap + 1, blanks) == gap + 1
-  prove line.skip(gap + 1, digits) == line.size
 }
 
 // Returns none for a line that's skipped.

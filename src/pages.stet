@@ -79,9 +79,6 @@ inline fn fill_with(
   var at = size, count: Size = 0
   var latest: Entry = 0, ending_start = 0, ending_size = 0
   while count < offsets.size and at + max_line_bytes <= text.size {
-    invariant at <= text.size
-    invariant text[..at]
-      == (old text)[..size] + offsets[..count].flat_map(offset => line_of(section, part, offset))
     invariant count == 0
       or (0 <= ending_start
         and ending_start + ending_size <= at
@@ -91,7 +88,6 @@ inline fn fill_with(
     spec before = text[..at]
     edit line = text[at..at + max_line_bytes]
     (middle, cluster) = start_line(edit line, edit balance, section, part, offsets[count])
-    spec start = line[..middle]
     if cluster == latest and count > 0 {
       text.copy32(ending_start, at + middle)
     } else {
@@ -99,9 +95,6 @@ inline fn fill_with(
       (latest, ending_start) = (cluster, at + middle)
     }
 
-    prove text[..at] == before
-    prove text[at..at + middle] == start
-    prove text[at + middle..at + middle + ending_size] == ending(cluster)
     prove text[..at + middle + ending_size] == before + line_of(section, part, offsets[count])
     at += middle + ending_size
     count += 1

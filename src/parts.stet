@@ -118,7 +118,6 @@ simd fn radix_sort(keys: Keys, edit order: [u32], edit spare: [u32], edit counts
   counts.clear()
   grow_exactly(edit counts, Int((highest - lowest) >> shift) + 1, 0)
   edit ends = counts[..]
-  prove every offset in order { 0 <= digit.bucket_of(offset) < ends.size } by { cases shift }
   fullest = find_starts(digit, order, edit ends)
   spec bounds = bounds_of(ends, order.size)
   spare.copy_from(order)
@@ -148,9 +147,7 @@ simd fn radix_sort(keys: Keys, edit order: [u32], edit spare: [u32], edit counts
     }
   }
 
-  spec before = order
   insertion_sort(keys, edit order[sorted..])
-  proof sorting.sorted_further(order, before, offset => keys.rank(offset), sorted, order.size)
 }
 
 // The highest bits in which some keys differ.
@@ -237,15 +234,6 @@ fn large_buckets(ends: [u32]) -> List<(u32, u32)> {
 
   var large = List<(u32, u32)>(), start = u32(0)
   for end in ends {
-    invariant start == 0 or ends.has(start)
-    invariant every bucket in large {
-      bucket.0 <= bucket.1 <= start and (bucket.0 == 0 or ends.has(bucket.0)) and ends.has(bucket.1)
-    }
-
-    invariant every j in 0..large.size {
-      every i in 0..j { large[i].1 <= large[j].0 }
-    }
-
     if end - start > max_insertion_count { large.push((start, end)) }
     start = end
   }
@@ -257,8 +245,6 @@ fn insertion_sort(keys: Keys, edit order: [u32]) {
   claim is_sorted(keys, order) and is_permutation(order, old order)
 
   for i in 1..order.size {
-    invariant is_sorted(keys, order.first_items(i)) and is_permutation(order, old order)
-
     offset = order[i]
     key = keys.at(offset)
     var place = i

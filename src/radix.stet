@@ -42,22 +42,15 @@ fn drop_repeats(edit rows: List<Row>) {
 
   if rows.is_empty() { return }
   var kept = 1
-  while kept < rows.size and rows[kept - 1].is_before(rows[kept]) {
-    invariant every i in 1..kept { rows[i - 1].is_before(rows[i]) }
-
-    kept += 1
-  }
+  while kept < rows.size and rows[kept - 1].is_before(rows[kept]) { kept += 1 }
 
   if kept == rows.size { return }
   for i in kept + 1..rows.size {
     invariant 1 <= kept < i and rows.size == old rows.size
+
+    // The row before this one is still as it was, though earlier ones have been overwritten.
     invariant every k in i - 1..rows.size { rows[k] == (old rows)[k] }
     invariant rank(rows[kept - 1]) == rank((old rows)[i - 1])
-    invariant every k in 1..kept { rows[k - 1].is_before(rows[k]) }
-    invariant every k in 0..kept { (old rows).has(rows[k]) }
-    invariant every j in 0..i {
-      any k in 0..kept { rank(rows[k]) == rank((old rows)[j]) }
-    }
 
     row = rows[i]
     is_new = rows[i - 1].is_before(row)
@@ -82,9 +75,7 @@ fn sort(edit rows: [Row]) {
       invariant is_permutation(rows, old rows)
 
       if bounds[bucket + 1] - bounds[bucket] > max_insertion_rows {
-        spec before = rows
         sort(edit rows[bounds[bucket]..bounds[bucket + 1]])
-        proof sorting.reordering_keeps_items(rows, before, bounds[bucket], bounds[bucket + 1])
       }
     }
 
@@ -104,14 +95,11 @@ fn sort_buckets(edit rows: [Row], digit: Digit, bounds: [Int]) {
   claim in_order(rows, rank) and is_permutation(rows, old rows)
 
   parallel.parts(edit rows, bounds, (b, edit bucket) => {
-    invariant is_permutation(rows, old rows) and is_dealt(rows, digit, bounds)
     invariant every done in 0..b { in_order(rows[bounds[done]..bounds[done + 1]], rank) }
 
     sort(edit bucket)
   })
 
-  proof sorting.reordering_keeps_all(rows, old rows)
-  prove suits(digit, rows)
   proof sorted_buckets(rows, digit, bounds)
 }
 
@@ -166,7 +154,6 @@ fn bucket_bounds(rows: [Row], digit: Digit) -> List<Int> {
 
   var bounds = List.filled(digit.bucket_count + 1, 0)
   for i, row in rows {
-    invariant bounds.size == digit.bucket_count + 1 and bounds[0] == 0
     invariant every b in 0..digit.bucket_count {
       bounds[b + 1] == rows[..i].count(each => bucket_of(digit, each) == b)
     }
@@ -176,7 +163,6 @@ fn bucket_bounds(rows: [Row], digit: Digit) -> List<Int> {
 
   spec counts = bounds
   for i in 1..bounds.size {
-    invariant bounds.size == counts.size and bounds[0] == 0
     invariant every b in 1..bounds.size {
       bounds[b] == counts[b] + if b < i { bounds[b - 1] } else { 0 }
     }
@@ -227,17 +213,10 @@ fn distribute_in_place(edit rows: [Row], digit: Digit, bounds: [Int]) {
   spec total = bounds[..bounds.size - 1].sum() + rows.size
   while unplaced > 0 {
     invariant is_permutation(rows, old rows) and is_partly_dealt(rows, digit, bounds, next)
-    invariant next[..next.size - 1].sum() + unplaced == total
 
     for bucket in 0..digit.bucket_count {
-      invariant is_permutation(rows, old rows) and is_partly_dealt(rows, digit, bounds, next)
-      invariant next[..next.size - 1].sum() + unplaced == total
-
       unplaced -= bounds[bucket + 1] - next[bucket]
       for i in next[bucket]..bounds[bucket + 1] {
-        invariant is_permutation(rows, old rows)
-          and is_partly_dealt(rows, digit, bounds, next)
-          and next[bucket] <= i
         invariant next[..next.size - 1].sum() + unplaced + bounds[bucket + 1] - i == total
 
         place_row(edit rows, edit next, digit, i, proof_only(bounds), proof_only(bucket))
@@ -282,8 +261,6 @@ fn insertion_sort(edit rows: [Row]) {
   claim in_order(rows, rank) and is_permutation(rows, old rows)
 
   for i in 1..rows.size {
-    invariant in_order(rows.first_items(i), rank) and is_permutation(rows, old rows)
-
     row = rows[i]
     var place = i
     while place > 0 and row.is_before(rows[place - 1]) {

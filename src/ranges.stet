@@ -125,7 +125,6 @@ pub inline fn Ranges.find(self, key: u64, edit latest: Int) -> Int {
 
   cell = Int(min(key.saturating_sub(@base) >> @shift, u64(@first_in_cell.size - 1)))
   var range = Int(@first_in_cell[cell])
-  prove cell == 0 or @base + (cell << @shift) <= key by { cases @shift }
   range += Int(@highs[range] < key)
   if key <= @highs[range] { return range }
 

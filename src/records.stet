@@ -24,25 +24,11 @@ pub proof fn only_its_bytes_count(one: [u8], other: [u8], at: Int, width: Width)
   require one.size == other.size, 0 <= at, at + width <= one.size
   require every i in at..at + width { one[i] == other[i] }
   claim number_at(one, at, width) == number_at(other, at, width)
-
-  if at + 8 <= one.size {
-    prove one[at..at + width] == other[at..at + width]
-    bytes_of_a_number(one, at, width)
-    bytes_of_a_number(other, at, width)
-  }
-}
-
-proof fn bytes_of_a_number(bytes: [u8], at: Int, width: Width) {
-  require 0 <= at, at + 8 <= bytes.size
-  claim number_at(bytes, at, width) == little_endian(bytes[at..at + width]) by {
-    cases width
-    unfold little_endian 9
-  }
 }
 
 // Stores a whole word, which leaves the numbers before it as they were.
 pub inline fn store_number(edit bytes: [u8], at: Size, width: ProofOnly<Width>, number: u64) {
-  claim if number < 1 << (8 * width) { number_at(bytes, at, width) == number } by { cases width }
+  claim if number < 1 << (8 * width) { number_at(bytes, at, width) == number }
   claim every earlier in 0..at - width + 1 {
     number_at(bytes, earlier, width) == number_at(old bytes, earlier, width)
   } by {

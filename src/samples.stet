@@ -60,8 +60,6 @@ fn thin_out(
   claim picks.size <= limit
 
   while picks.size > limit {
-    invariant picks == from_rank(offered, min_rank) and is_needed(offered, min_rank, limit)
-
     proof raising_the_rank(offered, min_rank, min_rank + 1)
     min_rank += 1
     picks.retain(pick => pick.rank >= min_rank)

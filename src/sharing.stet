@@ -118,8 +118,6 @@ simd fn drop_most_singles(edit part: Part) {
     invariant 0 <= kept <= i
       and part.order.size == old part.order.size
       and part.order[i..] == (old part.order)[i..]
-    invariant part.order[..kept]
-      == (old part.order)[..i].filter(each => counts.get(hash_of(old part, each, shift)) == 2)
 
     offset = part.order[i]
     part.order[kept] = offset

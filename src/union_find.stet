@@ -97,16 +97,7 @@ pub proof fn labels_are_the_answer(found: UnionFind) {
   claim is_answer(found.edges, found.labels())
 
   spec labels = found.labels()
-  prove every p in 0..labels.size {
-    labels[p].key == found.entries[p] and labels[p].value == found.entries[found.smallest[p]]
-  }
 
-  prove every p in 0..labels.size {
-    (labels[p].key != labels[p].value) == (found.smallest[p] != p)
-  }
-
-  prove answers.lists_each_once(found.edges, labels)
-  prove answers.names_are_lowest(labels)
   answers.spanning_edges_show_the_answer(found.edges, labels, found.spanning)
 }
 
@@ -119,10 +110,6 @@ fn positions_of(entries: [Entry], one: Entry, other: Entry) -> (u32, u32) {
 
   var first = 0, second = 0, size = entries.size
   while size > 1 {
-    invariant 0 <= first
-      and first + size <= entries.size
-      and 0 <= second
-      and second + size <= entries.size
     invariant every i in 0..entries.size {
       (entries[i] != one or first <= i < first + size)
         and (entries[i] != other or second <= i < second + size)
@@ -145,7 +132,6 @@ fn smallest_in_set(edit sets: [u32], start: u32, smallest: ProofOnly<List<u32>>)
   var position = start
   while sets[position] != position {
     invariant lead_to(sets, smallest) and (position < sets.size) == (start < sets.size)
-    invariant if start < sets.size { smallest[position] == smallest[start] }
 
     sets[position] = sets[sets[position]]
     position = sets[position]

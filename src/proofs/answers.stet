@@ -63,12 +63,6 @@ pub proof fn more_edges_join_too(fewer: [Row], more: [Row]) {
     every other: Entry {
       if are_joined(fewer, one, other) { are_joined(more, one, other) }
     }
-  } by {
-    prove every chain: Chain {
-      if leads(fewer, chain.entries, one, other) { are_joined(more, one, other) }
-    } by {
-      by_chain(more, chain, one, other)
-    }
   }
 }
 
@@ -96,8 +90,6 @@ pub proof fn spanning_edges_show_the_answer(edges: [Row], labels: [Row], spannin
 
   more_edges_join_too(spanning, edges)
   more_edges_join_too(spanning, listed_edges(edges, labels))
-  prove every label in labels { name_in(labels, label.key) == label.value }
-  prove every edge in edges { name_in(labels, edge.key) == name_in(labels, edge.value) }
   prove every one in labels {
     every other in labels {
       (one.value == other.value) == are_joined(edges, one.key, other.key)

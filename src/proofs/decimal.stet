@@ -27,7 +27,6 @@ proof fn word_has_value(text: [u8], at: Size, count: Int) {
   claim word_value(text.load_le64(at) <<% (64 - 8 * count))
       == value_of_digits(text[at..at + count], 10) by {
     cases count
-    unfold value_of_digits 9
   }
 }
 

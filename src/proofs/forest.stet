@@ -57,15 +57,6 @@ proof fn probing_ends(table: [u16], entries: [Entry], count: u16, seed: u64, slo
   claim if table[slot] == no_place {
     finds_all(table.with_item_at(slot, count), entries[..count + 1], seed)
   }
-
-  if table[slot] == no_place {
-    prove every place in 0..Int(count) { entries[place] != entries[count] } by {
-      prove entries[..count][place] == entries[place]
-    }
-
-    prove is_found_at(table.with_item_at(slot, count), home, slot)
-    prove every place in 0..Int(count) { entries[..count + 1][place] == entries[..count][place] }
-  }
 }
 
 spec fn are_their_places(pairs: [Pair], links: [Link], entries: [Entry]) -> Bool {
@@ -84,20 +75,6 @@ spec fn is_used(pairs: [Pair], place: Int) -> Bool {
 spec fn are_places(pairs: [Pair], links: [Link], entries: [Entry]) -> Bool {
   are_their_places(pairs, links, entries)
     and every place in 0..entries.size { is_used(pairs, place) }
-}
-
-proof fn places_of_both(
-  pairs: [Pair],
-  links: [Link],
-  more_pairs: [Pair],
-  more_links: [Link],
-  entries: [Entry],
-  known: Int,
-) {
-  require 0 <= known <= entries.size, are_places(pairs, links, entries[..known])
-  require are_their_places(more_pairs, more_links, entries)
-  require every place in known..entries.size { is_used(more_pairs, place) }
-  claim are_places(pairs + more_pairs, links + more_links, entries)
 }
 
 // For each place, the top of its tree, a depth that's greater than its parent's, and a height
@@ -326,17 +303,12 @@ proof fn forest_is_the_answer(
     shape.tops[place] == place
       or spanning.has(Row { key: label.link.first, value: label.link.second, link: label.link })
   } by {
-    if shape.tops[place] != place {
-      prove links.has(label.link)
-      prove edges.has(Row { key: label.link.first, value: label.link.second, link: label.link })
-    }
+    if shape.tops[place] != place { prove links.has(label.link) }
   }
 
   prove every place in 0..entries.size {
     shape.tops[place] == place
       or answers.are_linked(spanning, entries[place], entries[attachments[place] / 2])
-  } by {
-    prove labels[place].link == forest.link_of(forest.member(place))
   }
 
   prove every place, label in labels { are_joined(spanning, label.key, label.value) } by {
@@ -346,7 +318,6 @@ proof fn forest_is_the_answer(
   prove every place, label in labels {
     label.key == label.value or are_joined(spanning, label.link.first, label.key)
   } by {
-    answers.joins_itself(spanning, label.key)
     if label.key != label.value {
       answers.edge_joins(spanning, entries[attachments[place] / 2], label.key)
     }

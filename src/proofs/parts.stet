@@ -52,13 +52,5 @@ proof fn buckets_are_apart(digit: Digit, order: [u32], bounds: [Int]) {
     }
   } by {
     prove sorting.bucket_at(bounds, i) <= sorting.bucket_at(bounds, j)
-    prove digit.bucket_of(order[i]) == sorting.bucket_at(bounds, i)
-    prove digit.bucket_of(order[j]) == sorting.bucket_at(bounds, j)
-    lower_bucket_first(digit, order[i], order[j])
   }
-}
-
-proof fn lower_bucket_first(digit: Digit, one: u32, other: u32) {
-  require digit.bucket_of(one) + Int(digit.shift > 0) <= digit.bucket_of(other)
-  claim digit.keys.rank(one) <= digit.keys.rank(other) by { cases digit.shift }
 }

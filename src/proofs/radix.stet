@@ -23,17 +23,8 @@ proof fn sorted_buckets(rows: [Row], digit: Digit, bounds: [Int]) {
     if one == other {
       spec bucket = rows[bounds[one]..bounds[one + 1]]
       prove rank(bucket[i - bounds[one]]) <= rank(bucket[j - bounds[one]])
-    } else {
-      prove one < other
-      lower_bucket_first(digit, rows[i], rows[j])
     }
   }
-}
-
-proof fn lower_bucket_first(digit: Digit, one: Row, other: Row) {
-  require bucket_of(digit, one) < bucket_of(digit, other),
-    not digit.is_of_value or one.key == other.key
-  claim rank(one) < rank(other) by { cases digit.shift }
 }
 
 spec fn is_dealt(rows: [Row], digit: Digit, bounds: [Int]) -> Bool {

@@ -49,10 +49,6 @@ pub proof fn counts_are_bounds<T: Exact>(bounds: [Int], items: [T], bucket: fn(T
   require every b in 0..bounds.size - 1 { bounds[b] == items.count(item => bucket(item) < b) }
   require bounds[bounds.size - 1] == items.size
   claim are_bounds(bounds, items, bucket)
-
-  prove every b in 0..bounds.size { bounds[b] == items.count(item => bucket(item) < b) }
-
-  totals_are_bounds(bounds, items, bucket)
 }
 
 // Each bucket's places have only its own items.
@@ -82,10 +78,6 @@ pub proof fn dealing_keeps_items<T: Exact>(
     every i in 0..items.size {
       if bounds[b] <= i < bounds[b + 1] { bucket(dealt[i]) == b }
     }
-  } by {
-    prove if bounds[b] <= i < bounds[b + 1] {
-      dealt[i] == items.filter(item => bucket(item) == b)[i - bounds[b]]
-    }
   }
 
   prove every x in dealt + items { dealt.count_of(x) == items.count_of(x) } by {
@@ -97,8 +89,6 @@ pub proof fn dealing_keeps_items<T: Exact>(
         count_in_bucket(items, bucket, b - 1, x)
       }
     }
-
-    prove dealt[..bounds[bounds.size - 1]] == dealt
   }
 }
 
@@ -119,9 +109,6 @@ pub proof fn one_more_in_bucket<T: Exact>(
   require 0 <= start <= end <= items.size, every i in start..end { bucket(items[i]) == b }
   require 0 <= at < items.size, not (start <= at < end), bucket(items[at]) == b
   claim items.count(item => bucket(item) == b) > end - start
-
-  prove items == items[..start] + items[start..end] + items[end..]
-  prove items[start..end].count(item => bucket(item) == b) == end - start
 
   if at < start {
     prove items[..start][at] == items[at]
@@ -168,33 +155,10 @@ pub spec fn is_reordered<T: Exact>(after: [T], before: [T], start: Int, end: Int
     and is_permutation(after[start..end], before[start..end])
 }
 
-pub proof fn reordering_keeps_items<T: Exact>(after: [T], before: [T], start: Int, end: Int) {
-  require is_reordered(after, before, start, end)
-  claim is_permutation(after, before)
-  claim every i in start..end {
-    any j in start..end { after[i] == before[j] }
-  }
-
-  prove after == after[..start] + after[start..end] + after[end..]
-  prove before == before[..start] + before[start..end] + before[end..]
-
-  permutation_has_same_items(after[start..end], before[start..end])
-  prove every i in start..end { before[start..end].has(after[start..end][i - start]) }
-}
-
 pub proof fn one_more_to_come<T: Exact>(items: [T], bucket: fn(T) -> Int, at: Int) {
   require 0 <= at < items.size
   claim items[..at].count(item => bucket(item) == bucket(items[at]))
     < items.count(item => bucket(item) == bucket(items[at]))
-
-  prove items == items[..at] + [items[at]] + items[at + 1..]
-}
-
-pub proof fn reordering_keeps_all<T: Exact>(after: [T], before: [T]) {
-  require is_permutation(after, before)
-  claim every item in after { before.has(item) }
-
-  permutation_has_same_items(after, before)
 }
 
 // Sorting the next stretch between two cuts leaves the later cuts as they were.
@@ -210,20 +174,5 @@ pub proof fn sorted_further<T: Exact>(
   claim is_permutation(after, before) and in_order(after[..end], rank)
   claim every at in end..after.size + 1 {
     if is_cut(before, rank, at) { is_cut(after, rank, at) }
-  }
-
-  reordering_keeps_items(after, before, start, end)
-  prove every i in 0..after.size { start <= i < end or after[i] == before[i] } by {
-    prove if i < start { after[..start][i] == before[..start][i] }
-    prove if i >= end { after[end..][i - end] == before[end..][i - end] }
-  }
-
-  prove every j in 0..end {
-    every i in 0..j { rank(after[i]) <= rank(after[j]) }
-  } by {
-    if j < start { prove rank(before[..start][i]) <= rank(before[..start][j]) }
-    if i >= start {
-      prove rank(after[start..end][i - start]) <= rank(after[start..end][j - start])
-    }
   }
 }

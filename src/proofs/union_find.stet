@@ -76,15 +76,14 @@ proof fn merging_spans(
   spec more = spanning + [edge]
   spec (first, second) = (entries[smallest[one]], entries[smallest[other]])
   answers.more_edges_join_too(spanning, more)
-  prove more[spanning.size] == edge
   answers.edge_joins(more, edge.key, edge.value)
   answers.joins_through(more, edge.key, edge.value, second)
   answers.joins_back(more, edge.key, first)
+
+  // The new edge joins the two sets' smallest entries, and through them all the rest.
   answers.joins_through(more, first, edge.key, second)
   answers.joins_back(more, first, second)
   prove every p in 0..entries.size {
     if smallest[p] == higher { are_joined(more, entries[p], entries[lower]) }
-  } by {
-    answers.joins_through(more, entries[p], entries[higher], entries[lower])
   }
 }
