@@ -105,6 +105,14 @@ test "generated lines read as in the plain version, even with one byte changed" 
 
 const usual_lines = "1 2\n".repeat(12)
 
+// Its claims would hold if it left every line to the slow way.
+test "the fast path takes usual lines" {
+  line = "1234567890123456{each(" ", "\t", ",")}7{each("\n", "\r\n")}"
+  var links = [Link { first: 0, second: 0 }; 2]
+  expect parse_usual_lines(line.repeat(5), 100, edit links) == (2, 2 * line.size)
+  expect links[1] == Link { first: 1_234_567_890_123_456, second: 7 }
+}
+
 test "every pair of lengths" {
   for first in 0..=21 {
     for second in 0..=21 {

@@ -52,7 +52,7 @@ pub fn Page.turn<E>(edit self, add: fn([u8]) fails E) {
 
 // Adds a line for each of these records of a part, while they fit. Returns how many did.
 pub fn Page.fill(edit self, section: Section, part: Part, offsets: [u32]) -> Size {
-  claim result <= offsets.size
+  claim result == offsets.size or (result < offsets.size and @is_full())
   claim @text()
     == (old self).text() + offsets[..result].flat_map(offset => line_of(section, part, offset))
 
@@ -73,6 +73,7 @@ inline fn fill_with(
 ) -> Size {
   proved require size <= text.size
   claim result <= offsets.size and size <= text.size
+  claim result == offsets.size or size + max_line_bytes > text.size
   claim text[..size]
     == (old text)[..old size] + offsets[..result].flat_map(offset => line_of(section, part, offset))
 
