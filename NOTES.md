@@ -1,6 +1,11 @@
 # Notes
 
 ## Open questions
+- How much is rule 5's "small fixed amount"? On four cores, with budgets of 4M to 8M and large trees
+  whose relatives are far apart, the peak is up to 10 MB over the budget for 14 million links, and up to
+  15 MB for 224 million. The data stays within the budget, and the rest is what each core's allocator
+  keeps, so it isn't strictly fixed. Giving the lanes only half of such a budget should bring it down,
+  but would be slower. Is 15 MB acceptable?
 - SPEC.md has the command sort the links on disk, and let each entry attach to a neighbor. For a long
   input, the first round attaches entries a batch at a time in the input's order, and then sorts the
   links' ends on disk. Only the links that it leaves are sorted whole, and on family trees those often
@@ -33,6 +38,8 @@
 - An empty input has an empty answer.
 - `--out` is refused if it's the input file, even one that's redirected to standard input.
 - Ctrl-C leaves no temporary files. A kill may leave a hidden, unfinished one beside `--out`.
+- If the answer fails the run's own check of its links, the exit code is 101. As after a kill, a hidden,
+  unfinished file may be left beside `--out`.
 - The temporary folder is needed even when the links fit in memory. The demo keeps its made-up links
   there too.
 - If the answer is printed and the run then fails, part of it may be out. Only the exit code says so.

@@ -30,8 +30,9 @@ The entries come first, in order, and then the connecting links, by cluster. For
     tmp/clusters make-up -n 10000000 > tmp/links
     tmp/clusters find tmp/links --memory 8M --out tmp/answer --temp tmp --verbose
 
-- `--memory` is the budget, from 1K up, and 64M by default. The program itself takes a few megabytes
-  more, and has been seen to take 10 more. Below 256K, millions of links take a long time.
+- `--memory` is the budget, from 1K up, and 64M by default. The program itself takes up to 5 MB more
+  on one core. On four it takes up to 10 more for 14 million links, and has been seen to take 15 more for
+  224 million. Below 256K, millions of links take a long time.
 - `--out` replaces the file only once the whole answer is ready.
 - `--temp` is where it sorts, in place of `$TMPDIR` or /tmp. Choose a real disk, since /tmp is kept in
   memory on some systems.
@@ -57,8 +58,8 @@ begins with a round that runs on several cores:
 
 1. The links are read a batch at a time (input and batches). Within a batch, each entry attaches to a
    neighbor, and repeats and the closes of loops are dropped (forest).
-2. The batches' entries are sorted on disk (bins, ranges and parts), to find those that are in more
-   than one batch (sharing).
+2. The batches' entries are sorted on disk (samples, ranges, bins and parts), to find those that are
+   in more than one batch (sharing).
 3. The other entries are merged into the shared entries and roots above them, and the links that are
    left are relabeled (first_round).
 
@@ -71,7 +72,7 @@ of a short one. src/rows.stet has the record that they sort.
 5. One pass follows the attachments to their roots, however long the chains are (roots).
 6. The other links are relabeled with their ends' roots, by sorting again. Those within one tree are
    dropped, and so are repeats. Each remembers the input link that it came from (rounds).
-7. That repeats until the links fit in memory, where a union-find finishes (finish).
+7. That repeats until the links fit in memory, where a union-find finishes (finish and union_find).
 8. The rounds are unwound, last first, so that each entry learns its root's cluster (rounds and
    first_round). After a round of batches, the cores sort the answer a part at a time, and take turns
    to save it (output, turns and pages).
@@ -80,26 +81,45 @@ Every entry but a cluster's lowest joins another exactly once, by one input link
 connecting links.
 
 ## What's proved, and what's only tested
-Proved:
-- For any budget, the buffers that are planned for the round of batches add up to no more than it, and
-  so do those for the other rounds. The two together are at most 6M over it. No merge has more runs
-  than it was planned for. That the code holds only those buffers isn't proved. Its memory is measured
-  by slow/millions.py, which is run by hand.
-- The number of cores changes nothing in that plan but how many work at once. That it changes nothing
-  in the answer is only tested.
-- No line of input makes the parser panic, short of 2^56 lines, and no number makes the code that
-  prints its digits panic. That they read and print the right numbers is only tested.
-- Two small helpers are right: the comparison of rows, and the one that puts a link's higher end first.
+The steps that join entries in memory are proved, and so are the sorts in memory and the digits. The
+steps on disk that connect them are only tested, so **the whole answer isn't proved,** with batches or
+without. Each proof is about the calls that return. The longer ones are in src/proofs/.
 
-Only tested:
-- The answer itself: the clusters, their names, and that the connecting links are real, hold each
-  cluster together and are one fewer than its entries. It's compared with a plain version on every
-  graph of four entries, and on generated graphs and budgets, both with batches and without. A separate
-  checker in Python covers a million links and some awkward shapes in test/large.py, and both of the
-  loads above in slow/millions.py.
-- Parsing, sorting in memory and on disk, joining a batch, finding shared entries and finding roots,
-  each against a plain version.
+src/answers.stet says what a right answer is, which is rules 1 to 4 of NOTES.md: clusters are chains of
+links, each entry is listed once, a cluster is named for its lowest entry, and its links are real, hold
+it together and are one fewer than its entries.
+
+### Proved
+| What | Where the proof stops |
+|-|-|
+| A batch's forest is a right answer for the links that were added to it. | Handing the links to batches, and saving the forests and reading them back, are only tested. |
+| The union-find that finishes every run gives a right answer for the edges that it's given. | It's given their entries first, from another reading of one temporary file, and the proof supposes that the two agree. Making those edges from the input is only tested. |
+| Sorting rows in memory puts them in order, makes none up, and drops only repeats. | Merging the runs on disk is only tested. |
+| Sorting a part of a bin puts its records in order, and loses or repeats none. | That ties keep their order is only tested. |
+| Looking up a key's bin finds the one whose range has it, and lower bins have lower keys. The quick filter for unshared entries drops no entry that's in a part twice. | Dealing into bins, reading them back and the rest of finding shared entries are only tested. |
+| A block of rows unpacks to the rows that were packed. A record's numbers read back as they were stored, if they fit its width. | The files themselves, and the choice of a width for bins, are only tested. |
+| Two numbers with a space, a tab or a comma between them are read as those numbers. The fast path takes whole lines, and reads each as the slow way does. No line makes the parser panic, short of 2^56 lines. | Other spacing, comments, refusals and cutting the input into lines for the slow way are only tested. |
+| Every number is printed with the right digits, and never panics. Each record that's put on a page becomes exactly its `entry` or `link` line. | Which records get there, and writing the pages in order, are only tested. |
+| The number of cores changes nothing in the memory plan but how many work at once. The sample that decides the bins depends only on what's offered to it, however the cores divide that. | That the cores offer the same, and so that the answer is the same, is only tested. |
+| For any budget, the buffers that are planned for the round of batches add up to no more than it, and so do those for the other rounds. When one follows the other, the two together are at most 6M over it. No merge has more runs than it was planned for. | That the code holds only those buffers is only measured. If the round of batches is given up after reading, the other rounds get the whole budget, and the 6M doesn't apply. |
+
+### Checked on every run
+- Each cluster has one fewer link lines than entry lines, by a checksum. One line that's lost or
+  repeated always shows, unless it's the entry that a cluster is named for. A failure ends the run with
+  101, and leaves the old `--out`.
+- Every index and sum that the compiler couldn't prove safe.
+
+### Only tested
+- The whole answer. It's compared with a plain version on every graph of four entries, and on generated
+  graphs and budgets, both with batches and without. That covers what no proof does: shrinking the
+  batches to their shared entries, the rounds on disk, and unwinding both. A separate checker in Python
+  covers a million links and some awkward shapes in test/large.py.
+- That the output is the same byte for byte from a file and a pipe, and on 1, 2, 3, 4 and 9 cores
+  (test/large.py).
+- Real memory, in test/memory.py, which needs GNU time. On millions of links in four shapes, the peak
+  may be 5 MB over the budget on one core, and 10 MB on four.
 - That a kill, a power cut or a failing disk leaves the old output file or the whole new one, on a
   simulated machine.
 
-Checked as it runs: every index and sum that the compiler couldn't prove safe.
+slow/millions.py is run by hand. It checks the answers, the memory and one core against four, on 14
+million links in three shapes.
