@@ -1,7 +1,7 @@
 #!/usr/bin/env python3
 """Times the built program on about 14 million links, measures its memory, and checks its answers.
 
-Run it by hand, with the program's full path in PROGRAM. It takes about twenty minutes, and
+Run it by hand, with the program's full path in PROGRAM. It takes about fifty minutes, and
 the check needs about 8 GB of memory. GNU time does the measuring.
 """
 import filecmp
@@ -51,7 +51,7 @@ with tempfile.TemporaryDirectory() as folder:
 
     # These go through both kinds of round, and each core keeps some of the memory that it frees.
     write_links("distant-relatives", member_trees(ENTRIES, generation=ENTRIES))
-    check("distant-relatives", [4, 6, 8], fixed_megabytes=14)
+    check("distant-relatives", [4, 6, 8], fixed_megabytes=10)
 
     # One core and four once disagreed on this. It's too large for the checker.
     make_up("made-up", 4 * ENTRIES)
