@@ -115,7 +115,7 @@ it together and are one fewer than its entries.
   batches to their shared entries, the rounds on disk, and unwinding both. A separate checker in Python
   covers a million links and some awkward shapes in test/large.py.
 - That the output is the same byte for byte from a file and a pipe, and on 1, 2, 3, 4 and 9 cores
-  (test/large.py).
+  (test/same_output.py).
 - Real memory, in test/memory.py, which needs GNU time. On millions of links in four shapes, the peak
   may be 5 MB over the budget on one core, and 10 MB on four.
 - That a kill, a power cut or a failing disk leaves the old output file or the whole new one, on a

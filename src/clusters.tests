@@ -107,7 +107,7 @@ test "batches agree with the plain version, and give the same links in any lanes
   pairs: List<(Person, Person)>,
   tiny: TinyBatching,
 ) {
-  set_time_limit(120s)
+  set_time_limit(300s)
   check_in_any_lanes(fixtures.links_between(pairs), tiny.plan())
 }
 

@@ -56,6 +56,19 @@ def member_trees(entries, generation=40):
                 yield person, other_founder + rng.randrange(other_size)
 
 
+def awkward_shapes():
+    rng = random.Random(1)
+    size = 30_000
+    scattered = [rng.getrandbits(64) for _ in range(size)]
+    return {
+        "rising-chain": [(i, i + 1) for i in range(size)],
+        "scattered-chain": zip(scattered, scattered[1:]),
+        "star-around-the-highest": [(2**64 - 1, entry) for entry in scattered],
+        "dense": [(rng.randrange(200), rng.randrange(200)) for _ in range(size)],
+        "sparse": [(rng.choice(scattered), rng.choice(scattered)) for _ in range(size // 2)],
+    }
+
+
 def clusters_of(links):
     """Names each entry's cluster, by a search from each lowest entry that's still unnamed."""
     neighbors = collections.defaultdict(list)
