@@ -41,6 +41,9 @@ expect_exit 2 "$PROGRAM" find --out in < in
 expect_text err 'would overwrite the input'
 diff original in
 
+{ read -r heading; expect_exit 2 "$PROGRAM" find --out in; } < in
+diff original in
+
 echo 1 | expect_exit 1 "$PROGRAM" find
 expect_text err 'line 1: expected two entry numbers'
 
