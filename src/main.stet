@@ -9,6 +9,7 @@ import file_details
 import io
 import settings
 import sockets
+import system { Stdin }
 import tasks
 import ./budget
 import ./clusters { Answer, Progress }
@@ -143,19 +144,24 @@ fn is_ordinary_file(path: Path) -> Bool {
 // Refuses an input that the answer would replace, whether it's named or redirected. Returns none
 // for a standard input that isn't a file.
 fn open_input(from: Path?, to: Path?) -> io.File? {
-  if from is some(source) {
-    if to is some(target) and io.is_same_file(source, target) { fail OutputIsInput {} }
-    return io.open(source)
-  }
+  if to is some(target) and would_overwrite(from, target) { fail OutputIsInput {} }
+  if from is some(source) { io.open(source) } else { io.open_stdin() }
+}
 
-  file = try io.open_stdin()
-  if to is some(target)
-      and io.stat(target) is some(existing)
-      and existing.is_same_file(file.stat()) {
-    fail OutputIsInput {}
-  }
+fn would_overwrite(from: Path?, target: Path) -> Bool {
+  io.stat(target) is some(existing)
+    and existing.kind is :file
+    and input_stat(from) is some(source)
+    and source.is_same_file(existing)
+}
 
-  file
+fn input_stat(from: Path?) -> io.Stat? {
+  if from is some(source) { return io.stat(source) }
+  match Stdin.stat_file() {
+    :ok(stat) => stat
+    // A file counts as a stream too, if it's partly read or is also open for writing.
+    :stream => io.stat("/dev/stdin")
+  }
 }
 
 fn demo(options: Demo) {
