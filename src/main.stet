@@ -78,6 +78,9 @@ Memory is FromText {
 
 type OutputIsInput {}
 
+// A temporary file has a name for a moment, so none is made while Ctrl-C would kill the program.
+claim before file_changes.create_unnamed(_) inside cancel_on_signal { true }
+
 fn main() -> u8 {
   command = cli.read<Command>("clusters") catch e { return cli.report(e) }
   run(command) catch failure {
