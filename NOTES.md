@@ -37,7 +37,10 @@
   so is one of more than 64 KiB with its ending, even if it's a comment.
 - An empty input has an empty answer.
 - `--out` is refused if it's the input file, even one that's redirected to standard input.
-- Ctrl-C leaves no temporary files. A kill may leave a hidden, unfinished one beside `--out`.
+- Ctrl-C, SIGTERM and SIGHUP leave no temporary files. SIGKILL may leave a hidden, unfinished one beside
+  `--out`, or an empty one in the temporary folder.
+- A run that's stuck, as on a reader that has paused, is killed 1 s after one of those three signals, or
+  10 s after if it has an `--out`. A second Ctrl-C kills it at once.
 - If the answer fails the run's own check of its links, the exit code is 101. As after a kill, a hidden,
   unfinished file may be left beside `--out`.
 - The temporary folder is needed even when the links fit in memory. The demo keeps its made-up links

@@ -10,7 +10,6 @@ import io
 import settings
 import sockets
 import system { Stdin }
-import tasks
 import ./budget
 import ./clusters { Answer, Progress }
 import ./input { BadLine, LinkReader }
@@ -97,22 +96,30 @@ fn main() -> u8 {
 
 fn run(command: Command) {
   match command {
-    :find(options) if options.out?.file() is not none => cancel_on_signal(() => find(options))
-    :find(options) => find(options)
-    :demo(options) => demo(options)
+    :find(options) => {
+      grace = if options.out?.file() is none { printing_grace } else { saving_grace }
+      cancel_on_signal(grace, () => find(options))
+    }
+    :demo(options) => cancel_on_signal(printing_grace, () => demo(options))
     :make_up(options) => make_up(options)
   }
 }
 
-// A save that's canceled removes its unfinished file, where one that's killed leaves it behind.
-fn cancel_on_signal<E>(work: fn() fails E) {
-  (_, received) = sockets.until_signal([:int, :term, :hup], 10s, () => {
-    work() catch e {
-      if not tasks.is_canceled() { fail e }
-    }
+// How long a run has to stop after a signal, before it's killed. A save may have to wait for the
+// disk. A print that nobody reads can't be canceled, and has nothing to remove.
+const saving_grace = 10s
+const printing_grace = 1s
+
+// Work that's canceled removes its unfinished files, where work that's killed leaves them behind.
+fn cancel_on_signal<E>(grace: Duration, work: fn() fails E) {
+  var failure: E? = none
+  (_, received) = sockets.until_signal([:int, :term, :hup], grace, () => {
+    work() catch e { failure = e }
   })
 
-  if received is some(signal) { Signals.exit_with_signal(signal) }
+  // A failure that follows a signal isn't reported. That includes the signal for a closed pipe.
+  if received is some(signal) { return Signals.exit_with_signal(signal) }
+  if take failure is some(e) { fail e }
 }
 
 fn find(options: Find) {

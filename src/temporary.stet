@@ -1,5 +1,5 @@
-// Temporary files. They have no names, so their space is freed when they're dropped, or however the
-// program ends.
+// Temporary files. They lose their names as soon as they're made, so their space is freed when
+// they're dropped, or however the program ends.
 import file_changes
 import io
 
