@@ -81,3 +81,46 @@ test "a file that was cut short is reported" {
   bins.files[0].resize(each(0..16))
   expect sorted_records(bins) fails TempError { reason: io.Error { reason: :changed, .. } }
 }
+
+// Arranges sorted keys so that, each time that the last bin is dealt again, its sample has just the
+// lowest of them.
+fn misleading_order(sorted: [u64], format: Format) -> List<u64> {
+  finer = Format { ..format, room: Room { ..format.room, slot_bytes: format.room.part_bytes / 2 } }
+  var keys = List<u64?>.filled(sorted.size, none), used = 0
+  var left = List.filled_by(sorted.size, place => place)
+  while left.size > finer.capacity() {
+    left.reverse()
+    stride = finer.stride(left.size)
+    var sample = List<u64>()
+    ranges.each_sampled(0, left.size, stride, i => {
+      key = keys[left[i]] else sorted[replace(edit used, used + 1)]
+      keys[left[i]] = key
+      sample.push(key)
+    })
+
+    divided = finer.ranges_for(sample, stride)
+    left.retain(place => divided.range_of(keys[place] else u64.max_value()) == divided.count() - 1)
+  }
+
+  keys.map(key => key else sorted[replace(edit used, used + 1)])
+}
+
+// How many temporary files it has open, each with its own copy of the records that are next.
+fn Cursor.file_count(self) -> Int {
+  if @finer is some(finer) { 1 + finer.value.1.file_count() } else { 0 }
+}
+
+fn most_files(bins: Bins) -> Int {
+  var cursor = Cursor(0, bins.count()), part = bins.empty_part(), most = 0
+  while bins.next_part(edit cursor, edit part) { most = max(most, cursor.file_count()) }
+  most
+}
+
+test "keys in an order that misleads every sample aren't copied again and again" {
+  set_time_limit(120s)
+  room = Room { part_bytes: 8000, slot_bytes: 8000, spool_bytes: 1000 }
+  sorted = List.filled_by(30_000, i => u64(i))
+  keys = misleading_order(sorted, dealt(sorted, [], room, 1).format)
+  expect most_files(dealt(keys, [], room, 1)) <= u64(keys.size).bit_width()
+  check_bins(keys, [], room, 2)
+}
