@@ -166,10 +166,15 @@ pub fn Dealer.finish(take self) -> List<Chain> {
   take @chains
 }
 
+// How many times some records have been dealt again, each time to another copy on disk. It's enough
+// for each bit of a key, and then to give one key a bin to itself, however many records there are.
+type Depth = Int where 0 <= it <= 64 + 1
+
 // How far some bins have been read.
 pub type Cursor {
   bin: Int,
   end: Int,
+  depth: Depth = 0,
   unread: List<Chain> = [],            // What's left of a bin that has one key, and doesn't fit.
   finer: Box<(Bins, Cursor)>? = none,  // What any other bin that doesn't fit was dealt into.
 }
@@ -225,7 +230,7 @@ pub fn Bins.next_part(self, edit cursor: Cursor, edit part: Part) -> Bool {
       finer = @deal_again(chains)
       part = Part(@format.layout, @format.capacity())
       count = finer.count()
-      cursor.finer = Box.of((finer, Cursor(0, count)))
+      cursor.finer = Box.of((finer, Cursor { bin: 0, end: count, depth: cursor.depth + 1 }))
     }
   }
 }

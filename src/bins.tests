@@ -119,8 +119,10 @@ fn most_files(bins: Bins) -> Int {
 test "keys in an order that misleads every sample aren't copied again and again" {
   set_time_limit(120s)
   room = Room { part_bytes: 8000, slot_bytes: 8000, spool_bytes: 1000 }
-  sorted = List.filled_by(30_000, i => u64(i))
+  spread = each(Spread.all)
+  var rng = random.new(1)
+  sorted = List.filled_by(30_000, i => fixtures.draw(spread, edit rng) ^ u64(i)).sorted()
   keys = misleading_order(sorted, dealt(sorted, [], room, 1).format)
-  expect most_files(dealt(keys, [], room, 1)) <= u64(keys.size).bit_width()
+  expect most_files(dealt(keys, [], room, 1)) <= (sorted[sorted.size - 1] - sorted[0]).bit_width()
   check_bins(keys, [], room, 2)
 }
