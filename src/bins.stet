@@ -287,6 +287,7 @@ fn Bins.deal_again(self, chains: [Chain]) -> Bins {
 
   stride = format.stride(record_count(chains))
   var sample = List<u64>(), passed: Size = 0
+  var lowest = u64.max_value(), highest = u64(0)
   sample.reserve_exact(room.max_samples() + 1)
   @each_block(chains, block => {
     end = passed + block.order.size
@@ -297,9 +298,15 @@ fn Bins.deal_again(self, chains: [Chain]) -> Bins {
       i => sample.push(block.field(block.order[end - 1 - i], 0)),
     )
     passed = end
+
+    for offset in block.order {
+      key = block.field(offset, 0)
+      (lowest, highest) = (min(lowest, key), max(highest, key))
+    }
   })
 
-  var finer = Bins(format, format.ranges_for(sample, stride), 1)
+  // The keys' order may mislead the sample every time. Halving their spread too limits the depth.
+  var finer = Bins(format, format.ranges_for(sample, stride).cut_halfway(lowest, highest), 1)
   var dealer = finer.dealer(0)
   @each_block(chains, block => {
     for offset in reverse block.order { dealer.push_copy(block, offset) }

@@ -41,6 +41,7 @@ pub proof fn lower_ranges_have_lower_keys(
 // Each range but the last ends at one of these keys.
 pub fn Ranges.ending_at(take highs: List<u64>) -> Ranges {
   proved require rise(highs)
+  claim result.highs.starts_with(old highs)
 
   (base, top) = (highs.first() else 0, highs.last() else 0)
   if top < u64.max_value() { highs.push(u64.max_value()) }
@@ -106,6 +107,21 @@ fn cut(sorted: [u64], share: Int) -> List<u64> {
   }
 
   highs
+}
+
+// Also ends a range halfway between two keys.
+pub fn Ranges.cut_halfway(take self, lowest: u64, highest: u64) -> Ranges {
+  require lowest <= highest
+  claim result.highs.has(lowest + (highest - lowest) / 2)
+
+  middle = lowest + (highest - lowest) / 2
+  range = @range_of(middle)
+  if @highs[range] == middle { return self }
+
+  var highs = take @highs
+  highs.truncate(highs.size - 1)
+  highs.insert(range, middle)
+  Ranges.ending_at(highs)
 }
 
 pub fn Ranges.count(self) -> Size { @highs.size }

@@ -43,6 +43,13 @@ test "even keys get even ranges, and a common key gets its own" {
   expect with_common.has_one_key(with_common.range_of(55))
 }
 
+test "cutting halfway keeps the other ends" (sample: List<u64>, one: u64, other: u64) {
+  ranges = Ranges.of_sample(sample, 1, 9)
+  middle = u64((i128(one) + i128(other)) / 2)
+  expected = Set.of(ranges.highs + [middle]).keys().sorted()
+  expect ranges.cut_halfway(min(one, other), max(one, other)).highs == expected
+}
+
 test "the sampled positions don't depend on how they're divided" (middle: u8, stride: u8) {
   var whole = List<Size>(), halves = List<Size>()
   step = Int(stride) + 1
