@@ -18,6 +18,8 @@ pub data Totals { entries: Size = 0, links: Size = 0 }
 
 // Writes from one core, since `add` can't be called on others.
 pub fn write(take answer: Answer, add: fn([u8]) fails io.Error) -> Totals {
+  claim if succeeds { check returned _ }
+
   match take answer {
     :labels(labels, workspace) => write_labels(labels, workspace, add)
     :batched(unwound) => {
@@ -43,6 +45,8 @@ fn write_section(
 
 // Writes the same from all cores.
 pub fn save(take answer: Answer, edit out: Writer) -> Totals {
+  claim if succeeds { check returned _ }
+
   match take answer {
     :labels(labels, workspace) => write_labels(labels, workspace, text => out.add(text))
     :batched(unwound) => {
@@ -67,6 +71,8 @@ pub fn save(take answer: Answer, edit out: Writer) -> Totals {
 }
 
 fn write_labels(take labels: Tape, workspace: Workspace, add: fn([u8]) fails io.Error) -> Totals {
+  claim if succeeds { check returned _ }
+
   var page = Page(page_bytes), totals = Totals {}
   labels.each(label => {
     if page.is_full() { page.turn(add) }
@@ -90,5 +96,7 @@ fn write_labels(take labels: Tape, workspace: Workspace, add: fn([u8]) fails io.
 
 // It comes before a save is finished, so a wrong answer doesn't replace the output file.
 fn check(balance: Balance) {
+  claim balance.is_even()
+
   if not balance.is_even() { panic("a cluster doesn't have one fewer links than entries") }
 }
