@@ -1,11 +1,12 @@
 # Notes
 
 ## Open questions
-- How much is rule 5's "small fixed amount"? On four cores, with budgets of 4M to 8M and large trees
-  whose relatives are far apart, the peak is up to 10 MB over the budget for 14 million links, and up to
-  15 MB for 224 million. The data stays within the budget, and the rest is what each core's allocator
-  keeps, so it isn't strictly fixed. Giving the lanes only half of such a budget should bring it down,
-  but would be slower. Is 15 MB acceptable?
+- How much is rule 5's "small fixed amount"? Each core's allocator keeps some of what it frees, so today
+  it grows slowly with the input. It's highest with budgets of 4M to 8M, and links between random 64-bit
+  entries. At 6M on four cores, the peak is 10 MB over the budget for 14 million of those, and 15 to 18
+  for 100 million. That falls to 6 and 11 if the lanes get only half of such a budget, and the other
+  rounds a third when batches are given up. But it still grows, and made-up trees then take twice as long
+  at 6M. Is today's excess acceptable, or is the lower one worth the time?
 - SPEC.md has the command sort the links on disk, and let each entry attach to a neighbor. For a long
   input, the first round attaches entries a batch at a time in the input's order, and then sorts the
   links' ends on disk. Only the links that it leaves are sorted whole, and on family trees those often
@@ -16,6 +17,9 @@
   That would mean sorting every link in both directions.
 - SPEC.md doesn't say what an entry number looks like. Here it's a whole number that fits in 64 bits.
   Do any of the members' trees use letters?
+- Does any member's file end its lines with a lone CR, as old Mac programs do? Here a line ends at LF or
+  CR LF. Such a file is refused, unless it starts with `#` and is under 64 KiB. Then it's all one comment,
+  and its links are silently left out. A lone CR could end a line, or be refused in a comment too.
 
 ## Rules that must always hold
 1. Two entries share a cluster exactly when a chain of links joins them.
@@ -36,7 +40,8 @@
 - The first bad line stops the run, with its number and no answer. A line with one number is bad, and
   so is one of more than 64 KiB with its ending, even if it's a comment.
 - An empty input has an empty answer.
-- `--out` is refused if it's the input file, even one that's redirected to standard input.
+- `--out` is refused if it's the input file, even one that's redirected to standard input. Standard
+  output isn't checked, so `find links >> links` adds the answer to the input.
 - Ctrl-C, SIGTERM and SIGHUP leave no temporary files. SIGKILL may leave a hidden, unfinished one beside
   `--out`, or an empty one in the temporary folder.
 - A run that's stuck, as on a reader that has paused, is killed 1 s after one of those three signals, or

@@ -30,9 +30,9 @@ The entries come first, in order, and then the connecting links, by cluster. For
     tmp/clusters make-up -n 10000000 > tmp/links
     tmp/clusters find tmp/links --memory 8M --out tmp/answer --temp tmp --verbose
 
-- `--memory` is the budget, from 1K up, and 64M by default. The program itself takes up to 5 MB more
-  on one core. On four it takes up to 10 more for 14 million links, and has been seen to take 15 more for
-  224 million. Below 256K, millions of links take a long time.
+- `--memory` is the budget, from 1K up, and 64M by default. A small budget is exceeded, most at 4M to 8M
+  and when relatives are far apart. For 14 million links, that's by up to about 5 MB on one core and 11 on
+  four. For 100 million, 7 and 19 have been seen. Below 256K, millions of links take a long time.
 - `--out` replaces the file only once the whole answer is ready.
 - `--temp` is where it sorts, in place of `$TMPDIR` or /tmp. Choose a real disk, since /tmp is kept in
   memory on some systems.
@@ -102,11 +102,14 @@ it together and are one fewer than its entries.
 | Every number is printed with the right digits, and never panics. Each record that's put on a page becomes exactly its `entry` or `link` line. | Which records get there, and writing the pages in order, are only tested. |
 | The number of cores changes nothing in the memory plan but how many work at once. The sample that decides the bins depends only on what's offered to it, however the cores divide that. | That the cores offer the same, and so that the answer is the same, is only tested. |
 | For any budget, the buffers that are planned for the round of batches add up to no more than it, and so do those for the other rounds. When one follows the other, the two together are at most 6M over it. No merge has more runs than it was planned for. | That the code holds only those buffers is only measured. If the round of batches is given up after reading, the other rounds get the whole budget, and the 6M doesn't apply. |
+| Every file in the temporary folder is made inside the function that catches Ctrl-C. | That it catches the signals, and that no file is then left, are only tested (test/signals.py). |
 
 ### Checked on every run
-- Each cluster has one fewer link lines than entry lines, by a checksum. One line that's lost or
-  repeated always shows, unless it's the entry that a cluster is named for. A failure ends the run with
-  101, and leaves the old `--out`.
+- Each cluster has one fewer link lines than entry lines, by a checksum of the lines as they're made.
+  One too few or too many always shows, unless it's the entry that a cluster is named for. A failure ends
+  the run with 101, and leaves the old `--out`. It doesn't see an entry that's lost along with its link, a
+  cluster that's split in two, or a line that's made and then not written.
+- No record is dealt again more than 65 times, whatever the order of the input.
 - Every index and sum that the compiler couldn't prove safe.
 
 ### Only tested
@@ -116,6 +119,7 @@ it together and are one fewer than its entries.
   covers a million links and some awkward shapes in test/large.py.
 - That the output is the same byte for byte from a file and a pipe, and on 1, 2, 3, 4 and 9 cores
   (test/same_output.py).
+- That `--out` is refused when it's the input file, however each is given (test/input_is_kept.py).
 - Real memory, in test/memory.py, which needs GNU time. On millions of links in four shapes, the peak
   may be 5 MB over the budget on one core, and 10 MB on four.
 - That a kill, a power cut or a failing disk leaves the old output file or the whole new one, on a

@@ -1,5 +1,6 @@
-// Checks on every run that each cluster has one fewer links than entries. That covers the sorting
-// on disk, which isn't proved, at sizes that no test reaches.
+// Checks on every run that each cluster has one fewer links than entries. That shows a record
+// that's lost or repeated as the answer is sorted on disk, which isn't proved. It can't show that
+// the clusters are right.
 //
 // Each entry but a cluster's name adds a weight for its cluster, and each link takes one away.
 import ./rows { Entry }
