@@ -136,6 +136,44 @@ test "a bad line is reported by its number, and there's no answer" with scenario
   })
 }
 
+fn refusal_of_cr(line_number: Int) -> CommandResult {
+  refusal(1, "line {line_number}: a line must end with LF or CR LF, not CR alone")
+}
+
+test "lines that end in a lone CR are refused, even behind a comment" with scenarios {
+  with_tool(() => {
+    write_file("links", "# links\r12 7\r7 19\r")
+    expect run_command("find links") == refusal_of_cr(1)
+    expect run_command("find", input: "1 2\n# second tree\r12 7\r7 19\r\n5 6\n") == refusal_of_cr(2)
+    expect run_command("find -m 1K", input: "12 7\r7 19\r") == refusal_of_cr(1)
+    expect run_command("find", input: "12 7\r".repeat(20_000)) == refusal_of_cr(1)
+    expect run_command("find", input: "5\n# tree\r1 2\n")
+      == refusal(1, "line 1: expected two entry numbers")
+
+    write_file("links", "1 2\n# end\r")
+    write_file("kept", "9 8\n")
+    expect run_command("find links --out kept") == refusal_of_cr(2)
+    expect run_command("find kept --out -")
+      == CommandResult { stdout: "entry 8 cluster 8\nentry 9 cluster 8\nlink 9 8 cluster 8\n" }
+  })
+}
+
+test "comments and blank lines may end in CR LF" with scenarios {
+  expected = """
+    entry 7 cluster 7
+    entry 12 cluster 7
+    entry 30 cluster 30
+    entry 41 cluster 30
+    link 12 7 cluster 7
+    link 41 30 cluster 30
+
+    """
+  with_tool(() => {
+    expect run_command("find", input: "# links\r\n\r\n12 7\r\n  # more\r\n41,30\n# end")
+      == CommandResult { stdout: expected }
+  })
+}
+
 test "files and budgets that can't be used" with scenarios {
   with_tool(() => {
     expect run_command("find x") == refusal(2, "\"x\": no such file or folder")
