@@ -87,16 +87,26 @@ fn LinkReader.read_any_line(edit self) -> Link? {
   @line_count += 1
   is_first = @reader.position() == 0
   size = @buffer_line()
-  var line = @reader.buffered()[..size]
-  if is_first { line = line.strip_prefix(byte_order_mark) else line }
-  if size > max_line_bytes { fail BadLine { number: @line_count, problem: :too_long } }
-
-  link = parse_line(without_ending(line)) catch problem {
+  link = parse_any_line(@reader.buffered()[..size], is_first) catch problem {
     fail BadLine { number: @line_count, problem }
   }
 
   @reader.skip(size)
   link
+}
+
+spec fn has_lone_cr_before(text: [u8], end: Int) -> Bool {
+  any at in 0..min(end, text.size) { text[at] == '\r' and text.get(at + 1) != '\n' }
+}
+
+// Takes a line with its ending, or as much as shows that it's too long.
+fn parse_any_line(line: [u8], is_first: Bool) -> Link? {
+  // What follows a lone CR may be meant as another line, so passing over it could lose a link.
+  claim if succeeds { not has_lone_cr_before(line, line.size) }
+
+  if line.size > max_line_bytes { fail Problem.too_long }
+  text = without_ending(line)
+  parse_line(if is_first { text.strip_prefix(byte_order_mark) else text } else { text })
 }
 
 fn without_ending(line: [u8]) -> [u8] {
@@ -158,7 +168,7 @@ simd fn parse_usual_lines(text: [u8], end: Int, edit links: [Link]) -> (Size, Si
 spec fn reads_as(line: [u8], link: Link) -> Bool {
   opaque
 
-  line.size <= window and parse_line(without_ending(line)) returns found and found == link
+  line.size <= window and parse_any_line(line, is_first: false) returns found and found == link
 }
 
 // Also returns the line's size with its ending.

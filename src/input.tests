@@ -103,6 +103,40 @@ test "generated lines read as in the plain version, even with one byte changed" 
   check_reading(text, at_once)
 }
 
+table Ending | text: Str | is_allowed: Bool {
+  lf         | "\n"      | true
+  cr_lf      | "\r\n"    | true
+  cr         | "\r"      | false
+  cr_cr_lf   | "\r\r\n"  | false
+}
+
+type Content = link(Link) | comment | blank
+
+fn Content.text(self) -> Text {
+  match self {
+    :link(link) => "{link.first} {link.second}"
+    :comment => "# a tree"
+    :blank => " "
+  }
+}
+
+// It goes by the links that were written, and not by another reading of the text.
+test "every link is read or the input is refused, whatever the lines end with" (
+  lines: List<(Content, Ending)>,
+) {
+  io.save("in", lines.map(((content, ending)) => "{content.text()}{ending.text}").join(""))
+  var reader = LinkReader(io.reader("in")), links = List<Link>()
+  first_bad = lines.find_where(((_, ending)) => not ending.is_allowed)
+  reader.each(link => links.push(link)) catch BadLine(line) {
+    expect first_bad == line.number - 1
+    return
+  }
+
+  expect links
+    == lines.filter_map(((content, _)) => if content is :link(link) { link } else { none })
+  expect first_bad is none
+}
+
 const usual_lines = "1 2\n".repeat(12)
 
 // Its claims would hold if it left every line to the slow way.
