@@ -17,9 +17,6 @@
   That would mean sorting every link in both directions.
 - SPEC.md doesn't say what an entry number looks like. Here it's a whole number that fits in 64 bits.
   Do any of the members' trees use letters?
-- Does any member's file end its lines with a lone CR, as old Mac programs do? Here a line ends at LF or
-  CR LF. Such a file is refused, unless it starts with `#` and is under 64 KiB. Then it's all one comment,
-  and its links are silently left out. A lone CR could end a line, or be refused in a comment too.
 
 ## Rules that must always hold
 1. Two entries share a cluster exactly when a chain of links joins them.
@@ -30,6 +27,7 @@
 5. More links never need more memory: the command keeps to its budget, apart from a small fixed
    amount.
 6. A run that fails says so, and never damages the input or leaves half an answer in the output file.
+7. A run that exits with 0 has left out no link, whatever the lines end with.
 
 ## Other rules
 - An entry number is from 0 to 18,446,744,073,709,551,615. Leading zeros are ignored, and not printed.
@@ -39,6 +37,10 @@
 - From a budget of 256K it uses at most four cores, and from 28M at most eight.
 - The first bad line stops the run, with its number and no answer. A line with one number is bad, and
   so is one of more than 64 KiB with its ending, even if it's a comment.
+- A line ends at LF or CR LF, and lines are counted by their LFs. One that has a CR with no LF straight
+  after it is bad, even if it's a comment or otherwise blank, or the CR is the input's last byte. That's
+  reported ahead of anything else that's wrong with the line, if the CR is among its first 65,536 bytes.
+  A byte-order mark counts toward those, as it does toward the line's 64 KiB.
 - An empty input has an empty answer.
 - `--out` is refused if it's the input file, even one that's redirected to standard input. Standard
   output isn't checked, so `find links >> links` adds the answer to the input.

@@ -12,7 +12,7 @@ The demo makes up 30 entries, gives itself too little memory for their links, an
 ## Using it
 Each line of the input is a link: two entry numbers, with spaces, tabs or a comma between them. Blank
 lines and lines that start with `#` are skipped. To include an entry that has no relatives, link it to
-itself.
+itself. Lines end with LF or CR LF. A CR alone, as old Mac programs write, is refused, even in a comment.
 
     $ printf '12 7\n30 41\n7 19\n55 55\n41 30\n' | tmp/clusters find
     entry 7 cluster 7
@@ -37,7 +37,7 @@ The entries come first, in order, and then the connecting links, by cluster. For
 - `--temp` is where it sorts, in place of `$TMPDIR` or /tmp. Choose a real disk, since /tmp is kept in
   memory on some systems.
 
-It exits with 1 if a line isn't a link, and with 2 if an option is wrong or a file can't be used.
+It exits with 1 if a line is bad, and with 2 if an option is wrong or a file can't be used.
 
 These are the times on four cores, with the temporary files in the system's cache. The first load is
 those 13.6 million made-up links. The second, from slow/millions.py, has each member's tree in its own
@@ -98,7 +98,8 @@ it together and are one fewer than its entries.
 | Sorting a part of a bin puts its records in order, and loses or repeats none. | That ties keep their order is only tested. |
 | Looking up a key's bin finds the one whose range has it, and lower bins have lower keys. The quick filter for unshared entries drops no entry that's in a part twice. | Dealing into bins, reading them back and the rest of finding shared entries are only tested. |
 | A block of rows unpacks to the rows that were packed. A record's numbers read back as they were stored, if they fit its width. | The files themselves, and the choice of a width for bins, are only tested. |
-| Two numbers with a space, a tab or a comma between them are read as those numbers. The fast path takes whole lines, and reads each as the slow way does. No line makes the parser panic, short of 2^56 lines. | Other spacing, comments, refusals and cutting the input into lines for the slow way are only tested. |
+| Two numbers with a space, a tab or a comma between them are read as those numbers. The fast path takes whole lines, and reads each as the slow way does. No line makes the parser panic, short of 2^56 lines. | Other spacing, comments, refusals other than the next row's, and cutting the input into lines for the slow way are only tested. |
+| A line that has a lone CR is never skipped or read as a link. It's refused for its ending exactly when such a CR is among its first 65,536 bytes. | That's for one line's bytes. That every line gets there whole, and that a refusal stops the run with the right line number, are only tested (also in test/line_endings.py). |
 | Every number is printed with the right digits, and never panics. Each record that's put on a page becomes exactly its `entry` or `link` line. | Which records get there, and writing the pages in order, are only tested. |
 | The number of cores changes nothing in the memory plan but how many work at once. The sample that decides the bins depends only on what's offered to it, however the cores divide that. | That the cores offer the same, and so that the answer is the same, is only tested. |
 | For any budget, the buffers that are planned for the round of batches add up to no more than it, and so do those for the other rounds. When one follows the other, the two together are at most 6M over it. No merge has more runs than it was planned for. | That the code holds only those buffers is only measured. If the round of batches is given up after reading, the other rounds get the whole budget, and the 6M doesn't apply. |

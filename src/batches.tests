@@ -71,6 +71,18 @@ test "the first bad line has its number, whichever lane it's in" (
   }
 }
 
+test "a lone CR in a comment is refused, whichever lane it's in" (
+  before: u8,
+  after: u8,
+  tiny: TinyBatching,
+) {
+  io.save("in", "{"1 2\r\n# 3\r\n".repeat(before % 40)}# 4{"\r5 6".repeat(1 + after % 40)}\r\nx\n")
+  expect forests_of(tiny.plan(), each(true, false)) fails BadLine {
+    number: 2 * Int(before % 40) + 1,
+    problem: :lone_cr,
+  }
+}
+
 const room = budget.Room { part_bytes: 100, slot_bytes: 100, spool_bytes: 100 }
 
 const three_lanes = Batching {

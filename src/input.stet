@@ -1,5 +1,5 @@
 // Reads links as text: two entry numbers on each line, with spaces, tabs or a comma between them.
-// Blank lines, and those that start with #, are skipped.
+// Blank lines, and those that start with #, are skipped. A line ends at LF or CR LF.
 must only panic explicitly
 
 import io
@@ -19,6 +19,7 @@ pub table Problem | message: LogLine {
   not_a_link      | "expected two entry numbers"
   too_high        | "an entry number doesn't fit in 64 bits"
   too_long        | "the line is longer than 64 KiB"
+  lone_cr         | "a line must end with LF or CR LF, not CR alone"
 }
 
 pub data BadLine { number: Size, problem: Problem }
@@ -104,8 +105,15 @@ fn parse_any_line(line: [u8], is_first: Bool) -> Link? {
   // What follows a lone CR may be meant as another line, so passing over it could lose a link.
   claim if succeeds { not has_lone_cr_before(line, line.size) }
 
-  if line.size > max_line_bytes { fail Problem.too_long }
+  // That outranks a line's other problems. How much is buffered past the limit varies, so a CR
+  // there doesn't count.
+  claim if line.find_or_end('\n') >= line.size - 1 {
+    (fails Problem.lone_cr) == has_lone_cr_before(line, max_line_bytes)
+  }
+
   text = without_ending(line)
+  if text.first_items(max_line_bytes).has('\r') { fail Problem.lone_cr }
+  if line.size > max_line_bytes { fail Problem.too_long }
   parse_line(if is_first { text.strip_prefix(byte_order_mark) else text } else { text })
 }
 
@@ -120,7 +128,7 @@ fn LinkReader.buffer_line(edit self) -> Size {
   var searched: Size = 0
   loop {
     text = @reader.buffered()
-    if text[searched..].has('\n') { return text.find_or_end('\n') + 1 }
+    if text[searched..].find('\n') is some(at) { return searched + at + 1 }
     searched = text.size
     if searched > max_line_bytes or @reader.fill(searched + 1) == searched { return searched }
   }

@@ -51,17 +51,33 @@ data Reading { links: List<Link> = [], bad_line: BadLine? = none }
 // The plain version leaves lines to the library, and has no fast path.
 fn read_plainly(path: Path) -> Reading {
   var reading = Reading {}, number: Size = 0
+  with_lone_cr = first_line_with_lone_cr(io.read(path))
   io.reader(path).each_line(max_line_bytes, line => {
     number += 1
+    if number == with_lone_cr { fail Problem.lone_cr }
     if parse_line(line) is some(link) { reading.links.push(link) }
   }) catch failure {
     reading.bad_line = match failure {
       Problem(problem) => BadLine { number, problem }
+      io.Error(e) if e.line_number == with_lone_cr => BadLine {
+        number: e.line_number,
+        problem: :lone_cr,
+      }
       io.Error(e) => BadLine { number: e.line_number, problem: :too_long }
     }
   }
 
   reading
+}
+
+fn first_line_with_lone_cr(text: [u8]) -> Size? {
+  var number: Size = 1, start = 0
+  for at, byte in text {
+    if byte == '\r' and text.get(at + 1) != '\n' and at - start < 65_536 { return number }
+    if byte == '\n' { (number, start) = (number + 1, at + 1) }
+  }
+
+  none
 }
 
 fn check_reading(text: [u8], at_once: Int) {
@@ -128,7 +144,7 @@ test "every link is read or the input is refused, whatever the lines end with" (
   var reader = LinkReader(io.reader("in")), links = List<Link>()
   first_bad = lines.find_where(((_, ending)) => not ending.is_allowed)
   reader.each(link => links.push(link)) catch BadLine(line) {
-    expect first_bad == line.number - 1
+    expect first_bad == line.number - 1 and line.problem == :lone_cr
     return
   }
 
@@ -167,6 +183,12 @@ test "any byte, in each part of a usual line" {
   }
 }
 
+test "a lone CR anywhere in any kind of line" {
+  line = each("", " \t", "# 1 2", "1 2", "1", "18446744073709551616 0")
+  at = each(0..=line.size)
+  check_reading("1 2\n{line[..at]}\r{line[at..]}{each("", "\n", "\r\n")}{usual_lines}", 3)
+}
+
 test "a byte-order mark, and a last line with no ending" {
   (mark, last) = (each("", byte_order_mark), each("", "3 4", "3 4\r", "\r", byte_order_mark))
   check_reading("{mark}{each("", usual_lines)}{last}", 3)
@@ -177,6 +199,13 @@ test "lines near the longest" {
   before = each("", byte_order_mark, usual_lines)
   line = "#".repeat(max_line_bytes + each(-5..=1))
   check_reading("{before}{line}{each("", "\n", "\r\n", "\n1 2\n")}", 3)
+}
+
+test "a lone CR outranks a line's length, if it's among the first 65,536 bytes" {
+  set_time_limit(120s)
+  before = each("", byte_order_mark, usual_lines)
+  line = "#".repeat(max_line_bytes + each(-4, -3, -2, -1, 0))
+  check_reading("{before}{line}\r{each("", "\n", "1 2\n")}", 3)
 }
 
 test "reading stops at the first line that starts at the end or after it" {
