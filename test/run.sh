@@ -44,6 +44,12 @@ diff original in
 { read -r heading; expect_exit 2 "$PROGRAM" find --out in; } < in
 diff original in
 
+for redirection in '>>' '1<>'; do
+  expect_exit 2 sh -c "\"\$PROGRAM\" find in $redirection in"
+  expect_text err 'clusters: the answer would be written into the input'
+  diff original in
+done
+
 echo 1 | expect_exit 1 "$PROGRAM" find
 expect_text err 'line 1: expected two entry numbers'
 
