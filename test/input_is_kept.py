@@ -1,13 +1,16 @@
 #!/usr/bin/env python3
-"""Checks that --out is refused exactly when it's the input file, however each of them is given."""
+"""Checks that a run is refused exactly when its answer would go to the input file, however each is given."""
 import itertools
 import os
 import pty
+import socket
 import subprocess
 from pathlib import Path
 
 LINKS = "# a heading\n2 1\n"
 ANSWER = "entry 1 cluster 1\nentry 2 cluster 1\nlink 2 1 cluster 1\n"
+OVERWRITES = (2, "", "clusters: --out would overwrite the input\n")
+WRITES_INTO = (2, "", "clusters: the answer would be written into the input\n")
 
 COMMANDS = [
     "{find} in",
@@ -15,6 +18,7 @@ COMMANDS = [
     "{find} < in",
     "{find} - < in",
     "{find} /dev/stdin < in",
+    "{find} /dev/fd/4 4< in",
     "{find} <> in",
     "(read heading; {find}) < in",
     "(read heading; {find} -) <> in",
@@ -31,21 +35,56 @@ def make_files():
         os.link(name, f"{name}-hard-link")
 
 
-def run(command, out):
+def check(line, expected, left=LINKS):
+    """Runs a shell line, which has to end as expected, with `left` in the input file."""
     make_files()
-    line = command.format(find=f'"$PROGRAM" find --out "{out}"')
-    result = subprocess.run(f'{line} && cat "{out}"', shell=True, capture_output=True, text=True)
-    assert Path("in").read_text() == LINKS, f"{line} changed its input"
-    return result.returncode, result.stdout, result.stderr
+    result = subprocess.run(line, shell=True, capture_output=True, text=True)
+    outcome = (result.returncode, result.stdout, result.stderr)
+    assert Path("in").read_text() == left, f"{line} changed its input"
+    assert outcome == expected, (line, outcome)
+
+
+def find_with(command, options):
+    return command.format(find=f'"$PROGRAM" find {options}')
 
 
 for command, name in itertools.product(COMMANDS, NAMES):
-    assert run(command, name.format("in")) == (2, "", "clusters: --out would overwrite the input\n"), (command, name)
-    assert run(command, name.format("other")) == (0, ANSWER, ""), (command, name)
+    same, other = name.format("in"), name.format("other")
+    check(find_with(command, f'--out "{same}"'), OVERWRITES)
+    check(find_with(command, f'--out "{other}"') + f' && cat "{other}"', (0, ANSWER, ""))
 
-# Writing to a terminal overwrites nothing, so one can be both.
-for source in ["-", "/dev/stdin"]:
+    # With an --out, it doesn't matter where standard output goes.
+    check(find_with(command, f'--out other >> "{same}"') + " && cat other", (0, ANSWER, ""))
+    check(find_with(command, f'--out /dev/stdout >> "{same}"'), OVERWRITES)
+
+    # The shell empties a file for >, before the program starts.
+    for out, (redirection, left, printed) in itertools.product(
+        ["", "--out -"], [(">>", LINKS, LINKS + ANSWER), ("1<>", LINKS, ANSWER), (">", "", ANSWER)]
+    ):
+        check(find_with(command, f'{out} {redirection} "{same}"'), WRITES_INTO, left)
+        check(find_with(command, f'{out} {redirection} "{other}"') + " && cat other", (0, printed, ""))
+
+# Standard output may be a copy of another descriptor, or have lost the name that it was opened by.
+check('"$PROGRAM" find <> in >&0', WRITES_INTO)
+for command in COMMANDS:
+    check("exec 5>> in-hard-link; rm in-hard-link; " + find_with(command, ">&5"), WRITES_INTO)
+    check("exec 5> gone 6< gone; rm gone; " + find_with(command, ">&5") + " && cat <&6", (0, ANSWER, ""))
+
+check('cat in | "$PROGRAM" find >> other && cat other', (0, LINKS + ANSWER, ""))
+check('"$PROGRAM" find in 2>> in', (0, ANSWER, ""))
+
+# Only a regular file can be overwritten, so anything else can be both.
+check('"$PROGRAM" find < /dev/null > /dev/null', (0, "", ""))
+check('"$PROGRAM" find /dev/null > /dev/null', (0, "", ""))
+
+ours, theirs = socket.socketpair()
+ours.sendall(LINKS.encode())
+ours.shutdown(socket.SHUT_WR)
+subprocess.run([os.environ["PROGRAM"], "find"], stdin=theirs, stdout=theirs, check=True, timeout=60)
+assert ours.recv(1000).decode() == ANSWER
+
+for source, out in itertools.product(["-", "/dev/stdin"], [[], ["--out", "/dev/stdout"]]):
     keyboard, terminal = pty.openpty()
     os.write(keyboard, b"2 1\n\x04")
-    find = [os.environ["PROGRAM"], "find", source, "--out", "/dev/stdout"]
+    find = [os.environ["PROGRAM"], "find", source, *out]
     subprocess.run(find, stdin=terminal, stdout=terminal, check=True, timeout=60)
