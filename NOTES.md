@@ -28,6 +28,7 @@
    amount.
 6. A run that fails says so, and never damages the input or leaves half an answer in the output file.
 7. A run that exits with 0 has left out no link, whatever the lines end with.
+8. `find` never writes its answer into the file that it's reading.
 
 ## Other rules
 - An entry number is from 0 to 18,446,744,073,709,551,615. Leading zeros are ignored, and not printed.
@@ -42,8 +43,12 @@
   reported ahead of anything else that's wrong with the line, if the CR is among its first 65,536 bytes.
   A byte-order mark counts toward those, as it does toward the line's 64 KiB.
 - An empty input has an empty answer.
-- `--out` is refused if it's the input file, even one that's redirected to standard input. Standard
-  output isn't checked, so `find links >> links` adds the answer to the input.
+- `--out` is refused if it's the input file, even one that's redirected to standard input. So is
+  printing the answer, if standard output is the same regular file as the input, under any name, and even
+  if `>` has emptied it. A terminal, a pipe or /dev/null may be both. With an `--out` that names another
+  file, standard output isn't checked, and standard error never is.
+- Which file standard output is comes from /dev/stdout, so that has to exist for the check to be made. If
+  it can't be followed, as to a file whose full path is over 4 KiB, the run exits with 2 and no answer.
 - Ctrl-C, SIGTERM and SIGHUP leave no temporary files. SIGKILL may leave a hidden, unfinished one beside
   `--out`, or an empty one in the temporary folder.
 - A run that's stuck, as on a reader that has paused, is killed 1 s after one of those three signals, or

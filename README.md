@@ -37,7 +37,8 @@ The entries come first, in order, and then the connecting links, by cluster. For
 - `--temp` is where it sorts, in place of `$TMPDIR` or /tmp. Choose a real disk, since /tmp is kept in
   memory on some systems.
 
-It exits with 1 if a line is bad, and with 2 if an option is wrong or a file can't be used.
+It exits with 1 if a line is bad, and with 2 if an option is wrong or a file can't be used. It also
+exits with 2, and writes no answer, if that would go to the input file, as in `find links >> links`.
 
 These are the times on four cores, with the temporary files in the system's cache. The first load is
 those 13.6 million made-up links. The second, from slow/millions.py, has each member's tree in its own
@@ -120,7 +121,8 @@ it together and are one fewer than its entries.
   covers a million links and some awkward shapes in test/large.py.
 - That the output is the same byte for byte from a file and a pipe, and on 1, 2, 3, 4 and 9 cores
   (test/same_output.py).
-- That `--out` is refused when it's the input file, however each is given (test/input_is_kept.py).
+- That the answer never goes to the input file, by `--out` or by standard output, however each is given
+  (test/input_is_kept.py).
 - Real memory, in test/memory.py, which needs GNU time. On millions of links in four shapes, the peak
   may be 5 MB over the budget on one core, and 10 MB on four.
 - That a kill, a power cut or a failing disk leaves the old output file or the whole new one, on a

@@ -75,7 +75,10 @@ Memory is FromText {
   }
 }
 
-type OutputIsInput {}
+table OutputIsInput | message: LogLine {
+  saved             | "--out would overwrite the input"
+  printed           | "the answer would be written into the input"
+}
 
 // A temporary file has a name for a moment, so none is made while Ctrl-C would kill the program.
 claim before file_changes.create_unnamed(_) inside cancel_on_signal { true }
@@ -85,7 +88,7 @@ fn main() -> u8 {
   run(command) catch failure {
     return match failure {
       BadLine(line) => io.report(1, "clusters: line {line.number}: {line.problem.message}")
-      OutputIsInput(_) => io.report(2, "clusters: --out would overwrite the input")
+      OutputIsInput(how) => io.report(2, "clusters: {how.message}")
       TempError(e) => io.report(2, "clusters: can't sort on disk: {e.reason}")
       io.Error(e) => io.report(2, "clusters: {e}")
     }
@@ -151,10 +154,11 @@ fn is_ordinary_file(path: Path) -> Bool {
   (found?.kind else :file) is :file and not path.display().starts_with("/dev/")
 }
 
-// Refuses an input that the answer would replace, whether it's named or redirected. Returns none
+// Refuses an input that the answer would go to, whether each is named or redirected. Returns none
 // for a standard input that isn't a file.
 fn open_input(from: Path?, to: Path?) -> io.File? {
-  if to is some(target) and would_overwrite(from, target) { fail OutputIsInput {} }
+  if to is some(target) and would_overwrite(from, target) { fail OutputIsInput.saved }
+  if to is none and would_overwrite(from, "/dev/stdout") { fail OutputIsInput.printed }
   if from is some(source) { io.open(source) } else { io.open_stdin() }
 }
 
