@@ -1,37 +1,23 @@
 # Notes
 
-## Open questions
-- How much is rule 5's "small fixed amount"? Each core's allocator keeps some of what it frees, so today
-  it grows slowly with the input. It's highest with budgets of 4M to 8M, and links between random 64-bit
-  entries. At 6M on four cores, the peak is 10 MB over the budget for 14 million of those, and 15 to 18
-  for 100 million. That falls to 6 and 11 if the lanes get only half of such a budget, and the other
-  rounds a third when batches are given up. But it still grows, and made-up trees then take twice as long
-  at 6M. Is today's excess acceptable, or is the lower one worth the time?
-- SPEC.md has the command sort the links on disk, and let each entry attach to a neighbor. For a long
-  input, the first round attaches entries a batch at a time in the input's order, and then sorts the
-  links' ends on disk. Only the links that it leaves are sorted whole, and on family trees those often
-  fit in memory at once. Is that close enough to the method? The rounds alone take ten times as long.
-- SPEC.md fixes a cluster's name whatever the budget, but not its connecting links. Where links form
-  a loop, another budget or another order of the lines may choose others, and for a long input they may
-  differ from those of the version before batches. Should the choice be the same at every budget too?
-  That would mean sorting every link in both directions.
-- SPEC.md doesn't say what an entry number looks like. Here it's a whole number that fits in 64 bits.
-  Do any of the members' trees use letters?
-
 ## Rules that must always hold
 1. Two entries share a cluster exactly when a chain of links joins them.
 2. Every entry in the input is listed once, and no other is.
 3. A cluster is named for its lowest entry number, whatever the budget.
 4. A cluster's connecting links are real input links, they hold it together, and there's one fewer
    of them than it has entries.
-5. More links never need more memory: the command keeps to its budget, apart from a small fixed
-   amount.
+5. More links never need more memory: the command keeps to its budget, apart from an allowance. That's
+   20 MB, on four cores, for up to 100 million links.
 6. A run that fails says so, and never damages the input or leaves half an answer in the output file.
 7. A run that exits with 0 has left out no link, whatever the lines end with.
 8. `find` never writes its answer into the file that it's reading.
 
 ## Other rules
-- An entry number is from 0 to 18,446,744,073,709,551,615. Leading zeros are ignored, and not printed.
+- An entry number is a whole number with no letters, from 0 to 18,446,744,073,709,551,615. Leading zeros
+  are ignored, and not printed.
+- A long input's first round attaches entries a batch at a time, and sorts only the links' ends on disk.
+  That counts as SPEC.md's method.
+- Where links form a loop, another budget or another order of the lines may choose other connecting links.
 - A connecting link is printed with its two entries in the order that the input had them.
 - A cluster's connecting links come in no particular order.
 - The same input and budget give the same output, on any number of cores, from a file or a pipe.

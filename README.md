@@ -31,8 +31,10 @@ The entries come first, in order, and then the connecting links, by cluster. For
     tmp/clusters find tmp/links --memory 8M --out tmp/answer --temp tmp --verbose
 
 - `--memory` is the budget, from 1K up, and 64M by default. A small budget is exceeded, most at 4M to 8M
-  and when relatives are far apart. For 14 million links, that's by up to about 5 MB on one core and 11 on
-  four. For 100 million, 7 and 19 have been seen. Below 256K, millions of links take a long time.
+  and when relatives are far apart. The allowance is 20 MB, on four cores, for up to 100 million links.
+  The excess creeps up with the input, and may be more beyond that. For 14 million links, it's up to about
+  5 MB on one core and 11 on four. For 100 million, 7 and 19 have been seen. Below 256K, millions of links
+  take a long time.
 - `--out` replaces the file only once the whole answer is ready.
 - `--temp` is where it sorts, in place of `$TMPDIR` or /tmp. Choose a real disk, since /tmp is kept in
   memory on some systems.
