@@ -1,5 +1,10 @@
 # Notes
 
+## Open questions
+- Should rule 7 cover separators other than CR and LF, such as a form feed or Unicode's U+0085 and U+2028?
+  They don't end a line. On a link's line they're refused, but in a comment they're part of the comment,
+  along with any link that follows them before the next LF.
+
 ## Rules that must always hold
 1. Two entries share a cluster exactly when a chain of links joins them.
 2. Every entry in the input is listed once, and no other is.
