@@ -1,25 +1,27 @@
 # Notes
 
 ## Open questions
-- Should rule 7 cover separators other than CR and LF, such as a form feed or Unicode's U+0085 and U+2028?
-  They don't end a line. On a link's line they're refused, but in a comment they're part of the comment,
-  along with any link that follows them before the next LF.
+None.
 
 ## Rules that must always hold
 1. Two entries share a cluster exactly when a chain of links joins them.
-2. Every entry in the input is listed once, and no other is.
+2. `find` lists every entry in the input once, and no other.
 3. A cluster is named for its lowest entry number, whatever the budget.
 4. A cluster's connecting links are real input links, they hold it together, and there's one fewer
    of them than it has entries.
 5. More links never need more memory: the command keeps to its budget, apart from an allowance. That's
-   20 MB, on four cores, for up to 100 million links.
+   20 MB, on four cores, for up to 100 million links. It holds for `chain` even when the chain, or one
+   entry's neighbors, wouldn't fit.
 6. A run that fails says so, and never damages the input or leaves half an answer in the output file.
-7. A run that exits with 0 has left out no link, whatever the lines end with.
-8. `find` never writes its answer into the file that it's reading.
+7. A run that exits with 0 has left out no link, whether the lines end with LF, CR LF or CR.
+8. Neither `find` nor `chain` ever writes its answer into the file that it's reading.
+9. `chain` shows a chain exactly when `find` puts the two entries in one cluster.
+10. Each link that `chain` shows is on the line that it names, and no chain between the two is shorter.
+11. `chain`'s answer is the same at any budget, on any number of cores, from a file or a pipe.
 
 ## Other rules
 - An entry number is a whole number with no letters, from 0 to 18,446,744,073,709,551,615. Leading zeros
-  are ignored, and not printed.
+  are ignored, and not printed. That goes for `chain`'s FROM and TO too, which take no sign or spaces.
 - A long input's first round attaches entries a batch at a time, and sorts only the links' ends on disk.
   That counts as SPEC.md's method.
 - Where links form a loop, another budget or another order of the lines may choose other connecting links.
@@ -33,7 +35,10 @@
   after it is bad, even if it's a comment or otherwise blank, or the CR is the input's last byte. That's
   reported ahead of anything else that's wrong with the line, if the CR is among its first 65,536 bytes.
   A byte-order mark counts toward those, as it does toward the line's 64 KiB.
-- An empty input has an empty answer.
+- A form feed, U+0085 or U+2028 doesn't end a line, and in a comment it's part of the comment.
+- For `find`, an empty input has an empty answer.
+- `chain` reads the whole input first, so a bad line is reported ahead of an entry that's absent. If both
+  entries are absent, FROM is named. One that's absent is refused even if it's both FROM and TO.
 - `--out` is refused if it's the input file, even one that's redirected to standard input. So is
   printing the answer, if standard output is the same regular file as the input, under any name, and even
   if `>` has emptied it. A terminal, a pipe or /dev/null may be both. With an `--out` that names another
