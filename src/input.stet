@@ -59,6 +59,15 @@ pub fn LinkReader.each<E>(edit self, visit: fn(Link) fails E | BadLine | io.Erro
   }
 }
 
+// Also gives each link's line number. It takes one link at a time, so that's the last line read.
+pub inline fn LinkReader.each_with_line<E>(
+  edit self,
+  visit: fn(Link, Size) fails E | BadLine | io.Error,
+) {
+  var links = [Link { first: 0, second: 0 }]
+  while @read(edit links, Int.max_value()) == 1 { visit(links[0], @line_count) }
+}
+
 // Reads the lines that start before the offset `end`, and returns how many links they had. It only
 // stops sooner if `links` is full or the input has ended.
 pub fn LinkReader.read(edit self, edit links: [Link], end: Int) -> Size {

@@ -153,6 +153,23 @@ test "every link is read or the input is refused, whatever the lines end with" (
   expect first_bad is none
 }
 
+test "each link has the number of its line, counting comments and blank lines" (
+  lines: List<Content>,
+  has_mark: Bool,
+) {
+  text = lines.map(content => content.text()).join(sim.one_of(["\n", "\r\n"]))
+  io.save("in", "{if has_mark { byte_order_mark } else { "" }}{text}")
+  var reader = LinkReader(io.reader("in")), found = List<(Link, Size)>()
+  reader.each_with_line((link, line) => found.push((link, line)))
+
+  var expected = List<(Link, Size)>()
+  for index, content in lines {
+    if content is :link(link) { expected.push((link, index + 1)) }
+  }
+
+  expect found == expected
+}
+
 const usual_lines = "1 2\n".repeat(12)
 
 // Its claims would hold if it left every line to the slow way.
