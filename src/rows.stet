@@ -14,6 +14,10 @@ pub data Link { first: Entry, second: Entry }
 //   attachment  a parent          its child          the link that joins the two
 //   member      an entry          its root           the link by which it attached
 //   label       an entry          its cluster        the link by which it joined the cluster
+//
+// The search for a chain relabels nothing, and keeps a line number as the value.
+//
+//   end         one of the two    the link's line    the link
 pub data Row { key: Entry, value: Entry, link: Link }
 
 // Rows are ordered by key, and then by value. Their links play no part.
@@ -38,4 +42,22 @@ pub fn edge(one: Entry, other: Entry, link: Link) -> Row {
 // a filler. That's why a cluster has one fewer connecting links than entries.
 pub fn name_label(name: Entry) -> Row {
   Row { key: name, value: name, link: Link { first: name, second: name } }
+}
+
+// A link as one of its entries sees it.
+pub inline fn end(entry: Entry, link: Link, line: Size) -> Row {
+  proved require entry == link.first or entry == link.second
+
+  Row { key: entry, value: u64(line), link }
+}
+
+// The same link and line, as the other entry sees them.
+pub inline fn Row.far_end(self) -> Row {
+  claim result.value == @value and result.link == @link
+  claim if @key == @link.first or @key == @link.second {
+    (@key, result.key) == (@link.first, @link.second)
+      or (@key, result.key) == (@link.second, @link.first)
+  }
+
+  Row { ..self, key: if @key == @link.first { @link.second } else { @link.first } }
 }
