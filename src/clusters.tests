@@ -1,6 +1,6 @@
 import system { FakeDisk }
 import ./bins { Bins, Cursor }
-import ./fixtures { Person, TinyBatching, TinyPlan }
+import ./fixtures { Person, TinyBatching, TinyPlan, graph_on_four }
 import ./made_up
 import ./plain
 import ./rows { Entry }
@@ -25,20 +25,6 @@ test "agrees with the plain version, whatever the plan" (
   plan: TinyPlan,
 ) {
   check_clusters(fixtures.links_between(pairs), plan)
-}
-
-// Each bit says whether one of the ten possible links is there, four of which are to the same
-// entry.
-fn graph_on_four(chosen: Int) -> List<Link> {
-  var links = List<Link>(), bit = 0
-  for first in 0..4 {
-    for second in first..4 {
-      if (chosen >> bit) & 1 == 1 { links.push(link(first, second)) }
-      bit += 1
-    }
-  }
-
-  links
 }
 
 test "every graph on four entries" {

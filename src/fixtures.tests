@@ -83,6 +83,20 @@ pub fn links_between(pairs: [(Person, Person)]) -> List<Link> {
   pairs.map(((first, second)) => Link { first: entry_of(first), second: entry_of(second) })
 }
 
+// Each bit says whether one of the ten possible links is there, four of which are to the same
+// entry.
+pub fn graph_on_four(chosen: Int) -> List<Link> {
+  var links = List<Link>(), bit = 0
+  for first in 0..4 {
+    for second in first..4 {
+      if (chosen >> bit) & 1 == 1 { links.push(Link { first: u64(first), second: u64(second) }) }
+      bit += 1
+    }
+  }
+
+  links
+}
+
 pub type Spread = constant | narrow | full | skewed | at_the_top
 
 pub fn draw(spread: Spread, edit rng: random.Rng) -> u64 {

@@ -66,3 +66,34 @@ pub fn check_labels(input: [Link], labels: [Row]) {
     joined.map(label => (label.link, label.value)),
   )
 }
+
+// Returns the entries of the shortest chain, and of several the lowest. Each entry's best chain so
+// far is extended along every link, until nothing changes.
+pub fn chain(links: [Link], from: Entry, to: Entry) -> List<Entry>? {
+  var best = Map<Entry, List<Entry>>(), changed = true
+  best[from] = [from]
+  while changed {
+    changed = false
+    for link in links {
+      for (near, far) in [(link.first, link.second), (link.second, link.first)] {
+        longer = (best.get(near) else continue) + [far]
+        if best.get(far) is some(known) and (known.size, known) <= (longer.size, longer) {
+          continue
+        }
+
+        best[far] = longer
+        changed = true
+      }
+    }
+  }
+
+  best.get(to)
+}
+
+// The earliest link between two entries and its line, in an input that has only links.
+pub fn earliest_link(links: [Link], one: Entry, other: Entry) -> (Link, Size) {
+  index = links.find_where(
+    link => (link.first, link.second) == (one, other) or (link.first, link.second) == (other, one)
+  ) else panic("they aren't linked")
+  (links[index], index + 1)
+}

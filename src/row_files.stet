@@ -11,7 +11,7 @@ import ./temporary
 pub type RowFile {
   file: io.File,
   layout: Layout,
-  block_rows: Size,
+  pub readonly block_rows: Size,
   saved_rows: Size = 0,
   tail: List<Row> = [],
 }

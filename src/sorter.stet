@@ -30,6 +30,18 @@ pub fn Sorter.finish(take self) -> Runs {
   take @runs
 }
 
+// Removes the rows, and visits them in order. It only uses the disk if they didn't fit in memory.
+pub inline fn Sorter.drain<E>(edit self, visit: fn(Row) fails E | TempError) {
+  if @fits_in_memory() {
+    radix.sort_distinct(edit @buffer)
+    for row in @buffer { visit(row) }
+    @buffer.clear()
+  } else {
+    @runs.add(edit @buffer)
+    @runs.each(visit)
+  }
+}
+
 // Sorts the tape's unread rows by their values, which become their keys.
 pub fn by_value(take tape: Tape, workspace: Workspace) -> Runs {
   var flipped = Sorter(workspace)

@@ -31,6 +31,19 @@ test "agrees with a plain sort" (pairs: List<(Sample, Sample)>, plan: TinyPlan) 
   check_sorter(rows_of(pairs), plan)
 }
 
+test "a sorter that's drained can be filled again" (
+  fillings: List<List<(Sample, Sample)>>,
+  plan: TinyPlan,
+) {
+  var sorter = Sorter(plan.workspace())
+  for pairs in fillings {
+    var sorted = List<Row>()
+    for row in rows_of(pairs) { sorter.push(row) }
+    sorter.drain(row => sorted.push(row))
+    expect sorted == plain.sorted_distinct(rows_of(pairs)) and sorter.fits_in_memory()
+  }
+}
+
 test "far more runs than can be merged at once" {
   rows = List.filled_by(600, i => row_of(u64(i * 7919 % 101), u64(i % 5)))
   check_sorter(rows, TinyPlan { sort_rows: 4, block_rows: 3, fan_in: each(2..=4) })
