@@ -248,4 +248,4 @@ fn parse_line(line: [u8]) -> Link? {
   }
 }
 
-fn parse_entry(text: [u8]) -> Entry { text.parse_digits_u64(10) else fail Problem.too_high }
+pub fn parse_entry(text: [u8]) -> Entry { text.parse_digits_u64(10) else fail Problem.too_high }

@@ -1,7 +1,7 @@
 // The command line of `clusters`.
 //
-// It exits with 1 if a line of the input isn't a link, and with 2 if the command line is wrong or a
-// file can't be used.
+// It exits with 1 if a line of the input isn't a link, and with 2 if the command line is wrong, a
+// file can't be used, or an end of a chain isn't in the input.
 import cli
 import cores
 import file_changes
@@ -11,12 +11,14 @@ import settings
 import sockets
 import system { Stdin }
 import ./budget
+import ./chains { AbsentEntry }
 import ./clusters { Answer, Progress }
 import ./input { BadLine, LinkReader }
 import ./made_up
 import ./output { Totals }
 import ./pages
 import ./records { Spool }
+import ./rows { Entry }
 import ./tapes { Workspace }
 import ./temporary { TempError }
 
@@ -24,16 +26,18 @@ const default_bytes = 64 << 20
 
 // Finds connected families among more links than memory holds.
 type Command =
-  | find(Find)       // list each entry's cluster, and the links that hold each cluster together
-  | demo(Demo)       // do that for made-up entries, and describe each round
+  | find(Options)  // list each entry's cluster, and the links that hold each cluster together
+  | demo(Demo)     // do that for made-up entries, and describe each round
+  // show the shortest chain of links between two entries
+  | chain(from: EntryNumber, to: EntryNumber, Options)
   | make_up(MakeUp)  // print made-up links, as input for find
 
-data Find {
+data Options {
   file: cli.FileOrDash?,  // links, as two entry numbers on each line (default: standard input)
   out: cli.FileOrDash?,  // save the answer here, in place of printing it
   memory: Memory = Memory { bytes: default_bytes },  // how much memory to use for links
   temp: cli.File?,  // where to sort on disk (default: $TMPDIR, or /tmp)
-  verbose: Bool,  // describe each round on standard error
+  verbose: Bool,  // describe the work on standard error
 }
 
 data Demo {
@@ -51,7 +55,7 @@ Command is cli.Cli
 Demo is cli.Cli { entries as "-n --entries", memory as "-m --memory SIZE" }
 MakeUp is cli.Cli { entries as "-n --entries" }
 
-Find is cli.Cli {
+Options is cli.Cli {
   file as "FILE"
   out as "-o --out FILE"
   memory as "-m --memory SIZE"
@@ -75,6 +79,20 @@ Memory is FromText {
   }
 }
 
+type EntryNumber { entry: Entry }
+
+EntryNumber is Shown {
+  fn text(self) -> Text { "{@entry}" }
+}
+
+EntryNumber is FromText {
+  misfit = "must be an entry number, from 0 to 18446744073709551615"
+
+  fn read(text: Str) -> EntryNumber? {
+    EntryNumber { entry: input.parse_entry(text) catch _ { return none } }
+  }
+}
+
 table OutputIsInput | message: LogLine {
   saved             | "--out would overwrite the input"
   printed           | "the answer would be written into the input"
@@ -88,6 +106,7 @@ fn main() -> u8 {
   run(command) catch failure {
     return match failure {
       BadLine(line) => io.report(1, "clusters: line {line.number}: {line.problem.message}")
+      AbsentEntry(absent) => io.report(2, "clusters: entry {absent.entry} is not in the input")
       OutputIsInput(how) => io.report(2, "clusters: {how.message}")
       TempError(e) => io.report(2, "clusters: can't sort on disk: {e.reason}")
       io.Error(e) => io.report(2, "clusters: {e}")
@@ -99,9 +118,9 @@ fn main() -> u8 {
 
 fn run(command: Command) {
   match command {
-    :find(options) => {
-      grace = if options.out?.file() is none { printing_grace } else { saving_grace }
-      cancel_on_signal(grace, () => find(options))
+    :find(options) => cancel_on_signal(options.grace(), () => find(options))
+    :chain(from, to, options) => {
+      cancel_on_signal(options.grace(), () => chain(from.entry, to.entry, options))
     }
     :demo(options) => cancel_on_signal(printing_grace, () => demo(options))
     :make_up(options) => make_up(options)
@@ -112,6 +131,10 @@ fn run(command: Command) {
 // disk. A print that nobody reads can't be canceled, and has nothing to remove.
 const saving_grace = 10s
 const printing_grace = 1s
+
+fn Options.grace(self) -> Duration {
+  if @out?.file() is none { printing_grace } else { saving_grace }
+}
 
 // Work that's canceled removes its unfinished files, where work that's killed leaves them behind.
 fn cancel_on_signal<E>(grace: Duration, work: fn() fails E) {
@@ -125,10 +148,9 @@ fn cancel_on_signal<E>(grace: Duration, work: fn() fails E) {
   if take failure is some(e) { fail e }
 }
 
-fn find(options: Find) {
+fn find(options: Options) {
   (from, to) = (options.file?.path(), options.out?.path())
-  folder = options.temp?.path() else io.temp_folder()
-  job = Job { folder, bytes: options.memory.bytes, verbose: options.verbose }
+  job = options.job()
   var totals = Totals {}
 
   // The output is opened first, so that a mistake in its name doesn't waste a long run.
@@ -145,6 +167,20 @@ fn find(options: Find) {
   }
 
   if options.verbose { io.print_error(summarize(totals)) }
+}
+
+fn chain(from: Entry, to: Entry, options: Options) {
+  (source, target) = (options.file?.path(), options.out?.path())
+  job = options.job()
+  io.save_or_print(target, add => {
+    file = open_input(source, target)
+    job.limit_cores()
+    found = chains.find(reader_of(file), from, to, job.workspace(), progress => {
+      if job.verbose { io.print_error(describe_search(progress)) }
+    })
+
+    output.write_chain(found, from, to, add)
+  })
 }
 
 // Whether the path is a regular file or a free name, which all cores can help to save. Any other,
@@ -209,15 +245,28 @@ fn make_up(options: MakeUp) {
 
 type Job { folder: Path, bytes: budget.Bytes, verbose: Bool }
 
-// Reads standard input if there's no file.
-fn answer(file: read io.File?, job: Job) -> Answer {
-  reader = if file is some(opened) { opened.reader() } else { io.stdin() }
-  workspace = Workspace { folder: job.folder, plan: budget.plan(job.bytes) }
-  batching = budget.batching(job.bytes, cores.count())
+fn Options.job(self) -> Job {
+  Job { folder: @temp?.path() else io.temp_folder(), bytes: @memory.bytes, verbose: @verbose }
+}
 
-  // The budget has room for one lane's buffers on each core, and for no more cores than that.
-  if batching is some(plan) { cores.at_most(plan.lane_count) }
-  clusters.find(file, reader, workspace, batching, progress => {
+fn Job.workspace(self) -> Workspace { Workspace { folder: @folder, plan: budget.plan(@bytes) } }
+
+fn Job.batching(self) -> budget.Batching? { budget.batching(@bytes, cores.count()) }
+
+// The budget has room for one lane's buffers on each core, and for no more cores than that.
+fn Job.limit_cores(self) {
+  if @batching() is some(plan) { cores.at_most(plan.lane_count) }
+}
+
+// Reads standard input if there's no file.
+fn reader_of(file: read io.File?) -> io.Reader {
+  if file is some(opened) { opened.reader() } else { io.stdin() }
+}
+
+fn answer(file: read io.File?, job: Job) -> Answer {
+  batching = job.batching()
+  job.limit_cores()
+  clusters.find(file, reader_of(file), job.workspace(), batching, progress => {
     if job.verbose { io.print_error(describe(progress)) }
   })
 }
@@ -229,6 +278,14 @@ fn describe(progress: Progress) -> Text {
     :batched(links, attached) => "round 1: sorted the ends of {links.with_noun("link")} on disk, and attached {entries(attached)}"
     :finishing(links) => "finishing in memory with {links.with_noun("link")}"
     :unwound(round, labeled) => "round {round} unwound: {entries(labeled)} labeled"
+  }
+}
+
+fn describe_search(progress: chains.Progress) -> Text {
+  match progress {
+    :sorted(links) => "sorted the ends of {links.with_noun("link")} on disk"
+    :searched(count, distance) =>
+      "searched {entries(count)}, up to {distance.with_noun("link")} away from TO"
   }
 }
 

@@ -174,6 +174,103 @@ test "comments and blank lines may end in CR LF" with scenarios {
   })
 }
 
+fn answered(lines: [Str]) -> CommandResult { CommandResult { stdout: "{lines.join("\n")}\n" } }
+
+test "a chain from a file or standard input, printed or saved" with scenarios {
+  links = "12 7\n30 41\n7 19\n"
+  expected = answered(["entry 19", "link 7 19 line 3", "entry 7", "link 12 7 line 1", "entry 12"])
+  with_tool(() => {
+    write_file("links", links)
+    expect run_command("chain 19 12 links") == expected
+    expect run_command("chain 19 12", input: links) == expected
+    expect run_command("chain -m 1K 19 12 - -o -", input: links) == expected
+    expect run_command("chain 19 12 links --out out --temp .") == CommandResult {}
+    expect read_file("out") == expected.stdout
+    expect run_command("chain 19 12 links --verbose") == CommandResult {
+      ..expected,
+      stderr: "sorted the ends of 3 links on disk\nsearched 3 entries, up to 2 links away from TO\n",
+    }
+  })
+}
+
+test "of the shortest chains, it's the one that's lower first, starting from FROM" with scenarios {
+  links = "1 2\n2 3\n3 4\n4 5\n1 10\n10 20\n20 5\n9 1\n9 30\n5 30\n"
+  with_tool(() => {
+    write_file("links", links)
+    expect run_command("chain 1 5 links").stdout
+      == "entry 1\nlink 9 1 line 8\nentry 9\nlink 9 30 line 9\nentry 30\nlink 5 30 line 10\nentry 5\n"
+    expect run_command("chain 5 1 --memory 1K", input: links).stdout
+      == "entry 5\nlink 20 5 line 7\nentry 20\nlink 10 20 line 6\nentry 10\nlink 1 10 line 5\nentry 1\n"
+  })
+}
+
+test "a chain names each link's earliest line, counting comments and blank lines" with scenarios {
+  highest = "18446744073709551615"
+  with_tool(() => {
+    write_file(
+      "links",
+      "# first tree\r\n7 7\r\n\r\n007,0\r\n0 7\n# second tree\n7\t{highest}\n{highest} 7\n7 0",
+    )
+    expect run_command("chain 000 {highest} links") == CommandResult {
+      stdout: "entry 0\nlink 7 0 line 4\nentry 7\nlink 7 {highest} line 7\nentry {highest}\n",
+    }
+  })
+}
+
+test "two entries that nothing joins, and one that's both ends" with scenarios {
+  with_tool(() => {
+    expect run_command("chain 55 12", input: "12 7\n30 41\n7 19\n55 55\n")
+      == answered(["no chain joins 55 and 12"])
+    expect run_command("chain 012 030 in") == answered(["no chain joins 12 and 30"])
+    expect run_command("chain 7 07", input: "12 7\n7 19\n19 12\n") == answered(["entry 7"])
+    expect run_command("chain 55 55 in") == answered(["entry 55"])
+  })
+}
+
+test "an absent entry or a bad line gives no chain, and keeps the old output" with scenarios {
+  with_tool(() => {
+    write_file("out", "old")
+    for out in ["", " -o out"] {
+      for ends in ["99 98", "99 12", "12 099", "99 99"] {
+        expect run_command("chain {ends}{out}", input: "12 7\n# 99 98\n")
+          == refusal(2, "entry 99 is not in the input")
+      }
+
+      expect run_command("chain 0 0{out}", input: "") == refusal(2, "entry 0 is not in the input")
+      for ends in ["12 7", "7 7", "99 7"] {
+        expect run_command("chain {ends}{out}", input: "12 7\n7 19\n30\n")
+          == refusal(1, "line 3: expected two entry numbers")
+      }
+
+      expect run_command("chain 12 7{out}", input: "12 7\n# more\r7 19\n") == refusal_of_cr(2)
+    }
+
+    expect read_file("out") == "old"
+  })
+}
+
+test "FROM and TO have to be entry numbers" with scenarios {
+  with_tool(() => {
+    for ends in ["", "7", "7 in", "+7 12", "7 -12", "0x7 12", "7.0 12", "7 18446744073709551616"] {
+      outcome = run_command("chain {ends}".trim(), input: family)
+      expect outcome.exit_code == 2 and outcome.stdout == "" and outcome.stderr.contains("--help")
+    }
+
+    expect run_command("chain {"0".repeat(30)}7 7 in") == answered(["entry 7"])
+  })
+}
+
+test "files that a chain can't use" with scenarios {
+  with_tool(() => {
+    expect run_command("chain 12 7 x") == refusal(2, "\"x\": no such file or folder")
+    expect run_command("chain 12 7 in -o x/out") == refusal(2, "\"x/out\": no such file or folder")
+    expect run_command("chain 12 7 in --temp x")
+      == refusal(2, "can't sort on disk: \"x\": no such file or folder")
+    expect run_command("chain 12 7 in --out in") == refusal(2, "--out would overwrite the input")
+    expect read_file("in") == family
+  })
+}
+
 test "files and budgets that can't be used" with scenarios {
   with_tool(() => {
     expect run_command("find x") == refusal(2, "\"x\": no such file or folder")

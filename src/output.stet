@@ -1,12 +1,15 @@
-// Writes the answer: every entry in order, and then the connecting links by cluster.
+// Writes the answers. For `find`, that's every entry in order, and then the connecting links by
+// cluster.
 import file_changes { Writer }
 import io
 import ./balance { Balance }
 import ./bins { Bins }
+import ./chains { Chain }
 import ./clusters { Answer }
 import ./first_round { Section }
 import ./lanes
 import ./pages { Page }
+import ./rows { Entry }
 import ./sorter
 import ./tapes { Tape, Workspace }
 import ./turns
@@ -99,4 +102,19 @@ fn check(balance: Balance) {
   claim balance.is_even()
 
   if not balance.is_even() { panic("a cluster doesn't have one fewer links than entries") }
+}
+
+// Entries and links alternate, from FROM to TO.
+pub fn write_chain(found: read Chain?, from: Entry, to: Entry, add: fn([u8]) fails io.Error) {
+  chain = found else return add("no chain joins {from} and {to}\n")
+  var page = Page(page_bytes)
+  page.add_chain_entry(from)
+  chain.each_end(end => {
+    if page.is_full() { page.turn(add) }
+    page.add_chain_link(end.link, end.value)
+    if page.is_full() { page.turn(add) }
+    page.add_chain_entry(end.far_end().key)
+  })
+
+  page.turn(add)
 }

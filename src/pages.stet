@@ -164,6 +164,27 @@ pub inline fn Page.add_link(edit self, link: Link, cluster: Entry) {
   @balance.add_link(cluster)
 }
 
+pub inline fn Page.add_chain_entry(edit self, entry: Entry) {
+  claim @text() == (old self).text() + "entry " + signed_decimal(entry) + "\n"
+
+  edit line = @bytes[@size..@size + max_line_bytes]
+  end = start_entry(edit line, entry)
+  line[end] = '\n'
+  @size += end + 1
+}
+
+pub inline fn Page.add_chain_link(edit self, link: Link, line_number: u64) {
+  claim @text()
+    == (old self).text() + "link " + link_text(link) + " line " + signed_decimal(line_number) + "\n"
+
+  edit line = @bytes[@size..@size + max_line_bytes]
+  middle = start_link(edit line, link)
+  line[middle..middle + 6].copy_from(" line ")
+  end = decimal.write(edit line, middle + 6, line_number)
+  line[end] = '\n'
+  @size += end + 1
+}
+
 // Writes a link as a line of input.
 pub fn write_link<E>(link: Link, add: fn([u8]) fails E) {
   var line = [u8(0); max_line_bytes]
