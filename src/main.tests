@@ -351,6 +351,25 @@ test "a disk that fails at any point never gives a wrong answer" with scenarios 
   })
 }
 
+test "whatever fails, the output file has the old answer or the whole chain" with scenarios {
+  set_time_limit(120s)
+  with_tool(() => {
+    write_file("in", seven_links)
+    write_file("out", family_answer)
+    check_all_or_nothing("chain 1 3 in -m 1K -o out")
+  })
+}
+
+test "a disk that fails at any point never gives a wrong chain" with scenarios {
+  set_time_limit(120s)
+  with_tool(() => {
+    expected = run_command("chain 1 3 -m 1K", input: seven_links)
+    outcome = simulate(() => run_command("chain 1 3 -m 1K", input: seven_links))
+    expect outcome == expected
+      or (outcome.exit_code != 0 and expected.stdout.starts_with(outcome.stdout))
+  })
+}
+
 test "two runs at once, with one temporary folder and one output" with scenarios {
   set_time_limit(120s)
   with_tool(() => {
@@ -369,10 +388,11 @@ test "a full disk is reported" with scenarios {
 }
 
 test "Ctrl-C leaves the old output, and no unfinished file" with scenarios {
+  command = each("find", "chain 1 3")
   with_tool(() => {
     write_file("out", "old")
     before = scenarios.main_host().run_function(() => io.list_names("."))
-    process = start_command("find -m 1K -o out")
+    process = start_command("{command} -m 1K -o out")
     process.type_text(seven_links)
     scenarios.wait(1s)
     process.signal(:int)
@@ -383,8 +403,9 @@ test "Ctrl-C leaves the old output, and no unfinished file" with scenarios {
 }
 
 test "a reader that goes away ends the tool with 141" with scenarios {
+  command = each("find", "chain 12 3")
   with_tool(() => {
-    process = start_command("find in")
+    process = start_command("{command} in")
     process.close_output()
     expect process.wait_for_exit(1m) == 141
   })

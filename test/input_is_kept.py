@@ -9,6 +9,7 @@ from pathlib import Path
 
 LINKS = "# a heading\n2 1\n"
 ANSWER = "entry 1 cluster 1\nentry 2 cluster 1\nlink 2 1 cluster 1\n"
+CHAIN = "entry 1\nlink 2 1 line {}\nentry 2\n"
 OVERWRITES = (2, "", "clusters: --out would overwrite the input\n")
 WRITES_INTO = (2, "", "clusters: the answer would be written into the input\n")
 
@@ -44,8 +45,8 @@ def check(line, expected, left=LINKS):
     assert outcome == expected, (line, outcome)
 
 
-def find_with(command, options):
-    return command.format(find=f'"$PROGRAM" find {options}')
+def find_with(command, options, subcommand="find"):
+    return command.format(find=f'"$PROGRAM" {subcommand} {options}')
 
 
 for command, name in itertools.product(COMMANDS, NAMES):
@@ -63,6 +64,21 @@ for command, name in itertools.product(COMMANDS, NAMES):
     ):
         check(find_with(command, f'{out} {redirection} "{same}"'), WRITES_INTO, left)
         check(find_with(command, f'{out} {redirection} "{other}"') + " && cat other", (0, printed, ""))
+
+# The same goes for chain. Lines are counted from where its input begins.
+for command, name in itertools.product(COMMANDS, NAMES):
+    same, other = name.format("in"), name.format("other")
+    chain = CHAIN.format(1 if "heading" in command else 2)
+    for options, expected in {
+        f'--out "{same}"': OVERWRITES,
+        f'--out /dev/stdout >> "{same}"': OVERWRITES,
+        f'>> "{same}"': WRITES_INTO,
+        f'--out - 1<> "{same}"': WRITES_INTO,
+    }.items():
+        check(find_with(command, options, "chain 1 2"), expected)
+
+    for options in [f'--out "{other}"', f'> "{other}"']:
+        check(find_with(command, options, "chain 1 2") + f' && cat "{other}"', (0, chain, ""))
 
 # Standard output may be a copy of another descriptor, or have lost the name that it was opened by.
 check('"$PROGRAM" find <> in >&0', WRITES_INTO)

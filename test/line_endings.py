@@ -26,8 +26,10 @@ CASES = {
 for name, (text, number, message) in CASES.items():
     Path("in").write_bytes(text)
     Path("out").write_text("old")
-    for source, budget, cores in itertools.product(["in", "-"], ["16K", "256K", "64M"], ["1", "3", "9"]):
-        find = [os.environ["PROGRAM"], "find", source, "-m", budget, "-o", "out"]
-        result = subprocess.run(find, input=text, capture_output=True, env={**os.environ, "STET_CORES": cores})
+    for command, source, budget, cores in itertools.product(
+        ["find", "chain 0 1"], ["in", "-"], ["16K", "256K", "64M"], ["1", "3", "9"]
+    ):
+        run = [os.environ["PROGRAM"], *command.split(), source, "-m", budget, "-o", "out"]
+        result = subprocess.run(run, input=text, capture_output=True, env={**os.environ, "STET_CORES": cores})
         outcome = (result.returncode, result.stdout, result.stderr.decode(), Path("out").read_text())
-        assert outcome == (1, b"", f"clusters: line {number}: {message}\n", "old"), (name, find, cores, outcome)
+        assert outcome == (1, b"", f"clusters: line {number}: {message}\n", "old"), (name, run, cores, outcome)
