@@ -1,4 +1,4 @@
-"""Checks the built program's answers against SPEC.md, for inputs too large for the plain version."""
+"""Checks the built program's answers against NOTES.md's rules, for inputs too large for the plain version."""
 import collections
 import os
 import random
@@ -17,11 +17,11 @@ def write_links(path, links):
         file.writelines(f"{first} {second}\n" for first, second in links)
 
 
-def measure(links, megabytes, answer, cores):
-    """Runs `find` with this budget, and returns the seconds and the peak megabytes that GNU time saw."""
-    find = [PROGRAM, "find", links, "-m", f"{int(megabytes * 1024)}K", "-o", answer]
+def measure(links, megabytes, answer, cores, command="find"):
+    """Runs the command with this budget, and returns the seconds and the peak megabytes that GNU time saw."""
+    run = [PROGRAM, *command.split(), links, "-m", f"{int(megabytes * 1024)}K", "-o", answer]
     environment = {**os.environ, "STET_CORES": str(cores)}
-    timed = subprocess.run(["time", "-f", "%e %M", *find], env=environment, stderr=subprocess.PIPE, text=True)
+    timed = subprocess.run(["time", "-f", "%e %M", *run], env=environment, stderr=subprocess.PIPE, text=True)
     assert timed.returncode == 0, f"{links} at {megabytes}M: {timed.stderr}"
     seconds, kilobytes = timed.stderr.split()
     return float(seconds), int(kilobytes) / 1024
@@ -113,3 +113,48 @@ def check_answers(input_path, answer_paths):
         assert link_counts == expected_link_counts, f"{path}: not one fewer links than entries"
         connecting.extend((name, name) for name in set(names.values()))
         assert clusters_of(connecting) == names, f"{path}: the links don't hold the clusters together"
+
+
+def scatter(number):
+    """Gives each number a different entry, from all over the range."""
+    mixed = number * 0x9E3779B97F4A7C15 % 2**64
+    return (mixed ^ mixed >> 31) * 0xBF58476D1CE4E5B9 % 2**64
+
+
+def shuffled(pairs):
+    """Returns the pairs as links between scattered entries, in no order and either way round."""
+    rng = random.Random(1)
+    links = [(scatter(one), scatter(other))[:: rng.choice([1, -1])] for one, other in pairs]
+    rng.shuffle(links)
+    return links
+
+
+def chain_answer(links, start, goal):
+    """What `chain` should print for an input that has only these links.
+
+    Unlike the program, it searches from FROM. Its queue is in the order of the chains that it stands
+    for, so the first chain to reach an entry is the lowest.
+    """
+    lines = collections.defaultdict(dict)
+    for line, (first, second) in enumerate(links, 1):
+        lines[first].setdefault(second, line)
+        lines[second].setdefault(first, line)
+
+    came_from, queue = {start: None}, [start]
+    for entry in queue:
+        for neighbor in sorted(lines[entry]):
+            if neighbor not in came_from:
+                came_from[neighbor] = entry
+                queue.append(neighbor)
+
+    if goal not in came_from:
+        return f"no chain joins {start} and {goal}\n"
+
+    backward, entry = [f"entry {goal}\n"], goal
+    while entry != start:
+        line = lines[entry][came_from[entry]]
+        entry = came_from[entry]
+        first, second = links[line - 1]
+        backward.append(f"entry {entry}\nlink {first} {second} line {line}\n")
+
+    return "".join(reversed(backward))
