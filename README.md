@@ -1,7 +1,8 @@
 # clusters
 
 Finds the connected families among more links than memory holds. It lists each entry's cluster, which
-is named for its lowest entry number, and the input links that hold each cluster together.
+is named for its lowest entry number, and the input links that hold each cluster together. It can
+also show the shortest chain between two entries.
 
     stet build -o tmp/clusters
     tmp/clusters demo
@@ -55,8 +56,40 @@ block of 12-digit numbers, and most of the trees end up in one cluster.
 It's fastest when each tree's links are listed near each other, in a file. The made-up links take about
 1.5 s from a pipe, and 8 to 12 s if the lines are in no order.
 
+## The chain between two entries
+One wrong match merges two families. `chain FROM TO [FILE]` shows where to look for it: a chain with the
+fewest links from FROM to TO, and each link's line. It may use any input link, either way round.
+
+    $ printf '12 7\n30 41\n7 19\n' | tmp/clusters chain 19 12
+    entry 19
+    link 7 19 line 3
+    entry 7
+    link 12 7 line 1
+    entry 12
+
+- A link is printed in its line's order, and comments and blank lines count as lines. If several lines
+  link the same two entries, the earliest is shown.
+- Of several shortest chains, it shows the one whose entry is lower where they first differ, starting from
+  FROM. So reordering the input never changes the chain's entries, though swapping FROM and TO may.
+- If FROM and TO are the same, the answer is one `entry` line. If nothing joins them, it's
+  `no chain joins 12 and 30`, and the exit code is still 0.
+- An entry that's in no link exits with 2, gives no answer and keeps the old `--out`.
+
+Its input, options, allowance and other exit codes are as for `find`, and it always reads the whole input.
+These are its times for ten million links in no order, from slow/long_chains.py, on four cores:
+
+| Shape | Links in the chain | At 64M | Peak memory | At 1M | Peak memory |
+|-|-:|-:|-:|-:|-:|
+| Linked at random | 13 | 3 s | 37 MB | 7 s | 5 MB |
+| All linked to one entry | 2 | 2 s | 37 MB | 6 s | 5 MB |
+| Ten long strands | 1,000,000 | 16 s | 28 MB | 22 s | 6 MB |
+| One chain | 10,000,000 | 21 s | 29 MB | 23 s | 5 MB |
+
+The temporary files were in the system's cache. They take up to about 130 bytes a link. A long chain reads
+them out of order, so expect it to be much slower if they don't fit there.
+
 ## How it works
-src/clusters.stet has the outline. An input of 4,096 links or more, with a budget of 256K or more,
+src/clusters.stet has the outline of `find`. An input of 4,096 links or more, with a budget of 256K or more,
 begins with a round that runs on several cores:
 
 1. The links are read a batch at a time (input and batches). Within a batch, each entry attaches to a
@@ -83,10 +116,14 @@ of a short one. src/rows.stet has the record that they sort.
 Every entry but a cluster's lowest joins another exactly once, by one input link. Those are the
 connecting links.
 
+`chain` sorts both ends of every link into one file, with an index (neighbors and row_files). It searches
+outward from TO a level at a time, sorting each level and adding it to another file. Each entry keeps the
+link to its lowest neighbor in the level before, so reading that file backward gives the chain (chains).
+
 ## What's proved, and what's only tested
 The steps that join entries in memory are proved, and so are the sorts in memory and the digits. The
 steps on disk that connect them are only tested, so **the whole answer isn't proved,** with batches or
-without. Each proof is about the calls that return. The longer ones are in src/proofs/.
+without. Nor is `chain`'s search. Each proof is about the calls that return. The longer ones are in src/proofs/.
 
 src/answers.stet says what a right answer is, which is rules 1 to 4 of NOTES.md: clusters are chains of
 links, each entry is listed once, a cluster is named for its lowest entry, and its links are real, hold
@@ -104,6 +141,7 @@ it together and are one fewer than its entries.
 | Two numbers with a space, a tab or a comma between them are read as those numbers. The fast path takes whole lines, and reads each as the slow way does. No line makes the parser panic, short of 2^56 lines. | Other spacing, comments, refusals other than the next row's, and cutting the input into lines for the slow way are only tested. |
 | A line that has a lone CR is never skipped or read as a link. It's refused for its ending exactly when such a CR is among its first 65,536 bytes. | That's for one line's bytes. That every line gets there whole, and that a refusal stops the run with the right line number, are only tested (also in test/line_endings.py). |
 | Every number is printed with the right digits, and never panics. Each record that's put on a page becomes exactly its `entry` or `link` line. | Which records get there, and writing the pages in order, are only tested. |
+| Each entry and link of a chain that's put on a page becomes exactly its `entry` or `link … line` line. The part of `chain`'s index that stays in memory has no more entries than the plan allows. | Finding the chain and its line numbers is only tested, and the rest of its memory is only measured. |
 | The number of cores changes nothing in the memory plan but how many work at once. The sample that decides the bins depends only on what's offered to it, however the cores divide that. | That the cores offer the same, and so that the answer is the same, is only tested. |
 | For any budget, the buffers that are planned for the round of batches add up to no more than it, and so do those for the other rounds. When one follows the other, the two together are at most 6M over it. No merge has more runs than it was planned for. | That the code holds only those buffers is only measured. If the round of batches is given up after reading, the other rounds get the whole budget, and the 6M doesn't apply. |
 | Every file in the temporary folder is made inside the function that catches Ctrl-C. | That it catches the signals, and that no file is then left, are only tested (test/signals.py). |
@@ -113,15 +151,22 @@ it together and are one fewer than its entries.
   One too few or too many always shows, unless it's the entry that a cluster is named for. A failure ends
   the run with 101, and leaves the old `--out`. It doesn't see an entry that's lost along with its link, a
   cluster that's split in two, or a line that's made and then not written.
+- A chain's links lead from FROM to TO, and are as many as the levels that were searched. That's checked
+  as they're written, and a failure ends the run as above. It doesn't see a shorter chain that was missed.
 - No record is dealt again more than 65 times, whatever the order of the input.
 - Every index and sum that the compiler couldn't prove safe.
 
 ### Only tested
-- The whole answer. It's compared with a plain version on every graph of four entries, and on generated
+- `find`'s whole answer. It's compared with a plain version on every graph of four entries, and on generated
   graphs and budgets, both with batches and without. That covers what no proof does: shrinking the
   batches to their shared entries, the rounds on disk, and unwinding both. A separate checker in Python
   covers a million links and some awkward shapes in test/large.py.
-- That the output is the same byte for byte from a file and a pipe, and on 1, 2, 3, 4 and 9 cores
+- `chain`'s whole answer: that there's a chain exactly when the two share a cluster, that it's the shortest
+  and lowest, and that its lines are right. It's compared with a plain version on every graph of four
+  entries, and on generated graphs and budgets. test/chains.py compares it with another search and with
+  `find`, from a file and a pipe, at several budgets and on 1, 2, 3, 4 and 9 cores. It also measures memory,
+  on a chain of a million entries and on an entry with a million neighbors.
+- That `find`'s output is the same byte for byte from a file and a pipe, and on 1, 2, 3, 4 and 9 cores
   (test/same_output.py).
 - That the answer never goes to the input file, by `--out` or by standard output, however each is given
   (test/input_is_kept.py).
@@ -131,4 +176,4 @@ it together and are one fewer than its entries.
   simulated machine.
 
 slow/millions.py is run by hand. It checks the answers, the memory and one core against four, on 14
-million links in three shapes.
+million links in three shapes. So is slow/long_chains.py, which checks `chain`'s answers, memory and time.
