@@ -85,7 +85,7 @@ These are its times for ten million links in no order, from slow/long_chains.py,
 | Ten long strands | 1,000,000 | 16 s | 28 MB | 22 s | 6 MB |
 | One chain | 10,000,000 | 21 s | 29 MB | 23 s | 5 MB |
 
-The temporary files were in the system's cache. They take up to about 130 bytes a link. A long chain reads
+The temporary files were in the system's cache. Allow about 160 bytes a link for them. A long chain reads
 them out of order, so expect it to be much slower if they don't fit there.
 
 ## How it works
