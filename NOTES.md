@@ -4,8 +4,10 @@
 None.
 
 ## Rules that must always hold
+In rules 1, 4 and 10, the links are those that `--without` hasn't left out.
+
 1. Two entries share a cluster exactly when a chain of links joins them.
-2. `find` lists every entry in the input once, and no other.
+2. `find` lists every entry in the input once, even if all its links are left out, and no other.
 3. A cluster is named for its lowest entry number, whatever the budget.
 4. A cluster's connecting links are real input links, they hold it together, and there's one fewer
    of them than it has entries.
@@ -13,11 +15,13 @@ None.
    20 MB, on four cores, for up to 100 million links. It holds for `chain` even when the chain, or one
    entry's neighbors, wouldn't fit.
 6. A run that fails says so, and never damages the input or leaves half an answer in the output file.
-7. A run that exits with 0 has left out no link, whether the lines end with LF, CR LF or CR.
+7. A run that exits with 0 has left out no link but those that `--without` names, whether the lines end
+   with LF, CR LF or CR.
 8. Neither `find` nor `chain` ever writes its answer into the file that it's reading.
-9. `chain` shows a chain exactly when `find` puts the two entries in one cluster.
+9. Given the same pairs, `chain` shows a chain exactly when `find` puts the two entries in one cluster.
 10. Each link that `chain` shows is on the line that it names, and no chain between the two is shorter.
 11. `chain`'s answer is the same at any budget, on any number of cores, from a file or a pipe.
+12. A link that's left out joins nothing and is never shown, at any budget.
 
 ## Other rules
 - An entry number is a whole number with no letters, from 0 to 18,446,744,073,709,551,615. Leading zeros
@@ -39,6 +43,11 @@ None.
 - For `find`, an empty input has an empty answer.
 - `chain` reads the whole input first, so a bad line is reported ahead of an entry that's absent. If both
   entries are absent, FROM is named. One that's absent is refused even if it's both FROM and TO.
+- `--without 7,7` is allowed, and changes nothing, since a link to itself joins nothing anyway.
+- `--without` may change which other links `find` chooses where they form a loop, and their order, unless
+  no line links its pair.
+- In what `--verbose` says was sorted or finished, a link that's left out counts as two, one from each of
+  its entries to itself.
 - `--out` is refused if it's the input file, even one that's redirected to standard input. So is
   printing the answer, if standard output is the same regular file as the input, under any name, and even
   if `>` has emptied it. A terminal, a pipe or /dev/null may be both. With an `--out` that names another
