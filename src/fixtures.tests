@@ -1,5 +1,6 @@
 // What the tests of several modules set up and read back.
 import random
+import sim
 import ./budget { Batching, Plan, Room }
 import ./rows { Entry, Link, Row }
 import ./tapes { Tape, Workspace }
@@ -81,6 +82,18 @@ pub fn entry_of(person: Person) -> Entry {
 
 pub fn links_between(pairs: [(Person, Person)]) -> List<Link> {
   pairs.map(((first, second)) => Link { first: entry_of(first), second: entry_of(second) })
+}
+
+// Draws pairs for `--without`: some of the links, either way round, and one pair that may be no
+// link.
+pub fn any_disputed(links: [Link]) -> List<Link> {
+  var named = links_between([(Sim.below(24), Sim.below(24))])
+  for link in links {
+    if Sim.below(6) == 1 { named.push(link) }
+    if Sim.below(6) == 1 { named.push(Link { first: link.second, second: link.first }) }
+  }
+
+  named
 }
 
 // Each bit says whether one of the ten possible links is there, four of which are to the same

@@ -12,6 +12,15 @@ pub fn sorted_distinct(rows: [Row]) -> List<Row> {
   sorted
 }
 
+// The links that aren't named either way round. Every entry is also linked to itself, so that it's
+// still there if it has no other link.
+pub fn without(links: [Link], named: [Link]) -> List<Link> {
+  kept = links.filter(
+    link => not named.has(link) and not named.has(Link { first: link.second, second: link.first })
+  )
+  kept + clusters(links).map(((entry, _)) => Link { first: entry, second: entry })
+}
+
 // Returns each entry and its cluster, in order. The lower name spreads along every link, until
 // nothing changes.
 pub fn clusters(links: [Link]) -> List<(Entry, Entry)> {
