@@ -6,6 +6,7 @@
 import io
 import ./bins { Format }
 import ./budget { Batching }
+import ./disputes { Disputes }
 import ./forest { Builder, Forest }
 import ./input { BadLine, LinkReader }
 import ./lanes
@@ -37,22 +38,32 @@ data Lane {
 }
 
 // The input, of which `head` has already been read. It's only divided if it has a file.
-pub unique type Source { pub readonly head: List<Link>, rest: LinkReader, file: read io.File? }
+pub unique type Source {
+  pub readonly head: List<Link>,
+  rest: LinkReader,
+  file: read io.File?,
+  disputes: read Disputes,  // These have yet to be left out, even from the head.
+}
 
-pub fn Source.new(take reader: io.Reader, file: read io.File?, head_links: Size) -> Source {
+pub fn Source.new(
+  take reader: io.Reader,
+  file: read io.File?,
+  disputes: Disputes,
+  head_links: Size,
+) -> Source {
   var rest = LinkReader(reader), head = List.filled(head_links, Link { first: 0, second: 0 })
   head.truncate(rest.read(edit head, Int.max_value()))
-  Source { head, rest, file }
+  Source { head, rest, file, disputes }
 }
 
 // Reads the whole input in order, without batches.
 pub fn Source.each_link<E>(take self, visit: fn(Link) fails E | BadLine | io.Error) {
-  for link in @head { visit(link) }
-  @rest.each(visit)
+  for link in @head { @disputes.each_remaining(link, visit) }
+  @rest.each(link => @disputes.each_remaining(link, visit))
 }
 
 pub fn Batches.read(take source: Source, folder: Path, plan: Batching) -> Batches {
-  Source { head, rest, file } = take source
+  Source { head, rest, file, disputes } = take source
   (start, lines_before, seed) = (rest.position(), rest.line_count, u64(Random.below(1 << 62)))
   size = rest.size() else 0
   span_count = max(size - start, 0).ceil_div(plan.span_bytes)
@@ -64,7 +75,7 @@ pub fn Batches.read(take source: Source, folder: Path, plan: Batching) -> Batche
       from = start + span_count * lane / lane_count * plan.span_bytes
       to = start + span_count * (lane + 1) / lane_count * plan.span_bytes
       var links = LinkReader.of_lines_from(text, from, size)
-      var shelf = Shelf(files[lane], plan, seed, from)
+      var shelf = Shelf(files[lane], disputes, plan, seed, from)
       if lane == 0 { shelf.add(head) }
       shelf.read_spans(edit links, from, to)
     })
@@ -73,7 +84,7 @@ pub fn Batches.read(take source: Source, folder: Path, plan: Batching) -> Batche
   }
 
   only_file = temporary.create(folder)
-  var shelf = Shelf(only_file, plan, seed, start), links = rest
+  var shelf = Shelf(only_file, disputes, plan, seed, start), links = rest
   shelf.add(head)
   result = shelf.read_spans(edit links, start, Int.max_value())
   Batches.gather([only_file], [result], 0, folder, plan)
@@ -119,6 +130,7 @@ fn first_number(span_start: Int) -> Size {
 
 // Fills one lane's file with forests.
 type Shelf {
+  disputes: read Disputes,
   plan: Batching,
   builder: Builder,
   spool: Spool,
@@ -127,8 +139,15 @@ type Shelf {
   next_number: Size,
 }
 
-fn Shelf.new(file: io.File, plan: Batching, seed: u64, span_start: Int) -> Shelf {
+fn Shelf.new(
+  file: io.File,
+  disputes: Disputes,
+  plan: Batching,
+  seed: u64,
+  span_start: Int,
+) -> Shelf {
   Shelf {
+    disputes,
     plan,
     builder: Builder(plan.batch_entries, seed),
     spool: Spool(file, plan.room.spool_bytes),
@@ -157,6 +176,10 @@ fn Shelf.read_spans(take self, edit links: LinkReader, from: Int, to: Int) -> (L
 }
 
 fn Shelf.add(edit self, links: [Link]) {
+  if @disputes.is_empty() { @add_all(links) } else { @add_all(@disputes.remaining(links)) }
+}
+
+fn Shelf.add_all(edit self, links: [Link]) {
   var rest = links
   while not rest.is_empty() {
     if @builder.room() == 0 { @finish_batch() }

@@ -1,17 +1,21 @@
 import system { FakeDisk }
-import ./fixtures { Person, TinyBatching }
+import ./fixtures { Person, TinyBatching, no_disputes }
 import ./made_up
 import ./plain
 
 with Fs, Disk, FileInfo, FileControl = FakeDisk.new()
 
-fn batches_of(plan: Batching, can_divide: Bool) -> Batches {
+fn batches_of(plan: Batching, can_divide: Bool, disputes: Disputes = no_disputes) -> Batches {
   file = if can_divide { io.open("in") } else { none }
-  Batches.read(Source(io.reader("in"), file, plan.head_links), ".", plan)
+  Batches.read(Source(io.reader("in"), file, disputes, plan.head_links), ".", plan)
 }
 
-fn forests_of(plan: Batching, can_divide: Bool) -> List<(Forest, Size)> {
-  batches = batches_of(plan, can_divide)
+fn forests_of(
+  plan: Batching,
+  can_divide: Bool,
+  disputes: Disputes = no_disputes,
+) -> List<(Forest, Size)> {
+  batches = batches_of(plan, can_divide, disputes)
   var found = List<(Forest, Size)>()
   for lane in 0..batches.lane_count() {
     var reader = batches.reader(lane)
@@ -37,6 +41,28 @@ test "the forests make the same clusters as the links, and are the same in any l
   expect plain.clusters(kept) == plain.clusters(links)
 }
 
+test "with links left out, the forests are still the same in any lanes" (
+  pairs: List<(Person, Person)>,
+  tiny: TinyBatching,
+) {
+  links = fixtures.links_between(pairs)
+  disputes = Disputes(fixtures.any_disputed(links))
+  io.save("in", fixtures.text_of(links))
+  expect forests_of(tiny.plan(), true, disputes) == forests_of(tiny.plan(), false, disputes)
+}
+
+test "a source that's read without batches leaves out links, in its head and after it" (
+  pairs: List<(Person, Person)>,
+  tiny: TinyBatching,
+) {
+  links = fixtures.links_between(pairs)
+  disputes = Disputes(fixtures.any_disputed(links))
+  io.save("in", fixtures.text_of(links))
+  var found = List<Link>()
+  Source(io.reader("in"), none, disputes, tiny.head_links).each_link(link => found.push(link))
+  expect found == disputes.remaining(links)
+}
+
 // The ranges decide the order of a cluster's links. There are too many entries to sample them all.
 test "the entries' ranges are the same in any lanes" (seed: u64, tiny: TinyBatching) {
   var links = List<Link>()
@@ -54,7 +80,8 @@ test "the links that are kept are real, and make the same clusters" (
   io.save("in", fixtures.text_of(links))
   file = io.open("in")
   var kept = List<Link>()
-  batches = Batches.read(Source(file.reader(), file, tiny.head_links), ".", tiny.plan())
+  batches =
+    Batches.read(Source(file.reader(), file, no_disputes, tiny.head_links), ".", tiny.plan())
   batches.each_link(link => kept.push(link))
   expect kept.all(link => links.has(link)) and plain.clusters(kept) == plain.clusters(links)
 }
@@ -106,7 +133,8 @@ test "a line that's too long is refused, even if it covers whole lanes" {
 test "a file is read up to the size that it had, and can't get shorter" {
   io.save("in", "1 2\n".repeat(1000))
   text = io.open("in")
-  (grown, shrunk) = (Source(text.reader(), text, 1), Source(text.reader(), text, 1))
+  grown = Source(text.reader(), text, no_disputes, 1)
+  shrunk = Source(text.reader(), text, no_disputes, 1)
   file = io.open_to_write("in")
   file.add("3 4\n")
   expect Batches.read(grown, ".", three_lanes).link_count() == 1000

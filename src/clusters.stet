@@ -2,6 +2,7 @@
 import io
 import ./batches { Batches, Source }
 import ./budget { Batching }
+import ./disputes { Disputes }
 import ./finish
 import ./first_round { Unwound }
 import ./rounds
@@ -22,11 +23,12 @@ pub type Answer = labels(Tape, Workspace) | batched(Unwound)
 pub fn find(
   file: read io.File?,
   take reader: io.Reader,
+  disputes: Disputes,
   workspace: Workspace,
   batching: Batching?,
   report: fn(Progress),
 ) -> Answer {
-  source = Source(reader, file, batching?.head_links else 0)
+  source = Source(reader, file, disputes, batching?.head_links else 0)
   var graph = Graph(workspace)
   if batching is some(plan) and source.head.size == plan.head_links {
     batches = Batches.read(source, workspace.folder, plan)

@@ -68,10 +68,11 @@ fn sorted_records<n>(bins: Bins) -> List<[u64; n]> {
 }
 
 // Checks the whole answer, and returns the connecting links.
-fn check_batched(links: [Link], batching: Batching) -> List<(Link, Entry)> {
+fn check_batched(links: [Link], batching: Batching, without: [Link] = []) -> List<(Link, Entry)> {
   io.save("in", fixtures.text_of(links))
   file = io.open("in")
-  source = Source(file.reader(), file, batching.head_links)
+  disputes = Disputes(without)
+  source = Source(file.reader(), file, disputes, batching.head_links)
   unwound = find_in_batches(Batches.read(source, ".", batching), ".", batching, _ => {})
   entries = sorted_records<2>(unwound.entries).map(record => (record[0], record[1]))
   dealt = List.filled_by(unwound.lane_count(), lane => unwound.deal_links(lane))
@@ -79,7 +80,7 @@ fn check_batched(links: [Link], batching: Batching) -> List<(Link, Entry)> {
   connecting =
     links_by_cluster.map(record => (Link { first: record[1], second: record[2] }, record[0]))
 
-  plain.check_answer(links, entries, connecting)
+  plain.check_answer(plain.without(links, without), entries, connecting)
   expect connecting.is_sorted_by(listed => listed.1)
   connecting
 }
@@ -95,6 +96,15 @@ test "batches agree with the plain version, and give the same links in any lanes
 ) {
   set_time_limit(300s)
   check_in_any_lanes(fixtures.links_between(pairs), tiny.plan())
+}
+
+test "batches with links left out agree with the plain version" (
+  pairs: List<(Person, Person)>,
+  tiny: TinyBatching,
+) {
+  set_time_limit(300s)
+  links = fixtures.links_between(pairs)
+  _ = check_batched(links, tiny.plan(), fixtures.any_disputed(links))
 }
 
 test "made-up families whose loops cross from batch to batch" (seed: u64, tiny: TinyBatching) {

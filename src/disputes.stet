@@ -22,8 +22,10 @@ inline fn pair_of(link: Link) -> (Entry, Entry) {
   (min(link.first, link.second), max(link.first, link.second))
 }
 
+pub fn Disputes.is_empty(self) -> Bool { @pairs.is_empty() }
+
 inline fn Disputes.leaves_out(self, link: Link) -> Bool {
-  not @pairs.is_empty() and @pairs.has(pair_of(link))
+  not @is_empty() and @pairs.has(pair_of(link))
 }
 
 // Visits the link, or else what takes its place.

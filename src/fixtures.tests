@@ -2,6 +2,7 @@
 import random
 import sim
 import ./budget { Batching, Plan, Room }
+import ./disputes { Disputes }
 import ./rows { Entry, Link, Row }
 import ./tapes { Tape, Workspace }
 
@@ -83,6 +84,8 @@ pub fn entry_of(person: Person) -> Entry {
 pub fn links_between(pairs: [(Person, Person)]) -> List<Link> {
   pairs.map(((first, second)) => Link { first: entry_of(first), second: entry_of(second) })
 }
+
+pub const no_disputes = Disputes([])
 
 // Draws pairs for `--without`: some of the links, either way round, and one pair that may be no
 // link.

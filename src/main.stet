@@ -13,6 +13,7 @@ import system { Stdin }
 import ./budget
 import ./chains { AbsentEntry }
 import ./clusters { Answer, Progress }
+import ./disputes { Disputes }
 import ./input { BadLine, LinkReader }
 import ./made_up
 import ./output { Totals }
@@ -243,7 +244,7 @@ fn make_up(options: MakeUp) {
   )
 }
 
-type Job { folder: Path, bytes: budget.Bytes, verbose: Bool }
+type Job { folder: Path, bytes: budget.Bytes, verbose: Bool, disputes: Disputes = Disputes([]) }
 
 fn Options.job(self) -> Job {
   Job { folder: @temp?.path() else io.temp_folder(), bytes: @memory.bytes, verbose: @verbose }
@@ -266,7 +267,7 @@ fn reader_of(file: read io.File?) -> io.Reader {
 fn answer(file: read io.File?, job: Job) -> Answer {
   batching = job.batching()
   job.limit_cores()
-  clusters.find(file, reader_of(file), job.workspace(), batching, progress => {
+  clusters.find(file, reader_of(file), job.disputes, job.workspace(), batching, progress => {
     if job.verbose { io.print_error(describe(progress)) }
   })
 }

@@ -12,13 +12,18 @@ pub fn sorted_distinct(rows: [Row]) -> List<Row> {
   sorted
 }
 
-// The links that aren't named either way round. Every entry is also linked to itself, so that it's
-// still there if it has no other link.
+// The links that aren't named either way round. An entry that's then in none is linked to itself.
 pub fn without(links: [Link], named: [Link]) -> List<Link> {
-  kept = links.filter(
+  var kept = links.filter(
     link => not named.has(link) and not named.has(Link { first: link.second, second: link.first })
   )
-  kept + clusters(links).map(((entry, _)) => Link { first: entry, second: entry })
+  for entry in links.flat_map(link => [link.first, link.second]) {
+    if not kept.any(link => link.first == entry or link.second == entry) {
+      kept.push(Link { first: entry, second: entry })
+    }
+  }
+
+  kept
 }
 
 // Returns each entry and its cluster, in order. The lower name spreads along every link, until

@@ -1,6 +1,6 @@
 import system { FakeDisk }
 import ./batches { Source }
-import ./fixtures { Person, TinyBatching, TinyPlan }
+import ./fixtures { Person, TinyBatching, TinyPlan, no_disputes }
 import ./rows { Link, Row }
 
 with Fs, Disk, FileInfo, FileControl = FakeDisk.new()
@@ -16,7 +16,9 @@ fn all_batches(batches: Batches, notes: Bins) -> List<Batch> {
 
 fn check_sharing(links: [Link], plan: Batching) {
   io.save("in", fixtures.text_of(links))
-  batches = Batches.read(Source(io.reader("in"), io.open("in"), plan.head_links), ".", plan)
+  file = io.open("in")
+  source = Source(io.reader("in"), file, no_disputes, plan.head_links)
+  batches = Batches.read(source, ".", plan)
   (shared, notes) = find_shared(batches, ".", plan)
 
   var roles = Map<Entry, List<Role>>()
