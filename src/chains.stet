@@ -8,6 +8,7 @@
 // Each entry keeps the link to its lowest neighbor in the level before. Following those from FROM
 // takes the lowest entry at every step, which is how a tie between chains is to be settled.
 import io
+import ./disputes { Disputes }
 import ./input { LinkReader }
 import ./neighbors { Neighbors }
 import ./records { Width }
@@ -28,12 +29,13 @@ pub type Chain { pub readonly link_count: Size, from: Entry, to: Entry, trail: R
 // Returns none if nothing joins the two.
 pub fn find(
   take reader: io.Reader,
+  disputes: Disputes,
   from: Entry,
   to: Entry,
   workspace: Workspace,
   report: fn(Progress),
 ) -> Chain? {
-  var neighbors = Neighbors.read(LinkReader(reader), workspace)
+  var neighbors = Neighbors.read(LinkReader(reader), disputes, workspace)
   report(:sorted(neighbors.link_count))
   for entry in [from, to] {
     if not neighbors.has(entry) { fail AbsentEntry { entry } }

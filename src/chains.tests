@@ -7,25 +7,32 @@ with Fs, Disk, FileInfo, FileControl = FakeDisk.new()
 
 const tiniest = TinyPlan { sort_rows: 1, block_rows: 1, fan_in: 2 }
 
-fn ends_between(links: [Link], from: Entry, to: Entry, plan: TinyPlan) -> List<Row>? {
+fn ends_between(
+  links: [Link],
+  from: Entry,
+  to: Entry,
+  plan: TinyPlan,
+  without: [Link],
+) -> List<Row>? {
   io.save("in", fixtures.text_of(links))
-  chain = try find(io.reader("in"), from, to, plan.workspace(), _ => {})
+  chain = try find(io.reader("in"), Disputes(without), from, to, plan.workspace(), _ => {})
   var ends = List<Row>()
   chain.each_end(end => ends.push(end))
   ends
 }
 
-fn check_chain(links: [Link], from: Entry, to: Entry, plan: TinyPlan) {
-  clusters = Map.of_pairs(plain.clusters(links))
+fn check_chain(links: [Link], from: Entry, to: Entry, plan: TinyPlan, without: [Link] = []) {
+  remaining = plain.without(links, without)
+  clusters = Map.of_pairs(plain.clusters(remaining))
   if [from, to].first_where(entry => not clusters.has(entry)) is some(entry) {
-    expect ends_between(links, from, to, plan) fails AbsentEntry { entry }
+    expect ends_between(links, from, to, plan, without) fails AbsentEntry { entry }
     return
   }
 
-  found = ends_between(links, from, to, plan)
+  found = ends_between(links, from, to, plan, without)
   expect (found is not none) == (clusters.get(from) == clusters.get(to))
   expect found
-    == plain.chain(links, from, to).map(entries => List.filled_by(entries.size - 1, i => {
+    == plain.chain(remaining, from, to).map(entries => List.filled_by(entries.size - 1, i => {
       (link, line) = plain.earliest_link(links, entries[i], entries[i + 1])
       Row { key: entries[i], value: u64(line), link }
     }))
@@ -38,6 +45,15 @@ test "agrees with the plain version, whatever the plan" (
   plan: TinyPlan,
 ) {
   check_chain(fixtures.links_between(pairs), entry_of(from), entry_of(to), plan)
+}
+
+test "agrees with the plain version when links are left out" (
+  pairs: List<(Person, Person)>,
+  plan: TinyPlan,
+) {
+  links = fixtures.links_between(pairs)
+  (from, to) = (links.first()?.first else 0, links.last()?.second else 0)
+  check_chain(links, from, to, plan, fixtures.any_disputed(links))
 }
 
 test "every graph on four entries" {
@@ -57,4 +73,5 @@ test "long chains with many ties and repeats" (seed: u64, plan: TinyPlan) {
 
   check_chain(links, entries[0], entries[23], plan)
   check_chain(links, entries[23], entries[0], plan)
+  check_chain(links, entries[0], entries[23], plan, without: links[..8])
 }

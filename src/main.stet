@@ -176,7 +176,7 @@ fn chain(from: Entry, to: Entry, options: Options) {
   io.save_or_print(target, add => {
     file = open_input(source, target)
     job.limit_cores()
-    found = chains.find(reader_of(file), from, to, job.workspace(), progress => {
+    found = chains.find(reader_of(file), job.disputes, from, to, job.workspace(), progress => {
       if job.verbose { io.print_error(describe_search(progress)) }
     })
 

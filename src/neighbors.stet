@@ -2,6 +2,7 @@
 //
 // Both ends of every link are sorted into one file. Above that is an index, each of whose layers
 // has every 32nd row of the one below, up to one that's small enough to keep in memory.
+import ./disputes { Disputes }
 import ./input { LinkReader }
 import ./records { Width }
 import ./row_files { RowFile, Window }
@@ -21,18 +22,22 @@ pub type Neighbors {
   pub readonly width: Width,  // It fits every entry and line number.
 }
 
-pub fn Neighbors.read(take links: LinkReader, workspace: Workspace) -> Neighbors {
+pub fn Neighbors.read(
+  take links: LinkReader,
+  disputes: Disputes,
+  workspace: Workspace,
+) -> Neighbors {
   // The top takes a quarter of what the plan sets aside beside the rows that are being sorted.
   claim if succeeds { result.top.size <= workspace.plan.sort_rows }
 
-  // No two links have the same line, so the sorter drops none as a repeat.
+  // No two of an entry's links have the same line, so the sorter drops none as a repeat.
   var sorter = Sorter(workspace), all_bits = u64(0), link_count: Size = 0
-  links.each_with_line((link, line) => {
+  links.each_with_line((given, line) => disputes.each_remaining(given, link => {
     sorter.push(rows.end(link.first, link, line))
     sorter.push(rows.end(link.second, link, line))
     all_bits |= link.first | link.second | u64(line)
     link_count += 1
-  })
+  }))
 
   width = records.width_of(all_bits)
   var ends = Layer(workspace, width), index = List<Layer>()

@@ -7,7 +7,7 @@ with Fs, Disk, FileInfo, FileControl = FakeDisk.new()
 
 fn neighbors_in(text: Str, workspace: Workspace) -> Neighbors {
   io.save("in", text)
-  Neighbors.read(LinkReader(io.reader("in")), workspace)
+  Neighbors.read(LinkReader(io.reader("in")), fixtures.no_disputes, workspace)
 }
 
 fn check_entry(edit neighbors: Neighbors, links: [Link], entry: Entry) {
