@@ -19,7 +19,7 @@ import ./made_up
 import ./output { Totals }
 import ./pages
 import ./records { Spool }
-import ./rows { Entry }
+import ./rows { Entry, Link }
 import ./tapes { Workspace }
 import ./temporary { TempError }
 
@@ -38,6 +38,7 @@ data Options {
   out: cli.FileOrDash?,  // save the answer here, in place of printing it
   memory: Memory = Memory { bytes: default_bytes },  // how much memory to use for links
   temp: cli.File?,  // where to sort on disk (default: $TMPDIR, or /tmp)
+  without: List<EntryPair>,  // leave out every link between entries A and B
   verbose: Bool,  // describe the work on standard error
 }
 
@@ -61,6 +62,7 @@ Options is cli.Cli {
   out as "-o --out FILE"
   memory as "-m --memory SIZE"
   temp as "--temp FOLDER"
+  without as "--without A,B"
   verbose as "-v --verbose"
 }
 
@@ -91,6 +93,22 @@ EntryNumber is FromText {
 
   fn read(text: Str) -> EntryNumber? {
     EntryNumber { entry: input.parse_entry(text) catch _ { return none } }
+  }
+}
+
+type EntryPair { link: Link }
+
+EntryPair is Shown {
+  fn text(self) -> Text { "{@link.first},{@link.second}" }
+}
+
+EntryPair is FromText {
+  misfit = "must be two entry numbers with a comma and no spaces between them, such as 12,30"
+
+  fn read(text: Str) -> EntryPair? {
+    (before, after) = text.cut(',')
+    (first, second) = (try EntryNumber.read(before), try EntryNumber.read(try after))
+    EntryPair { link: Link { first: first.entry, second: second.entry } }
   }
 }
 
@@ -247,7 +265,12 @@ fn make_up(options: MakeUp) {
 type Job { folder: Path, bytes: budget.Bytes, verbose: Bool, disputes: Disputes = Disputes([]) }
 
 fn Options.job(self) -> Job {
-  Job { folder: @temp?.path() else io.temp_folder(), bytes: @memory.bytes, verbose: @verbose }
+  Job {
+    folder: @temp?.path() else io.temp_folder(),
+    bytes: @memory.bytes,
+    verbose: @verbose,
+    disputes: Disputes(@without.map(pair => pair.link)),
+  }
 }
 
 fn Job.workspace(self) -> Workspace { Workspace { folder: @folder, plan: budget.plan(@bytes) } }
