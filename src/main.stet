@@ -102,8 +102,11 @@ EntryPair is Shown {
   fn text(self) -> Text { "{@link.first},{@link.second}" }
 }
 
+const pair_misfit =
+  "must be two entry numbers with a comma and no spaces between them, such as 12,30"
+
 EntryPair is FromText {
-  misfit = "must be two entry numbers with a comma and no spaces between them, such as 12,30"
+  misfit = pair_misfit
 
   fn read(text: Str) -> EntryPair? {
     (before, after) = text.cut(',')
@@ -121,7 +124,7 @@ table OutputIsInput | message: LogLine {
 claim before file_changes.create_unnamed(_) inside cancel_on_signal { true }
 
 fn main() -> u8 {
-  command = cli.read<Command>("clusters") catch e { return cli.report(e) }
+  command = cli.read<Command>("clusters") catch e { return cli.report(blame_bad_pair(e)) }
   run(command) catch failure {
     return match failure {
       BadLine(line) => io.report(1, "clusters: line {line.number}: {line.problem.message}")
@@ -133,6 +136,28 @@ fn main() -> u8 {
   }
 
   0
+}
+
+// The shell splits `--without 12, 30` at its space, and `cli` then complains of the operands. The
+// pair is the real mistake, as it is when it's forgotten and an operand is taken in its place.
+fn blame_bad_pair(take e: cli.Error) -> cli.Error {
+  if e.reason is (:too_many | :too_few | :invalid) and has_bad_pair() {
+    return cli.invalid("clusters", "--without {pair_misfit}")
+  }
+
+  e
+}
+
+fn has_bad_pair() -> Bool {
+  var follows_option = false
+  for word in Env.args() {
+    if word == "--" { break }
+    pair = if follows_option { word[..] } else { word.strip_prefix("--without=") }
+    if pair is some(text) and EntryPair.read(text) is none { return true }
+    follows_option = word == "--without"
+  }
+
+  false
 }
 
 fn run(command: Command) {
