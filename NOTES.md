@@ -1,7 +1,9 @@
 # Notes
 
 ## Open questions
-None.
+- Does rule 5's allowance cover the command line? Reading one takes up to 1 MB for each thousand options
+  of any kind, so tens of thousands of `--without` pairs exceed it: 48,000 peaked at 40 MB at `--memory 1M`.
+  They aren't refused, since the option may be given any number of times, and it isn't links that need it.
 
 ## Rules that must always hold
 In rules 1, 4 and 10, the links are those that `--without` hasn't left out.

@@ -2,7 +2,7 @@
 
 Finds the connected families among more links than memory holds. It lists each entry's cluster, which
 is named for its lowest entry number, and the input links that hold each cluster together. It can
-also show the shortest chain between two entries.
+also show the shortest chain between two entries, and what either looks like without a disputed link.
 
     stet build -o tmp/clusters
     tmp/clusters demo
@@ -88,6 +88,26 @@ These are its times for ten million links in no order, from slow/long_chains.py,
 The temporary files were in the system's cache. Allow about 160 bytes a link for them. A long chain reads
 them out of order, so expect it to be much slower if they don't fit there.
 
+## Leaving out a disputed link
+`--without A,B` has `find` or `chain` leave out every line that links entries A and B, either way round.
+Such a line joins nothing and is never shown, though other links may still join the two.
+
+    $ printf '12 7\n30 12\n' | tmp/clusters find --without 12,30
+    entry 7 cluster 7
+    entry 12 cluster 7
+    entry 30 cluster 30
+    link 12 7 cluster 7
+
+- An entry whose links are all left out is still in the input, as 30 is here. `find` lists it as a cluster
+  of its own, and `chain` says that no chain joins it to another.
+- `chain` shows the shortest chain among the links that remain. Lines keep their numbers.
+- Give the option once for each pair, in any order. A repeat, or a pair that no line links, changes nothing.
+- A and B are entry numbers, with one comma and no spaces between them. Anything else exits with 2, gives
+  no answer and keeps the old `--out`.
+
+With 48 pairs, the 13.6 million made-up links take about 5% longer. Reading the command line takes up to
+1 MB for each thousand pairs, which the budget doesn't cover.
+
 ## How it works
 src/clusters.stet has the outline of `find`. An input of 4,096 links or more, with a budget of 256K or more,
 begins with a round that runs on several cores:
@@ -120,6 +140,9 @@ connecting links.
 outward from TO a level at a time, sorting each level and adding it to another file. Each entry keeps the
 link to its lowest neighbor in the level before, so reading that file backward gives the chain (chains).
 
+As either command reads its input, a link that's left out gives way to a link from each of its entries to
+itself (disputes).
+
 ## What's proved, and what's only tested
 The steps that join entries in memory are proved, and so are the sorts in memory and the digits. The
 steps on disk that connect them are only tested, so **the whole answer isn't proved,** with batches or
@@ -140,6 +163,7 @@ it together and are one fewer than its entries.
 | A block of rows unpacks to the rows that were packed. A record's numbers read back as they were stored, if they fit its width. | The files themselves, and the choice of a width for bins, are only tested. |
 | Two numbers with a space, a tab or a comma between them are read as those numbers. The fast path takes whole lines, and reads each as the slow way does. No line makes the parser panic, short of 2^56 lines. | Other spacing, comments, refusals other than the next row's, and cutting the input into lines for the slow way are only tested. |
 | A line that has a lone CR is never skipped or read as a link. It's refused for its ending exactly when such a CR is among its first 65,536 bytes. | That's for one line's bytes. That every line gets there whole, and that a refusal stops the run with the right line number, are only tested (also in test/line_endings.py). |
+| Of a list of links, leaving out some pairs removes just the links between two different entries that are named, either way round. It loses no entry and adds none, and changes nothing if no link is named. | Reading the pairs from the command line, that every input link goes through this step, and that a link to itself is never shown, are only tested. |
 | Every number is printed with the right digits, and never panics. Each record that's put on a page becomes exactly its `entry` or `link` line. | Which records get there, and writing the pages in order, are only tested. |
 | Each entry and link of a chain that's put on a page becomes exactly its `entry` or `link … line` line. The part of `chain`'s index that stays in memory has no more entries than the plan allows. | Finding the chain and its line numbers is only tested, and the rest of its memory is only measured. |
 | The number of cores changes nothing in the memory plan but how many work at once. The sample that decides the bins depends only on what's offered to it, however the cores divide that. | That the cores offer the same, and so that the answer is the same, is only tested. |
@@ -166,6 +190,9 @@ it together and are one fewer than its entries.
   entries, and on generated graphs and budgets. test/chains.py compares it with another search and with
   `find`, from a file and a pipe, at several budgets and on 1, 2, 3, 4 and 9 cores. It also measures memory,
   on a chain of a million entries and on an entry with a million neighbors.
+- Both commands' whole answers with `--without`: that a link that's left out joins nothing and is never
+  shown, and that the two agree. They're compared with the plain versions on generated graphs, pairs and
+  budgets. test/without.py checks long inputs against copies with the links taken out, from a file and a pipe.
 - That `find`'s output is the same byte for byte from a file and a pipe, and on 1, 2, 3, 4 and 9 cores
   (test/same_output.py).
 - That the answer never goes to the input file, by `--out` or by standard output, however each is given
