@@ -144,40 +144,44 @@ As either command reads its input, a link that's left out gives way to a link fr
 itself (disputes).
 
 ## What's proved, and what's only tested
-The steps that join entries in memory are proved, and so are the sorts in memory and the digits. The
-steps on disk that connect them are only tested, so **the whole answer isn't proved,** with batches or
-without. Nor is `chain`'s search. Each proof is about the calls that return. The longer ones are in src/proofs/.
+**Neither command's whole answer is proved.** Some steps are, one at a time, and they're listed below. These
+gaps apply to all of them:
 
-src/answers.stet says what a right answer is, which is rules 1 to 4 of NOTES.md: clusters are chains of
-links, each entry is listed once, a cluster is named for its lowest entry, and its links are real, hold
-it together and are one fewer than its entries.
+- Passing data from one step to the next is only tested. That includes writing the temporary files,
+  reading them back and merging them.
+- A proof says that a step's result is right, and not that the step always finishes.
+- Nothing proves or checks that the input file stays the same while it's read. One that's overwritten
+  during a run can give a wrong answer with no warning (REVIEWS.md).
+
+A "right answer" below is one that keeps rules 1 to 4 of NOTES.md. Entries share a cluster exactly when
+links join them, each is listed once, and a cluster is named for its lowest. Its connecting links are real,
+hold it together, and are one fewer than its entries. src/answers.stet states that, and the longer proofs
+are in src/proofs/.
 
 ### Proved
-| What | Where the proof stops |
-|-|-|
-| A batch's forest is a right answer for the links that were added to it. | Handing the links to batches, and saving the forests and reading them back, are only tested. |
-| The union-find that finishes every run gives a right answer for the edges that it's given. | It's given their entries first, from another reading of one temporary file, and the proof supposes that the two agree. Making those edges from the input is only tested. |
-| Sorting rows in memory puts them in order, makes none up, and drops only repeats. | Merging the runs on disk is only tested. |
-| Sorting a part of a bin puts its records in order, and loses or repeats none. | That ties keep their order is only tested. |
-| Looking up a key's bin finds the one whose range has it, and lower bins have lower keys. The quick filter for unshared entries drops no entry that's in a part twice. | Dealing into bins, reading them back and the rest of finding shared entries are only tested. |
-| A block of rows unpacks to the rows that were packed. A record's numbers read back as they were stored, if they fit its width. | The files themselves, and the choice of a width for bins, are only tested. |
-| Two numbers with a space, a tab or a comma between them are read as those numbers. The fast path takes whole lines, and reads each as the slow way does. No line makes the parser panic, short of 2^56 lines. | Other spacing, comments, refusals other than the next row's, and cutting the input into lines for the slow way are only tested. |
-| A line that has a lone CR is never skipped or read as a link. It's refused for its ending exactly when such a CR is among its first 65,536 bytes. | That's for one line's bytes. That every line gets there whole, and that a refusal stops the run with the right line number, are only tested (also in test/line_endings.py). |
-| Of a list of links, leaving out some pairs removes just the links between two different entries that are named, either way round. It loses no entry and adds none, and changes nothing if no link is named. | Reading the pairs from the command line, that every input link goes through this step, and that a link to itself is never shown, are only tested. |
-| Every number is printed with the right digits, and never panics. Each record that's put on a page becomes exactly its `entry` or `link` line. | Which records get there, and writing the pages in order, are only tested. |
-| Each entry and link of a chain that's put on a page becomes exactly its `entry` or `link … line` line. The part of `chain`'s index that stays in memory has no more entries than the plan allows. | Finding the chain and its line numbers is only tested, and the rest of its memory is only measured. |
-| The number of cores changes nothing in the memory plan but how many work at once. The sample that decides the bins depends only on what's offered to it, however the cores divide that. | That the cores offer the same, and so that the answer is the same, is only tested. |
-| For any budget, the buffers that are planned for the round of batches add up to no more than it, and so do those for the other rounds. When one follows the other, the two together are at most 6M over it. No merge has more runs than it was planned for. | That the code holds only those buffers is only measured. If the round of batches is given up after reading, the other rounds get the whole budget, and the 6M doesn't apply. |
-| Every file in the temporary folder is made inside the function that catches Ctrl-C. | That it catches the signals, and that no file is then left, are only tested (test/signals.py). |
+| Step | What's proved | What's only tested |
+|-|-|-|
+| Reading a line | Two numbers with one space, tab or comma between them are read as those numbers. The quick way of reading lines agrees with the slow way. No line crashes the parser. | Other spacing, comments, refusing other bad lines, and cutting the input into lines for the slow way. |
+| A CR alone | A line that has one is never skipped or read as a link. A line is refused for its ending exactly when there's one in its first 65,536 bytes. | That the refusal stops the run, with the right line number. |
+| `--without` | The step that leaves links out removes just the named ones, either way round. It loses no entry and adds none, and changes nothing if no link is named. | Reading the pairs, that every link goes through this step, and that nothing is shown in place of a link that's left out. |
+| One batch of links | `find` gets a right answer for each batch, taken by itself. | Combining the batches' answers. |
+| `find`'s finish in memory | It gets a right answer for the relabeled links that are left, provided that their temporary file reads the same twice. | The rounds that attach entries and relabel the links, and unwinding them. |
+| Sorting in memory | Both sorts put their records in order, and make none up. The one for rounds drops only repeats, and the one for batches drops nothing. | That the sort for batches keeps ties in order. |
+| Finding entries that are in several batches | Each entry is matched to the bin for its range of numbers, and the bins are in order. The quick filter keeps any entry that it's given twice. | The rest of finding them. |
+| Packing numbers for the disk | They unpack to the same numbers, if enough bytes were allowed for each. | That enough are allowed, except in the rounds' sorted files, where that's proved. |
+| Printing | Each `entry` or `link` line has the right words and digits for the numbers that it's given. | Which lines are printed, and in what order. That includes finding a chain and its line numbers. |
+| Cores | Their number changes nothing in the memory plan but how many work at once. The sample that divides entries into bins doesn't depend on how the cores share the same data. | That the answer is the same on any number of cores. |
+| The memory plan | `find`'s planned buffers fit the budget, both for the batches and for the other rounds. The two together are at most 6M over it, unless the batches are given up after reading. No merge reads more files, and `chain` keeps no more of its index in memory, than was planned. | The memory that either command really uses. |
+| Ctrl-C | Files in the temporary folder are only made inside the function that catches Ctrl-C. | That it does catch the signals, and that no file is then left. |
 
 ### Checked on every run
 - Each cluster has one fewer link lines than entry lines, by a checksum of the lines as they're made.
   One too few or too many always shows, unless it's the entry that a cluster is named for. A failure ends
   the run with 101, and leaves the old `--out`. It doesn't see an entry that's lost along with its link, a
   cluster that's split in two, or a line that's made and then not written.
-- A chain's links lead from FROM to TO, and are as many as the levels that were searched. That's checked
+- A chain's links lead from FROM to TO, and are as many as the distance that was found. That's checked
   as they're written, and a failure ends the run as above. It doesn't see a shorter chain that was missed.
-- No record is dealt again more than 65 times, whatever the order of the input.
+- When a bin is too large to sort in memory, it's split again. That happens to no record more than 65 times.
 - Every index and sum that the compiler couldn't prove safe.
 
 ### Only tested
@@ -195,6 +199,8 @@ it together and are one fewer than its entries.
   budgets. test/without.py checks long inputs against copies with the links taken out, from a file and a pipe.
 - That `find`'s output is the same byte for byte from a file and a pipe, and on 1, 2, 3, 4 and 9 cores
   (test/same_output.py).
+- That a CR alone stops the run at the right line (test/line_endings.py), and that Ctrl-C leaves no
+  temporary file (test/signals.py).
 - That the answer never goes to the input file, by `--out` or by standard output, however each is given
   (test/input_is_kept.py).
 - Real memory, in test/memory.py, which needs GNU time. On millions of links in four shapes, the peak
