@@ -51,3 +51,46 @@ These look deliberate, or NOTES.md or README.md names them, but each could hurt 
   a link, a private file or a full device. Closed streams, `nohup`, and limits on open files and file size.
 - Odd sizes for `--memory`, and malformed pairs. The message for a bad pair has stray quotes, as in
   `--without "must be two entry numbers …"`, but is clear enough.
+
+## 2027-01-08, a second look, where the first didn't go
+The program hasn't changed, so the bug above is still open. Its recipe gave a wrong answer in 1 run of 3.
+
+### Small bug: with a large budget, Ctrl-C or SIGTERM can take 10 s and leave a hidden file
+The input has 103 million links, and the run needs several GB of memory:
+
+    clusters make-up -n 75000000 | shuf > links; echo old > answer
+    clusters find links -m 10G -o answer -v 2> log & run=$!
+    until grep -q finishing log; do sleep 0.1; done; kill $run; wait $run; ls -A
+
+- **The right answer** is to stop and leave only the old `answer`. NOTES.md says that Ctrl-C, SIGTERM and
+  SIGHUP leave no temporary files. It lets a stuck run be killed, but this one is working normally.
+- **What it did** was work on for 10.3 s, end by the signal, and leave an empty
+  `.answer.67cf8608037190df.saving~` beside `answer`. That was in 4 runs of 5 on four cores, two by each
+  signal. The fifth stopped cleanly after 8.1 s, so a faster machine may need more links to show it.
+- No data was lost, and the old `answer` was kept. A Ctrl-C after the first line of `--verbose` took 0.2 s
+  at the default budget. One after "finishing" took 3.7 s at 4G. Neither left a file.
+
+### For the owner to decide
+The command can't tell these from input that was meant, but README.md doesn't warn of them.
+- If the program that feeds the pipe dies at the end of a line, as in `(head -2 links; exit 1) | clusters
+  find -o answer`, the answer for that part replaces `answer`, with exit code 0.
+- Pooling members' files by `cat a b` loses b's first link, with exit code 0, if a ends with a comment that
+  has no line ending. If b starts with a byte-order mark, the pooled file is refused at that line.
+- A list of single entries with thousands separators is read as links: `12,345` joins 12 and 345.
+
+### What else was tried, with no bug found
+- `find`'s whole answer on 76 inputs of 400,000 to 4 million links, against a separate checker. They mixed
+  14 shapes, such as hubs, grids and files that change shape partway, with seven ways of numbering. Each ran
+  at a budget from 256K to 64M on 2 to 8 cores, and gave the same bytes from pipe to pipe with 256 open files.
+- Memory at budgets up to 2G, on six shapes of 40 million links. On 103 million in no order, `chain` peaked at
+  40 MB at 64M, and `find` at 32 MB at 28M with eight cores allowed.
+- `chain`'s disk space with 20-digit numbers. The most was 128 bytes a link, against README.md's 160.
+- Ctrl-C or SIGHUP to a whole pipeline, where the input ends as the signal comes. None of 900 runs gave an
+  answer or changed `--out`.
+- Pauses of 130 s in the writer, in the reader, at named pipes and in the run itself. Input from a terminal,
+  a socket, a non-blocking pipe and a partly read file. Eight runs saving to one `--out` at once.
+- About 280 runs with limits on open files or file size, chosen to fail at different stages. Each gave the
+  whole answer, or failed and kept the old `--out`. None hung or left a file.
+- An `--out` in /dev/shm, through a dangling link or a descriptor, or with a 255-byte or non-UTF-8 name. An
+  empty, relative or linked `$TMPDIR`. Budgets up to 2^63 - 1, and demos of 0 to 10 entries. UTF-16 text and
+  the command's own answer are refused as input.
