@@ -1,5 +1,6 @@
 #!/usr/bin/env python3
-"""Checks that a run gives no answer if its input changes while it's being read."""
+"""Checks that a run gives no answer if its input changes while it's being read, and otherwise the right one."""
+import itertools
 import os
 import signal
 import subprocess
@@ -8,15 +9,23 @@ from pathlib import Path
 
 LINES = [b"%d %d\n" % (entry, entry + 1) for entry in range(1_000_000, 1_500_000)]
 LINKS = b"".join(LINES)
-COMMANDS = ["find", "chain 1000000 1500000"]
 CHANGED = (2, b"clusters: the input changed while it was being read\n", b"old")
+
+# These read in several lanes, in one, without batches, and a line at a time.
+COMMANDS = [
+    'env STET_CORES=4 "$PROGRAM" find',
+    'env STET_CORES=1 "$PROGRAM" find',
+    '"$PROGRAM" find -m 255K',
+    '"$PROGRAM" chain 1499990 1500000',
+]
+SOURCES = ["exec {} in", "exec {} < in", "exec {} /dev/stdin < in", "exec {} <> in", "{{ read first; exec {}; }} < in"]
 
 
 def start(line, text):
     Path("in").write_bytes(text)
     os.utime("in", ns=(0, 0))  # So a change shows, however coarse the disk's clock is.
     Path("out").write_bytes(b"old")
-    return subprocess.Popen(f'exec "$PROGRAM" {line}', shell=True, stderr=subprocess.PIPE)
+    return subprocess.Popen(line, shell=True, stderr=subprocess.PIPE)
 
 
 def bytes_read(process):
@@ -56,8 +65,68 @@ def overwrite():
     Path("in").write_bytes(b"".join(reversed(LINES)))
 
 
-for command in COMMANDS:
-    process = pause_while_reading(f"{command} in -o out", LINKS)
-    overwrite()
+def touch():
+    os.utime("in", ns=(0, 10**9))
+
+
+def grow_unstamped():
+    with open("in", "ab") as file:
+        file.write(b"1 2\n")
+    os.utime("in", ns=(0, 0))
+
+
+def shrink_unstamped():
+    os.truncate("in", len(LINKS) - 3)
+    os.utime("in", ns=(0, 0))
+
+
+def empty():
+    os.truncate("in", 0)
+
+
+def spoil():
+    Path("in").write_bytes(LINKS.replace(b" ", b"x"))
+
+
+def renumber():
+    Path("in").write_bytes(LINKS.replace(b"1", b"2"))
+
+
+def rename_over():
+    Path("other").write_bytes(b"1 2\n")
+    os.rename("other", "in")
+
+
+def remove():
+    os.remove("in")
+
+
+def make_private():
+    os.chmod("in", 0o600)
+
+
+def check(process, change, expected):
+    change()
     outcome = finish(process)
-    assert outcome == CHANGED, (command, outcome[:2])
+    assert outcome == expected, (process.args, change.__name__, outcome[:2])
+    assert set(os.listdir()) <= {"in", "out"}
+
+
+for command, source in itertools.product(COMMANDS, SOURCES):
+    saving, printing = source.format(f"{command} -o out"), source.format(f"{command} >> out")
+    for change in [overwrite, touch, grow_unstamped, shrink_unstamped, empty, spoil, renumber]:
+        check(pause_while_reading(saving, LINKS), change, CHANGED)
+    check(pause_while_reading(printing, LINKS), overwrite, CHANGED)
+    check(pause_while_reading(saving, LINKS + b"bad\n"), touch, CHANGED)
+
+    answered = finish(start(saving, LINKS))
+    assert answered[:2] == (0, b""), (saving, answered[:2])
+    for change in [rename_over, make_private, remove]:
+        check(pause_while_reading(saving, LINKS), change, answered)
+
+    # The first line that --verbose prints comes after the last read.
+    process = start(source.format(f"{command} -o out -v"), LINKS)
+    process.stderr.readline()
+    empty()
+    code, _, answer = finish(process)
+    assert (code, answer) == (0, answered[2]), f"a later change stopped {process.args}"
