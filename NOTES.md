@@ -24,6 +24,7 @@ In rules 1, 4 and 10, the links are those that `--without` hasn't left out.
 10. Each link that `chain` shows is on the line that it names, and no chain between the two is shorter.
 11. `chain`'s answer is the same at any budget, on any number of cores, from a file or a pipe.
 12. A link that's left out joins nothing and is never shown, at any budget.
+13. A run that sees its input change while reading it gives no answer.
 
 ## Other rules
 - An entry number is a whole number with no letters, from 0 to 18,446,744,073,709,551,615. Leading zeros
@@ -42,6 +43,8 @@ In rules 1, 4 and 10, the links are those that `--without` hasn't left out.
   reported ahead of anything else that's wrong with the line, if the CR is among its first 65,536 bytes.
   A byte-order mark counts toward those, as it does toward the line's 64 KiB.
 - A form feed, U+0085 or U+2028 doesn't end a line, and in a comment it's part of the comment.
+- A change to the input is reported ahead of a bad line or an absent entry. But a bad line ends the
+  reading, so a change after that isn't seen.
 - For `find`, an empty input has an empty answer.
 - `chain` reads the whole input first, so a bad line is reported ahead of an entry that's absent. If both
   entries are absent, FROM is named. One that's absent is refused even if it's both FROM and TO.

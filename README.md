@@ -108,6 +108,21 @@ Such a line joins nothing and is never shown, though other links may still join 
 With 48 pairs, the 13.6 million made-up links take about 5% longer. Reading the command line takes up to
 1 MB for each thousand pairs, which the budget doesn't cover.
 
+## If the input changes
+If the input is a regular file, named or redirected, and its size or modification time changes between
+its opening and the last read, `find` and `chain` exit with 2 and `the input changed while it was being
+read`. They give no answer, and keep the old `--out`. A later change stops nothing, and nor does renaming
+another file over it. These changes can't be seen, and may give a wrong answer:
+
+- One that keeps both the size and the time. The time may be put back, as by `cp -p` or `touch -r`, or not
+  be updated, as by a write through a memory mapping. It also stays the same within one tick of the disk's
+  clock, which is a few milliseconds, or 2 s on FAT.
+- One that began before the file was opened, if its writer makes no further write until it has been read.
+- One that another machine makes on a network disk, until this one hears of it.
+- Any change behind a pipe, as in `cat links | clusters find`.
+- Any change to a standard input that's partly read already or also open for writing, if /dev/stdin can't
+  be followed to its file.
+
 ## How it works
 src/clusters.stet has the outline of `find`. An input of 4,096 links or more, with a budget of 256K or more,
 begins with a round that runs on several cores:
@@ -150,8 +165,6 @@ gaps apply to all of them:
 - Passing data from one step to the next is only tested. That includes writing the temporary files,
   reading them back and merging them.
 - A proof says that a step's result is right, and not that the step always finishes.
-- Nothing proves or checks that the input file stays the same while it's read. One that's overwritten
-  during a run can give a wrong answer with no warning (REVIEWS.md).
 
 A "right answer" below is one that keeps rules 1 to 4 of NOTES.md. Entries share a cluster exactly when
 links join them, each is listed once, and a cluster is named for its lowest. Its connecting links are real,
@@ -163,6 +176,7 @@ are in src/proofs/.
 |-|-|-|
 | Reading a line | Two numbers with one space, tab or comma between them are read as those numbers. The quick way of reading lines agrees with the slow way. No line crashes the parser. | Other spacing, comments, refusing other bad lines, and cutting the input into lines for the slow way. |
 | A CR alone | A line that has one is never skipped or read as a link. A line is refused for its ending exactly when there's one in its first 65,536 bytes. | That the refusal stops the run, with the right line number. |
+| A changing input | What's read from a regular file is only used if a look after that read found the size and time that it was opened with. | Telling that the input is such a file, looking at the right one, and that an unchanged one isn't refused. |
 | `--without` | The step that leaves links out removes just the named ones, either way round. It loses no entry and adds none, and changes nothing if no link is named. | Reading the pairs, that every link goes through this step, and that nothing is shown in place of a link that's left out. |
 | One batch of links | `find` gets a right answer for each batch, taken by itself. | Combining the batches' answers. |
 | `find`'s finish in memory | It gets a right answer for the relabeled links that are left, provided that their temporary file reads the same twice. | The rounds that attach entries and relabel the links, and unwinding them. |
@@ -203,6 +217,8 @@ are in src/proofs/.
   temporary file (test/signals.py).
 - That the answer never goes to the input file, by `--out` or by standard output, however each is given
   (test/input_is_kept.py).
+- That a change to the input stops the run with no answer, however it's given and read, and that a rename or
+  a later change doesn't (test/changing_input.py, which needs Linux).
 - Real memory, in test/memory.py, which needs GNU time. On millions of links in four shapes, the peak
   may be 5 MB over the budget on one core, and 10 MB on four.
 - That a kill, a power cut or a failing disk leaves the old output file or the whole new one, on a

@@ -9,6 +9,7 @@ import ./budget { Batching }
 import ./disputes { Disputes }
 import ./forest { Builder, Forest }
 import ./input { BadLine, LinkReader }
+import ./input_file { InputChanged, InputFile }
 import ./lanes
 import ./overlap { Overlap }
 import ./ranges { Ranges }
@@ -37,27 +38,22 @@ data Lane {
   bad_line: BadLine? = none,  // Its number counts from the start of the lane.
 }
 
-// The input, of which `head` has already been read. It's only divided if it has a file.
+// The input, of which `head` has already been read. It's only divided if it has a size.
 pub unique type Source {
   pub readonly head: List<Link>,
   rest: LinkReader,
-  file: read io.File?,
+  file: read InputFile,
   disputes: read Disputes,  // These have yet to be left out, even from the head.
 }
 
-pub fn Source.new(
-  take reader: io.Reader,
-  file: read io.File?,
-  disputes: Disputes,
-  head_links: Size,
-) -> Source {
-  var rest = LinkReader(reader), head = List.filled(head_links, Link { first: 0, second: 0 })
+pub fn Source.new(file: InputFile, disputes: Disputes, head_links: Size) -> Source {
+  var rest = LinkReader(file), head = List.filled(head_links, Link { first: 0, second: 0 })
   head.truncate(rest.read(edit head, Int.max_value()))
   Source { head, rest, file, disputes }
 }
 
 // Reads the whole input in order, without batches.
-pub fn Source.each_link<E>(take self, visit: fn(Link) fails E | BadLine | io.Error) {
+pub fn Source.each_link<E>(take self, visit: fn(Link) fails E | BadLine | InputChanged | io.Error) {
   for link in @head { @disputes.each_remaining(link, visit) }
   @rest.each(link => @disputes.each_remaining(link, visit))
 }
@@ -65,16 +61,16 @@ pub fn Source.each_link<E>(take self, visit: fn(Link) fails E | BadLine | io.Err
 pub fn Batches.read(take source: Source, folder: Path, plan: Batching) -> Batches {
   Source { head, rest, file, disputes } = take source
   (start, lines_before, seed) = (rest.position(), rest.line_count, u64(Random.below(1 << 62)))
-  size = rest.size() else 0
+  size = file.size() else 0
   span_count = max(size - start, 0).ceil_div(plan.span_bytes)
   lane_count = min(plan.lane_count, span_count)
 
-  if file is some(text) and lane_count > 1 {
+  if lane_count > 1 {
     files = List.filled_by(lane_count, _ => temporary.create(folder))
     results = lanes.map(lane_count, lane => {
       from = start + span_count * lane / lane_count * plan.span_bytes
       to = start + span_count * (lane + 1) / lane_count * plan.span_bytes
-      var links = LinkReader.of_lines_from(text, from, size)
+      var links = LinkReader.of_lines_from(file, from)
       var shelf = Shelf(files[lane], disputes, plan, seed, from)
       if lane == 0 { shelf.add(head) }
       shelf.read_spans(edit links, from, to)

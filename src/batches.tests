@@ -1,4 +1,4 @@
-import system { FakeDisk }
+import system { FakeDisk, Stdin }
 import ./fixtures { Person, TinyBatching, no_disputes }
 import ./made_up
 import ./plain
@@ -6,8 +6,10 @@ import ./plain
 with Fs, Disk, FileInfo, FileControl = FakeDisk.new()
 
 fn batches_of(plan: Batching, can_divide: Bool, disputes: Disputes = no_disputes) -> Batches {
-  file = if can_divide { io.open("in") } else { none }
-  Batches.read(Source(io.reader("in"), file, disputes, plan.head_links), ".", plan)
+  with Stdin = system.FakeStdin.new(io.read("in")) {
+    file = if can_divide { InputFile.open("in") } else { InputFile.open(none) }
+    Batches.read(Source(file, disputes, plan.head_links), ".", plan)
+  }
 }
 
 fn forests_of(
@@ -59,7 +61,8 @@ test "a source that's read without batches leaves out links, in its head and aft
   disputes = Disputes(fixtures.any_disputed(links))
   io.save("in", fixtures.text_of(links))
   var found = List<Link>()
-  Source(io.reader("in"), none, disputes, tiny.head_links).each_link(link => found.push(link))
+  file = InputFile.open("in")
+  Source(file, disputes, tiny.head_links).each_link(link => found.push(link))
   expect found == disputes.remaining(links)
 }
 
@@ -78,10 +81,9 @@ test "the links that are kept are real, and make the same clusters" (
 ) {
   links = fixtures.links_between(pairs)
   io.save("in", fixtures.text_of(links))
-  file = io.open("in")
+  file = InputFile.open("in")
   var kept = List<Link>()
-  batches =
-    Batches.read(Source(file.reader(), file, no_disputes, tiny.head_links), ".", tiny.plan())
+  batches = Batches.read(Source(file, no_disputes, tiny.head_links), ".", tiny.plan())
   batches.each_link(link => kept.push(link))
   expect kept.all(link => links.has(link)) and plain.clusters(kept) == plain.clusters(links)
 }
@@ -130,14 +132,11 @@ test "a line that's too long is refused, even if it covers whole lanes" {
   expect forests_of(three_lanes, can_divide: true) fails BadLine { number: 3, problem: :too_long }
 }
 
-test "a file is read up to the size that it had, and can't get shorter" {
-  io.save("in", "1 2\n".repeat(1000))
-  text = io.open("in")
-  grown = Source(text.reader(), text, no_disputes, 1)
-  shrunk = Source(text.reader(), text, no_disputes, 1)
-  file = io.open_to_write("in")
-  file.add("3 4\n")
-  expect Batches.read(grown, ".", three_lanes).link_count() == 1000
-  file.resize(2000)
-  expect Batches.read(shrunk, ".", three_lanes) fails io.Error { reason: :busy, .. }
+test "a file that grows or shrinks after its head was read is refused, in any lanes" {
+  io.save("in", "1 2\n".repeat(3000))
+  file = InputFile.open("in")
+  source = Source(file, no_disputes, 1)
+  io.open_to_write("in").resize(each(0, 3, 2000, 11_999, 12_001))
+  plan = Batching { ..three_lanes, lane_count: each(1, 3) }
+  expect Batches.read(source, ".", plan) fails InputChanged {}
 }

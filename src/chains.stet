@@ -7,9 +7,9 @@
 //
 // Each entry keeps the link to its lowest neighbor in the level before. Following those from FROM
 // takes the lowest entry at every step, which is how a tie between chains is to be settled.
-import io
 import ./disputes { Disputes }
 import ./input { LinkReader }
+import ./input_file { InputFile }
 import ./neighbors { Neighbors }
 import ./records { Width }
 import ./row_files { RowFile, Window }
@@ -28,14 +28,14 @@ pub type Chain { pub readonly link_count: Size, from: Entry, to: Entry, trail: R
 
 // Returns none if nothing joins the two.
 pub fn find(
-  take reader: io.Reader,
+  file: InputFile,
   disputes: Disputes,
   from: Entry,
   to: Entry,
   workspace: Workspace,
   report: fn(Progress),
 ) -> Chain? {
-  var neighbors = Neighbors.read(LinkReader(reader), disputes, workspace)
+  var neighbors = Neighbors.read(LinkReader(file), disputes, workspace)
   report(:sorted(neighbors.link_count))
   for entry in [from, to] {
     if not neighbors.has(entry) { fail AbsentEntry { entry } }

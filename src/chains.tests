@@ -1,3 +1,4 @@
+import io
 import random
 import system { FakeDisk }
 import ./fixtures { Person, TinyPlan, entry_of, graph_on_four }
@@ -15,7 +16,7 @@ fn ends_between(
   without: [Link],
 ) -> List<Row>? {
   io.save("in", fixtures.text_of(links))
-  chain = try find(io.reader("in"), Disputes(without), from, to, plan.workspace(), _ => {})
+  chain = try find(InputFile.open("in"), Disputes(without), from, to, plan.workspace(), _ => {})
   var ends = List<Row>()
   chain.each_end(end => ends.push(end))
   ends

@@ -1,10 +1,10 @@
 // Shrinks the graph until it fits in memory, finishes there, and unwinds the rounds.
-import io
 import ./batches { Batches, Source }
 import ./budget { Batching }
 import ./disputes { Disputes }
 import ./finish
 import ./first_round { Unwound }
+import ./input_file { InputFile }
 import ./rounds
 import ./rows { Link }
 import ./sorter { Sorter }
@@ -21,14 +21,13 @@ pub type Answer = labels(Tape, Workspace) | batched(Unwound)
 
 // Only a long input is taken in batches, and only if the budget has a plan for that.
 pub fn find(
-  file: read io.File?,
-  take reader: io.Reader,
+  file: InputFile,
   disputes: Disputes,
   workspace: Workspace,
   batching: Batching?,
   report: fn(Progress),
 ) -> Answer {
-  source = Source(reader, file, disputes, batching?.head_links else 0)
+  source = Source(file, disputes, batching?.head_links else 0)
   var graph = Graph(workspace)
   if batching is some(plan) and source.head.size == plan.head_links {
     batches = Batches.read(source, workspace.folder, plan)

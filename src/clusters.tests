@@ -1,3 +1,4 @@
+import io
 import system { FakeDisk }
 import ./bins { Bins, Cursor }
 import ./fixtures { Person, TinyBatching, TinyPlan, graph_on_four }
@@ -70,9 +71,9 @@ fn sorted_records<n>(bins: Bins) -> List<[u64; n]> {
 // Checks the whole answer, and returns the connecting links.
 fn check_batched(links: [Link], batching: Batching, without: [Link] = []) -> List<(Link, Entry)> {
   io.save("in", fixtures.text_of(links))
-  file = io.open("in")
+  file = InputFile.open("in")
   disputes = Disputes(without)
-  source = Source(file.reader(), file, disputes, batching.head_links)
+  source = Source(file, disputes, batching.head_links)
   unwound = find_in_batches(Batches.read(source, ".", batching), ".", batching, _ => {})
   entries = sorted_records<2>(unwound.entries).map(record => (record[0], record[1]))
   dealt = List.filled_by(unwound.lane_count(), lane => unwound.deal_links(lane))

@@ -5,6 +5,7 @@ must only panic explicitly
 import io
 import masks
 import ./decimal
+import ./input_file { InputChanged, InputFile }
 import ./rows { Entry, Link }
 
 // Without a limit, a file with no line breaks would be held in memory whole. It counts the line
@@ -25,32 +26,31 @@ pub table Problem | message: LogLine {
 pub data BadLine { number: Size, problem: Problem }
 
 // `line_count` is how many lines have been read.
-pub unique type LinkReader { reader: io.Reader, pub readonly line_count: Size = 0 }
+pub unique type LinkReader {
+  file: read InputFile,
+  reader: io.Reader,
+  pub readonly line_count: Size = 0,
+}
 
-pub fn LinkReader.new(take reader: io.Reader) -> LinkReader { LinkReader { reader } }
+pub fn LinkReader.new(file: InputFile) -> LinkReader { LinkReader { file, reader: file.reader() } }
 
-// Reads the lines that start at `offset` or after it, in a file that had `size` bytes when it was
-// opened. What's been added since is ignored.
-pub fn LinkReader.of_lines_from(file: io.File, offset: Int, size: Size) -> LinkReader {
-  require 0 < offset <= size
+// Reads the lines that start at `offset` or after it. The input has to have a size.
+pub fn LinkReader.of_lines_from(file: InputFile, offset: Size) -> LinkReader {
+  require offset > 0
 
-  var reader = file.reader(at: offset - 1, max_bytes: size - offset + 1)
-  if file.size() < size { fail file.error(:busy) }
-  while reader.fill(1) > 0 {
+  var reader = file.reader_at(offset - 1)
+  while file.fill(edit reader, 1) > 0 {
     ending = reader.buffered().find('\n')
     reader.skip(ending.map(at => at + 1) else reader.buffered().size)
     if ending is not none { break }
   }
 
-  LinkReader { reader }
+  LinkReader { file, reader }
 }
 
 pub fn LinkReader.position(self) -> Int { @reader.position() }
 
-// Returns none for a pipe or a terminal.
-pub fn LinkReader.size(self) -> Size? { @reader.size() }
-
-pub fn LinkReader.each<E>(edit self, visit: fn(Link) fails E | BadLine | io.Error) {
+pub fn LinkReader.each<E>(edit self, visit: fn(Link) fails E | BadLine | InputChanged | io.Error) {
   var links = [Link { first: 0, second: 0 }; 64]
   loop {
     count = @read(edit links, Int.max_value())
@@ -62,7 +62,7 @@ pub fn LinkReader.each<E>(edit self, visit: fn(Link) fails E | BadLine | io.Erro
 // Also gives each link's line number. It takes one link at a time, so that's the last line read.
 pub inline fn LinkReader.each_with_line<E>(
   edit self,
-  visit: fn(Link, Size) fails E | BadLine | io.Error,
+  visit: fn(Link, Size) fails E | BadLine | InputChanged | io.Error,
 ) {
   var links = [Link { first: 0, second: 0 }]
   while @read(edit links, Int.max_value()) == 1 { visit(links[0], @line_count) }
@@ -81,7 +81,7 @@ pub fn LinkReader.read(edit self, edit links: [Link], end: Int) -> Size {
       @reader.skip(bytes)
       @line_count = Size.of(@line_count + lines) else panic("no input has 2^56 lines")
       count += lines
-    } else if @reader.fill(1) == 0 {
+    } else if @file.fill(edit @reader, 1) == 0 {
       break
     } else if @read_any_line() is some(link) {
       links[count] = link
@@ -139,7 +139,9 @@ fn LinkReader.buffer_line(edit self) -> Size {
     text = @reader.buffered()
     if text[searched..].find('\n') is some(at) { return searched + at + 1 }
     searched = text.size
-    if searched > max_line_bytes or @reader.fill(searched + 1) == searched { return searched }
+    if searched > max_line_bytes or @file.fill(edit @reader, searched + 1) == searched {
+      return searched
+    }
   }
 }
 

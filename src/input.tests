@@ -83,7 +83,8 @@ fn first_line_with_lone_cr(text: [u8]) -> Size? {
 fn check_reading(text: [u8], at_once: Int) {
   io.save("in", text)
   expected = read_plainly("in")
-  var reader = LinkReader(io.reader("in")), reading = Reading {}
+  file = InputFile.open("in")
+  var reader = LinkReader(file), reading = Reading {}
   var links = List.filled(at_once, Link { first: 0, second: 0 }), count = at_once
   while count == at_once {
     count = reader.read(edit links, Int.max_value()) catch BadLine(line) {
@@ -141,7 +142,8 @@ test "every link is read or the input is refused, whatever the lines end with" (
   lines: List<(Content, Ending)>,
 ) {
   io.save("in", lines.map(((content, ending)) => "{content.text()}{ending.text}").join(""))
-  var reader = LinkReader(io.reader("in")), links = List<Link>()
+  file = InputFile.open("in")
+  var reader = LinkReader(file), links = List<Link>()
   first_bad = lines.find_where(((_, ending)) => not ending.is_allowed)
   reader.each(link => links.push(link)) catch BadLine(line) {
     expect first_bad == line.number - 1 and line.problem == :lone_cr
@@ -159,7 +161,8 @@ test "each link has the number of its line, counting comments and blank lines" (
 ) {
   text = lines.map(content => content.text()).join(sim.one_of(["\n", "\r\n"]))
   io.save("in", "{if has_mark { byte_order_mark } else { "" }}{text}")
-  var reader = LinkReader(io.reader("in")), found = List<(Link, Size)>()
+  file = InputFile.open("in")
+  var reader = LinkReader(file), found = List<(Link, Size)>()
   reader.each_with_line((link, line) => found.push((link, line)))
 
   var expected = List<(Link, Size)>()
@@ -228,6 +231,7 @@ test "a lone CR outranks a line's length, if it's among the first 65,536 bytes" 
 test "reading stops at the first line that starts at the end or after it" {
   io.save("in", usual_lines.repeat(2))
   end = each(0..=96)
-  var reader = LinkReader(io.reader("in")), links = [Link { first: 0, second: 0 }; 30]
+  file = InputFile.open("in")
+  var reader = LinkReader(file), links = [Link { first: 0, second: 0 }; 30]
   expect reader.read(edit links, end) == end.ceil_div(4)
 }

@@ -1,7 +1,7 @@
 // The command line of `clusters`.
 //
 // It exits with 1 if a line of the input isn't a link, and with 2 if the command line is wrong, a
-// file can't be used, or an end of a chain isn't in the input.
+// file can't be used, the input changes, or an end of a chain isn't in the input.
 import cli
 import cores
 import file_changes
@@ -15,6 +15,7 @@ import ./chains { AbsentEntry }
 import ./clusters { Answer, Progress }
 import ./disputes { Disputes }
 import ./input { BadLine, LinkReader }
+import ./input_file { InputChanged, InputFile }
 import ./made_up
 import ./output { Totals }
 import ./pages
@@ -123,12 +124,16 @@ table OutputIsInput | message: LogLine {
 // A temporary file has a name for a moment, so none is made while Ctrl-C would kill the program.
 claim before file_changes.create_unnamed(_) inside cancel_on_signal { true }
 
+// Every read of the input goes through the function that looks for a change.
+claim never uses io.Reader.fill except [InputFile.fill]
+
 fn main() -> u8 {
   command = cli.read<Command>("clusters") catch e { return cli.report(blame_bad_pair(e)) }
   run(command) catch failure {
     return match failure {
       BadLine(line) => io.report(1, "clusters: line {line.number}: {line.problem.message}")
       AbsentEntry(absent) => io.report(2, "clusters: entry {absent.entry} is not in the input")
+      InputChanged(_) => io.report(2, "clusters: the input changed while it was being read")
       OutputIsInput(how) => io.report(2, "clusters: {how.message}")
       TempError(e) => io.report(2, "clusters: can't sort on disk: {e.reason}")
       io.Error(e) => io.report(2, "clusters: {e}")
@@ -219,7 +224,7 @@ fn chain(from: Entry, to: Entry, options: Options) {
   io.save_or_print(target, add => {
     file = open_input(source, target)
     job.limit_cores()
-    found = chains.find(reader_of(file), job.disputes, from, to, job.workspace(), progress => {
+    found = chains.find(file, job.disputes, from, to, job.workspace(), progress => {
       if job.verbose { io.print_error(describe_search(progress)) }
     })
 
@@ -234,12 +239,11 @@ fn is_ordinary_file(path: Path) -> Bool {
   (found?.kind else :file) is :file and not path.display().starts_with("/dev/")
 }
 
-// Refuses an input that the answer would go to, whether each is named or redirected. Returns none
-// for a standard input that isn't a file.
-fn open_input(from: Path?, to: Path?) -> io.File? {
+// Refuses an input that the answer would go to, whether each is named or redirected.
+fn open_input(from: Path?, to: Path?) -> InputFile {
   if to is some(target) and would_overwrite(from, target) { fail OutputIsInput.saved }
   if to is none and would_overwrite(from, "/dev/stdout") { fail OutputIsInput.printed }
-  if from is some(source) { io.open(source) } else { io.open_stdin() }
+  InputFile.open(from)
 }
 
 fn would_overwrite(from: Path?, target: Path) -> Bool {
@@ -271,8 +275,9 @@ fn demo(options: Demo) {
 
   bytes = options.memory?.bytes else demo_budget(options.entries)
   job = Job { folder, bytes, verbose: true }
+  file = InputFile(text)
   var totals = Totals {}
-  io.with_stdout(add => { totals = output.write(answer(text, job), add) })
+  io.with_stdout(add => { totals = output.write(answer(file, job), add) })
   io.print_error(summarize(totals))
 }
 
@@ -307,15 +312,10 @@ fn Job.limit_cores(self) {
   if @batching() is some(plan) { cores.at_most(plan.lane_count) }
 }
 
-// Reads standard input if there's no file.
-fn reader_of(file: read io.File?) -> io.Reader {
-  if file is some(opened) { opened.reader() } else { io.stdin() }
-}
-
-fn answer(file: read io.File?, job: Job) -> Answer {
+fn answer(file: InputFile, job: Job) -> Answer {
   batching = job.batching()
   job.limit_cores()
-  clusters.find(file, reader_of(file), job.disputes, job.workspace(), batching, progress => {
+  clusters.find(file, job.disputes, job.workspace(), batching, progress => {
     if job.verbose { io.print_error(describe(progress)) }
   })
 }

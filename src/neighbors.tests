@@ -1,13 +1,14 @@
 import io
 import system { FakeDisk }
 import ./fixtures { Person, TinyPlan }
+import ./input_file { InputFile }
 import ./rows { Link }
 
 with Fs, Disk, FileInfo, FileControl = FakeDisk.new()
 
 fn neighbors_in(text: Str, workspace: Workspace) -> Neighbors {
   io.save("in", text)
-  Neighbors.read(LinkReader(io.reader("in")), fixtures.no_disputes, workspace)
+  Neighbors.read(LinkReader(InputFile.open("in")), fixtures.no_disputes, workspace)
 }
 
 fn check_entry(edit neighbors: Neighbors, links: [Link], entry: Entry) {

@@ -1,6 +1,7 @@
 import system { FakeDisk }
 import ./batches { Source }
 import ./fixtures { Person, TinyBatching, TinyPlan, no_disputes }
+import ./input_file { InputFile }
 import ./rows { Link, Row }
 
 with Fs, Disk, FileInfo, FileControl = FakeDisk.new()
@@ -16,8 +17,8 @@ fn all_batches(batches: Batches, notes: Bins) -> List<Batch> {
 
 fn check_sharing(links: [Link], plan: Batching) {
   io.save("in", fixtures.text_of(links))
-  file = io.open("in")
-  source = Source(io.reader("in"), file, no_disputes, plan.head_links)
+  file = InputFile.open("in")
+  source = Source(file, no_disputes, plan.head_links)
   batches = Batches.read(source, ".", plan)
   (shared, notes) = find_shared(batches, ".", plan)
 
