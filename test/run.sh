@@ -50,6 +50,11 @@ for redirection in '>>' '1<>'; do
   diff original in
 done
 
+for rest in '>> in 2>&1' '-v -o saved 2>> in'; do
+  expect_exit 2 sh -c "\"\$PROGRAM\" find in $rest"
+  diff original in
+done
+
 echo 1 | expect_exit 1 "$PROGRAM" find
 expect_text err 'line 1: expected two entry numbers'
 
