@@ -1,5 +1,5 @@
 #!/usr/bin/env python3
-"""Checks that a run is refused exactly when its answer would go to the input file, however each is given."""
+"""Checks that a run is refused exactly when its answer or messages would go to the input file, however each is given."""
 import itertools
 import os
 import pty
@@ -12,6 +12,7 @@ ANSWER = "entry 1 cluster 1\nentry 2 cluster 1\nlink 2 1 cluster 1\n"
 CHAIN = "entry 1\nlink 2 1 line {}\nentry 2\n"
 OVERWRITES = (2, "", "clusters: --out would overwrite the input\n")
 WRITES_INTO = (2, "", "clusters: the answer would be written into the input\n")
+SILENT = (2, "", "")
 
 COMMANDS = [
     "{find} in",
@@ -87,20 +88,48 @@ for command in COMMANDS:
     check("exec 5> gone 6< gone; rm gone; " + find_with(command, ">&5") + " && cat <&6", (0, ANSWER, ""))
 
 check('cat in | "$PROGRAM" find >> other && cat other', (0, LINKS + ANSWER, ""))
-check('"$PROGRAM" find in 2>> in', (0, ANSWER, ""))
+
+# If standard error is the input, nothing is written anywhere, whatever the run would have had to say.
+for command, subcommand in itertools.product(COMMANDS, ["find", "chain 1 2", "chain 1 99"]):
+    for name, (redirection, left) in itertools.product(NAMES, [("2>>", LINKS), ("2<>", LINKS), ("2>", "")]):
+        check(find_with(command, f'-v {redirection} "{name.format("in")}"', subcommand), SILENT, left)
+
+    for options in ["", "-o other", "-o in", ">> in", "-o missing/out", "--temp missing", "-o /dev/stderr"]:
+        check(find_with(command, f"{options} 2>> in", subcommand), SILENT)
+        assert Path("other").read_text() == LINKS
+
+    check("exec 5>> in-hard-link; rm in-hard-link; " + find_with(command, "-v 2>&5", subcommand), SILENT)
+
+# Any other standard error stops nothing, even one whose path is too long to follow.
+for command, redirection in itertools.product(COMMANDS, ["2>> other", "2> /dev/null", "2>&-"]):
+    check(find_with(command, f"-v {redirection}"), (0, ANSWER, ""))
+
+DEEP = "/".join(["d" * 250] * 9)
+os.makedirs(f"outer/{DEEP}")
+os.makedirs(f"inner/{DEEP}")
+with open(f"inner/{DEEP}/log", "w") as log:
+    os.rename("inner", f"outer/{DEEP}/inner")
+    result = subprocess.run([os.environ["PROGRAM"], "find", "in", "-v"], stdout=subprocess.PIPE, stderr=log, text=True)
+    os.rename(f"outer/{DEEP}/inner", "inner")
+    assert (result.returncode, result.stdout) == (0, ANSWER)
+
+# A wrong command line is still reported, since it doesn't say which file is the input.
+complaint = "clusters: unknown option --bogus (see --help)\n"
+check('"$PROGRAM" find in --bogus 2>> in', (2, "", ""), LINKS + complaint)
 
 # Only a regular file can be overwritten, so anything else can be both.
 check('"$PROGRAM" find < /dev/null > /dev/null', (0, "", ""))
 check('"$PROGRAM" find /dev/null > /dev/null', (0, "", ""))
+check('"$PROGRAM" find /dev/null -v 2> /dev/null', (0, "", ""))
 
 ours, theirs = socket.socketpair()
 ours.sendall(LINKS.encode())
 ours.shutdown(socket.SHUT_WR)
-subprocess.run([os.environ["PROGRAM"], "find"], stdin=theirs, stdout=theirs, check=True, timeout=60)
+subprocess.run([os.environ["PROGRAM"], "find"], stdin=theirs, stdout=theirs, stderr=theirs, check=True, timeout=60)
 assert ours.recv(1000).decode() == ANSWER
 
 for source, out in itertools.product(["-", "/dev/stdin"], [[], ["--out", "/dev/stdout"]]):
     keyboard, terminal = pty.openpty()
     os.write(keyboard, b"2 1\n\x04")
     find = [os.environ["PROGRAM"], "find", source, *out]
-    subprocess.run(find, stdin=terminal, stdout=terminal, check=True, timeout=60)
+    subprocess.run(find, stdin=terminal, stdout=terminal, stderr=terminal, check=True, timeout=60)
