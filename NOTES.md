@@ -19,7 +19,7 @@ In rules 1, 4 and 10, the links are those that `--without` hasn't left out.
 6. A run that fails says so, and never damages the input or leaves half an answer in the output file.
 7. A run that exits with 0 has left out no link but those that `--without` names, whether the lines end
    with LF, CR LF or CR.
-8. Neither `find` nor `chain` ever writes its answer into the file that it's reading.
+8. Given a valid command line, neither an answer nor a message is written into the file that's being read.
 9. Given the same pairs, `chain` shows a chain exactly when `find` puts the two entries in one cluster.
 10. Each link that `chain` shows is on the line that it names, and no chain between the two is shorter.
 11. `chain`'s answer is the same at any budget, on any number of cores, from a file or a pipe.
@@ -56,7 +56,9 @@ In rules 1, 4 and 10, the links are those that `--without` hasn't left out.
 - `--out` is refused if it's the input file, even one that's redirected to standard input. So is
   printing the answer, if standard output is the same regular file as the input, under any name, and even
   if `>` has emptied it. A terminal, a pipe or /dev/null may be both. With an `--out` that names another
-  file, standard output isn't checked, and standard error never is.
+  file, standard output isn't checked.
+- Standard error is compared with the input first, so that refusal is silent whatever else is wrong. Which
+  file it is comes from /dev/stderr, and if that can't be followed, the run goes ahead.
 - Which file standard output is comes from /dev/stdout, so that has to exist for the check to be made. If
   it can't be followed, as to a file whose full path is over 4 KiB, the run exits with 2 and no answer.
 - Ctrl-C, SIGTERM and SIGHUP leave no temporary files. SIGKILL may leave a hidden, unfinished one beside

@@ -43,6 +43,11 @@ The entries come first, in order, and then the connecting links, by cluster. For
 It exits with 1 if a line is bad, and with 2 if an option is wrong or a file can't be used. It also
 exits with 2, and writes no answer, if that would go to the input file, as in `find links >> links`.
 
+If standard error is the input file, under any name, and even if `2>` has emptied it, the run writes nothing
+anywhere, keeps the old `--out` and exits with 2. A terminal, a pipe, /dev/null or a standard error that
+can't be checked stops nothing. A wrong command line is still reported on standard error, so
+`find links --bogus 2>> links` does add a line to `links`.
+
 These are the times on four cores, with the temporary files in the system's cache. The first load is
 those 13.6 million made-up links. The second, from slow/millions.py, has each member's tree in its own
 block of 12-digit numbers, and most of the trees end up in one cluster.
@@ -215,8 +220,8 @@ are in src/proofs/.
   (test/same_output.py).
 - That a CR alone stops the run at the right line (test/line_endings.py), and that Ctrl-C leaves no
   temporary file (test/signals.py).
-- That the answer never goes to the input file, by `--out` or by standard output, however each is given
-  (test/input_is_kept.py).
+- That no answer or message goes to the input file, by `--out`, standard output or standard error, however
+  each is given (test/input_is_kept.py).
 - That a change to the input stops the run with no answer, however it's given and read, and that a rename or
   a later change doesn't (test/changing_input.py, which needs Linux).
 - Real memory, in test/memory.py, which needs GNU time. On millions of links in four shapes, the peak

@@ -129,6 +129,8 @@ claim never uses io.Reader.fill except [InputFile.fill]
 
 fn main() -> u8 {
   command = cli.read<Command>("clusters") catch e { return cli.report(blame_bad_pair(e)) }
+  if would_log_into_input(command) { return 2 }
+
   run(command) catch failure {
     return match failure {
       BadLine(line) => io.report(1, "clusters: line {line.number}: {line.problem.message}")
@@ -244,6 +246,16 @@ fn open_input(from: Path?, to: Path?) -> InputFile {
   if to is some(target) and would_overwrite(from, target) { fail OutputIsInput.saved }
   if to is none and would_overwrite(from, "/dev/stdout") { fail OutputIsInput.printed }
   InputFile.open(from)
+}
+
+// Even a refusal would damage such an input. A file that can't be checked stops nothing.
+fn would_log_into_input(command: Command) -> Bool {
+  match command {
+    :find(options) | :chain(_, _, options) => {
+      would_overwrite(options.file?.path(), "/dev/stderr") catch _ { false }
+    }
+    :demo(_) | :make_up(_) => false
+  }
 }
 
 fn would_overwrite(from: Path?, target: Path) -> Bool {

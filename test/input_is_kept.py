@@ -105,12 +105,12 @@ for command, redirection in itertools.product(COMMANDS, ["2>> other", "2> /dev/n
     check(find_with(command, f"-v {redirection}"), (0, ANSWER, ""))
 
 DEEP = "/".join(["d" * 250] * 9)
-os.makedirs(f"outer/{DEEP}")
-os.makedirs(f"inner/{DEEP}")
-with open(f"inner/{DEEP}/log", "w") as log:
-    os.rename("inner", f"outer/{DEEP}/inner")
+os.makedirs(f"upper/{DEEP}")
+os.makedirs(f"lower/{DEEP}")
+with open(f"lower/{DEEP}/log", "w") as log:
+    os.rename("lower", f"upper/{DEEP}/lower")
     result = subprocess.run([os.environ["PROGRAM"], "find", "in", "-v"], stdout=subprocess.PIPE, stderr=log, text=True)
-    os.rename(f"outer/{DEEP}/inner", "inner")
+    os.rename(f"upper/{DEEP}/lower", "lower")
     assert (result.returncode, result.stdout) == (0, ANSWER)
 
 # A wrong command line is still reported, since it doesn't say which file is the input.
