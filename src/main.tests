@@ -176,6 +176,56 @@ test "comments and blank lines may end in CR LF" with scenarios {
 
 fn answered(lines: [Str]) -> CommandResult { CommandResult { stdout: "{lines.join("\n")}\n" } }
 
+test "pooled files may each start with a byte-order mark" with scenarios {
+  mark = "\u{feff}"
+  files = ["12 7\r\n", "30,41\r\n", "# third tree\r\n55 55\r\n", "\r\n", " \t9 8\n", ""]
+  with_tool(() => {
+    write_file("links", files.map(text => "{mark}{text}").join(""))
+    expect run_command("find links") == answered([
+      "entry 7 cluster 7",
+      "entry 8 cluster 8",
+      "entry 9 cluster 8",
+      "entry 12 cluster 7",
+      "entry 30 cluster 30",
+      "entry 41 cluster 30",
+      "entry 55 cluster 55",
+      "link 12 7 cluster 7",
+      "link 9 8 cluster 8",
+      "link 30 41 cluster 30",
+    ])
+
+    write_file("links", "12 7\n{mark}# second tree\n7 19\n{mark}19,30\n{mark}30 12\n12 30\n")
+    expect run_command("chain 19 30 links --memory 1K --without 30,19") == answered([
+      "entry 19",
+      "link 7 19 line 3",
+      "entry 7",
+      "link 12 7 line 1",
+      "entry 12",
+      "link 30 12 line 5",
+      "entry 30",
+    ])
+  })
+}
+
+test "any other byte-order mark is bad, unless it's in a comment" with scenarios {
+  mark = "\u{feff}"
+  with_tool(() => {
+    expect run_command("find", input: "1 2\n{mark}3 4\n{mark}{mark}5 6\n")
+      == refusal(1, "line 3: expected two entry numbers")
+    expect run_command("find", input: "1 2\n{mark}3 4\n\n {mark}5 6\n")
+      == refusal(1, "line 4: expected two entry numbers")
+    expect run_command("find", input: "1 2\n{mark}# second tree\r12 7\n") == refusal_of_cr(2)
+    expect run_command("find", input: "1 2\n# end{mark}12 7\n7 19\n") == answered([
+      "entry 1 cluster 1",
+      "entry 2 cluster 1",
+      "entry 7 cluster 7",
+      "entry 19 cluster 7",
+      "link 1 2 cluster 1",
+      "link 7 19 cluster 7",
+    ])
+  })
+}
+
 test "a chain from a file or standard input, printed or saved" with scenarios {
   links = "12 7\n30 41\n7 19\n"
   expected = answered(["entry 19", "link 7 19 line 3", "entry 7", "link 12 7 line 1", "entry 12"])
