@@ -173,6 +173,29 @@ test "each link has the number of its line, counting comments and blank lines" (
   expect found == expected
 }
 
+fn links_in(text: Str) -> List<Link> {
+  io.save("in", text)
+  file = InputFile.open("in")
+  var reader = LinkReader(file), links = List<Link>()
+  reader.each(link => links.push(link))
+  links
+}
+
+data MemberFile { has_mark: Bool, first: Content, rest: List<Content> }
+
+fn MemberFile.text(self) -> Text {
+  ending = sim.one_of(each_ending)
+  rest = @rest.map(content => "{content.text()}{ending}").join("")
+  "{if @has_mark { byte_order_mark } else { "" }}{@first.text()}{ending}{rest}"
+}
+
+test "files whose last lines are ended have the same links pooled as apart" (
+  files: List<MemberFile>,
+) {
+  texts = files.map(file => file.text())
+  expect links_in(texts.join("")) == texts.flat_map(text => links_in(text))
+}
+
 const usual_lines = "1 2\n".repeat(12)
 
 // Its claims would hold if it left every line to the slow way.
