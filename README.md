@@ -14,6 +14,7 @@ The demo makes up 30 entries, gives itself too little memory for their links, an
 Each line of the input is a link: two entry numbers, with spaces, tabs or a comma between them. Blank
 lines and lines that start with `#` are skipped. To include an entry that has no relatives, link it to
 itself. Lines end with LF or CR LF. A CR alone, as old Mac programs write, is refused, even in a comment.
+One byte-order mark is skipped at the start of any line. Any other is refused, unless it's in a comment.
 
     $ printf '12 7\n30 41\n7 19\n55 55\n41 30\n' | tmp/clusters find
     entry 7 cluster 7
@@ -60,6 +61,12 @@ block of 12-digit numbers, and most of the trees end up in one cluster.
 
 It's fastest when each tree's links are listed near each other, in a file. The made-up links take about
 1.5 s from a pipe, and 8 to 12 s if the lines are in no order.
+
+## Pooling members' files
+`cat a b` is only safe if `a` ends with a line ending. If it ends in a comment that has none, `b`'s first
+link becomes part of that comment, and is lost with no warning. This ends each file's last line:
+
+    awk 1 a b > links
 
 ## The chain between two entries
 One wrong match merges two families. `chain FROM TO [FILE]` shows where to look for it: a chain with the

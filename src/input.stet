@@ -1,5 +1,6 @@
 // Reads links as text: two entry numbers on each line, with spaces, tabs or a comma between them.
-// Blank lines, and those that start with #, are skipped. A line ends at LF or CR LF.
+// Blank lines, and those that start with #, are skipped. A line ends at LF or CR LF, and may start
+// with a byte-order mark, as it does where files were pooled.
 must only panic explicitly
 
 import io
@@ -95,9 +96,8 @@ pub fn LinkReader.read(edit self, edit links: [Link], end: Int) -> Size {
 // Returns none for a line that's skipped.
 fn LinkReader.read_any_line(edit self) -> Link? {
   @line_count += 1
-  is_first = @reader.position() == 0
   size = @buffer_line()
-  link = parse_any_line(@reader.buffered()[..size], is_first) catch problem {
+  link = parse_any_line(@reader.buffered()[..size]) catch problem {
     fail BadLine { number: @line_count, problem }
   }
 
@@ -110,7 +110,7 @@ spec fn has_lone_cr_before(text: [u8], end: Int) -> Bool {
 }
 
 // Takes a line with its ending, or as much as shows that it's too long.
-fn parse_any_line(line: [u8], is_first: Bool) -> Link? {
+fn parse_any_line(line: [u8]) -> Link? {
   // What follows a lone CR may be meant as another line, so passing over it could lose a link.
   claim if succeeds { not has_lone_cr_before(line, line.size) }
 
@@ -123,7 +123,7 @@ fn parse_any_line(line: [u8], is_first: Bool) -> Link? {
   text = without_ending(line)
   if text.first_items(max_line_bytes).has('\r') { fail Problem.lone_cr }
   if line.size > max_line_bytes { fail Problem.too_long }
-  parse_line(if is_first { text.strip_prefix(byte_order_mark) else text } else { text })
+  parse_line(text.strip_prefix(byte_order_mark) else text)
 }
 
 fn without_ending(line: [u8]) -> [u8] {
@@ -187,7 +187,7 @@ simd fn parse_usual_lines(text: [u8], end: Int, edit links: [Link]) -> (Size, Si
 spec fn reads_as(line: [u8], link: Link) -> Bool {
   opaque
 
-  line.size <= window and parse_any_line(line, is_first: false) returns found and found == link
+  line.size <= window and parse_any_line(line) returns found and found == link
 }
 
 // Also returns the line's size with its ending.

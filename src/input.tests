@@ -55,7 +55,10 @@ fn read_plainly(path: Path) -> Reading {
   io.reader(path).each_line(max_line_bytes, line => {
     number += 1
     if number == with_lone_cr { fail Problem.lone_cr }
-    if parse_line(line) is some(link) { reading.links.push(link) }
+
+    // The library has already dropped the first line's mark.
+    unmarked = if number > 1 and line.starts_with(byte_order_mark) { line[3..] } else { line }
+    if parse_line(unmarked) is some(link) { reading.links.push(link) }
   }) catch failure {
     reading.bad_line = match failure {
       Problem(problem) => BadLine { number, problem }
@@ -197,6 +200,7 @@ test "files whose last lines are ended have the same links pooled as apart" (
 }
 
 const usual_lines = "1 2\n".repeat(12)
+const marked_later = "{usual_lines}{byte_order_mark}"
 
 // Its claims would hold if it left every line to the slow way.
 test "the fast path takes usual lines" {
@@ -239,14 +243,14 @@ test "a byte-order mark, and a last line with no ending" {
 
 test "lines near the longest" {
   set_time_limit(120s)
-  before = each("", byte_order_mark, usual_lines)
+  before = each("", byte_order_mark, usual_lines, marked_later)
   line = "#".repeat(max_line_bytes + each(-5..=1))
   check_reading("{before}{line}{each("", "\n", "\r\n", "\n1 2\n")}", 3)
 }
 
 test "a lone CR outranks a line's length, if it's among the first 65,536 bytes" {
   set_time_limit(120s)
-  before = each("", byte_order_mark, usual_lines)
+  before = each("", byte_order_mark, usual_lines, marked_later)
   line = "#".repeat(max_line_bytes + each(-4, -3, -2, -1, 0))
   check_reading("{before}{line}\r{each("", "\n", "1 2\n")}", 3)
 }
