@@ -392,6 +392,21 @@ test "a bad line's number counts the lines that are left out" with scenarios {
   })
 }
 
+fn refusal_of_pair(shown: Str) -> CommandResult {
+  reason = "must be two entry numbers with a comma and no spaces between them, such as 12,30"
+  refusal(2, "--without {shown}: {reason} (see --help)")
+}
+
+test "the first bad pair is shown" with scenarios {
+  with_tool(() => {
+    expect run_command("find --without 1,2 --without 777 --without 888", input: "1 2\n")
+      == refusal_of_pair("777")
+    expect run_command("chain 1 2 --without=41,x9", input: "1 2\n") == refusal_of_pair(`"41,x9"`)
+    expect run_command("find in --without '12 30'") == refusal_of_pair(`"12 30"`)
+    expect run_command("find in --without ''") == refusal_of_pair(`""`)
+  })
+}
+
 test "--without takes only two entry numbers and a comma" with scenarios {
   command = each("find", "chain 12 7")
   wrong_shapes = ["", "12", "12,", ",30", ",", "12,,30", "12,30,", "12,30,41"]
