@@ -114,8 +114,8 @@ Such a line joins nothing and is never shown, though other links may still join 
   of its own, and `chain` says that no chain joins it to another.
 - `chain` shows the shortest chain among the links that remain. Lines keep their numbers.
 - Give the option once for each pair, in any order. A repeat, or a pair that no line links, changes nothing.
-- A and B are entry numbers, with one comma and no spaces between them. Anything else exits with 2, gives
-  no answer and keeps the old `--out`.
+- A and B are entry numbers, with one comma and no spaces between them. Anything else exits with 2, shows
+  the first bad pair, gives no answer and keeps the old `--out`.
 
 With 48 pairs, the 13.6 million made-up links take about 5% longer. Reading the command line takes up to
 1 MB for each thousand pairs, which the budget doesn't cover.

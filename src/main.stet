@@ -145,26 +145,28 @@ fn main() -> u8 {
   0
 }
 
-// The shell splits `--without 12, 30` at its space, and `cli` then complains of the operands. The
-// pair is the real mistake, as it is when it's forgotten and an operand is taken in its place.
+// `cli` doesn't show a value that it refuses, which leaves a user with many pairs to guess.
+//
+// Also, the shell splits `--without 12, 30` at its space, and `cli` then complains of the operands.
+// The pair is the real mistake, as it is when it's forgotten and an operand is taken in its place.
 fn blame_bad_pair(take e: cli.Error) -> cli.Error {
-  if e.reason is (:too_many | :too_few | :invalid) and has_bad_pair() {
-    return cli.invalid("clusters", "--without {pair_misfit}")
+  if e.reason is (:too_many | :too_few | :invalid) and first_bad_pair() is some(pair) {
+    return cli.invalid("clusters", "--without {pair}: {system.unquoted_line(pair_misfit)}")
   }
 
   e
 }
 
-fn has_bad_pair() -> Bool {
+fn first_bad_pair() -> Text? {
   var follows_option = false
   for word in Env.args() {
     if word == "--" { break }
     pair = if follows_option { word[..] } else { word.strip_prefix("--without=") }
-    if pair is some(text) and EntryPair.read(text) is none { return true }
+    if pair is some(text) and EntryPair.read(text) is none { return text }
     follows_option = word == "--without"
   }
 
-  false
+  none
 }
 
 fn run(command: Command) {

@@ -428,14 +428,14 @@ test "--without takes only two entry numbers and a comma" with scenarios {
 test "a pair that's split or forgotten is blamed, and not the operands that it upsets"
     with scenarios {
   with_tool(() => {
-    expected = run_command("find in --without 12")
     for pair in [" 12 30", " 12, 30", " 12 ,30", " 12 , 30", "=12, 30"] {
+      expected = refusal_of_pair(if pair.contains("12,") { `"12,"` } else { "12" })
       expect run_command("find in --without{pair}") == expected
       expect run_command("chain 12 7 in --without{pair}") == expected
       expect run_command("chain --without{pair} 12 7") == expected
     }
 
-    expect run_command("chain --without 12 7") == expected
+    expect run_command("chain --without 12 7") == refusal_of_pair("12")
     for rest in ["--without 12,30 other", "-- --without 12"] {
       expect run_command("find in {rest}").stderr.contains("too many arguments")
     }
