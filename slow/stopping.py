@@ -1,0 +1,43 @@
+#!/usr/bin/env python3
+"""Checks that a run on 138 million links stops within two seconds of a signal, and leaves no file.
+
+Run it by hand, with the program's full path in PROGRAM. It needs about 16 GB of memory, and 20 GB of disk.
+"""
+import itertools
+import os
+import signal
+import subprocess
+import tempfile
+import time
+
+PROGRAM = os.environ["PROGRAM"]
+SIGNALS = [signal.SIGTERM, signal.SIGINT, signal.SIGHUP]
+signals_in_turn = itertools.cycle(SIGNALS)
+
+
+def check(command, wait):
+    run = [PROGRAM, *command.split(), "links", "-v", "-o", "scratch/out", "--temp", "scratch"]
+    with subprocess.Popen(run, stderr=subprocess.PIPE) as process:
+        moment = wait(process)
+        number, sent = next(signals_in_turn), time.monotonic()
+        process.send_signal(number)
+        code, seconds, left = process.wait(), time.monotonic() - sent, os.listdir("scratch")
+
+    print(f"{command}, {moment}: stopped in {seconds:.1f} s, and left {left}", flush=True)
+    assert code == -number and seconds < 2 and left == []
+
+
+def until_finishing(process):
+    assert any(line.startswith(b"finishing") for line in process.stderr)
+    return "as it finishes in memory"
+
+
+# A signal that this script ignores would be ignored by the program too.
+for number in SIGNALS:
+    signal.signal(number, signal.SIG_DFL)
+
+with tempfile.TemporaryDirectory() as folder:
+    os.chdir(folder)
+    os.mkdir("scratch")
+    subprocess.run('"$PROGRAM" make-up -n 100000000 | shuf > links && sync links', shell=True, check=True)
+    check("find -m 14G", until_finishing)
