@@ -32,6 +32,22 @@ def until_finishing(process):
     return "as it finishes in memory"
 
 
+def after(seconds):
+    def wait(_process):
+        time.sleep(seconds)
+        return f"after {seconds:.0f} s"
+
+    return wait
+
+
+def check_throughout(command):
+    start = time.monotonic()
+    subprocess.run([PROGRAM, *command.split(), "links", "-o", "/dev/null"], check=True)
+    seconds = time.monotonic() - start
+    for tenths in range(1, 8):
+        check(command, after(seconds * tenths / 10))
+
+
 # A signal that this script ignores would be ignored by the program too.
 for number in SIGNALS:
     signal.signal(number, signal.SIG_DFL)
@@ -41,3 +57,7 @@ with tempfile.TemporaryDirectory() as folder:
     os.mkdir("scratch")
     subprocess.run('"$PROGRAM" make-up -n 100000000 | shuf > links && sync links', shell=True, check=True)
     check("find -m 14G", until_finishing)
+    with open("links") as file:
+        ends = file.readline().strip()
+    for command in ["find -m 256M", "find -m 4G", f"chain {ends} -m 14G"]:
+        check_throughout(command)

@@ -605,17 +605,24 @@ test "a full disk is reported" with scenarios {
 }
 
 test "Ctrl-C leaves the old output, and no unfinished file" with scenarios {
-  command = each("find", "chain 1 3")
+  (command, size) = (each("find", "chain 1 3"), each("1K", "14G"))
   with_tool(() => {
     write_file("out", "old")
     before = scenarios.main_host().run_function(() => io.list_names("."))
-    process = start_command("{command} -m 1K -o out")
+    process = start_command("{command} -m {size} -o out")
     process.type_text(seven_links)
     scenarios.wait(1s)
     process.signal(:int)
     expect process.wait_for_exit(1s) == 130 and process.stderr() == ""
     expect read_file("out") == "old"
     expect scenarios.main_host().run_function(() => io.list_names(".")) == before
+  })
+}
+
+test "an --out that can't be saved is refused before the input ends" with scenarios {
+  command = each("find", "chain 1 3")
+  with_tool(() => {
+    expect start_command("{command} -o x/out").wait_for_exit(1s) == 2
   })
 }
 

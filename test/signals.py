@@ -1,5 +1,6 @@
 #!/usr/bin/env python3
 """Checks that a run that's asked to stop ends by that signal, and leaves no files behind."""
+import itertools
 import os
 import signal
 import subprocess
@@ -14,7 +15,8 @@ SIGNALS = [signal.SIGINT, signal.SIGTERM, signal.SIGHUP]
 
 def start(command):
     environment = {**os.environ, "TMPDIR": "scratch"}
-    return subprocess.Popen([PROGRAM, *command.split()], env=environment, stdout=subprocess.PIPE, stderr=subprocess.PIPE)
+    pipe = subprocess.PIPE
+    return subprocess.Popen([PROGRAM, *command.split()], env=environment, stdin=pipe, stdout=pipe, stderr=pipe)
 
 
 def stop(process, number, seconds):
@@ -53,6 +55,32 @@ for number in SIGNALS:
     with start("chain 0 1000000 path -m 64K -v -o scratch/out") as process:
         process.stderr.readline()
         stop(process, number, seconds=8)
+
+# With a large budget, work can go any time without noticing a signal. So it may be killed, and
+# mustn't have a file to remove.
+os.symlink("scratch/out", "link")
+for command, out, number in itertools.product(["find", "chain 0 1"], ["scratch/out", "link"], SIGNALS):
+    with start(f"{command} -m 14G -o {out}") as process:
+        process.stdin.write(b"0 1\n" * 100_000)  # That's more than a pipe holds, so the work has begun.
+        process.stdin.flush()
+        assert os.listdir("scratch") == [], f"{process.args[1:]} has a file that a kill would leave"
+        stop(process, number, seconds=8)
+
+# Here a --verbose line that nobody reads stands for a long sort.
+for command, number in itertools.product(["find", "chain 0 1"], SIGNALS):
+    unread, full = os.pipe()
+    os.set_blocking(full, False)
+    os.write(full, bytes(1 << 20))
+    os.set_blocking(full, True)
+    process = subprocess.Popen([PROGRAM, *f"{command} -v -m 14G -o scratch/out".split()], stdin=subprocess.PIPE, stderr=full)
+    process.stdin.write(b"0 1\n" * 100_000)
+    process.stdin.close()
+    time.sleep(0.3)
+    process.send_signal(number)
+    try:
+        assert process.wait(5) == -number and os.listdir("scratch") == [], process.args
+    finally:
+        process.kill()
 
 PRINTING = ["find links", "demo -n 100000", "make-up -n 100000", "chain 0 100000 path"]
 
