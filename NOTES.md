@@ -25,6 +25,7 @@ In rules 1, 4 and 10, the links are those that `--without` hasn't left out.
 11. `chain`'s answer is the same at any budget, on any number of cores, from a file or a pipe.
 12. A link that's left out joins nothing and is never shown, at any budget.
 13. A run that sees its input change while reading it gives no answer.
+14. Ctrl-C leaves no temporary file, whatever the budget.
 
 ## Other rules
 - An entry number is a whole number with no letters, from 0 to 18,446,744,073,709,551,615. Leading zeros
@@ -63,8 +64,12 @@ In rules 1, 4 and 10, the links are those that `--without` hasn't left out.
   it can't be followed, as to a file whose full path is over 4 KiB, the run exits with 2 and no answer.
 - Ctrl-C, SIGTERM and SIGHUP leave no temporary files. SIGKILL may leave a hidden, unfinished one beside
   `--out`, or an empty one in the temporary folder.
+- At any budget and stage, a run that isn't stuck stops within about two seconds of those three signals.
+  With a budget over 256M, one that's still finding its answer after half a second is killed, and the runtime
+  prints `stopped: the grace period after a signal ran out`, with a few more lines.
 - A run that's stuck, as on a reader that has paused, is killed 1 s after one of those three signals, or
-  10 s after if it has an `--out`. A second Ctrl-C kills it at once.
+  up to 10 s after if it has an `--out`. A second Ctrl-C kills it at once.
+- `--out` is tried before the input is read, but its save only begins once the answer has been found.
 - If the answer fails the run's own check of its links, the exit code is 101. As after a kill, a hidden,
   unfinished file may be left beside `--out`.
 - The temporary folder is needed even when the links fit in memory. The demo keeps its made-up links

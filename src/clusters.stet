@@ -7,7 +7,7 @@ import ./first_round { Unwound }
 import ./input_file { InputFile }
 import ./rounds
 import ./rows { Link }
-import ./sorter { Sorter }
+import ./sorter { Runs, Sorter }
 import ./tapes { Tape, TapeWriter, Workspace }
 
 pub type Progress =
@@ -16,8 +16,9 @@ pub type Progress =
   | finishing(links: Size)
   | unwound(round: Size, entries: Size)
 
-// It's a label for each entry, in order, or what's left of a first round that took batches.
-pub type Answer = labels(Tape, Workspace) | batched(Unwound)
+// It's a label for each entry, sorted by entry and also by cluster, or else what's left of a first
+// round that took batches.
+pub type Answer = labels(by_entry: Tape, by_cluster: Runs) | batched(Unwound)
 
 // Only a long input is taken in batches, and only if the budget has a plan for that.
 pub fn find(
@@ -40,7 +41,9 @@ pub fn find(
     source.each_link(link => graph.add(link))
   }
 
-  :labels(graph.label_entries(report), workspace)
+  var labels = graph.label_entries(report)
+  by_cluster = sorter.by_value(edit labels, workspace)
+  :labels(labels, by_cluster)
 }
 
 // Beyond this, as when the lines are in no order, the first round would cost more than it saves.

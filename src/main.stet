@@ -10,8 +10,9 @@ import io
 import settings
 import sockets
 import system { Stdin }
+import unix
 import ./budget
-import ./chains { AbsentEntry }
+import ./chains { AbsentEntry, Chain }
 import ./clusters { Answer, Progress }
 import ./disputes { Disputes }
 import ./input { BadLine, LinkReader }
@@ -139,6 +140,10 @@ fn main() -> u8 {
       OutputIsInput(how) => io.report(2, "clusters: {how.message}")
       TempError(e) => io.report(2, "clusters: can't sort on disk: {e.reason}")
       io.Error(e) => io.report(2, "clusters: {e}")
+      Stopped(stopped) => {
+        Signals.exit_with_signal(stopped.signal)
+        0
+      }
     }
   }
 
@@ -181,24 +186,36 @@ fn run(command: Command) {
 }
 
 // How long a run has to stop after a signal, before it's killed. A save may have to wait for the
-// disk. A print that nobody reads can't be canceled, and has nothing to remove.
+// disk. A print that nobody reads can't be canceled, and has nothing to remove. The same goes for a
+// sort in memory, whose memory then takes a while to free.
 const saving_grace = 10s
 const printing_grace = 1s
+const sorting_grace = 500ms
+
+// Within this budget, no sort in memory takes long.
+const max_quick_bytes = 256 << 20
 
 fn Options.grace(self) -> Duration {
   if @out?.file() is none { printing_grace } else { saving_grace }
 }
 
+type Stopped { signal: unix.SignalKind }
+
 // Work that's canceled removes its unfinished files, where work that's killed leaves them behind.
-fn cancel_on_signal<E>(grace: Duration, work: fn() fails E) {
+// If one call is inside another, the shorter grace counts.
+fn cancel_on_signal<T: Owned, E>(grace: Duration, work: fn() -> T fails E) -> T {
   var failure: E? = none
-  (_, received) = sockets.until_signal([:int, :term, :hup], grace, () => {
-    work() catch e { failure = e }
+  (done, received) = sockets.until_signal([:int, :term, :hup], grace, () => {
+    some(work()) catch e {
+      failure = e
+      none
+    }
   })
 
   // A failure that follows a signal isn't reported. That includes the signal for a closed pipe.
-  if received is some(signal) { return Signals.exit_with_signal(signal) }
+  if received is some(signal) { fail Stopped { signal } }
   if take failure is some(e) { fail e }
+  done else panic("work that didn't fail has a result")
 }
 
 fn find(options: Options) {
@@ -206,16 +223,15 @@ fn find(options: Options) {
   job = options.job()
   var totals = Totals {}
 
-  // The output is opened first, so that a mistake in its name doesn't waste a long run.
-  if to is some(target) and is_ordinary_file(target) {
+  if to is some(target) and can_save(target) {
+    var held = some(job.run(() => answer(open_input(from, to), job)))
     file_changes.save_by_writer(target, (edit out) => {
-      file = open_input(from, to)
-      totals = output.save(answer(file, job), edit out)
+      found = held.take() else panic("a save is only filled once")
+      totals = output.save(found, edit out)
     })
   } else {
     io.save_or_print(to, add => {
-      file = open_input(from, to)
-      totals = output.write(answer(file, job), add)
+      totals = output.write(job.run(() => answer(open_input(from, to), job)), add)
     })
   }
 
@@ -225,22 +241,38 @@ fn find(options: Options) {
 fn chain(from: Entry, to: Entry, options: Options) {
   (source, target) = (options.file?.path(), options.out?.path())
   job = options.job()
-  io.save_or_print(target, add => {
-    file = open_input(source, target)
-    job.limit_cores()
-    found = chains.find(file, job.disputes, from, to, job.workspace(), progress => {
-      if job.verbose { io.print_error(describe_search(progress)) }
-    })
 
-    output.write_chain(found, from, to, add)
-  })
+  if target is some(path) and can_save(path) {
+    found = job.run(() => search(open_input(source, target), from, to, job))
+    io.save_with(path, add => output.write_chain(found, from, to, add))
+  } else {
+    io.save_or_print(target, add => {
+      found = job.run(() => search(open_input(source, target), from, to, job))
+      output.write_chain(found, from, to, add)
+    })
+  }
 }
 
-// Whether the path is a regular file or a free name, which all cores can help to save. Any other,
-// such as a link, a pipe or /dev/stdout, is left to the rules of `io.save_or_print`.
-fn is_ordinary_file(path: Path) -> Bool {
-  found = file_details.metadata(path, follow: false) catch _ { return false }
-  (found?.kind else :file) is :file and not path.display().starts_with("/dev/")
+type Abandoned {}
+
+// Begins a save, and gives it up. If that works, the real one can wait until the answer is found.
+// Any other output, such as a pipe or /dev/stdout, is left to the rules of `io.save_or_print`. That
+// opens it first, so a mistake in its name doesn't waste a long run.
+fn can_save(path: Path) -> Bool {
+  if (is_link_to_stream(path) catch _ { false }) { return false }
+  var has_begun = false
+  file_changes.save_by_writer(path, (edit _out) => {
+    has_begun = true
+    fail Abandoned {}
+  }) catch _ {}
+
+  has_begun
+}
+
+// Trying to save to such a link would print a warning.
+fn is_link_to_stream(path: Path) -> Bool {
+  file_details.metadata(path, follow: false)?.kind == :link
+    and (io.is_same_file(path, "/dev/stdout") or io.is_same_file(path, "/dev/stderr"))
 }
 
 // Refuses an input that the answer would go to, whether each is named or redirected.
@@ -326,11 +358,23 @@ fn Job.limit_cores(self) {
   if @batching() is some(plan) { cores.at_most(plan.lane_count) }
 }
 
+// With a large budget, a signal may kill the work, so no save may have its hidden file meanwhile.
+fn Job.run<T: Owned, E>(self, work: fn() -> T fails E) -> T {
+  if @bytes <= max_quick_bytes { work() } else { cancel_on_signal(sorting_grace, work) }
+}
+
 fn answer(file: InputFile, job: Job) -> Answer {
   batching = job.batching()
   job.limit_cores()
   clusters.find(file, job.disputes, job.workspace(), batching, progress => {
     if job.verbose { io.print_error(describe(progress)) }
+  })
+}
+
+fn search(file: InputFile, from: Entry, to: Entry, job: Job) -> Chain? {
+  job.limit_cores()
+  chains.find(file, job.disputes, from, to, job.workspace(), progress => {
+    if job.verbose { io.print_error(describe_search(progress)) }
   })
 }
 

@@ -10,8 +10,8 @@ import ./first_round { Section }
 import ./lanes
 import ./pages { Page }
 import ./rows { Entry }
-import ./sorter
-import ./tapes { Tape, Workspace }
+import ./sorter { Runs }
+import ./tapes { Tape }
 import ./turns
 
 const page_bytes = 1 << 16
@@ -24,7 +24,7 @@ pub fn write(take answer: Answer, add: fn([u8]) fails io.Error) -> Totals {
   claim if succeeds { check returned _ }
 
   match take answer {
-    :labels(labels, workspace) => write_labels(labels, workspace, add)
+    :labels(labels, by_cluster) => write_labels(labels, by_cluster, add)
     :batched(unwound) => {
       var page = Page(page_bytes)
       entries = write_section(:entries, unwound.entries, edit page, add)
@@ -51,7 +51,7 @@ pub fn save(take answer: Answer, edit out: Writer) -> Totals {
   claim if succeeds { check returned _ }
 
   match take answer {
-    :labels(labels, workspace) => write_labels(labels, workspace, text => out.add(text))
+    :labels(labels, by_cluster) => write_labels(labels, by_cluster, text => out.add(text))
     :batched(unwound) => {
       (plan, entries) = (unwound.plan, unwound.entries.record_count())
       var balance = Balance()
@@ -73,7 +73,7 @@ pub fn save(take answer: Answer, edit out: Writer) -> Totals {
   }
 }
 
-fn write_labels(take labels: Tape, workspace: Workspace, add: fn([u8]) fails io.Error) -> Totals {
+fn write_labels(take labels: Tape, take by_cluster: Runs, add: fn([u8]) fails io.Error) -> Totals {
   claim if succeeds { check returned _ }
 
   var page = Page(page_bytes), totals = Totals {}
@@ -83,8 +83,7 @@ fn write_labels(take labels: Tape, workspace: Workspace, add: fn([u8]) fails io.
     totals.entries += 1
   })
 
-  labels.rewind()
-  sorter.by_value(labels, workspace).each(row => {
+  by_cluster.each(row => {
     if row.key != row.value {
       if page.is_full() { page.turn(add) }
       page.add_link(row.link, row.key)

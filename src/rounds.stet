@@ -75,7 +75,8 @@ inline fn root_of(entry: Entry, edit members: Tape) -> Entry {
 // Takes a round's members, and the labels of the entries that it left linked. Returns the labels of
 // all the entries that it began with.
 pub fn unwind(take members: Tape, take later_labels: Tape, workspace: Workspace) -> Tape {
-  var by_root = sorter.by_value(members, workspace), labels = Sorter(workspace)
+  var by_root = sorter.by_value(edit members, workspace), labels = Sorter(workspace)
+  _ = take members  // This frees its disk space.
   var latest_name: Entry? = none
   by_root.each(row => {
     Row { key: root, value: entry, link } = row

@@ -42,10 +42,11 @@ pub inline fn Sorter.drain<E>(edit self, visit: fn(Row) fails E | TempError) {
   }
 }
 
-// Sorts the tape's unread rows by their values, which become their keys.
-pub fn by_value(take tape: Tape, workspace: Workspace) -> Runs {
+// Sorts the tape's unread rows by their values, which become their keys, and rewinds it.
+pub fn by_value(edit tape: Tape, workspace: Workspace) -> Runs {
   var flipped = Sorter(workspace)
   tape.each(row => flipped.push(row.flipped()))
+  tape.rewind()
   flipped.finish()
 }
 

@@ -2,11 +2,15 @@
 // they're dropped, or however the program ends.
 import file_changes
 import io
+import tasks
 
 // A temporary file couldn't be made, written or read.
 pub data TempError { reason: io.Error }
 
 pub fn create(folder: Path) -> io.File {
+  // A signal may have come during a long sort, and its kill would leave a file that still had a
+  // name.
+  if not tasks.yield_now() { fail TempError { reason: io.error(folder, :canceled) } }
   file_changes.create_unnamed(folder) catch reason { fail TempError { reason } }
 }
 
