@@ -40,12 +40,26 @@ def after(seconds):
     return wait
 
 
+def until_written(size):
+    def wait(process):
+        while not any(file.stat().st_size >= size for file in os.scandir("scratch")):
+            assert process.poll() is None
+            time.sleep(0.001)
+        return f"with {size >> 20} MB written"
+
+    return wait
+
+
 def check_throughout(command):
     start = time.monotonic()
-    subprocess.run([PROGRAM, *command.split(), "links", "-o", "/dev/null"], check=True)
+    subprocess.run([PROGRAM, *command.split(), "links", "-o", "answer"], check=True)
     seconds = time.monotonic() - start
+    size = os.path.getsize("answer")
+    os.remove("answer")
     for tenths in range(1, 8):
         check(command, after(seconds * tenths / 10))
+    if command.startswith("find"):
+        check(command, until_written(size - 100_000))
 
 
 # A signal that this script ignores would be ignored by the program too.
