@@ -244,7 +244,7 @@ fn chain(from: Entry, to: Entry, options: Options) {
 
   if target is some(path) and can_save(path) {
     found = job.run(() => search(open_input(source, target), from, to, job))
-    io.save_with(path, add => output.write_chain(found, from, to, add))
+    file_changes.save_by_writer(path, (edit out) => output.save_chain(found, from, to, edit out))
   } else {
     io.save_or_print(target, add => {
       found = job.run(() => search(open_input(source, target), from, to, job))

@@ -16,6 +16,9 @@ import ./turns
 
 const page_bytes = 1 << 16
 
+// A run can't end during a sync, even by a signal, so a save doesn't leave everything for its last.
+const sync_bytes = 64 << 20
+
 // How many lines of each kind were written.
 pub data Totals { entries: Size = 0, links: Size = 0 }
 
@@ -51,7 +54,11 @@ pub fn save(take answer: Answer, edit out: Writer) -> Totals {
   claim if succeeds { check returned _ }
 
   match take answer {
-    :labels(labels, by_cluster) => write_labels(labels, by_cluster, text => out.add(text))
+    :labels(labels, by_cluster) => {
+      totals = write_labels(labels, by_cluster, text => add_and_sync(text, edit out))
+      turns.await_sync(sync_bytes, edit out)
+      totals
+    }
     :batched(unwound) => {
       (plan, entries) = (unwound.plan, unwound.entries.record_count())
       var balance = Balance()
@@ -67,10 +74,16 @@ pub fn save(take answer: Answer, edit out: Writer) -> Totals {
       links = unwound.into_links(dealt)
       _ = turns.save_section(:links, links, plan, edit out, edit balance, 0, job => job)
       check(balance)
-      turns.await_sync(plan, edit out)
+      turns.await_sync(plan.sync_bytes, edit out)
       Totals { entries, links: links.record_count() }
     }
   }
+}
+
+fn add_and_sync(text: [u8], edit out: Writer) {
+  start = out.position()
+  out.add(text)
+  turns.sync_if_due(start, sync_bytes, edit out)
 }
 
 fn write_labels(take labels: Tape, take by_cluster: Runs, add: fn([u8]) fails io.Error) -> Totals {
@@ -101,6 +114,11 @@ fn check(balance: Balance) {
   claim balance.is_even()
 
   if not balance.is_even() { panic("a cluster doesn't have one fewer links than entries") }
+}
+
+pub fn save_chain(found: read Chain?, from: Entry, to: Entry, edit out: Writer) {
+  write_chain(found, from, to, text => add_and_sync(text, edit out))
+  turns.await_sync(sync_bytes, edit out)
 }
 
 // Entries and links alternate, from FROM to TO.

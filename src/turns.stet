@@ -84,7 +84,7 @@ fn run_lane(section: Section, bins: Bins, plan: Batching, canceled: io.Error) ->
     var writer = wait_for(() => Relay.take_writer(turn)) else fail canceled
     start = writer.position()
     page.write_with(section, part, part.order[on_page..], text => writer.add(text))
-    if writer.position() / plan.sync_bytes > start / plan.sync_bytes { start_sync(edit writer) }
+    sync_if_due(start, plan.sync_bytes, edit writer)
     Relay.return_writer(writer)
   }
 }
@@ -95,6 +95,11 @@ fn wait_for<T: Owned>(pick: nonblocking fn() -> T?) -> T? {
     :ok(baton) => baton
     else => none
   }
+}
+
+// Call it after each write, with the position at which that began.
+pub fn sync_if_due(start: Size, sync_bytes: Int, edit writer: Writer) {
+  if writer.position() / sync_bytes > start / sync_bytes { start_sync(edit writer) }
 }
 
 // Has the disk start on what's been written, which would otherwise all be left for the sync that
@@ -111,6 +116,6 @@ fn try_sync(edit writer: Writer) -> io.Error? {
 
 // Call it after the last section, or the save's own sync might only wait for one that began before
 // the last write.
-pub fn await_sync(plan: Batching, edit out: Writer) {
-  if out.position() >= plan.sync_bytes { out.sync() }
+pub fn await_sync(sync_bytes: Int, edit out: Writer) {
+  if out.position() >= sync_bytes { out.sync() }
 }

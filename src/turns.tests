@@ -22,7 +22,7 @@ fn save(bins: Bins, plan: Batching) {
     var balance = Balance()
     results = save_section(:entries, bins, plan, edit out, edit balance, 2, job => 10 * job)
     expect results == [0, 10]
-    await_sync(plan, edit out)
+    await_sync(plan.sync_bytes, edit out)
   })
 }
 
