@@ -1,9 +1,7 @@
 # Notes
 
 ## Open questions
-- Does rule 5's allowance cover the command line? Reading one takes up to 1 MB for each thousand options
-  of any kind, so tens of thousands of `--without` pairs exceed it: 48,000 peaked at 40 MB at `--memory 1M`.
-  They aren't refused, since the option may be given any number of times, and it isn't links that need it.
+None.
 
 ## Rules that must always hold
 In rules 1, 4 and 10, the links are those that `--without` hasn't left out.
@@ -15,7 +13,8 @@ In rules 1, 4 and 10, the links are those that `--without` hasn't left out.
    of them than it has entries.
 5. More links never need more memory: the command keeps to its budget, apart from an allowance. That's
    20 MB, on four cores, for up to 100 million links. It holds for `chain` even when the chain, or one
-   entry's neighbors, wouldn't fit.
+   entry's neighbors, wouldn't fit. It doesn't cover the command line: `--without` pairs may take 1 MB a
+   thousand beyond it, and there's no limit on their number.
 6. A run that fails says so, and never damages the input or leaves half an answer in the output file.
 7. A run that exits with 0 has left out no link but those that `--without` names, whether the lines end
    with LF, CR LF or CR.
@@ -68,7 +67,8 @@ In rules 1, 4 and 10, the links are those that `--without` hasn't left out.
   With a budget over 256M, one that's still finding its answer after half a second is killed, and the runtime
   prints `stopped: the grace period after a signal ran out`, with a few more lines.
 - A run that's stuck, as on a reader that has paused, is killed 1 s after one of those three signals, or
-  up to 10 s after if it has an `--out`. A second Ctrl-C kills it at once.
+  up to 10 s after if it has an `--out`. A second Ctrl-C kills it at once. One that's waiting for a slow
+  disk to sync can't end before the disk does.
 - `--out` is tried before the input is read, but its save only begins once the answer has been found.
 - If the answer fails the run's own check of its links, the exit code is 101. As after a kill, a hidden,
   unfinished file may be left beside `--out`.

@@ -49,6 +49,9 @@ anywhere, keeps the old `--out` and exits with 2. A terminal, a pipe, /dev/null 
 can't be checked stops nothing. A wrong command line is still reported on standard error, so
 `find links --bogus 2>> links` does add a line to `links`.
 
+Ctrl-C, SIGTERM or SIGHUP stops a run within about two seconds at any budget, unless it's stuck, and leaves
+no temporary file.
+
 These are the times on four cores, with the temporary files in the system's cache. The first load is
 those 13.6 million made-up links. The second, from slow/millions.py, has each member's tree in its own
 block of 12-digit numbers, and most of the trees end up in one cluster.
@@ -118,7 +121,7 @@ Such a line joins nothing and is never shown, though other links may still join 
   the first bad pair, gives no answer and keeps the old `--out`.
 
 With 48 pairs, the 13.6 million made-up links take about 5% longer. Reading the command line takes up to
-1 MB for each thousand pairs, which the budget doesn't cover.
+1 MB for each thousand pairs, which neither the budget nor the allowance covers.
 
 ## If the input changes
 If the input is a regular file, named or redirected, and its size or modification time changes between
@@ -225,8 +228,9 @@ are in src/proofs/.
   budgets. test/without.py checks long inputs against copies with the links taken out, from a file and a pipe.
 - That `find`'s output is the same byte for byte from a file and a pipe, and on 1, 2, 3, 4 and 9 cores
   (test/same_output.py).
-- That a CR alone stops the run at the right line (test/line_endings.py), and that Ctrl-C leaves no
-  temporary file (test/signals.py).
+- That a CR alone stops the run at the right line (test/line_endings.py).
+- That Ctrl-C, SIGTERM and SIGHUP stop a run and leave no temporary file, at small budgets and large
+  (test/signals.py).
 - That no answer or message goes to the input file, by `--out`, standard output or standard error, however
   each is given (test/input_is_kept.py).
 - That a change to the input stops the run with no answer, however it's given and read, and that a rename or
@@ -237,4 +241,5 @@ are in src/proofs/.
   simulated machine.
 
 slow/millions.py is run by hand. It checks the answers, the memory and one core against four, on 14
-million links in three shapes. So is slow/long_chains.py, which checks `chain`'s answers, memory and time.
+million links in three shapes. So is slow/long_chains.py, which checks `chain`'s answers, memory and time,
+and slow/stopping.py, which checks that runs on 138 million links stop within two seconds of a signal.
