@@ -68,7 +68,7 @@ In rules 1, 4 and 10, the links are those that `--without` hasn't left out.
   prints `stopped: the grace period after a signal ran out`, with a few more lines.
 - A run that's stuck, as on a reader that has paused, is killed 1 s after one of those three signals, or
   up to 10 s after if it has an `--out`. A second Ctrl-C kills it at once. One that's waiting for a slow
-  disk to sync can't end before the disk does.
+  disk to sync can't end until that has written up to 128 MB of the answer.
 - `--out` is tried before the input is read, but its save only begins once the answer has been found.
 - If the answer fails the run's own check of its links, the exit code is 101. As after a kill, a hidden,
   unfinished file may be left beside `--out`.

@@ -40,9 +40,16 @@ def after(seconds):
     return wait
 
 
+def written():
+    try:
+        return sum(file.stat().st_size for file in os.scandir("scratch"))
+    except FileNotFoundError:  # A temporary file only has its name for a moment.
+        return 0
+
+
 def until_written(size):
     def wait(process):
-        while not any(file.stat().st_size >= size for file in os.scandir("scratch")):
+        while written() < size:
             assert process.poll() is None
             time.sleep(0.001)
         return f"with {size >> 20} MB written"

@@ -16,8 +16,8 @@ import ./turns
 
 const page_bytes = 1 << 16
 
-// A run can't end during a sync, even by a signal, so a save doesn't leave everything for its last.
-const sync_bytes = 64 << 20
+// How much a save from one core writes between one sync and the next.
+const sync_bytes = 16 << 20
 
 // How many lines of each kind were written.
 pub data Totals { entries: Size = 0, links: Size = 0 }

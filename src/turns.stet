@@ -97,9 +97,17 @@ fn wait_for<T: Owned>(pick: nonblocking fn() -> T?) -> T? {
   }
 }
 
+// A run can't end during a sync, even by a signal, so it doesn't get further ahead of the disk.
+const max_unsynced_bytes = 128 << 20
+
 // Call it after each write, with the position at which that began.
 pub fn sync_if_due(start: Size, sync_bytes: Int, edit writer: Writer) {
-  if writer.position() / sync_bytes > start / sync_bytes { start_sync(edit writer) }
+  end = writer.position()
+  if end / max_unsynced_bytes > start / max_unsynced_bytes {
+    writer.sync()
+  } else if end / sync_bytes > start / sync_bytes {
+    start_sync(edit writer)
+  }
 }
 
 // Has the disk start on what's been written, which would otherwise all be left for the sync that
