@@ -191,7 +191,7 @@ are in src/proofs/.
 |-|-|-|
 | Reading a line | Two numbers with one space, tab or comma between them are read as those numbers. The quick way of reading lines agrees with the slow way. No line crashes the parser. | Other spacing, comments, refusing other bad lines, and cutting the input into lines for the slow way. |
 | A CR alone | A line that has one is never skipped or read as a link. A line is refused for its ending exactly when there's one in its first 65,536 bytes. | That the refusal stops the run, with the right line number. |
-| A changing input | What's read from a regular file is only used if a look after that read found the size and time that it was opened with. | Telling that the input is such a file, looking at the right one, and that an unchanged one isn't refused. |
+| A changing input | The step that reads a regular file fails unless, after each read, it finds the size and time that the file was opened with. | Telling that the input is such a file, looking at the right one, that the failure stops the run, and that an unchanged file is read to its end. |
 | `--without` | The step that leaves links out removes just the named ones, either way round. It loses no entry and adds none, and changes nothing if no link is named. | Reading the pairs, that every link goes through this step, and that nothing is shown in place of a link that's left out. |
 | One batch of links | `find` gets a right answer for each batch, taken by itself. | Combining the batches' answers. |
 | `find`'s finish in memory | It gets a right answer for the relabeled links that are left, provided that their temporary file reads the same twice. | The rounds that attach entries and relabel the links, and unwinding them. |

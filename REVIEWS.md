@@ -1,4 +1,6 @@
 # Reviews
+Each describes the program as it was then. Both bugs below have since been fixed, as have the messages that
+went into the input, byte-order marks in pooled files and the message for a bad pair.
 
 ## 2027-01-08, after `--without`
 
