@@ -129,6 +129,8 @@ test "a bad line is reported by its number, and there's no answer" with scenario
     expect run_command("find -o out", input: "1 99999999999999999999")
       == refusal(1, "line 1: an entry number doesn't fit in 64 bits")
     expect read_file("out") == none
+    expect run_command("chain 1 2", input: "1 2\n\n18446744073709551616 2\n")
+      == refusal(1, "line 3: an entry number doesn't fit in 64 bits")
 
     longest = "#".repeat(input.max_line_bytes - 1)
     expect run_command("find", input: "{longest}\n{longest}#\n")
@@ -222,6 +224,38 @@ test "any other byte-order mark is bad, unless it's in a comment" with scenarios
       "entry 19 cluster 7",
       "link 1 2 cluster 1",
       "link 7 19 cluster 7",
+    ])
+  })
+}
+
+test "a saved answer replaces the old one, and isn't taken for input" with scenarios {
+  with_tool(() => {
+    write_file("links", "9 1\n9 2\n9 3\n9 4\n9 5\n9 6\n9 7\n9 8\n")
+    write_file("answer", "1 2\n")
+    outcome = run_command("find links --out answer --temp . --verbose --memory 1K")
+    expect outcome.exit_code == 0 and outcome.stdout == ""
+    expect outcome.stderr.ends_with("\n9 entries in 1 cluster, held together by 8 links\n")
+    check_output(
+      List.filled_by(8, leaf => Link { first: 9, second: u64(leaf + 1) }),
+      read_file("answer") else "",
+    )
+    expect run_command("find answer") == refusal(1, "line 1: expected two entry numbers")
+  })
+}
+
+test "U+2028 doesn't end a comment, 12,345 is a link, and the last line needs no ending"
+    with scenarios {
+  highest = "18446744073709551615"
+  with_tool(() => {
+    expect run_command("find", input: "1 2\n# tree\u{2028}3 4\n12,345\n{highest} 2") == answered([
+      "entry 1 cluster 1",
+      "entry 2 cluster 1",
+      "entry 12 cluster 12",
+      "entry 345 cluster 12",
+      "entry {highest} cluster 1",
+      "link 1 2 cluster 1",
+      "link {highest} 2 cluster 1",
+      "link 12 345 cluster 12",
     ])
   })
 }
@@ -384,6 +418,22 @@ test "--without neither removes an entry nor adds one" with scenarios {
   })
 }
 
+test "--without leaves an entry's other links alone" with scenarios {
+  links = "30 12\n55 55\n7 12\n"
+  with_tool(() => {
+    expect run_command("find --without 12,30 --without 55,55 --without 98,99", input: links)
+      == answered([
+        "entry 7 cluster 7",
+        "entry 12 cluster 7",
+        "entry 30 cluster 30",
+        "entry 55 cluster 55",
+        "link 7 12 cluster 7",
+      ])
+    expect run_command("chain 30 7 - --out - --without 12,30 --memory 1G", input: links)
+      == answered(["no chain joins 30 and 7"])
+  })
+}
+
 test "a bad line's number counts the lines that are left out" with scenarios {
   command = each("find", "chain 7 41")
   with_tool(() => {
@@ -485,6 +535,17 @@ test "files that a chain can't use" with scenarios {
       == refusal(2, "can't sort on disk: \"x\": no such file or folder")
     expect run_command("chain 12 7 in --out in") == refusal(2, "--out would overwrite the input")
     expect read_file("in") == family
+  })
+}
+
+test "a missing folder is reported, ahead of a bad line if it's for --out" with scenarios {
+  with_tool(() => {
+    write_file("links", "12 7\nbad\n")
+    expect run_command("chain 19 12 links --out missing/answer")
+      == refusal(2, "\"missing/answer\": no such file or folder")
+    write_file("links", "12 7\n")
+    expect run_command("find links --temp missing")
+      == refusal(2, "can't sort on disk: \"missing\": no such file or folder")
   })
 }
 
