@@ -9,14 +9,15 @@ import file_details
 import io
 import settings
 import sockets
-import system { Stdin }
+import system
 import unix
 import ./budget
 import ./chains { AbsentEntry, Chain }
-import ./clusters { Answer, Progress }
+import ./clusters { Answer }
 import ./disputes { Disputes }
 import ./input { BadLine, LinkReader }
 import ./input_file { InputChanged, InputFile }
+import ./input_guard { OutputIsInput }
 import ./made_up
 import ./output { Totals }
 import ./pages
@@ -24,6 +25,7 @@ import ./records { Spool }
 import ./rows { Entry, Link }
 import ./tapes { Workspace }
 import ./temporary { TempError }
+import ./wording
 
 const default_bytes = 64 << 20
 
@@ -115,11 +117,6 @@ EntryPair is FromText {
     (first, second) = (try EntryNumber.read(before), try EntryNumber.read(try after))
     EntryPair { link: Link { first: first.entry, second: second.entry } }
   }
-}
-
-table OutputIsInput | message: LogLine {
-  saved             | "--out would overwrite the input"
-  printed           | "the answer would be written into the input"
 }
 
 // A temporary file has a name for a moment, so none is made while Ctrl-C would kill the program.
@@ -224,18 +221,18 @@ fn find(options: Options) {
   var totals = Totals {}
 
   if to is some(target) and can_save(target) {
-    var held = some(job.run(() => answer(open_input(from, to), job)))
+    var held = some(job.run(() => answer(input_guard.open(from, to), job)))
     file_changes.save_by_writer(target, (edit out) => {
       found = held.take() else panic("a save is only filled once")
       totals = output.save(found, edit out)
     })
   } else {
     io.save_or_print(to, add => {
-      totals = output.write(job.run(() => answer(open_input(from, to), job)), add)
+      totals = output.write(job.run(() => answer(input_guard.open(from, to), job)), add)
     })
   }
 
-  if options.verbose { io.print_error(summarize(totals)) }
+  if options.verbose { io.print_error(wording.summary(totals)) }
 }
 
 fn chain(from: Entry, to: Entry, options: Options) {
@@ -243,11 +240,11 @@ fn chain(from: Entry, to: Entry, options: Options) {
   job = options.job()
 
   if target is some(path) and can_save(path) {
-    found = job.run(() => search(open_input(source, target), from, to, job))
+    found = job.run(() => search(input_guard.open(source, target), from, to, job))
     file_changes.save_by_writer(path, (edit out) => output.save_chain(found, from, to, edit out))
   } else {
     io.save_or_print(target, add => {
-      found = job.run(() => search(open_input(source, target), from, to, job))
+      found = job.run(() => search(input_guard.open(source, target), from, to, job))
       output.write_chain(found, from, to, add)
     })
   }
@@ -275,36 +272,10 @@ fn is_link_to_stream(path: Path) -> Bool {
     and (io.is_same_file(path, "/dev/stdout") or io.is_same_file(path, "/dev/stderr"))
 }
 
-// Refuses an input that the answer would go to, whether each is named or redirected.
-fn open_input(from: Path?, to: Path?) -> InputFile {
-  if to is some(target) and would_overwrite(from, target) { fail OutputIsInput.saved }
-  if to is none and would_overwrite(from, "/dev/stdout") { fail OutputIsInput.printed }
-  InputFile.open(from)
-}
-
-// Even a refusal would damage such an input. A file that can't be checked stops nothing.
 fn would_log_into_input(command: Command) -> Bool {
   match command {
-    :find(options) | :chain(_, _, options) => {
-      would_overwrite(options.file?.path(), "/dev/stderr") catch _ { false }
-    }
+    :find(options) | :chain(_, _, options) => input_guard.would_log_into(options.file?.path())
     :demo(_) | :make_up(_) => false
-  }
-}
-
-fn would_overwrite(from: Path?, target: Path) -> Bool {
-  io.stat(target) is some(existing)
-    and existing.kind is :file
-    and input_stat(from) is some(source)
-    and source.is_same_file(existing)
-}
-
-fn input_stat(from: Path?) -> io.Stat? {
-  if from is some(source) { return io.stat(source) }
-  match Stdin.stat_file() {
-    :ok(stat) => stat
-    // A file counts as a stream too, if it's partly read or is also open for writing.
-    :stream => io.stat("/dev/stdin")
   }
 }
 
@@ -324,7 +295,7 @@ fn demo(options: Demo) {
   file = InputFile(text)
   var totals = Totals {}
   io.with_stdout(add => { totals = output.write(answer(file, job), add) })
-  io.print_error(summarize(totals))
+  io.print_error(wording.summary(totals))
 }
 
 // Has room for about a tenth of the links, so that a demo of any size has rounds to show.
@@ -367,38 +338,13 @@ fn answer(file: InputFile, job: Job) -> Answer {
   batching = job.batching()
   job.limit_cores()
   clusters.find(file, job.disputes, job.workspace(), batching, progress => {
-    if job.verbose { io.print_error(describe(progress)) }
+    if job.verbose { io.print_error(wording.find_progress(progress)) }
   })
 }
 
 fn search(file: InputFile, from: Entry, to: Entry, job: Job) -> Chain? {
   job.limit_cores()
   chains.find(file, job.disputes, from, to, job.workspace(), progress => {
-    if job.verbose { io.print_error(describe_search(progress)) }
+    if job.verbose { io.print_error(wording.chain_progress(progress)) }
   })
 }
-
-fn describe(progress: Progress) -> Text {
-  match progress {
-    :shrank(round, links, attached) =>
-      "round {round}: sorted {links.with_noun("link")} on disk, and attached {entries(attached)}"
-    :batched(links, attached) => "round 1: sorted the ends of {links.with_noun("link")} on disk, and attached {entries(attached)}"
-    :finishing(links) => "finishing in memory with {links.with_noun("link")}"
-    :unwound(round, labeled) => "round {round} unwound: {entries(labeled)} labeled"
-  }
-}
-
-fn describe_search(progress: chains.Progress) -> Text {
-  match progress {
-    :sorted(links) => "sorted the ends of {links.with_noun("link")} on disk"
-    :searched(count, distance) =>
-      "searched {entries(count)}, up to {distance.with_noun("link")} away from TO"
-  }
-}
-
-fn summarize(totals: Totals) -> Text {
-  cluster_count = totals.entries - totals.links
-  "{entries(totals.entries)} in {cluster_count.with_noun("cluster")}, held together by {totals.links.with_noun("link")}"
-}
-
-fn entries(number: Size) -> Text { number.with_noun("entry", "entries") }
