@@ -8,9 +8,7 @@ import file_changes
 import file_details
 import io
 import settings
-import sockets
 import system
-import unix
 import ./budget
 import ./chains { AbsentEntry, Chain }
 import ./clusters { Answer }
@@ -23,6 +21,7 @@ import ./output { Totals }
 import ./pages
 import ./records { Spool }
 import ./rows { Entry, Link }
+import ./stopping { Stopped }
 import ./tapes { Workspace }
 import ./temporary { TempError }
 import ./wording
@@ -120,7 +119,7 @@ EntryPair is FromText {
 }
 
 // A temporary file has a name for a moment, so none is made while Ctrl-C would kill the program.
-claim before file_changes.create_unnamed(_) inside cancel_on_signal { true }
+claim before file_changes.create_unnamed(_) inside stopping.cancel_on_signal { true }
 
 // Every read of the input goes through the function that looks for a change.
 claim never uses io.Reader.fill except [InputFile.fill]
@@ -173,46 +172,13 @@ fn first_bad_pair() -> Text? {
 
 fn run(command: Command) {
   match command {
-    :find(options) => cancel_on_signal(options.grace(), () => find(options))
+    :find(options) => stopping.around_run(options.out?.path(), () => find(options))
     :chain(from, to, options) => {
-      cancel_on_signal(options.grace(), () => chain(from.entry, to.entry, options))
+      stopping.around_run(options.out?.path(), () => chain(from.entry, to.entry, options))
     }
-    :demo(options) => cancel_on_signal(printing_grace, () => demo(options))
+    :demo(options) => stopping.around_run(none, () => demo(options))
     :make_up(options) => make_up(options)
   }
-}
-
-// How long a run has to stop after a signal, before it's killed. A save may have to wait for the
-// disk. A print that nobody reads can't be canceled, and has nothing to remove. The same goes for a
-// sort in memory, whose memory then takes a while to free.
-const saving_grace = 10s
-const printing_grace = 1s
-const sorting_grace = 500ms
-
-// Within this budget, no sort in memory takes long.
-const max_quick_bytes = 256 << 20
-
-fn Options.grace(self) -> Duration {
-  if @out?.file() is none { printing_grace } else { saving_grace }
-}
-
-type Stopped { signal: unix.SignalKind }
-
-// Work that's canceled removes its unfinished files, where work that's killed leaves them behind.
-// If one call is inside another, the shorter grace counts.
-fn cancel_on_signal<T: Owned, E>(grace: Duration, work: fn() -> T fails E) -> T {
-  var failure: E? = none
-  (done, received) = sockets.until_signal([:int, :term, :hup], grace, () => {
-    some(work()) catch e {
-      failure = e
-      none
-    }
-  })
-
-  // A failure that follows a signal isn't reported. That includes the signal for a closed pipe.
-  if received is some(signal) { fail Stopped { signal } }
-  if take failure is some(e) { fail e }
-  done else panic("work that didn't fail has a result")
 }
 
 fn find(options: Options) {
@@ -221,14 +187,18 @@ fn find(options: Options) {
   var totals = Totals {}
 
   if to is some(target) and can_save(target) {
-    var held = some(job.run(() => answer(input_guard.open(from, to), job)))
+    var held =
+      some(stopping.around_sorting(job.bytes, () => answer(input_guard.open(from, to), job)))
     file_changes.save_by_writer(target, (edit out) => {
       found = held.take() else panic("a save is only filled once")
       totals = output.save(found, edit out)
     })
   } else {
     io.save_or_print(to, add => {
-      totals = output.write(job.run(() => answer(input_guard.open(from, to), job)), add)
+      totals = output.write(
+        stopping.around_sorting(job.bytes, () => answer(input_guard.open(from, to), job)),
+        add,
+      )
     })
   }
 
@@ -240,11 +210,17 @@ fn chain(from: Entry, to: Entry, options: Options) {
   job = options.job()
 
   if target is some(path) and can_save(path) {
-    found = job.run(() => search(input_guard.open(source, target), from, to, job))
+    found = stopping.around_sorting(
+      job.bytes,
+      () => search(input_guard.open(source, target), from, to, job),
+    )
     file_changes.save_by_writer(path, (edit out) => output.save_chain(found, from, to, edit out))
   } else {
     io.save_or_print(target, add => {
-      found = job.run(() => search(input_guard.open(source, target), from, to, job))
+      found = stopping.around_sorting(
+        job.bytes,
+        () => search(input_guard.open(source, target), from, to, job),
+      )
       output.write_chain(found, from, to, add)
     })
   }
@@ -327,11 +303,6 @@ fn Job.batching(self) -> budget.Batching? { budget.batching(@bytes, cores.count(
 // The budget has room for one lane's buffers on each core, and for no more cores than that.
 fn Job.limit_cores(self) {
   if @batching() is some(plan) { cores.at_most(plan.lane_count) }
-}
-
-// With a large budget, a signal may kill the work, so no save may have its hidden file meanwhile.
-fn Job.run<T: Owned, E>(self, work: fn() -> T fails E) -> T {
-  if @bytes <= max_quick_bytes { work() } else { cancel_on_signal(sorting_grace, work) }
 }
 
 fn answer(file: InputFile, job: Job) -> Answer {
