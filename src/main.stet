@@ -3,28 +3,21 @@
 // It exits with 1 if a line of the input isn't a link, and with 2 if the command line is wrong, a
 // file can't be used, the input changes, or an end of a chain isn't in the input.
 import cli
-import cores
 import file_changes
-import file_details
 import io
 import settings
 import system
 import ./budget
-import ./chains { AbsentEntry, Chain }
-import ./clusters { Answer }
+import ./chains { AbsentEntry }
+import ./demo
 import ./disputes { Disputes }
-import ./input { BadLine, LinkReader }
+import ./input { BadLine }
 import ./input_file { InputChanged, InputFile }
 import ./input_guard { OutputIsInput }
-import ./made_up
-import ./output { Totals }
-import ./pages
-import ./records { Spool }
+import ./jobs { Job, Question }
 import ./rows { Entry, Link }
 import ./stopping { Stopped }
-import ./tapes { Workspace }
 import ./temporary { TempError }
-import ./wording
 
 const default_bytes = 64 << 20
 
@@ -170,152 +163,36 @@ fn first_bad_pair() -> Text? {
   none
 }
 
-fn run(command: Command) {
-  match command {
-    :find(options) => stopping.around_run(options.out?.path(), () => find(options))
-    :chain(from, to, options) => {
-      stopping.around_run(options.out?.path(), () => chain(from.entry, to.entry, options))
-    }
-    :demo(options) => stopping.around_run(none, () => demo(options))
-    :make_up(options) => make_up(options)
-  }
-}
-
-fn find(options: Options) {
-  (from, to) = (options.file?.path(), options.out?.path())
-  job = options.job()
-  var totals = Totals {}
-
-  if to is some(target) and can_save(target) {
-    var held =
-      some(stopping.around_sorting(job.bytes, () => answer(input_guard.open(from, to), job)))
-    file_changes.save_by_writer(target, (edit out) => {
-      found = held.take() else panic("a save is only filled once")
-      totals = output.save(found, edit out)
-    })
-  } else {
-    io.save_or_print(to, add => {
-      totals = output.write(
-        stopping.around_sorting(job.bytes, () => answer(input_guard.open(from, to), job)),
-        add,
-      )
-    })
-  }
-
-  if options.verbose { io.print_error(wording.summary(totals)) }
-}
-
-fn chain(from: Entry, to: Entry, options: Options) {
-  (source, target) = (options.file?.path(), options.out?.path())
-  job = options.job()
-
-  if target is some(path) and can_save(path) {
-    found = stopping.around_sorting(
-      job.bytes,
-      () => search(input_guard.open(source, target), from, to, job),
-    )
-    file_changes.save_by_writer(path, (edit out) => output.save_chain(found, from, to, edit out))
-  } else {
-    io.save_or_print(target, add => {
-      found = stopping.around_sorting(
-        job.bytes,
-        () => search(input_guard.open(source, target), from, to, job),
-      )
-      output.write_chain(found, from, to, add)
-    })
-  }
-}
-
-type Abandoned {}
-
-// Begins a save, and gives it up. If that works, the real one can wait until the answer is found.
-// Any other output, such as a pipe or /dev/stdout, is left to the rules of `io.save_or_print`. That
-// opens it first, so a mistake in its name doesn't waste a long run.
-fn can_save(path: Path) -> Bool {
-  if (is_link_to_stream(path) catch _ { false }) { return false }
-  var has_begun = false
-  file_changes.save_by_writer(path, (edit _out) => {
-    has_begun = true
-    fail Abandoned {}
-  }) catch _ {}
-
-  has_begun
-}
-
-// Trying to save to such a link would print a warning.
-fn is_link_to_stream(path: Path) -> Bool {
-  file_details.metadata(path, follow: false)?.kind == :link
-    and (io.is_same_file(path, "/dev/stdout") or io.is_same_file(path, "/dev/stderr"))
-}
-
 fn would_log_into_input(command: Command) -> Bool {
   match command {
-    :find(options) | :chain(_, _, options) => input_guard.would_log_into(options.file?.path())
+    :find(options) | :chain(_, _, options) => input_guard.would_log_into(options.source())
     :demo(_) | :make_up(_) => false
   }
 }
 
-fn demo(options: Demo) {
-  folder = io.temp_folder()
-  text = temporary.create(folder)
-  var spool = Spool(text, 1 << 16)
-  made_up.each_link(
-    options.entries,
-    options.seed,
-    link => pages.write_link(link, line => spool.add(line)),
-  )
-  _ = spool.finish()
-
-  bytes = options.memory?.bytes else demo_budget(options.entries)
-  job = Job { folder, bytes, verbose: true }
-  file = InputFile(text)
-  var totals = Totals {}
-  io.with_stdout(add => { totals = output.write(answer(file, job), add) })
-  io.print_error(wording.summary(totals))
-}
-
-// Has room for about a tenth of the links, so that a demo of any size has rounds to show.
-fn demo_budget(entry_count: Size) -> budget.Bytes {
-  (8 * entry_count).clamp(budget.min_bytes, default_bytes)
-}
-
-fn make_up(options: MakeUp) {
-  io.with_stdout(
-    add => made_up.each_link(options.entries, options.seed, link => pages.write_link(link, add))
-  )
-}
-
-type Job { folder: Path, bytes: budget.Bytes, verbose: Bool, disputes: Disputes = Disputes([]) }
-
-fn Options.job(self) -> Job {
-  Job {
-    folder: @temp?.path() else io.temp_folder(),
-    bytes: @memory.bytes,
-    verbose: @verbose,
-    disputes: Disputes(@without.map(pair => pair.link)),
+fn run(command: Command) {
+  match command {
+    :find(options) => options.job(:clusters).run(options.source())
+    :chain(from, to, options) => options.job(:chain(from.entry, to.entry)).run(options.source())
+    :demo(options) => demo.run(options.entries, options.seed, options.bytes())
+    :make_up(options) => demo.print_links(options.entries, options.seed)
   }
 }
 
-fn Job.workspace(self) -> Workspace { Workspace { folder: @folder, plan: budget.plan(@bytes) } }
+fn Options.source(self) -> Path? { @file?.path() }
 
-fn Job.batching(self) -> budget.Batching? { budget.batching(@bytes, cores.count()) }
-
-// The budget has room for one lane's buffers on each core, and for no more cores than that.
-fn Job.limit_cores(self) {
-  if @batching() is some(plan) { cores.at_most(plan.lane_count) }
+fn Options.job(self, question: Question) -> Job {
+  Job {
+    question,
+    out: @out?.path(),
+    temp_folder: @temp?.path() else io.temp_folder(),
+    bytes: @memory.bytes,
+    disputes: Disputes(@without.map(pair => pair.link)),
+    verbose: @verbose,
+  }
 }
 
-fn answer(file: InputFile, job: Job) -> Answer {
-  batching = job.batching()
-  job.limit_cores()
-  clusters.find(file, job.disputes, job.workspace(), batching, progress => {
-    if job.verbose { io.print_error(wording.find_progress(progress)) }
-  })
-}
-
-fn search(file: InputFile, from: Entry, to: Entry, job: Job) -> Chain? {
-  job.limit_cores()
-  chains.find(file, job.disputes, from, to, job.workspace(), progress => {
-    if job.verbose { io.print_error(wording.chain_progress(progress)) }
-  })
+// By default it has room for about a tenth of the links, so a demo of any size has rounds to show.
+fn Demo.bytes(self) -> budget.Bytes {
+  @memory?.bytes else (8 * @entries).clamp(budget.min_bytes, default_bytes)
 }

@@ -4,6 +4,7 @@ import server/scenarios {
   write_file,
 }
 import ./fixtures { Person }
+import ./made_up
 import ./plain
 import ./rows { Entry, Link }
 

@@ -19,22 +19,29 @@ const page_bytes = 1 << 16
 // How much a save from one core writes between one sync and the next.
 const sync_bytes = 16 << 20
 
-// How many lines of each kind were written.
+// What a run has to write. A chain is none if nothing joins its two ends.
+pub type Found = clusters(Answer) | chain(from: Entry, to: Entry, chain: Chain?)
+
+// How many lines of each kind were written. Only clusters are counted.
 pub data Totals { entries: Size = 0, links: Size = 0 }
 
 // Writes from one core, since `add` can't be called on others.
-pub fn write(take answer: Answer, add: fn([u8]) fails io.Error) -> Totals {
-  claim if succeeds { check returned _ }
+pub fn write(take found: Found, add: fn([u8]) fails io.Error) -> Totals? {
+  claim if succeeds and (old found) is :clusters(_) { check returned _ }
 
-  match take answer {
-    :labels(labels, by_cluster) => write_labels(labels, by_cluster, add)
-    :batched(unwound) => {
+  match take found {
+    :clusters(:labels(labels, by_cluster)) => write_labels(labels, by_cluster, add)
+    :clusters(:batched(unwound)) => {
       var page = Page(page_bytes)
       entries = write_section(:entries, unwound.entries, edit page, add)
       dealt = lanes.map(unwound.lane_count(), lane => unwound.deal_links(lane))
       links = write_section(:links, unwound.into_links(dealt), edit page, add)
       check(page.balance)
       Totals { entries, links }
+    }
+    :chain(from, to, chain) => {
+      write_chain(chain, from, to, add)
+      none
     }
   }
 }
@@ -49,17 +56,12 @@ fn write_section(
   bins.record_count()
 }
 
-// Writes the same from all cores.
-pub fn save(take answer: Answer, edit out: Writer) -> Totals {
-  claim if succeeds { check returned _ }
+// Writes the same, and from all cores if the answer was found in batches.
+pub fn save(take found: Found, edit out: Writer) -> Totals? {
+  claim if succeeds and (old found) is :clusters(_) { check returned _ }
 
-  match take answer {
-    :labels(labels, by_cluster) => {
-      totals = write_labels(labels, by_cluster, text => add_and_sync(text, edit out))
-      turns.await_sync(sync_bytes, edit out)
-      totals
-    }
-    :batched(unwound) => {
+  match take found {
+    :clusters(:batched(unwound)) => {
       (plan, entries) = (unwound.plan, unwound.entries.record_count())
       var balance = Balance()
       dealt = turns.save_section(
@@ -76,6 +78,11 @@ pub fn save(take answer: Answer, edit out: Writer) -> Totals {
       check(balance)
       turns.await_sync(plan.sync_bytes, edit out)
       Totals { entries, links: links.record_count() }
+    }
+    other => {
+      totals = write(other, text => add_and_sync(text, edit out))
+      turns.await_sync(sync_bytes, edit out)
+      totals
     }
   }
 }
@@ -116,13 +123,8 @@ fn check(balance: Balance) {
   if not balance.is_even() { panic("a cluster doesn't have one fewer links than entries") }
 }
 
-pub fn save_chain(found: read Chain?, from: Entry, to: Entry, edit out: Writer) {
-  write_chain(found, from, to, text => add_and_sync(text, edit out))
-  turns.await_sync(sync_bytes, edit out)
-}
-
 // Entries and links alternate, from FROM to TO.
-pub fn write_chain(found: read Chain?, from: Entry, to: Entry, add: fn([u8]) fails io.Error) {
+fn write_chain(found: read Chain?, from: Entry, to: Entry, add: fn([u8]) fails io.Error) {
   chain = found else return add("no chain joins {from} and {to}\n")
   var page = Page(page_bytes)
   page.add_chain_entry(from)

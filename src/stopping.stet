@@ -5,9 +5,9 @@
 // file that has a name, and only two kinds ever do:
 //
 // - A temporary file has one for a moment, as it's made. Work that's been canceled makes no more
-//   (temporary.stet), so there's none left to be named by the time of a kill.
+//   (temporary.stet), so a later kill can't land in that moment.
 // - A save's hidden file has one throughout. So the save doesn't begin until the answer has been
-//   found (main.stet), which is after any long sort, and it has the longest grace.
+//   found (delivery.stet), which is after any long sort, and it has the longest grace.
 import sockets
 import unix
 import ./budget
