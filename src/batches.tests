@@ -122,7 +122,7 @@ const three_lanes = Batching {
   room,
   note_room: room,
   page_bytes: 100,
-  sync_bytes: 100,
+  sync_interval: 100,
   finish_rows: 0,
   later: budget.plan(1024),
 }

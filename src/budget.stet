@@ -1,6 +1,8 @@
 // Divides the memory budget among the buffers that can be in use at one time.
 must not panic
 
+import ./syncing
+
 // The smallest budget that has room for a few rows in each buffer.
 pub const min_bytes = 1024
 
@@ -103,8 +105,8 @@ pub data Batching {
   note_room: Room,
   // For the text that a lane has ready.
   page_bytes: Size,
-  // How much of the answer is written between one sync and the next.
-  sync_bytes: Int where it >= 1,
+  // For saving the answer.
+  sync_interval: syncing.Interval,
   // How many of the links that it leaves are few enough to finish in memory at once.
   finish_rows: Int where 0 <= it <= max_sort_rows,
   // For the later rounds, if there are more.
@@ -173,7 +175,7 @@ pub fn batching(budget: Bytes, core_count: Int) -> Batching? {
     room: Room { part_bytes: lane_bytes * 7 / 16, slot_bytes: lane_bytes * 7 / 16, spool_bytes },
     note_room: Room { part_bytes: lane_bytes / 8, slot_bytes: lane_bytes / 8, spool_bytes },
     page_bytes: min(lane_bytes * 7 / 16, max_reused_bytes),
-    sync_bytes: min(2 * lane_bytes, 4 << 20),
+    sync_interval: syncing.lanes_interval(lane_bytes),
     finish_rows: min(finish_bytes / finish_row_bytes, max_sort_rows),
     later: plan(budget / 3),
   }

@@ -39,7 +39,7 @@ pub data TinyBatching {
   room: TinyRoom,
   note_room: TinyRoom,
   page_bytes: Int where 0 <= it <= 300,
-  sync_bytes: Int where 1 <= it <= 300,
+  sync_interval: Int where 1 <= it <= 300,
   finish_rows: Int where 0 <= it <= 12,
   later: TinyPlan,
 }
@@ -53,7 +53,7 @@ pub fn TinyBatching.plan(self) -> Batching {
     room: @room.room(),
     note_room: @note_room.room(),
     page_bytes: @page_bytes,
-    sync_bytes: @sync_bytes,
+    sync_interval: @sync_interval,
     finish_rows: @finish_rows,
     later: @later.workspace().plan,
   }

@@ -11,13 +11,11 @@ import ./lanes
 import ./pages { Page }
 import ./rows { Entry }
 import ./sorter { Runs }
+import ./syncing
 import ./tapes { Tape }
 import ./turns
 
 const page_bytes = 1 << 16
-
-// How much a save from one core writes between one sync and the next.
-const sync_bytes = 16 << 20
 
 // What a run has to write. A chain is none if nothing joins its two ends.
 pub type Found = clusters(Answer) | chain(from: Entry, to: Entry, chain: Chain?)
@@ -76,21 +74,15 @@ pub fn save(take found: Found, edit out: Writer) -> Totals? {
       links = unwound.into_links(dealt)
       _ = turns.save_section(:links, links, plan, edit out, edit balance, 0, job => job)
       check(balance)
-      turns.await_sync(plan.sync_bytes, edit out)
+      syncing.finish(plan.sync_interval, edit out)
       Totals { entries, links: links.record_count() }
     }
     other => {
-      totals = write(other, text => add_and_sync(text, edit out))
-      turns.await_sync(sync_bytes, edit out)
+      totals = write(other, text => syncing.add(text, syncing.one_core_interval, edit out))
+      syncing.finish(syncing.one_core_interval, edit out)
       totals
     }
   }
-}
-
-fn add_and_sync(text: [u8], edit out: Writer) {
-  start = out.position()
-  out.add(text)
-  turns.sync_if_due(start, sync_bytes, edit out)
 }
 
 fn write_labels(take labels: Tape, take by_cluster: Runs, add: fn([u8]) fails io.Error) -> Totals {

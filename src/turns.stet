@@ -12,6 +12,7 @@ import ./budget { Batching }
 import ./first_round { Section }
 import ./lanes
 import ./pages { Page }
+import ./syncing
 import ./temporary { TempError }
 
 // The cursor and the writer are none while a lane has them.
@@ -84,7 +85,7 @@ fn run_lane(section: Section, bins: Bins, plan: Batching, canceled: io.Error) ->
     var writer = wait_for(() => Relay.take_writer(turn)) else fail canceled
     start = writer.position()
     page.write_with(section, part, part.order[on_page..], text => writer.add(text))
-    sync_if_due(start, plan.sync_bytes, edit writer)
+    syncing.sync_if_due(start, plan.sync_interval, edit writer)
     Relay.return_writer(writer)
   }
 }
@@ -95,35 +96,4 @@ fn wait_for<T: Owned>(pick: nonblocking fn() -> T?) -> T? {
     :ok(baton) => baton
     else => none
   }
-}
-
-// A run can't end during a sync, even by a signal, so it doesn't get further ahead of the disk.
-const max_unsynced_bytes = 128 << 20
-
-// Call it after each write, with the position at which that began.
-pub fn sync_if_due(start: Size, sync_bytes: Int, edit writer: Writer) {
-  end = writer.position()
-  if end / max_unsynced_bytes > start / max_unsynced_bytes {
-    writer.sync()
-  } else if end / sync_bytes > start / sync_bytes {
-    start_sync(edit writer)
-  }
-}
-
-// Has the disk start on what's been written, which would otherwise all be left for the sync that
-// ends the save. Only the wait is canceled. The sync goes on, and the next one says how it ended.
-fn start_sync(edit writer: Writer) {
-  (failure, _) = tasks.race(() => try_sync(edit writer), () => tasks.sleep(0s))
-  if failure is some(e) and e.reason is not :canceled { fail e }
-}
-
-fn try_sync(edit writer: Writer) -> io.Error? {
-  writer.sync() catch e { return e }
-  none
-}
-
-// Call it after the last section, or the save's own sync might only wait for one that began before
-// the last write.
-pub fn await_sync(sync_bytes: Int, edit out: Writer) {
-  if out.position() >= sync_bytes { out.sync() }
 }

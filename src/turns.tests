@@ -22,7 +22,7 @@ fn save(bins: Bins, plan: Batching) {
     var balance = Balance()
     results = save_section(:entries, bins, plan, edit out, edit balance, 2, job => 10 * job)
     expect results == [0, 10]
-    await_sync(plan.sync_bytes, edit out)
+    syncing.finish(plan.sync_interval, edit out)
   })
 }
 
@@ -47,7 +47,7 @@ test "however the lanes take turns and the disk fails, a save is whole and durab
     room,
     note_room: room,
     page_bytes: 120,
-    sync_bytes: 50,
+    sync_interval: 50,
     finish_rows: 0,
     later: fixtures.TinyPlan { sort_rows: 1, block_rows: 1, fan_in: 2 },
   }.plan()
