@@ -175,8 +175,10 @@ pub fn Unwound.deal_links(self, lane: Size) -> List<Chain> {
   dealer.finish()
 }
 
-// Takes what `deal_links` returned for each lane.
-pub fn Unwound.into_links(take self, take dealt: List<List<Chain>>) -> Bins {
+// What `deal_links` returned for each lane.
+pub type Dealt = List<List<Chain>>
+
+pub fn Unwound.into_links(take self, take dealt: Dealt) -> Bins {
   require dealt.size == @lane_count()
 
   var links = take @links

@@ -59,6 +59,22 @@ pub fn TinyBatching.plan(self) -> Batching {
   }
 }
 
+const small_room = TinyRoom { part_bytes: 100, slot_bytes: 100, spool_bytes: 100 }
+
+// With this, even a few lines are saved by several lanes, and synced several times.
+pub const taking_turns = TinyBatching {
+  lane_count: 3,
+  head_links: 1,
+  span_bytes: 1,
+  batch_entries: 2,
+  room: small_room,
+  note_room: small_room,
+  page_bytes: 120,
+  sync_interval: 50,
+  finish_rows: 0,
+  later: TinyPlan { sort_rows: 1, block_rows: 1, fan_in: 2 },
+}
+
 pub fn text_of(links: [Link]) -> Text { links.map(link => "{link.first} {link.second}\n").join("") }
 
 pub fn rest_of(edit tape: Tape) -> List<Row> {

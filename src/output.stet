@@ -6,7 +6,7 @@ import ./balance { Balance }
 import ./bins { Bins }
 import ./chains { Chain }
 import ./clusters { Answer }
-import ./first_round { Section }
+import ./first_round { Dealt, Section, Unwound }
 import ./lanes
 import ./pages { Page }
 import ./rows { Entry }
@@ -30,12 +30,9 @@ pub fn write(take found: Found, add: fn([u8]) fails io.Error) -> Totals? {
   match take found {
     :clusters(:labels(labels, by_cluster)) => write_labels(labels, by_cluster, add)
     :clusters(:batched(unwound)) => {
-      var page = Page(page_bytes)
-      entries = write_section(:entries, unwound.entries, edit page, add)
+      balance = write_section(:entries, unwound.entries, add)
       dealt = lanes.map(unwound.lane_count(), lane => unwound.deal_links(lane))
-      links = write_section(:links, unwound.into_links(dealt), edit page, add)
-      check(page.balance)
-      Totals { entries, links }
+      finish_batched(unwound, dealt, balance, links => write_section(:links, links, add))
     }
     :chain(from, to, chain) => {
       write_chain(chain, from, to, add)
@@ -44,38 +41,20 @@ pub fn write(take found: Found, add: fn([u8]) fails io.Error) -> Totals? {
   }
 }
 
-fn write_section(
-  section: Section,
-  bins: Bins,
-  edit page: Page,
-  add: fn([u8]) fails io.Error,
-) -> Size {
-  bins.each_sorted(0, bins.count(), part => page.write_with(section, part, part.order, add))
-  bins.record_count()
-}
-
 // Writes the same, and from all cores if the answer was found in batches.
 pub fn save(take found: Found, edit out: Writer) -> Totals? {
   claim if succeeds and (old found) is :clusters(_) { check returned _ }
 
   match take found {
     :clusters(:batched(unwound)) => {
-      (plan, entries) = (unwound.plan, unwound.entries.record_count())
-      var balance = Balance()
-      dealt = turns.save_section(
-        :entries,
-        unwound.entries,
-        plan,
-        edit out,
-        edit balance,
-        unwound.lane_count(),
-        lane => unwound.deal_links(lane),
-      )
-      links = unwound.into_links(dealt)
-      _ = turns.save_section(:links, links, plan, edit out, edit balance, 0, job => job)
-      check(balance)
+      plan = unwound.plan
+      (balance, dealt) = turns.save_entries(unwound, edit out)
+      totals = finish_batched(unwound, dealt, balance, links => {
+        turns.save_section(:links, links, plan, edit out)
+      })
+
       syncing.finish(plan.sync_interval, edit out)
-      Totals { entries, links: links.record_count() }
+      totals
     }
     other => {
       totals = write(other, text => syncing.add(text, syncing.one_core_interval, edit out))
@@ -83,6 +62,29 @@ pub fn save(take found: Found, edit out: Writer) -> Totals? {
       totals
     }
   }
+}
+
+// The rest of a batched answer, once its entries have been written and its links dealt.
+fn finish_batched<E>(
+  take unwound: Unwound,
+  take dealt: Dealt,
+  entries_balance: Balance,
+  write_links: fn(Bins) -> Balance fails E,
+) -> Totals {
+  claim if succeeds { check returned _ }
+
+  entry_count = unwound.entries.record_count()
+  links = unwound.into_links(dealt)
+  var balance = write_links(links)
+  balance.merge(entries_balance)
+  check(balance)
+  Totals { entries: entry_count, links: links.record_count() }
+}
+
+fn write_section(section: Section, bins: Bins, add: fn([u8]) fails io.Error) -> Balance {
+  var page = Page(page_bytes)
+  bins.each_sorted(0, bins.count(), part => page.write_with(section, part, part.order, add))
+  page.balance
 }
 
 fn write_labels(take labels: Tape, take by_cluster: Runs, add: fn([u8]) fails io.Error) -> Totals {

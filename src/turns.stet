@@ -9,11 +9,10 @@ import tasks
 import ./balance { Balance }
 import ./bins { Bins, Cursor }
 import ./budget { Batching }
-import ./first_round { Section }
+import ./first_round { Dealt, Section, Unwound }
 import ./lanes
 import ./pages { Page }
 import ./syncing
-import ./temporary { TempError }
 
 // The cursor and the writer are none while a lane has them.
 type Batons { cursor: Cursor?, parts_read: Size = 0, writer: Writer?, parts_written: Size = 0 }
@@ -21,6 +20,10 @@ type Batons { cursor: Cursor?, parts_read: Size = 0, writer: Writer?, parts_writ
 locked port Relay = Batons { take_cursor, return_cursor, take_writer, return_writer, finish }
 
 const returned = tasks.Notify.new()
+
+fn Batons.new(bins: Bins, take writer: Writer) -> Batons {
+  Batons { cursor: Cursor(0, bins.count()), writer }
+}
 
 fn Batons.take_cursor(edit self) -> Cursor? { @cursor.take() }
 
@@ -45,31 +48,37 @@ fn Batons.return_writer(edit self, take writer: Writer) {
 
 fn Batons.finish(edit self) -> Writer? { @writer.take() }
 
-// Writing is the slowest step, so one core can be spared for other jobs meanwhile. It returns their
-// results. If it fails, the writer is lost.
-pub fn save_section<R: Copy + Owned>(
-  section: Section,
-  bins: Bins,
-  plan: Batching,
-  edit out: Writer,
-  edit balance: Balance,
-  job_count: Size,
-  job: concurrent fn(Size) -> R fails io.Error | TempError,
-) -> List<R> {
+// Returns the balance of the lines. If it fails, the writer is lost.
+pub fn save_section(section: Section, bins: Bins, plan: Batching, edit out: Writer) -> Balance {
   canceled = io.Error { path: out.name, reason: :canceled }
-  first_job = plan.lane_count - 1
-  with Relay = Batons { cursor: Cursor(0, bins.count()), writer: out.take() } {
-    // Each core takes the next of these when it's free, so the last lane starts after the jobs.
-    results = lanes.map(plan.lane_count + job_count, i => {
-      if first_job <= i < first_job + job_count { return (some(job(i - first_job)), Balance()) }
-      no_job: R? = none
-      (no_job, run_lane(section, bins, plan, canceled))
-    })
-
-    out = Relay.finish() else panic("every lane has returned the writer")
-    for (_, written) in results { balance.merge(written) }
-    results.filter_map(result => result.0)
+  with Relay = Batons(bins, out.take()) {
+    balances = lanes.map(plan.lane_count, _ => run_lane(section, bins, plan, canceled))
+    collect(balances, edit out)
   }
+}
+
+// Does that for the entries. Writing is the slowest step, so one core can be spared to deal the
+// links meanwhile.
+pub fn save_entries(unwound: Unwound, edit out: Writer) -> (Balance, Dealt) {
+  (bins, plan) = (unwound.entries, unwound.plan)
+  canceled = io.Error { path: out.name, reason: :canceled }
+  with Relay = Batons(bins, out.take()) {
+    (balances, dealt) = lanes.map_with_jobs(
+      plan.lane_count,
+      _ => run_lane(:entries, bins, plan, canceled),
+      unwound.lane_count(),
+      lane => unwound.deal_links(lane),
+    )
+    (collect(balances, edit out), dealt)
+  }
+}
+
+// Takes the writer back from the lanes, and adds up their balances.
+fn collect(balances: [Balance], edit out: Writer) -> Balance {
+  out = Relay.finish() else panic("every lane has returned the writer")
+  var total = Balance()
+  for balance in balances { total.merge(balance) }
+  total
 }
 
 fn run_lane(section: Section, bins: Bins, plan: Batching, canceled: io.Error) -> Balance {

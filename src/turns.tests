@@ -19,9 +19,8 @@ fn bins_of(entries: [u64], plan: Batching) -> Bins {
 
 fn save(bins: Bins, plan: Batching) {
   file_changes.save_by_writer("out", (edit out) => {
-    var balance = Balance()
-    results = save_section(:entries, bins, plan, edit out, edit balance, 2, job => 10 * job)
-    expect results == [0, 10]
+    balance = save_section(:entries, bins, plan, edit out)
+    expect balance.is_even()
     syncing.finish(plan.sync_interval, edit out)
   })
 }
@@ -38,20 +37,7 @@ test "the lines are saved in order, whatever the plan" (people: List<Person>, ti
 
 test "however the lanes take turns and the disk fails, a save is whole and durable or it fails" {
   set_time_limit(120s)
-  room = fixtures.TinyRoom { part_bytes: 100, slot_bytes: 100, spool_bytes: 100 }
-  plan = TinyBatching {
-    lane_count: 3,
-    head_links: 1,
-    span_bytes: 1,
-    batch_entries: 2,
-    room,
-    note_room: room,
-    page_bytes: 120,
-    sync_interval: 50,
-    finish_rows: 0,
-    later: fixtures.TinyPlan { sort_rows: 1, block_rows: 1, fan_in: 2 },
-  }.plan()
-
+  plan = fixtures.taking_turns.plan()
   entries = List.filled_by(12, i => u64(i * 7 % 9))
   bins = bins_of(entries, plan)
   io.save("out", "old")
