@@ -7,7 +7,7 @@ part proofs/forest
 import io
 import ./answers { are_joined, is_answer }
 import ./buffers
-import ./records { Layout, Spool, Width, padding }
+import ./records { Spool, Width, mask_of, padding }
 import ./rows { Entry, Link, Row }
 import ./temporary
 
@@ -463,7 +463,7 @@ inline fn pack(
   lowest: [u16],
   width: Width,
 ) -> Forest {
-  proved require every entry in entries { entry <= Layout { fields: 1, width }.mask() }
+  proved require every entry in entries { entry <= mask_of(width) }
   claim result.count == entries.size
   claim every place, entry in entries {
     place < min(attachments.size, leaders.size)
@@ -494,13 +494,13 @@ inline fn Forest.put(edit self, place: Size, entry: Entry, attachment: Attachmen
 
 // For each entry, `bytes` has its attachment, the place of its root, and the entry itself.
 pub type Forest { pub readonly count: u16, pub readonly width: Width, mask: u64, bytes: List<u8> }
-  claim @mask == Layout { fields: 1, width: @width }.mask()
+  claim @mask == mask_of(@width)
 
 // An entry of a forest, and the places of its parent and its root.
 pub data Member { entry: Entry, parent: u16, root: u16, is_first_in_link: Bool }
 
 fn Forest.blank(count: u16, width: Width) -> Forest {
-  mask = Layout { fields: 1, width }.mask()
+  mask = mask_of(width)
   size = Int(count) * (4 + width) + padding
   Forest { count, width, mask, bytes: buffers.zeros(size, 1 << u64(size - 1).bit_width()) }
 }

@@ -15,6 +15,9 @@ pub fn width_of(highest: u64) -> Width {
   max(highest.bit_width().ceil_div(8), 1)
 }
 
+// The bits of a word that a number of this width takes.
+pub inline fn mask_of(width: Width) -> u64 { u64.max_value() >> (64 - 8 * width) }
+
 // The number in the `width` bytes from `at`, if there's a whole word there.
 pub spec fn number_at(bytes: [u8], at: Int, width: Width) -> u64 {
   (bytes.le64(at) else 0) & (u64.max_value() >> (64 - 8 * width))
@@ -27,7 +30,7 @@ pub proof fn only_its_bytes_count(one: [u8], other: [u8], at: Int, width: Width)
 }
 
 // Stores a whole word, which leaves the numbers before it as they were.
-pub inline fn store_number(edit bytes: [u8], at: Size, width: ProofOnly<Width>, number: u64) {
+inline fn store_number(edit bytes: [u8], at: Size, width: ProofOnly<Width>, number: u64) {
   claim if number < 1 << (8 * width) { number_at(bytes, at, width) == number }
   claim every earlier in 0..at - width + 1 {
     number_at(bytes, earlier, width) == number_at(old bytes, earlier, width)
@@ -74,8 +77,7 @@ pub inline fn Layout.load<n>(self, bytes: [u8], at: Size) -> [u64; n] {
   fields
 }
 
-// The bits of a word that one field takes.
-pub inline fn Layout.mask(self) -> u64 { u64.max_value() >> (64 - 8 * @width) }
+pub inline fn Layout.mask(self) -> u64 { mask_of(@width) }
 
 // Adds to a temporary file in large pieces. It only borrows the file, since one that's made on
 // another core can't be handed back.

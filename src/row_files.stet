@@ -2,15 +2,16 @@
 //
 // Unlike a tape's, its rows all have one width, so that each can be found by its position.
 import io
-import ./records { Layout, Width, padding }
-import ./rows { Link, Row }
+import ./packed_rows
+import ./records { Width, padding }
+import ./rows { Row }
 import ./tapes { Workspace }
 import ./temporary
 
 // The latest rows are held in `tail` until they fill a block.
 pub type RowFile {
   file: io.File,
-  layout: Layout,
+  width: Width,
   pub readonly block_rows: Size,
   saved_rows: Size = 0,
   tail: List<Row> = [],
@@ -18,31 +19,25 @@ pub type RowFile {
 
 // Every number in its rows has to fit the width.
 pub fn RowFile.new(workspace: Workspace, width: Width) -> RowFile {
-  RowFile {
-    file: temporary.create(workspace.folder),
-    layout: Layout { fields: 4, width },
-    block_rows: workspace.plan.block_rows,
-  }
+  RowFile { file: temporary.create(workspace.folder), width, block_rows: workspace.plan.block_rows }
 }
 
 pub inline fn RowFile.count(self) -> Size { @saved_rows + @tail.size }
 
 pub inline fn RowFile.push(edit self, row: Row) {
-  require row.key | row.value | row.link.first | row.link.second <= @layout.mask()
+  require packed_rows.fits(row, @width)
 
   @tail.push(row)
   if @tail.size == @block_rows { @flush() }
 }
 
-fn RowFile.flush(edit self) {
-  size = @tail.size * @layout.size()
-  var bytes = List.filled(size + padding, u8(0))
-  for i, row in @tail {
-    fields = [row.key, row.value, row.link.first, row.link.second]
-    @layout.store(edit bytes, i * @layout.size(), fields)
-  }
+inline fn RowFile.size_of(self, row_count: Size) -> Size { packed_rows.size(row_count, @width) }
 
-  temporary.write(@file, @saved_rows * @layout.size(), bytes[..size])
+fn RowFile.flush(edit self) {
+  size = @size_of(@tail.size)
+  var bytes = List.filled(size + padding, u8(0))
+  for i, row in @tail { packed_rows.store(edit bytes, i, @width, row) }
+  temporary.write(@file, @size_of(@saved_rows), bytes[..size])
   @saved_rows += @tail.size
   @tail.clear()
 }
@@ -54,22 +49,21 @@ pub type Window { row_limit: Size, bytes: List<u8>, start: Size = 0, end: Size =
 pub fn RowFile.window(self, row_limit: Size) -> Window {
   require row_limit > 0
 
-  Window { row_limit, bytes: List.filled(row_limit * @layout.size() + padding, 0) }
+  Window { row_limit, bytes: List.filled(@size_of(row_limit) + padding, 0) }
 }
 
 // The window has to be one of this file's.
 pub inline fn RowFile.get(self, position: Size, edit window: Window) -> Row {
   if position >= @saved_rows { return @tail[position - @saved_rows] }
   if not (window.start <= position < window.end) { @load(position, edit window) }
-  fields = @layout.load<4>(window.bytes, (position - window.start) * @layout.size())
-  Row { key: fields[0], value: fields[1], link: Link { first: fields[2], second: fields[3] } }
+  packed_rows.load(window.bytes, position - window.start, @width)
 }
 
 // A window starts at a multiple of its limit, so reading backward costs no more than forward.
 fn RowFile.load(self, position: Size, edit window: Window) {
   start = position - position % window.row_limit
   end = min(start + window.row_limit, @saved_rows)
-  temporary.read(@file, start * @layout.size(), edit window.bytes[..(end - start) * @layout.size()])
+  temporary.read(@file, @size_of(start), edit window.bytes[..@size_of(end - start)])
   window.start = start
   window.end = end
 }

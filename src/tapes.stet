@@ -5,8 +5,9 @@
 // numbers are below 16 million, a row takes 12 bytes and not 32.
 import io
 import ./budget { Plan }
-import ./records { Width, number_at, padding, store_number }
-import ./rows { Entry, Link, Row }
+import ./packed_rows { row_at }
+import ./records { Width, padding }
+import ./rows { Entry, Row }
 import ./temporary { TempError }
 
 // Where tapes go, and how much may be held in memory.
@@ -114,7 +115,7 @@ fn Tape.load_block(edit self) -> Bool {
   var header = [u8(0)]
   temporary.read(@file, @loaded_bytes, edit header)
   width = Width.of(header[0]) else fail temporary.damaged(@file)
-  size = count * 4 * width
+  size = packed_rows.size(count, width)
   var bytes = List.filled(size + padding, u8(0))
   temporary.read(@file, @loaded_bytes + 1, edit bytes[..size])
 
@@ -123,19 +124,6 @@ fn Tape.load_block(edit self) -> Bool {
   @loaded_rows += count
   @loaded_bytes += 1 + size
   true
-}
-
-// The row at this position, among the bytes that follow a block's width.
-spec fn row_at(bytes: [u8], position: Int, width: Width) -> Row {
-  at = position * 4 * width
-  Row {
-    key: number_at(bytes, at, width),
-    value: number_at(bytes, at + width, width),
-    link: Link {
-      first: number_at(bytes, at + 2 * width, width),
-      second: number_at(bytes, at + 3 * width, width),
-    },
-  }
 }
 
 fn pack(rows: [Row]) -> List<u8> {
@@ -147,26 +135,20 @@ fn pack(rows: [Row]) -> List<u8> {
 
   var all_bits = u64(0)
   for i, row in rows {
-    invariant every k in 0..i {
-      max(max(rows[k].key, rows[k].value), max(rows[k].link.first, rows[k].link.second)) <= all_bits
-    }
+    invariant every k in 0..i { packed_rows.bits_of(rows[k]) <= all_bits }
 
-    all_bits |= row.key | row.value | row.link.first | row.link.second
+    all_bits |= packed_rows.bits_of(row)
   }
 
   width = records.width_of(all_bits)
-  size = 1 + rows.size * 4 * width
+  size = 1 + packed_rows.size(rows.size, width)
   var bytes = List.filled(size + padding, u8(0))
   bytes[0] = u8(width)
   edit body = bytes[1..]
   for i, row in rows {
     invariant every k in 0..i { row_at(body, k, width) == rows[k] }
 
-    at = i * 4 * width
-    store_number(edit body, at, proof_only(width), row.key)
-    store_number(edit body, at + width, proof_only(width), row.value)
-    store_number(edit body, at + 2 * width, proof_only(width), row.link.first)
-    store_number(edit body, at + 3 * width, proof_only(width), row.link.second)
+    packed_rows.store(edit body, i, width, row)
   }
 
   spec padded = body
@@ -176,37 +158,14 @@ fn pack(rows: [Row]) -> List<u8> {
       row_at(bytes[1..] + after, i, width) == row_at(padded, i, width)
     }
   } by {
-    padding_is_ignored(bytes[1..] + after, padded, i, width)
+    packed_rows.only_its_bytes_count(bytes[1..] + after, padded, i, width)
   }
 
   bytes
 }
 
-proof fn padding_is_ignored(one: [u8], other: [u8], position: Int, width: Width) {
-  require one.size == other.size, position >= 0, (position + 1) * 4 * width <= one.size - padding
-  require every at in 0..one.size - padding { one[at] == other[at] }
-  claim row_at(one, position, width) == row_at(other, position, width)
-
-  spec at = position * 4 * width
-  records.only_its_bytes_count(one, other, at, width)
-  records.only_its_bytes_count(one, other, at + width, width)
-  records.only_its_bytes_count(one, other, at + 2 * width, width)
-  records.only_its_bytes_count(one, other, at + 3 * width, width)
-}
-
 fn unpack(bytes: [u8], count: Size, width: Width) -> List<Row> {
   claim result.size == count and every i, row in result { row == row_at(bytes, i, width) }
 
-  mask = u64.max_value() >> (64 - 8 * width)
-  List.filled_by(count, i => {
-    at = i * 4 * width
-    Row {
-      key: bytes.load_le64(at) & mask,
-      value: bytes.load_le64(at + width) & mask,
-      link: Link {
-        first: bytes.load_le64(at + 2 * width) & mask,
-        second: bytes.load_le64(at + 3 * width) & mask,
-      },
-    }
-  })
+  List.filled_by(count, i => packed_rows.load(bytes, i, width))
 }

@@ -1,6 +1,7 @@
 import system { FakeDisk }
 import ./fixtures { TinyPlan, rest_of }
 import ./plain { row_of }
+import ./rows { Link }
 
 with Fs, Disk, FileInfo, FileControl = FakeDisk.new()
 
