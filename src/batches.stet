@@ -11,6 +11,7 @@ import ./forest { Builder, Forest }
 import ./input { BadLine, LinkReader }
 import ./input_file { InputChanged, InputFile }
 import ./lanes
+import ./note_keys
 import ./overlap { Overlap }
 import ./ranges { Ranges }
 import ./records { Layout, Spool, Width }
@@ -102,8 +103,9 @@ fn Batches.gather(
     whole.append(sample)
   }
 
-  // A note's key is up to twice a position.
-  position_width = records.width_of(u64(2 * read_lanes.sum(lane => lane.position_count)))
+  // The notes on shared entries have this layout too.
+  position_count = read_lanes.sum(lane => lane.position_count)
+  position_width = records.width_of(note_keys.lowest_from(position_count))
   width = max(read_lanes.map(lane => lane.width).max() else 1, position_width)
   format = Format { folder, room: plan.room, layout: Layout { fields: 2, width } }
   stride = offer_stride(plan) << whole.min_rank

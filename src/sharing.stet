@@ -1,15 +1,15 @@
 // Finds the entries that are in more than one batch, by sorting every batch's entries on disk, and
 // sends word of them back to their batches.
 //
-// That word is a note, whose key is twice the entry's position, plus one for all but one of its
-// positions. Its other field is what the entry is called: at first its own number, and in the end
-// its cluster's name.
+// That word is a note, whose key has one of the entry's positions (note_keys.stet). Its other field
+// is what the entry is called: at first its own number, and in the end its cluster's name.
 import io
 import ./batches { Batches, ForestReader }
 import ./bins { Bins, Cursor, Dealer, Format }
 import ./budget { Batching }
 import ./forest { Forest }
 import ./lanes
+import ./note_keys
 import ./parts { Part }
 import ./ranges { Ranges }
 import ./records { Layout, Spool }
@@ -67,7 +67,7 @@ simd fn deal_forest(forest: Forest, start: Size, edit dealer: Dealer) {
 
 fn even_ranges(position_count: Size, count: Size) -> Ranges {
   step = max(position_count.ceil_div(count), 1)
-  Ranges.ending_at(List.filled_by(count - 1, i => u64(2 * step * (i + 1) - 1)))
+  Ranges.ending_at(List.filled_by(count - 1, i => note_keys.highest_before(step * (i + 1))))
 }
 
 // Visits the notes for some bins' entries, in order.
@@ -81,7 +81,7 @@ fn each_shared<E>(by_entry: Bins, take cursor: Cursor, visit: fn([u64; 2]) fails
       is_repeat = latest == entry
       is_repeated = part.order.get(i + 1).map(next => part.field(next, 0)) == entry
       if is_repeat or is_repeated or part.is_common {
-        visit([2 * part.field(offset, 1) + u64(Int(is_repeat)), entry])
+        visit([note_keys.of(part.field(offset, 1), is_repeat), entry])
       }
 
       latest = entry
@@ -225,18 +225,21 @@ pub fn each_batch<E>(
   (forest, start) = reader.next() else return
   end = batches.first_position(lane + 1)
   var batch = Batch { forest, start }
-  notes.each_sorted(notes.bin_of(u64(2 * start)), notes.bin_of(u64(2 * end - 1)) + 1, part => {
+  first_bin = notes.bin_of(note_keys.lowest_from(start))
+  last_bin = notes.bin_of(note_keys.highest_before(end))
+  notes.each_sorted(first_bin, last_bin + 1, part => {
     for offset in part.order {
-      key = Int(part.field(offset, 0))
-      if not (start <= key / 2 < end) { continue }
-      while key / 2 >= batch.start + batch.forest.count {
+      key = part.field(offset, 0)
+      position = note_keys.position_in(key)
+      if not (start <= position < end) { continue }
+      while position >= batch.start + batch.forest.count {
         visit(batch)
         if not batch.advance(edit reader) { panic("a lane's positions are all in its forests") }
       }
 
       batch.notes.push(Note {
-        place: u16(key / 2 - batch.start),
-        role: if key % 2 == 0 { :first } else { :repeat },
+        place: u16(position - batch.start),
+        role: if note_keys.marks_repeat(key) { :repeat } else { :first },
         name: part.field(offset, 1),
       })
     }
