@@ -3,6 +3,7 @@
 // the clusters are right.
 //
 // Each entry but a cluster's name adds a weight for its cluster, and each link takes one away.
+import ./hashing { golden_multiplier }
 import ./rows { Entry }
 
 pub type Balance { sum: u64 = 0 }
@@ -14,7 +15,7 @@ pub fn Balance.new() -> Balance { Balance {} }
 inline fn weight(cluster: Entry) -> u64 {
   claim result != 0
 
-  mixed = cluster *% 0x9e37_79b9_7f4a_7c15
+  mixed = cluster *% golden_multiplier
   (mixed ^ (mixed >> 29)) | 1
 }
 

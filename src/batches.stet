@@ -8,6 +8,7 @@ import ./bins { Format }
 import ./budget { Batching }
 import ./disputes { Disputes }
 import ./forest { Builder, Forest }
+import ./hashing { golden_multiplier }
 import ./input { BadLine, LinkReader }
 import ./input_file { InputChanged, InputFile }
 import ./lanes
@@ -122,8 +123,8 @@ fn offer_stride(plan: Batching) -> Int { plan.batch_entries.ceil_div(64) }
 // by positions, which a lane doesn't know yet. Instead each span numbers its own entries, starting
 // from a hash of where it is in the input.
 fn first_number(span_start: Int) -> Size {
-  mixed = u64(span_start) *% 0x9e37_79b9_7f4a_7c15
-  Size(((mixed ^ (mixed >> 32)) *% 0x9e37_79b9_7f4a_7c15) >> 16)
+  mixed = u64(span_start) *% golden_multiplier
+  Size(((mixed ^ (mixed >> 32)) *% golden_multiplier) >> 16)
 }
 
 // Fills one lane's file with forests.

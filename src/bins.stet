@@ -3,7 +3,7 @@
 //
 // Several lanes can deal at once, each to its own file. A lane has a slot in memory for each bin,
 // and writes a full one as a block, after a header that leads to that bin's block before. So a bin
-// is a chain of blocks in each file, which is read from the newest back, and no index grows with
+// is a pile of blocks in each file, which is read from the newest down, and no index grows with
 // the input.
 //
 // The order of records with the same key depends on the order of the lanes and of their pushes, but
@@ -53,14 +53,14 @@ pub fn Format.ranges_for(self, take sample: List<u64>, stride: Size) -> Ranges {
 
 // What one lane has put in one bin: where its newest block is, how many records that has, and how
 // many all the blocks have.
-pub data Chain { newest: Size = 0, newest_count: u16 = 0, count: Size = 0 }
+pub data Pile { newest: Size = 0, newest_count: u16 = 0, count: Size = 0 }
 
 pub type Bins {
   pub readonly format: Format,
   ranges: Ranges,
   slot_records: Size,
   files: List<io.File>,
-  chains_by_lane: List<List<Chain>> = [],
+  piles_by_lane: List<List<Pile>> = [],
 }
 
 pub fn Bins.new(format: Format, take ranges: Ranges, lane_count: Size) -> Bins {
@@ -76,12 +76,12 @@ fn Bins.max_block_records(self) -> Size { max(@slot_records, @format.bin_records
 
 pub fn Bins.count(self) -> Size { @ranges.count() }
 
-pub fn Bins.record_count(self) -> Size { @chains_by_lane.sum(chains => record_count(chains)) }
+pub fn Bins.record_count(self) -> Size { @piles_by_lane.sum(piles => record_count(piles)) }
 
 pub fn Bins.bin_of(self, key: u64) -> Int { @ranges.range_of(key) }
 
 // Takes what a lane's dealer returned. The lanes have to be added in order.
-pub fn Bins.add_lane(edit self, take chains: List<Chain>) { @chains_by_lane.push(chains) }
+pub fn Bins.add_lane(edit self, take piles: List<Pile>) { @piles_by_lane.push(piles) }
 
 pub type Dealer {
   ranges: read Ranges,
@@ -89,7 +89,7 @@ pub type Dealer {
   slot_size: Size,
   bytes: List<u8>,
   slots: List<Slot>,
-  chains: List<Chain>,
+  piles: List<Pile>,
   spool: Spool,
   max_block_records: Size,
   latest_bin: Int = 0,  // This is a hint for finding bins.
@@ -111,7 +111,7 @@ pub fn Bins.dealer(self, lane: Size) -> Dealer {
       next: u32(bin * stride),
       end: u32(bin * stride + slot_size),
     }),
-    chains: List.filled(@count(), Chain {}),
+    piles: List.filled(@count(), Pile {}),
     spool: Spool(@files[lane], @format.room.spool_bytes),
     max_block_records: @max_block_records(),
   }
@@ -138,32 +138,32 @@ fn Dealer.empty_slot(edit self, bin: Int) {
   start = slot.end - u32(@slot_size)
   filled = @bytes[start..slot.next]
   count = u16(filled.size / @layout.size())
-  edit chain = @chains[bin]
+  edit pile = @piles[bin]
 
   // Where records come nearly in order, a bin fills its slot many times running. It's quicker to
   // read those as one block.
-  if @last_written == bin and Int(chain.newest_count) + count <= @max_block_records {
-    chain.newest_count += count
+  if @last_written == bin and Int(pile.newest_count) + count <= @max_block_records {
+    pile.newest_count += count
   } else {
     offset = @spool.position()
-    @spool.add(u64(chain.newest).le_bytes())
-    @spool.add(chain.newest_count.le_bytes())
-    (chain.newest, chain.newest_count) = (offset, count)
+    @spool.add(u64(pile.newest).le_bytes())
+    @spool.add(pile.newest_count.le_bytes())
+    (pile.newest, pile.newest_count) = (offset, count)
   }
 
   @spool.add(filled)
-  chain.count += count
+  pile.count += count
   @last_written = bin
   slot.next = start
 }
 
-pub fn Dealer.finish(take self) -> List<Chain> {
+pub fn Dealer.finish(take self) -> List<Pile> {
   for bin in 0..@slots.size {
     if Int(@slots[bin].end - @slots[bin].next) < @slot_size { @empty_slot(bin) }
   }
 
   _ = (take @spool).finish()
-  take @chains
+  take @piles
 }
 
 // How many times some records have been dealt again, each time to another copy on disk. It's enough
@@ -175,7 +175,7 @@ pub type Cursor {
   bin: Int,
   end: Int,
   depth: Depth = 0,
-  unread: List<Chain> = [],            // What's left of a bin that has one key, and doesn't fit.
+  unread: List<Pile> = [],             // What's left of a bin that has one key, and doesn't fit.
   finer: Box<(Bins, Cursor)>? = none,  // What any other bin that doesn't fit was dealt into.
 }
 
@@ -186,13 +186,13 @@ pub fn Cursor.new(first: Int, end: Int) -> Cursor { Cursor { bin: first, end } }
 pub fn Bins.empty_part(self) -> Part {
   var largest: Size = 0
   for bin in 0..@count() {
-    largest = max(largest, min(record_count(@chains_of(bin)), @max_part_records(bin)))
+    largest = max(largest, min(record_count(@piles_of(bin)), @max_part_records(bin)))
   }
 
   Part(@format.layout, largest)
 }
 
-fn Bins.chains_of(self, bin: Int) -> List<Chain> { @chains_by_lane.map(lane => lane[bin]) }
+fn Bins.piles_of(self, bin: Int) -> List<Pile> { @piles_by_lane.map(lane => lane[bin]) }
 
 // A bin with one key needs no sorting, so it gains nothing from being read whole.
 fn Bins.max_part_records(self, bin: Int) -> Size {
@@ -219,15 +219,15 @@ pub fn Bins.next_part(self, edit cursor: Cursor, edit part: Part) -> Bool {
     if cursor.bin >= cursor.end { return false }
     bin = cursor.bin
     cursor.bin += 1
-    var chains = @chains_of(bin)
-    if record_count(chains) <= @max_part_records(bin) {
-      @read(edit chains, @format.capacity(), edit part)
+    var piles = @piles_of(bin)
+    if record_count(piles) <= @max_part_records(bin) {
+      @read(edit piles, @format.capacity(), edit part)
       if not part.order.is_empty() { return true }
     } else if @ranges.has_one_key(bin) {
-      cursor.unread = chains
+      cursor.unread = piles
     } else {
       part = Part(@format.layout, 0)  // Its memory is needed.
-      finer = @deal_again(chains)
+      finer = @deal_again(piles)
       part = Part(@format.layout, @format.capacity())
       count = finer.count()
       cursor.finer = Box.of((finer, Cursor { bin: 0, end: count, depth: cursor.depth + 1 }))
@@ -244,32 +244,32 @@ pub inline fn Bins.each_sorted<E>(self, first: Int, end: Int, visit: fn(Part) fa
   }
 }
 
-fn record_count(chains: [Chain]) -> Int { chains.sum(chain => chain.count) }
+fn record_count(piles: [Pile]) -> Int { piles.sum(pile => pile.count) }
 
-// Removes the newest blocks from the chains, as many as have up to `max_count` records. The
+// Removes the newest blocks from the piles, as many as have up to `max_count` records. The
 // part has those records in the order that they were pushed.
-fn Bins.read(self, edit chains: [Chain], max_count: Size, edit part: Part) {
+fn Bins.read(self, edit piles: [Pile], max_count: Size, edit part: Part) {
   record_bytes = @format.layout.size()
-  end = header_bytes + min(record_count(chains), max_count) * record_bytes
+  end = header_bytes + min(record_count(piles), max_count) * record_bytes
   part.make_room(end + padding)
-  var start = end, lane = chains.size - 1
+  var start = end, lane = piles.size - 1
   while lane >= 0 {
-    chain = chains[lane]
-    if chain.count == 0 {
+    pile = piles[lane]
+    if pile.count == 0 {
       lane -= 1
       continue
     }
 
     // The header lands just before its records, where the next block will overwrite it.
-    count = Int(chain.newest_count)
+    count = Int(pile.newest_count)
     header = start - count * record_bytes - header_bytes
     if header < 0 { break }
-    temporary.read(@files[lane], chain.newest, edit part.bytes[header..start])
+    temporary.read(@files[lane], pile.newest, edit part.bytes[header..start])
     newest = Size.of(part.bytes.load_le64(header)) else fail temporary.damaged(@files[lane])
-    chains[lane] = Chain {
+    piles[lane] = Pile {
       newest,
       newest_count: part.bytes.load_le16(header + 8),
-      count: chain.count - count,
+      count: pile.count - count,
     }
 
     start = header + header_bytes
@@ -280,16 +280,16 @@ fn Bins.read(self, edit chains: [Chain], max_count: Size, edit part: Part) {
 
 // It keeps within the memory of one part, since its caller may be dealing too. A long input has
 // many bins dealt again, so their buffers have fixed capacities, for the reason in buffers.stet.
-fn Bins.deal_again(self, chains: [Chain]) -> Bins {
+fn Bins.deal_again(self, piles: [Pile]) -> Bins {
   part_bytes = @format.room.part_bytes
   room = Room { part_bytes, slot_bytes: part_bytes / 2, spool_bytes: part_bytes / 8 + 1 }
   format = Format { ..@format, room }
 
-  stride = format.stride(record_count(chains))
+  stride = format.stride(record_count(piles))
   var sample = List<u64>(), passed: Size = 0
   var lowest = u64.max_value(), highest = u64(0)
   sample.reserve_exact(room.max_samples() + 1)
-  @each_block(chains, block => {
+  @each_block(piles, block => {
     end = passed + block.order.size
     ranges.each_sampled(
       passed,
@@ -308,7 +308,7 @@ fn Bins.deal_again(self, chains: [Chain]) -> Bins {
   // The keys' order may mislead the sample every time. Halving their spread too limits the depth.
   var finer = Bins(format, format.ranges_for(sample, stride).cut_halfway(lowest, highest), 1)
   var dealer = finer.dealer(0)
-  @each_block(chains, block => {
+  @each_block(piles, block => {
     for offset in reverse block.order { dealer.push_copy(block, offset) }
   })
 
@@ -317,8 +317,8 @@ fn Bins.deal_again(self, chains: [Chain]) -> Bins {
 }
 
 // The newest comes first.
-fn Bins.each_block<E>(self, chains: [Chain], visit: fn(Part) fails E | TempError) {
-  var unread = chains.list(), block = Part(@format.layout, @max_block_records())
+fn Bins.each_block<E>(self, piles: [Pile], visit: fn(Part) fails E | TempError) {
+  var unread = piles.list(), block = Part(@format.layout, @max_block_records())
   while record_count(unread) > 0 {
     @read(edit unread, @max_block_records(), edit block)
     visit(block)

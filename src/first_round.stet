@@ -6,7 +6,7 @@
 // listed together, so few are left.
 import io
 import ./batches { Batches }
-import ./bins { Bins, Chain, Dealer, Format }
+import ./bins { Bins, Dealer, Format, Pile }
 import ./budget { Batching }
 import ./forest { Forest }
 import ./lanes
@@ -145,8 +145,8 @@ fn deal_entries(
     (dealer.finish(), sampled)
   })
 
-  for (chains, sampled) in take results {
-    bins.add_lane(chains)
+  for (piles, sampled) in take results {
+    bins.add_lane(piles)
     sample.extend(sampled)
   }
 
@@ -166,7 +166,7 @@ simd fn deal_batch_entries(forest: Forest, roles: [Role], names: Names, edit dea
 pub fn Unwound.lane_count(self) -> Size { @batches.lane_count() }
 
 // Deals the links by which one lane's entries attached.
-pub fn Unwound.deal_links(self, lane: Size) -> List<Chain> {
+pub fn Unwound.deal_links(self, lane: Size) -> List<Pile> {
   var dealer = @links.dealer(lane)
   sharing.each_batch(@batches, @notes, lane, batch => {
     deal_batch_links(batch.forest, batch.roles(), batch.names(), edit dealer)
@@ -176,13 +176,13 @@ pub fn Unwound.deal_links(self, lane: Size) -> List<Chain> {
 }
 
 // What `deal_links` returned for each lane.
-pub type Dealt = List<List<Chain>>
+pub type Dealt = List<List<Pile>>
 
 pub fn Unwound.into_links(take self, take dealt: Dealt) -> Bins {
   require dealt.size == @lane_count()
 
   var links = take @links
-  for chains in take dealt { links.add_lane(chains) }
+  for piles in take dealt { links.add_lane(piles) }
 
   var dealer = links.dealer(@batches.lane_count())
   @labels.each(label => {

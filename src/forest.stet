@@ -7,6 +7,7 @@ part proofs/forest
 import io
 import ./answers { are_joined, is_answer }
 import ./buffers
+import ./hashing { golden_multiplier }
 import ./records { Spool, Width, mask_of, padding }
 import ./rows { Entry, Link, Row }
 import ./temporary
@@ -207,7 +208,7 @@ inline fn shift_for(table_size: Size) -> Int { 65 - u64(table_size).bit_width() 
 inline fn first_slot(entry: Entry, seed: u64, shift: Int) -> Int {
   require 1 <= shift < 64
 
-  Int(((entry ^ seed) *% 0x9e37_79b9_7f4a_7c15) >> shift)
+  Int(((entry ^ seed) *% golden_multiplier) >> shift)
 }
 
 // A link with a new entry can't close a loop, so that entry attaches to the other. Moves the other

@@ -4,6 +4,7 @@
 // to a parent, and some to a second relative, which closes a loop. Some links come twice, as if two
 // members had sent them in. Entry numbers are shuffled, so they say nothing about who is related.
 import random
+import ./hashing { golden_multiplier }
 import ./rows { Entry, Link }
 
 // How far back in their family a person's relatives may be.
@@ -54,7 +55,7 @@ fn Numbering.entry(self, person: Int) -> Entry {
   var number = u64(person)
   loop {
     for _ in 0..3 {
-      number = ((number +% @key) *% 0x9e37_79b9_7f4a_7c15) & mask
+      number = ((number +% @key) *% golden_multiplier) & mask
       number ^= number >> (bits / 2 + 1)
     }
 

@@ -5,8 +5,8 @@ import ./first_round { Section }
 import ./parts { Part }
 import ./rows { Entry, Link }
 
-// Writing a line may overwrite this many bytes.
-const max_line_bytes = 96
+// Writing a line may overwrite this many bytes, which is more than the longest line has.
+const line_room = 96
 
 spec fn entry_line(entry: Entry, cluster: Entry) -> [u8] {
   "entry " + signed_decimal(entry) + ending(cluster)
@@ -40,9 +40,9 @@ pub type Page { bytes: List<u8>, size: Size = 0, pub readonly balance: Balance =
 spec fn Page.text(self) -> [u8] { @bytes[..@size] }
 
 // It has room for at least one line.
-pub fn Page.new(size: Size) -> Page { Page { bytes: List.filled(max(size, max_line_bytes), 0) } }
+pub fn Page.new(size: Size) -> Page { Page { bytes: List.filled(max(size, line_room), 0) } }
 
-pub fn Page.is_full(self) -> Bool { @size + max_line_bytes > @bytes.size }
+pub fn Page.is_full(self) -> Bool { @size + line_room > @bytes.size }
 
 // Writes the lines, and empties the page.
 pub fn Page.turn<E>(edit self, add: fn([u8]) fails E) {
@@ -73,13 +73,13 @@ inline fn fill_with(
 ) -> Size {
   proved require size <= text.size
   claim result <= offsets.size and size <= text.size
-  claim result == offsets.size or size + max_line_bytes > text.size
+  claim result == offsets.size or size + line_room > text.size
   claim text[..size]
     == (old text)[..old size] + offsets[..result].flat_map(offset => line_of(section, part, offset))
 
   var at = size, count: Size = 0
   var latest: Entry = 0, ending_start = 0, ending_size = 0
-  while count < offsets.size and at + max_line_bytes <= text.size {
+  while count < offsets.size and at + line_room <= text.size {
     invariant count == 0
       or (0 <= ending_start
         and ending_start + ending_size <= at
@@ -87,7 +87,7 @@ inline fn fill_with(
         and text[ending_start..ending_start + ending_size] == ending(latest))
 
     spec before = text[..at]
-    edit line = text[at..at + max_line_bytes]
+    edit line = text[at..at + line_room]
     (middle, cluster) = start_line(edit line, edit balance, section, part, offsets[count])
     if cluster == latest and count > 0 {
       text.copy32(ending_start, at + middle)
@@ -149,7 +149,7 @@ pub fn Page.write_with<E>(
 pub inline fn Page.add_entry(edit self, entry: Entry, cluster: Entry) {
   claim @text() == (old self).text() + entry_line(entry, cluster)
 
-  edit line = @bytes[@size..@size + max_line_bytes]
+  edit line = @bytes[@size..@size + line_room]
   end = start_entry(edit line, entry)
   @size += end_line(edit line, end, cluster)
   @balance.add_entry(entry, cluster)
@@ -158,7 +158,7 @@ pub inline fn Page.add_entry(edit self, entry: Entry, cluster: Entry) {
 pub inline fn Page.add_link(edit self, link: Link, cluster: Entry) {
   claim @text() == (old self).text() + link_line(link, cluster)
 
-  edit line = @bytes[@size..@size + max_line_bytes]
+  edit line = @bytes[@size..@size + line_room]
   end = start_link(edit line, link)
   @size += end_line(edit line, end, cluster)
   @balance.add_link(cluster)
@@ -167,7 +167,7 @@ pub inline fn Page.add_link(edit self, link: Link, cluster: Entry) {
 pub inline fn Page.add_chain_entry(edit self, entry: Entry) {
   claim @text() == (old self).text() + "entry " + signed_decimal(entry) + "\n"
 
-  edit line = @bytes[@size..@size + max_line_bytes]
+  edit line = @bytes[@size..@size + line_room]
   end = start_entry(edit line, entry)
   line[end] = '\n'
   @size += end + 1
@@ -177,7 +177,7 @@ pub inline fn Page.add_chain_link(edit self, link: Link, line_number: u64) {
   claim @text()
     == (old self).text() + "link " + link_text(link) + " line " + signed_decimal(line_number) + "\n"
 
-  edit line = @bytes[@size..@size + max_line_bytes]
+  edit line = @bytes[@size..@size + line_room]
   middle = start_link(edit line, link)
   line[middle..middle + 6].copy_from(" line ")
   end = decimal.write(edit line, middle + 6, line_number)
@@ -187,7 +187,7 @@ pub inline fn Page.add_chain_link(edit self, link: Link, line_number: u64) {
 
 // Writes a link as a line of input.
 pub fn write_link<E>(link: Link, add: fn([u8]) fails E) {
-  var line = [u8(0); max_line_bytes]
+  var line = [u8(0); line_room]
   end = put_link(edit line, 0, link)
   line[end] = '\n'
   add(line[..end + 1])

@@ -1,6 +1,7 @@
 // Divides all keys into ranges that hold about the same number of records, judging by a sample.
 import sorted/numbers
 import ./budget { BinLimit }
+import ./hashing { golden_multiplier }
 
 // `highs` has the highest key of each range. To find a key's range quickly, the keys from `base` up
 // are cut into equal cells, and `first_in_cell` has the range of each one's lowest key.
@@ -178,7 +179,7 @@ pub inline fn each_sampled(start: Size, end: Size, stride: Int, visit: fn(Size))
   require stride > 0
 
   for window in start / stride..end.ceil_div(stride) {
-    scrambled = (u64(window) *% 0x9e37_79b9_7f4a_7c15).mul_high(u64(stride))
+    scrambled = (u64(window) *% golden_multiplier).mul_high(u64(stride))
     position = window * stride + Int(scrambled)
     if start <= position < end { visit(position) }
   }

@@ -1,4 +1,5 @@
-// The one kind of record that is sorted, in memory and on disk.
+// Entries, links, and the rows that the rounds and the search for a chain sort. The batches' round
+// sorts shorter records of its own, in bins.stet.
 
 // The number of an entry in a family tree.
 pub type Entry = u64

@@ -8,6 +8,7 @@ import ./batches { Batches, ForestReader }
 import ./bins { Bins, Cursor, Dealer, Format }
 import ./budget { Batching }
 import ./forest { Forest }
+import ./hashing { golden_multiplier }
 import ./lanes
 import ./note_keys
 import ./parts { Part }
@@ -43,7 +44,7 @@ pub fn find_shared(batches: Batches, folder: Path, plan: Batching) -> (Shared, B
     (dealer.finish(), spool.finish())
   })
 
-  for (chains, _) in results { notes.add_lane(chains) }
+  for (piles, _) in results { notes.add_lane(piles) }
   (Shared { format, position_count, files, sizes: results.map(result => result.1) }, notes)
 }
 
@@ -57,7 +58,7 @@ fn deal_positions(batches: Batches) -> Bins {
     dealer.finish()
   })
 
-  for chains in take results { bins.add_lane(chains) }
+  for piles in take results { bins.add_lane(piles) }
   bins
 }
 
@@ -166,7 +167,7 @@ spec fn hash_of(part: Part, offset: u32, shift: Int) -> Int {
 inline fn hash(entry: Entry, shift: Int) -> Int {
   require 1 <= shift < 64
 
-  Int((entry *% 0x9e37_79b9_7f4a_7c15) >> shift)
+  Int((entry *% golden_multiplier) >> shift)
 }
 
 // Returns the notes by position again, now with their clusters' names. A shared entry with no label
