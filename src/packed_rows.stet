@@ -1,17 +1,25 @@
-// Rows as temporary files hold them: one after another, each a record of four fields of one width.
+// Rows as temporary files hold them: one after another, each as four numbers of one width.
 // `records.padding` has to follow the last.
-import ./records { Layout, Width, number_at, padding }
+import ./records { Width, mask_of, number_at, store_number }
 import ./rows { Link, Row }
 
-inline fn layout(width: Width) -> Layout { Layout { fields: 4, width } }
+// It doesn't use a `Layout`, whose arrays of fields and fresh masks are slower for whole rows.
+pub type RowLayout { pub readonly width: Width, mask: u64 }
+  claim @mask == mask_of(@width)
+
+pub inline fn RowLayout.new(width: Width) -> RowLayout {
+  claim result.width == width
+
+  RowLayout { width, mask: mask_of(width) }
+}
 
 // How many bytes this many rows take.
-pub inline fn size(count: Size, width: Width) -> Size { count * layout(width).size() }
+pub inline fn RowLayout.size(self, count: Size) -> Int { count * 4 * @width }
 
-// The bits that are set in any of the row's fields.
+// The bits that are set in any of the row's numbers.
 pub inline fn bits_of(row: Row) -> u64 { row.key | row.value | row.link.first | row.link.second }
 
-pub inline fn fits(row: Row, width: Width) -> Bool { bits_of(row) <= records.mask_of(width) }
+pub inline fn RowLayout.fits(self, row: Row) -> Bool { bits_of(row) <= @mask }
 
 pub spec fn row_at(bytes: [u8], position: Int, width: Width) -> Row {
   at = position * 4 * width
@@ -26,23 +34,32 @@ pub spec fn row_at(bytes: [u8], position: Int, width: Width) -> Row {
 }
 
 // It overwrites the start of what follows, so rows have to be stored in order.
-pub inline fn store(edit bytes: [u8], position: Size, width: Width, row: Row) {
-  claim if fits(row, width) { row_at(bytes, position, width) == row }
+pub inline fn RowLayout.store(self, edit bytes: [u8], position: Size, row: Row) {
+  claim if bits_of(row) <= mask_of(@width) { row_at(bytes, position, @width) == row }
   claim every earlier in 0..position {
-    row_at(bytes, earlier, width) == row_at(old bytes, earlier, width)
-  } by {
-    only_its_bytes_count(bytes, old bytes, earlier, width)
+    row_at(bytes, earlier, @width) == row_at(old bytes, earlier, @width)
   }
 
-  fields = [row.key, row.value, row.link.first, row.link.second]
-  layout(width).store(edit bytes, size(position, width), fields)
+  at = @size(position)
+  store_number(edit bytes, at, proof_only(@width), row.key)
+  store_number(edit bytes, at + @width, proof_only(@width), row.value)
+  store_number(edit bytes, at + 2 * @width, proof_only(@width), row.link.first)
+  store_number(edit bytes, at + 3 * @width, proof_only(@width), row.link.second)
 }
 
-pub inline fn load(bytes: [u8], position: Size, width: Width) -> Row {
-  claim result == row_at(bytes, position, width)
+pub inline fn RowLayout.load(self, bytes: [u8], position: Size) -> Row {
+  claim result == row_at(bytes, position, @width)
 
-  fields = layout(width).load<4>(bytes, size(position, width))
-  Row { key: fields[0], value: fields[1], link: Link { first: fields[2], second: fields[3] } }
+  at = @size(position)
+  words = bytes[at..at + 4 * 8]
+  Row {
+    key: words.load_le64(0) & @mask,
+    value: words.load_le64(@width) & @mask,
+    link: Link {
+      first: words.load_le64(2 * @width) & @mask,
+      second: words.load_le64(3 * @width) & @mask,
+    },
+  }
 }
 
 pub proof fn only_its_bytes_count(one: [u8], other: [u8], position: Int, width: Width) {

@@ -30,7 +30,7 @@ pub proof fn only_its_bytes_count(one: [u8], other: [u8], at: Int, width: Width)
 }
 
 // Stores a whole word, which leaves the numbers before it as they were.
-inline fn store_number(edit bytes: [u8], at: Size, width: ProofOnly<Width>, number: u64) {
+pub inline fn store_number(edit bytes: [u8], at: Size, width: ProofOnly<Width>, number: u64) {
   claim if number < 1 << (8 * width) { number_at(bytes, at, width) == number }
   claim every earlier in 0..at - width + 1 {
     number_at(bytes, earlier, width) == number_at(old bytes, earlier, width)

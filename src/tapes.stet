@@ -5,7 +5,7 @@
 // numbers are below 16 million, a row takes 12 bytes and not 32.
 import io
 import ./budget { Plan }
-import ./packed_rows { row_at }
+import ./packed_rows { RowLayout, row_at }
 import ./records { Width, padding }
 import ./rows { Entry, Row }
 import ./temporary { TempError }
@@ -115,7 +115,7 @@ fn Tape.load_block(edit self) -> Bool {
   var header = [u8(0)]
   temporary.read(@file, @loaded_bytes, edit header)
   width = Width.of(header[0]) else fail temporary.damaged(@file)
-  size = packed_rows.size(count, width)
+  size = RowLayout(width).size(count)
   var bytes = List.filled(size + padding, u8(0))
   temporary.read(@file, @loaded_bytes + 1, edit bytes[..size])
 
@@ -141,14 +141,15 @@ fn pack(rows: [Row]) -> List<u8> {
   }
 
   width = records.width_of(all_bits)
-  size = 1 + packed_rows.size(rows.size, width)
+  layout = RowLayout(width)
+  size = 1 + layout.size(rows.size)
   var bytes = List.filled(size + padding, u8(0))
   bytes[0] = u8(width)
   edit body = bytes[1..]
   for i, row in rows {
     invariant every k in 0..i { row_at(body, k, width) == rows[k] }
 
-    packed_rows.store(edit body, i, width, row)
+    layout.store(edit body, i, row)
   }
 
   spec padded = body
@@ -165,7 +166,9 @@ fn pack(rows: [Row]) -> List<u8> {
 }
 
 fn unpack(bytes: [u8], count: Size, width: Width) -> List<Row> {
+  require bytes.size == count * 4 * width + padding  // This saves a check for each row.
   claim result.size == count and every i, row in result { row == row_at(bytes, i, width) }
 
-  List.filled_by(count, i => packed_rows.load(bytes, i, width))
+  layout = RowLayout(width)
+  List.filled_by(count, i => layout.load(bytes, i))
 }
