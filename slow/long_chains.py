@@ -12,7 +12,9 @@ from pathlib import Path
 
 sys.dont_write_bytecode = True
 sys.path.append(os.path.join(os.path.dirname(os.path.abspath(__file__)), "..", "test"))
-from checker import chain_answer, measure, scatter, shuffled, write_links
+from helpers.inputs import scatter, shuffled, write_links
+from helpers.measuring import ALLOWANCES, measure
+from helpers.models import chain_answer
 
 LINKS = 10_000_000
 rng = random.Random(1)
@@ -36,4 +38,4 @@ with tempfile.TemporaryDirectory() as folder:
             size = expected.count("link")
             print(f"{name}, --memory {megabytes}M: {size} links in {seconds} s, and {peak:.0f} MB at the peak", flush=True)
             assert Path("answer").read_text() == expected
-            assert peak <= megabytes + 10 and (megabytes < 64 or seconds < 60)
+            assert peak <= megabytes + ALLOWANCES[4] and (megabytes < 64 or seconds < 60)

@@ -11,7 +11,9 @@ import tempfile
 
 sys.dont_write_bytecode = True
 sys.path.append(os.path.join(os.path.dirname(os.path.abspath(__file__)), "..", "test"))
-from checker import check_answers, make_up, measure, member_trees, write_links
+from helpers.inputs import make_up, member_trees, write_links
+from helpers.measuring import ALLOWANCES, measure
+from helpers.models import check_answers
 
 ENTRIES = 10_000_000
 
@@ -25,7 +27,7 @@ def run(links, megabytes, cores, fixed_megabytes):
 
 
 def check_on_one_core(links, megabytes, answer):
-    on_one_core = run(links, megabytes, 1, fixed_megabytes=5)
+    on_one_core = run(links, megabytes, 1, fixed_megabytes=ALLOWANCES[1])
     assert filecmp.cmp(answer, on_one_core, shallow=False), "one core and four disagree"
     os.remove(on_one_core)
 
@@ -51,8 +53,8 @@ with tempfile.TemporaryDirectory() as folder:
 
     # These go through both kinds of round, and each core keeps some of the memory that it frees.
     write_links("distant-relatives", member_trees(ENTRIES, generation=ENTRIES))
-    check("distant-relatives", [4, 6, 8], fixed_megabytes=10)
+    check("distant-relatives", [4, 6, 8], fixed_megabytes=ALLOWANCES[4])
 
-    # One core and four once disagreed on this. It's too large for the checker.
+    # One core and four once disagreed on this. It's too large for the models.
     make_up("made-up", 4 * ENTRIES)
     check_on_one_core("made-up", 1, run("made-up", 1, 4, fixed_megabytes=8))

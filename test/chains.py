@@ -2,27 +2,22 @@
 """Checks the built program's chains against another search and against `find`, and measures its memory."""
 import os
 import random
-import subprocess
 import sys
 from pathlib import Path
 
 sys.dont_write_bytecode = True
-from checker import PROGRAM, awkward_shapes, chain_answer, measure, member_trees, scatter, shuffled, write_links
-
-
-def run(command, cores=4, text=None):
-    environment = {**os.environ, "STET_CORES": str(cores)}
-    arguments = [PROGRAM, *command.split(), "--temp", "scratch"]
-    return subprocess.run(arguments, input=text, env=environment, stdout=subprocess.PIPE, text=True, check=True).stdout
+from helpers.inputs import awkward_shapes, member_trees, scatter, shuffled, write_links
+from helpers.measuring import check_memory
+from helpers.models import chain_answer, listed_clusters
+from helpers.running import run
 
 
 def check(name, links):
     write_links(name, links)
-    found = map(str.split, run(f"find {name}").splitlines())
-    clusters = {int(words[1]): words[3] for words in found if words[0] == "entry"}
+    clusters = listed_clusters(run(f"find {name} --temp scratch"))
     first, last, any_other = links[0][0], links[-1][1], random.Random(1).choice(links)[1]
     for start, goal in [(first, last), (last, first), (any_other, last)]:
-        expected, chain = chain_answer(links, start, goal), f"chain {start} {goal}"
+        expected, chain = chain_answer(links, start, goal), f"chain {start} {goal} --temp scratch"
         assert expected.startswith("entry") == (clusters[start] == clusters[goal]), f"{name}: find disagrees"
         assert run(chain, text=Path(name).read_text()) == expected, f"{name}: {chain} from a pipe"
         for budget, cores in [("32K", 1), ("256K", 3), ("4M", 9), ("1G", 2)]:
@@ -41,7 +36,7 @@ for name, links in {**awkward_shapes(), "grid": grid(150), "member-trees": membe
     check(name, list(links))
 os.rmdir("scratch")  # This fails if a temporary file was left behind.
 
-# Neither this chain nor this entry's neighbors fit in the budget. The allowances are test/memory.py's.
+# Neither this chain nor this entry's neighbors fit in the budget.
 SIZE = 1_000_000
 for name, pairs in {
     "one-chain": ((entry, entry + 1) for entry in range(1, SIZE)),
@@ -50,7 +45,6 @@ for name, pairs in {
     links = shuffled(pairs)
     write_links(name, links)
     expected = chain_answer(links, scatter(1), scatter(SIZE))
-    for megabytes, cores, fixed in [(0.25, 1, 5), (4, 1, 5), (4, 4, 10), (16, 4, 10)]:
-        _, peak = measure(name, megabytes, "answer", cores, f"chain {scatter(1)} {scatter(SIZE)}")
+    for megabytes, cores in [(0.25, 1), (4, 1), (4, 4), (16, 4)]:
+        check_memory(name, megabytes, cores, f"chain {scatter(1)} {scatter(SIZE)}")
         assert Path("answer").read_text() == expected, f"{name} at {megabytes}M"
-        assert peak <= megabytes + fixed, f"{name} at {megabytes}M on {cores} cores took {peak:.1f} MB"

@@ -5,7 +5,9 @@ import subprocess
 import sys
 
 sys.dont_write_bytecode = True
-from checker import PROGRAM, awkward_shapes, check_answers, make_up, member_trees, write_links
+from helpers.inputs import awkward_shapes, make_up, member_trees, write_links
+from helpers.models import check_answers
+from helpers.running import PROGRAM
 
 
 def check(path, budgets):

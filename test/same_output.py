@@ -1,11 +1,11 @@
 #!/usr/bin/env python3
 """Checks that the same input and budget give the same output, byte for byte, however it's run."""
-import os
 import subprocess
 import sys
 
 sys.dont_write_bytecode = True
-from checker import PROGRAM, awkward_shapes, make_up, member_trees, write_links
+from helpers.inputs import awkward_shapes, make_up, member_trees, write_links
+from helpers.running import PROGRAM, run
 
 
 def check_same_every_way(path, budget):
@@ -13,9 +13,8 @@ def check_same_every_way(path, budget):
     with open(path, "rb") as links:
         printed = subprocess.run([PROGRAM, "find", "-m", budget], input=links.read(), stdout=subprocess.PIPE, check=True)
 
-    for cores in ["1", "2", "3", "4", "9"]:
-        find = [PROGRAM, "find", path, "-m", budget, "-o", "again"]
-        subprocess.run(find, env={**os.environ, "STET_CORES": cores}, check=True)
+    for cores in [1, 2, 3, 4, 9]:
+        run(f"find {path} -m {budget} -o again", cores)
         with open("again", "rb") as again:
             assert again.read() == printed.stdout, f"{path} at {budget}: {cores} cores differ from a pipe"
 

@@ -8,7 +8,8 @@ import sys
 import time
 
 sys.dont_write_bytecode = True
-from checker import PROGRAM, make_up, write_links
+from helpers.inputs import make_up, write_links
+from helpers.running import PROGRAM
 
 SIGNALS = [signal.SIGINT, signal.SIGTERM, signal.SIGHUP]
 

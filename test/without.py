@@ -1,19 +1,14 @@
 #!/usr/bin/env python3
 """Checks `--without` on long inputs, against a copy of each that has had the links taken out."""
-import os
 import random
-import subprocess
 import sys
 from pathlib import Path
 
 sys.dont_write_bytecode = True
-from checker import PROGRAM, awkward_shapes, chain_answer, check_answers, measure, member_trees, write_links
-
-
-def run(command, cores=4, text=None):
-    environment = {**os.environ, "STET_CORES": str(cores)}
-    arguments = [PROGRAM, *command.split()]
-    return subprocess.run(arguments, input=text, env=environment, stdout=subprocess.PIPE, text=True, check=True).stdout
+from helpers.inputs import awkward_shapes, member_trees, write_links
+from helpers.measuring import check_memory
+from helpers.models import chain_answer, check_answers, listed_clusters
+from helpers.running import run
 
 
 def options_for(pairs):
@@ -50,7 +45,7 @@ def check(name, links, pair_count):
         assert run(f"{find} {unlinked}") == run(find), f"{find}: pairs that aren't linked changed it"
     check_answers("remaining", budgets)
 
-    clusters = {int(words[1]): words[3] for words in map(str.split, answer.splitlines()) if words[0] == "entry"}
+    clusters = listed_clusters(answer)
     for start, goal in [pairs[0], pairs[2], (pairs[3][0], pairs[4][1])]:
         expected, chain = chain_answer(remaining, start, goal), f"chain {start} {goal}"
         assert expected.startswith("entry") == (clusters[start] == clusters[goal]), f"{name}: find disagrees"
@@ -62,13 +57,12 @@ for name, links in awkward_shapes().items():
     check(name, list(links), pair_count=40)
 check("member-trees", list(member_trees(60_000)), pair_count=5000)
 
-# Lines that are left out take no more memory than others. The allowances are test/memory.py's.
+# Lines that are left out take no more memory than others.
 Path("one-link").write_text("12 30\n30,12\n" * 1_000_000)
 for command, expected in {
     "find": "entry 12 cluster 12\nentry 30 cluster 30\n",
     "chain 12 30": "no chain joins 12 and 30\n",
 }.items():
-    for megabytes, cores, fixed in [(0.125, 1, 5), (1, 1, 5), (4, 4, 10)]:
-        _, peak = measure("one-link", megabytes, "answer", cores, f"{command} --without 12,30")
+    for megabytes, cores in [(0.125, 1), (1, 1), (4, 4)]:
+        check_memory("one-link", megabytes, cores, f"{command} --without 12,30")
         assert Path("answer").read_text() == expected, f"{command} at {megabytes}M"
-        assert peak <= megabytes + fixed, f"{command} at {megabytes}M on {cores} cores took {peak:.1f} MB"
