@@ -5,7 +5,11 @@ import os
 import pty
 import socket
 import subprocess
+import sys
 from pathlib import Path
+
+sys.dont_write_bytecode = True
+from helpers.running import PROGRAM
 
 LINKS = "# a heading\n2 1\n"
 ANSWER = "entry 1 cluster 1\nentry 2 cluster 1\nlink 2 1 cluster 1\n"
@@ -15,15 +19,15 @@ WRITES_INTO = (2, "", "clusters: the answer would be written into the input\n")
 SILENT = (2, "", "")
 
 COMMANDS = [
-    "{find} in",
-    "{find} in-symlink",
-    "{find} < in",
-    "{find} - < in",
-    "{find} /dev/stdin < in",
-    "{find} /dev/fd/4 4< in",
-    "{find} <> in",
-    "(read heading; {find}) < in",
-    "(read heading; {find} -) <> in",
+    "{run} in",
+    "{run} in-symlink",
+    "{run} < in",
+    "{run} - < in",
+    "{run} /dev/stdin < in",
+    "{run} /dev/fd/4 4< in",
+    "{run} <> in",
+    "(read heading; {run}) < in",
+    "(read heading; {run} -) <> in",
 ]
 NAMES = ["{}", "./{}", "$PWD/{}", "{}-symlink", "{}-hard-link"]
 
@@ -46,70 +50,60 @@ def check(line, expected, left=LINKS):
     assert outcome == expected, (line, outcome)
 
 
-def find_with(command, options, subcommand="find"):
-    return command.format(find=f'"$PROGRAM" {subcommand} {options}')
+def line_for(command, options, subcommand="find"):
+    return command.format(run=f'"$PROGRAM" {subcommand} {options}')
 
 
-for command, name in itertools.product(COMMANDS, NAMES):
-    same, other = name.format("in"), name.format("other")
-    check(find_with(command, f'--out "{same}"'), OVERWRITES)
-    check(find_with(command, f'--out "{other}"') + f' && cat "{other}"', (0, ANSWER, ""))
+def answer_to(subcommand, command):
+    """A chain's lines are counted from where its input begins."""
+    return ANSWER if subcommand == "find" else CHAIN.format(1 if "heading" in command else 2)
+
+
+for subcommand, command, name in itertools.product(["find", "chain 1 2"], COMMANDS, NAMES):
+    same, other, answer = name.format("in"), name.format("other"), answer_to(subcommand, command)
+    check(line_for(command, f'--out "{same}"', subcommand), OVERWRITES)
+    check(line_for(command, f'--out "{other}"', subcommand) + f' && cat "{other}"', (0, answer, ""))
 
     # With an --out, it doesn't matter where standard output goes.
-    check(find_with(command, f'--out other >> "{same}"') + " && cat other", (0, ANSWER, ""))
-    check(find_with(command, f'--out /dev/stdout >> "{same}"'), OVERWRITES)
+    check(line_for(command, f'--out other >> "{same}"', subcommand) + " && cat other", (0, answer, ""))
+    check(line_for(command, f'--out /dev/stdout >> "{same}"', subcommand), OVERWRITES)
 
     # The shell empties a file for >, before the program starts.
     for out, (redirection, left, printed) in itertools.product(
-        ["", "--out -"], [(">>", LINKS, LINKS + ANSWER), ("1<>", LINKS, ANSWER), (">", "", ANSWER)]
+        ["", "--out -"], [(">>", LINKS, LINKS + answer), ("1<>", LINKS, answer), (">", "", answer)]
     ):
-        check(find_with(command, f'{out} {redirection} "{same}"'), WRITES_INTO, left)
-        check(find_with(command, f'{out} {redirection} "{other}"') + " && cat other", (0, printed, ""))
-
-# The same goes for chain. Lines are counted from where its input begins.
-for command, name in itertools.product(COMMANDS, NAMES):
-    same, other = name.format("in"), name.format("other")
-    chain = CHAIN.format(1 if "heading" in command else 2)
-    for options, expected in {
-        f'--out "{same}"': OVERWRITES,
-        f'--out /dev/stdout >> "{same}"': OVERWRITES,
-        f'>> "{same}"': WRITES_INTO,
-        f'--out - 1<> "{same}"': WRITES_INTO,
-    }.items():
-        check(find_with(command, options, "chain 1 2"), expected)
-
-    for options in [f'--out "{other}"', f'> "{other}"']:
-        check(find_with(command, options, "chain 1 2") + f' && cat "{other}"', (0, chain, ""))
+        check(line_for(command, f'{out} {redirection} "{same}"', subcommand), WRITES_INTO, left)
+        check(line_for(command, f'{out} {redirection} "{other}"', subcommand) + " && cat other", (0, printed, ""))
 
 # Standard output may be a copy of another descriptor, or have lost the name that it was opened by.
 check('"$PROGRAM" find <> in >&0', WRITES_INTO)
 for command in COMMANDS:
-    check("exec 5>> in-hard-link; rm in-hard-link; " + find_with(command, ">&5"), WRITES_INTO)
-    check("exec 5> gone 6< gone; rm gone; " + find_with(command, ">&5") + " && cat <&6", (0, ANSWER, ""))
+    check("exec 5>> in-hard-link; rm in-hard-link; " + line_for(command, ">&5"), WRITES_INTO)
+    check("exec 5> gone 6< gone; rm gone; " + line_for(command, ">&5") + " && cat <&6", (0, ANSWER, ""))
 
 check('cat in | "$PROGRAM" find >> other && cat other', (0, LINKS + ANSWER, ""))
 
 # If standard error is the input, nothing is written anywhere, whatever the run would have had to say.
 for command, subcommand in itertools.product(COMMANDS, ["find", "chain 1 2", "chain 1 99"]):
     for name, (redirection, left) in itertools.product(NAMES, [("2>>", LINKS), ("2<>", LINKS), ("2>", "")]):
-        check(find_with(command, f'-v {redirection} "{name.format("in")}"', subcommand), SILENT, left)
+        check(line_for(command, f'-v {redirection} "{name.format("in")}"', subcommand), SILENT, left)
 
     for options in ["", "-o other", "-o in", ">> in", "-o missing/out", "--temp missing", "-o /dev/stderr"]:
-        check(find_with(command, f"{options} 2>> in", subcommand), SILENT)
+        check(line_for(command, f"{options} 2>> in", subcommand), SILENT)
         assert Path("other").read_text() == LINKS
 
-    check("exec 5>> in-hard-link; rm in-hard-link; " + find_with(command, "-v 2>&5", subcommand), SILENT)
+    check("exec 5>> in-hard-link; rm in-hard-link; " + line_for(command, "-v 2>&5", subcommand), SILENT)
 
 # Any other standard error stops nothing, even one whose path is too long to follow.
 for command, redirection in itertools.product(COMMANDS, ["2>> other", "2> /dev/null", "2>&-"]):
-    check(find_with(command, f"-v {redirection}"), (0, ANSWER, ""))
+    check(line_for(command, f"-v {redirection}"), (0, ANSWER, ""))
 
 DEEP = "/".join(["d" * 250] * 9)
 os.makedirs(f"upper/{DEEP}")
 os.makedirs(f"lower/{DEEP}")
 with open(f"lower/{DEEP}/log", "w") as log:
     os.rename("lower", f"upper/{DEEP}/lower")
-    result = subprocess.run([os.environ["PROGRAM"], "find", "in", "-v"], stdout=subprocess.PIPE, stderr=log, text=True)
+    result = subprocess.run([PROGRAM, "find", "in", "-v"], stdout=subprocess.PIPE, stderr=log, text=True)
     os.rename(f"upper/{DEEP}/lower", "lower")
     assert (result.returncode, result.stdout) == (0, ANSWER)
 
@@ -125,11 +119,11 @@ check('"$PROGRAM" find /dev/null -v 2> /dev/null', (0, "", ""))
 ours, theirs = socket.socketpair()
 ours.sendall(LINKS.encode())
 ours.shutdown(socket.SHUT_WR)
-subprocess.run([os.environ["PROGRAM"], "find"], stdin=theirs, stdout=theirs, stderr=theirs, check=True, timeout=60)
+subprocess.run([PROGRAM, "find"], stdin=theirs, stdout=theirs, stderr=theirs, check=True, timeout=60)
 assert ours.recv(1000).decode() == ANSWER
 
 for source, out in itertools.product(["-", "/dev/stdin"], [[], ["--out", "/dev/stdout"]]):
     keyboard, terminal = pty.openpty()
     os.write(keyboard, b"2 1\n\x04")
-    find = [os.environ["PROGRAM"], "find", source, *out]
+    find = [PROGRAM, "find", source, *out]
     subprocess.run(find, stdin=terminal, stdout=terminal, stderr=terminal, check=True, timeout=60)
