@@ -14,7 +14,8 @@ from helpers.running import PROGRAM
 LINKS = "# a heading\n2 1\n"
 ANSWER = "entry 1 cluster 1\nentry 2 cluster 1\nlink 2 1 cluster 1\n"
 CHAIN = "entry 1\nlink 2 1 line {}\nentry 2\n"
-OVERWRITES = (2, "", "clusters: --out would overwrite the input\n")
+HARD_LINK_NOTE = "A saved file had other names (hard links), which still have the old contents. (said once an hour)\n"
+OVERWRITES = "clusters: --out would overwrite the input\n"
 WRITES_INTO = (2, "", "clusters: the answer would be written into the input\n")
 SILENT = (2, "", "")
 
@@ -59,14 +60,27 @@ def answer_to(subcommand, command):
     return ANSWER if subcommand == "find" else CHAIN.format(1 if "heading" in command else 2)
 
 
+def note_on_saving():
+    """A development build's runtime has a note for each save over a file with hard links, as ours all have.
+
+    The build that `stet test --thorough` makes has none.
+    """
+    make_files()
+    note = subprocess.run([PROGRAM, "find", "in", "--out", "other"], capture_output=True, text=True, check=True).stderr
+    assert note in ("", HARD_LINK_NOTE), note
+    return note
+
+
+NOTE = note_on_saving()
+
 for subcommand, command, name in itertools.product(["find", "chain 1 2"], COMMANDS, NAMES):
     same, other, answer = name.format("in"), name.format("other"), answer_to(subcommand, command)
-    check(line_for(command, f'--out "{same}"', subcommand), OVERWRITES)
-    check(line_for(command, f'--out "{other}"', subcommand) + f' && cat "{other}"', (0, answer, ""))
+    check(line_for(command, f'--out "{same}"', subcommand), (2, "", NOTE + OVERWRITES))
+    check(line_for(command, f'--out "{other}"', subcommand) + f' && cat "{other}"', (0, answer, NOTE))
 
     # With an --out, it doesn't matter where standard output goes.
-    check(line_for(command, f'--out other >> "{same}"', subcommand) + " && cat other", (0, answer, ""))
-    check(line_for(command, f'--out /dev/stdout >> "{same}"', subcommand), OVERWRITES)
+    check(line_for(command, f'--out other >> "{same}"', subcommand) + " && cat other", (0, answer, NOTE))
+    check(line_for(command, f'--out /dev/stdout >> "{same}"', subcommand), (2, "", OVERWRITES))
 
     # The shell empties a file for >, before the program starts.
     for out, (redirection, left, printed) in itertools.product(
