@@ -2,17 +2,24 @@
 """Checks that a run on 138 million links stops within two seconds of a signal, and leaves no file.
 
 Run it by hand, with the program's full path in PROGRAM. It needs about 16 GB of memory, and 20 GB of disk.
+It tries every moment, and then fails if any of them did. The two seconds include the system's time to free
+the run's files, so a disk that's slow to do that fails at the end of a save (see README.md).
 """
 import itertools
 import os
 import signal
 import subprocess
+import sys
 import tempfile
 import time
 
-PROGRAM = os.environ["PROGRAM"]
+sys.dont_write_bytecode = True
+sys.path.append(os.path.join(os.path.dirname(os.path.abspath(__file__)), "..", "test"))
+from helpers.running import PROGRAM
+
 SIGNALS = [signal.SIGTERM, signal.SIGINT, signal.SIGHUP]
 signals_in_turn = itertools.cycle(SIGNALS)
+failures = []
 
 
 def check(command, wait):
@@ -23,8 +30,12 @@ def check(command, wait):
         process.send_signal(number)
         code, seconds, left = process.wait(), time.monotonic() - sent, os.listdir("scratch")
 
-    print(f"{command}, {moment}: stopped in {seconds:.1f} s, and left {left}", flush=True)
-    assert code == -number and seconds < 2 and left == []
+    report = f"{command}, {moment}: ended with {code} in {seconds:.1f} s after {number.name}, and left {left}"
+    print(report, flush=True)
+    if not (code == -number and seconds < 2 and left == []):
+        failures.append(report)
+    for name in left:  # Or the next moment would be blamed for it.
+        os.remove(f"scratch/{name}")
 
 
 def until_finishing(process):
@@ -82,3 +93,6 @@ with tempfile.TemporaryDirectory() as folder:
         ends = file.readline().strip()
     for command in ["find -m 256M", "find -m 4G", f"chain {ends} -m 14G"]:
         check_throughout(command)
+
+if failures:
+    sys.exit("\n".join(["These failed:", *failures]))
