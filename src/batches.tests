@@ -1,23 +1,28 @@
 import system { FakeDisk, Stdin }
-import ./fixtures { Person, TinyBatching, no_disputes }
-import ./made_up
+import ./fixtures { Person, TinyBatching, input_of, input_with, no_disputes, read_batches }
 import ./plain
 
 with Fs, Disk, FileInfo, FileControl = FakeDisk.new()
 
-fn batches_of(plan: Batching, can_divide: Bool, disputes: Disputes = no_disputes) -> Batches {
-  with Stdin = system.FakeStdin.new(io.read("in")) {
-    file = if can_divide { InputFile.open("in") } else { InputFile.open(none) }
-    Batches.read(Source(file, disputes, plan.head_links), ".", plan)
+fn batches_of(
+  text: Str,
+  plan: Batching,
+  can_divide: Bool,
+  disputes: Disputes = no_disputes,
+) -> Batches {
+  with Stdin = system.FakeStdin.new(text) {
+    file = if can_divide { input_with(text) } else { InputFile.open(none) }
+    read_batches(file, plan, disputes)
   }
 }
 
 fn forests_of(
+  text: Str,
   plan: Batching,
   can_divide: Bool,
   disputes: Disputes = no_disputes,
 ) -> List<(Forest, Size)> {
-  batches = batches_of(plan, can_divide, disputes)
+  batches = batches_of(text, plan, can_divide, disputes)
   var found = List<(Forest, Size)>()
   for lane in 0..batches.lane_count() {
     var reader = batches.reader(lane)
@@ -33,9 +38,9 @@ test "the forests make the same clusters as the links, and are the same in any l
   tiny: TinyBatching,
 ) {
   links = fixtures.links_between(pairs)
-  io.save("in", fixtures.text_of(links))
-  forests = forests_of(tiny.plan(), can_divide: true)
-  expect forests == forests_of(tiny.plan(), can_divide: false)
+  text = fixtures.text_of(links)
+  forests = forests_of(text, tiny.plan(), can_divide: true)
+  expect forests == forests_of(text, tiny.plan(), can_divide: false)
 
   kept = forests.flat_map(
     ((forest, _)) => List.filled_by(forest.count, i => forest.link(forest.at(u16(i))))
@@ -49,8 +54,9 @@ test "with links left out, the forests are still the same in any lanes" (
 ) {
   links = fixtures.links_between(pairs)
   disputes = Disputes(fixtures.any_disputed(links))
-  io.save("in", fixtures.text_of(links))
-  expect forests_of(tiny.plan(), true, disputes) == forests_of(tiny.plan(), false, disputes)
+  text = fixtures.text_of(links)
+  expect forests_of(text, tiny.plan(), true, disputes)
+    == forests_of(text, tiny.plan(), false, disputes)
 }
 
 test "a source that's read without batches leaves out links, in its head and after it" (
@@ -59,20 +65,17 @@ test "a source that's read without batches leaves out links, in its head and aft
 ) {
   links = fixtures.links_between(pairs)
   disputes = Disputes(fixtures.any_disputed(links))
-  io.save("in", fixtures.text_of(links))
+  file = input_of(links)
   var found = List<Link>()
-  file = InputFile.open("in")
   Source(file, disputes, tiny.head_links).each_link(link => found.push(link))
   expect found == disputes.remaining(links)
 }
 
 // The ranges decide the order of a cluster's links. There are too many entries to sample them all.
 test "the entries' ranges are the same in any lanes" (seed: u64, tiny: TinyBatching) {
-  var links = List<Link>()
-  made_up.each_link(200, seed, made => links.push(made))
-  io.save("in", fixtures.text_of(links))
-  expect batches_of(tiny.plan(), can_divide: true).by_entry
-    == batches_of(tiny.plan(), can_divide: false).by_entry
+  text = fixtures.text_of(fixtures.made_up_links(200, seed))
+  expect batches_of(text, tiny.plan(), can_divide: true).by_entry
+    == batches_of(text, tiny.plan(), can_divide: false).by_entry
 }
 
 test "the links that are kept are real, and make the same clusters" (
@@ -80,11 +83,8 @@ test "the links that are kept are real, and make the same clusters" (
   tiny: TinyBatching,
 ) {
   links = fixtures.links_between(pairs)
-  io.save("in", fixtures.text_of(links))
-  file = InputFile.open("in")
   var kept = List<Link>()
-  batches = Batches.read(Source(file, no_disputes, tiny.head_links), ".", tiny.plan())
-  batches.each_link(link => kept.push(link))
+  read_batches(input_of(links), tiny.plan()).each_link(link => kept.push(link))
   expect kept.all(link => links.has(link)) and plain.clusters(kept) == plain.clusters(links)
 }
 
@@ -93,8 +93,8 @@ test "the first bad line has its number, whichever lane it's in" (
   after: u8,
   tiny: TinyBatching,
 ) {
-  io.save("in", "{"1 2\n\n# 3\n".repeat(before % 40)}x\n{"4 5\ny\n".repeat(after % 40)}")
-  expect forests_of(tiny.plan(), each(true, false)) fails BadLine {
+  text = "{"1 2\n\n# 3\n".repeat(before % 40)}x\n{"4 5\ny\n".repeat(after % 40)}"
+  expect forests_of(text, tiny.plan(), each(true, false)) fails BadLine {
     number: 3 * Int(before % 40) + 1,
     problem: :not_a_link,
   }
@@ -105,8 +105,8 @@ test "a lone CR in a comment is refused, whichever lane it's in" (
   after: u8,
   tiny: TinyBatching,
 ) {
-  io.save("in", "{"1 2\r\n# 3\r\n".repeat(before % 40)}# 4{"\r5 6".repeat(1 + after % 40)}\r\nx\n")
-  expect forests_of(tiny.plan(), each(true, false)) fails BadLine {
+  text = "{"1 2\r\n# 3\r\n".repeat(before % 40)}# 4{"\r5 6".repeat(1 + after % 40)}\r\nx\n"
+  expect forests_of(text, tiny.plan(), each(true, false)) fails BadLine {
     number: 2 * Int(before % 40) + 1,
     problem: :lone_cr,
   }
@@ -128,13 +128,15 @@ const three_lanes = Batching {
 }
 
 test "a line that's too long is refused, even if it covers whole lanes" {
-  io.save("in", "1 2\n3 4\n{"#".repeat(input.max_line_bytes)}\n5 6\n")
-  expect forests_of(three_lanes, can_divide: true) fails BadLine { number: 3, problem: :too_long }
+  text = "1 2\n3 4\n{"#".repeat(input.max_line_bytes)}\n5 6\n"
+  expect forests_of(text, three_lanes, can_divide: true) fails BadLine {
+    number: 3,
+    problem: :too_long,
+  }
 }
 
 test "a file that grows or shrinks after its head was read is refused, in any lanes" {
-  io.save("in", "1 2\n".repeat(3000))
-  file = InputFile.open("in")
+  file = input_with("1 2\n".repeat(3000))
   source = Source(file, no_disputes, 1)
   io.open_to_write("in").resize(each(0, 3, 2000, 11_999, 12_001))
   plan = Batching { ..three_lanes, lane_count: each(1, 3) }

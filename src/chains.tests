@@ -1,12 +1,9 @@
-import io
 import random
 import system { FakeDisk }
-import ./fixtures { Person, TinyPlan, entry_of, graph_on_four }
+import ./fixtures { Person, TinyPlan, entry_of, graph_on_four, input_of, tiniest }
 import ./plain
 
 with Fs, Disk, FileInfo, FileControl = FakeDisk.new()
-
-const tiniest = TinyPlan { sort_rows: 1, block_rows: 1, fan_in: 2 }
 
 fn ends_between(
   links: [Link],
@@ -15,8 +12,7 @@ fn ends_between(
   plan: TinyPlan,
   without: [Link],
 ) -> List<Row>? {
-  io.save("in", fixtures.text_of(links))
-  chain = try find(InputFile.open("in"), Disputes(without), from, to, plan.workspace(), _ => {})
+  chain = try find(input_of(links), Disputes(without), from, to, plan.workspace(), _ => {})
   var ends = List<Row>()
   chain.each_end(end => ends.push(end))
   ends

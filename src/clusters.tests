@@ -1,8 +1,6 @@
-import io
 import system { FakeDisk }
 import ./bins { Bins, Cursor }
-import ./fixtures { Person, TinyBatching, TinyPlan, graph_on_four }
-import ./made_up
+import ./fixtures { Person, TinyBatching, TinyPlan, graph_on_four, link, tiniest }
 import ./plain
 import ./rows { Entry }
 
@@ -16,10 +14,6 @@ fn check_clusters(links: [Link], plan: TinyPlan) -> ignorable Int {
   plain.check_labels(links, fixtures.rest_of(edit labels))
   round_count
 }
-
-fn link(first: Int, second: Int) -> Link { Link { first: u64(first), second: u64(second) } }
-
-const tiniest = TinyPlan { sort_rows: 1, block_rows: 1, fan_in: 2 }
 
 test "agrees with the plain version, whatever the plan" (
   pairs: List<(Person, Person)>,
@@ -40,11 +34,11 @@ test "links that fit in memory need no rounds" {
 }
 
 test "a rising chain takes one round" {
-  expect check_clusters(List.filled_by(100, i => link(i, i + 1)), tiniest) == 1
+  expect check_clusters(List.filled_by(100, i => link(u64(i), u64(i + 1))), tiniest) == 1
 }
 
 test "a star around the highest entry takes two" {
-  expect check_clusters(List.filled_by(100, i => link(100, i)), tiniest) == 2
+  expect check_clusters(List.filled_by(100, i => link(100, u64(i))), tiniest) == 2
 }
 
 test "one link that's repeated takes one" {
@@ -53,8 +47,11 @@ test "one link that's repeated takes one" {
 
 // Along this chain, every other entry is lower than both its neighbors, in every round.
 test "a chain that only halves in each round" {
-  var chain: List<Int> = [0]
-  while chain.size < 128 { chain = chain.flat_map(entry => [entry, entry + chain.size]) }
+  var chain: List<Entry> = [0]
+  while chain.size < 128 {
+    chain = chain.flat_map(entry => [entry, entry + u64(chain.size)])
+  }
+
   links = List.filled_by(127, place => link(chain[place], chain[place + 1]))
   expect check_clusters(links, tiniest) == 6
 }
@@ -70,11 +67,8 @@ fn sorted_records<n>(bins: Bins) -> List<[u64; n]> {
 
 // Checks the whole answer, and returns the connecting links.
 fn check_batched(links: [Link], batching: Batching, without: [Link] = []) -> List<(Link, Entry)> {
-  io.save("in", fixtures.text_of(links))
-  file = InputFile.open("in")
-  disputes = Disputes(without)
-  source = Source(file, disputes, batching.head_links)
-  unwound = find_in_batches(Batches.read(source, ".", batching), ".", batching, _ => {})
+  batches = fixtures.read_batches(fixtures.input_of(links), batching, Disputes(without))
+  unwound = find_in_batches(batches, ".", batching, _ => {})
   entries = sorted_records<2>(unwound.entries).map(record => (record[0], record[1]))
   dealt = List.filled_by(unwound.lane_count(), lane => unwound.deal_links(lane))
   links_by_cluster = sorted_records<3>(unwound.into_links(dealt))
@@ -110,9 +104,7 @@ test "batches with links left out agree with the plain version" (
 
 test "made-up families whose loops cross from batch to batch" (seed: u64, tiny: TinyBatching) {
   set_time_limit(120s)
-  var links = List<Link>()
-  made_up.each_link(60, seed, made => links.push(made))
-  check_in_any_lanes(links, tiny.plan())
+  check_in_any_lanes(fixtures.made_up_links(60, seed), tiny.plan())
 }
 
 test "every graph on four entries, in batches" {

@@ -1,7 +1,5 @@
-import ./fixtures { Person }
+import ./fixtures { Person, link }
 import ./plain
-
-fn link(first: Entry, second: Entry) -> Link { Link { first, second } }
 
 test "a link is left out either way round, and its entries stay" {
   disputes = Disputes([each(link(12, 30), link(30, 12))])

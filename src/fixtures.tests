@@ -1,8 +1,12 @@
 // What the tests of several modules set up and read back.
+import io
 import random
 import sim
+import ./batches { Batches, Source }
 import ./budget { Batching, Plan, Room }
 import ./disputes { Disputes }
+import ./input_file { InputFile }
+import ./made_up
 import ./rows { Entry, Link, Row }
 import ./tapes { Tape, Workspace }
 
@@ -19,6 +23,11 @@ pub fn TinyPlan.workspace(self) -> Workspace {
     plan: Plan { sort_rows: @sort_rows, block_rows: @block_rows, fan_in: @fan_in },
   }
 }
+
+pub const tiniest = TinyPlan { sort_rows: 1, block_rows: 1, fan_in: 2 }
+
+// With this, a block can be partly full.
+pub const tiny = TinyPlan { ..tiniest, block_rows: 2 }
 
 // Room for a few records in each buffer.
 pub data TinyRoom {
@@ -72,10 +81,30 @@ pub const taking_turns = TinyBatching {
   page_bytes: 120,
   sync_interval: 50,
   finish_rows: 0,
-  later: TinyPlan { sort_rows: 1, block_rows: 1, fan_in: 2 },
+  later: tiniest,
+}
+
+pub fn link(first: Entry, second: Entry) -> Link { Link { first, second } }
+
+pub fn made_up_links(entry_count: Size, seed: u64) -> List<Link> {
+  var links = List<Link>()
+  made_up.each_link(entry_count, seed, made => links.push(made))
+  links
 }
 
 pub fn text_of(links: [Link]) -> Text { links.map(link => "{link.first} {link.second}\n").join("") }
+
+// Saves the text as the file "in", and opens it.
+pub fn input_with(text: [u8]) -> InputFile {
+  io.save("in", text)
+  InputFile.open("in")
+}
+
+pub fn input_of(links: [Link]) -> InputFile { input_with(text_of(links)) }
+
+pub fn read_batches(file: InputFile, plan: Batching, disputes: Disputes = no_disputes) -> Batches {
+  Batches.read(Source(file, disputes, plan.head_links), ".", plan)
+}
 
 pub fn rest_of(edit tape: Tape) -> List<Row> {
   var rows = List<Row>()

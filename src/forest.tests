@@ -1,6 +1,5 @@
 import system { FakeDisk }
 import ./fixtures { Person }
-import ./made_up
 import ./plain
 import ./rows { Row }
 
@@ -50,8 +49,8 @@ test "agrees with the plain version, batch after batch, whatever the seed" (
 }
 
 test "large trees that meet" {
-  var links = List<Link>(), builder = Builder(900, 1)
-  made_up.each_link(300, 1, link => links.push(link))
+  links = fixtures.made_up_links(300, 1)
+  var builder = Builder(900, 1)
   check_forest(links.sorted_by(link => link.first), edit builder)
 }
 

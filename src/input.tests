@@ -1,5 +1,6 @@
 import sim
 import system { FakeDisk }
+import ./fixtures { input_with }
 
 with Fs, Disk, FileInfo, FileControl = FakeDisk.new()
 
@@ -84,9 +85,8 @@ fn first_line_with_lone_cr(text: [u8]) -> Size? {
 }
 
 fn check_reading(text: [u8], at_once: Int) {
-  io.save("in", text)
+  file = input_with(text)
   expected = read_plainly("in")
-  file = InputFile.open("in")
   var reader = LinkReader(file), reading = Reading {}
   var links = List.filled(at_once, Link { first: 0, second: 0 }), count = at_once
   while count == at_once {
@@ -144,8 +144,7 @@ fn Content.text(self) -> Text {
 test "every link is read or the input is refused, whatever the lines end with" (
   lines: List<(Content, Ending)>,
 ) {
-  io.save("in", lines.map(((content, ending)) => "{content.text()}{ending.text}").join(""))
-  file = InputFile.open("in")
+  file = input_with(lines.map(((content, ending)) => "{content.text()}{ending.text}").join(""))
   var reader = LinkReader(file), links = List<Link>()
   first_bad = lines.find_where(((_, ending)) => not ending.is_allowed)
   reader.each(link => links.push(link)) catch BadLine(line) {
@@ -163,8 +162,7 @@ test "each link has the number of its line, counting comments and blank lines" (
   has_mark: Bool,
 ) {
   text = lines.map(content => content.text()).join(sim.one_of(["\n", "\r\n"]))
-  io.save("in", "{if has_mark { byte_order_mark } else { "" }}{text}")
-  file = InputFile.open("in")
+  file = input_with("{if has_mark { byte_order_mark } else { "" }}{text}")
   var reader = LinkReader(file), found = List<(Link, Size)>()
   reader.each_with_line((link, line) => found.push((link, line)))
 
@@ -177,8 +175,7 @@ test "each link has the number of its line, counting comments and blank lines" (
 }
 
 fn links_in(text: Str) -> List<Link> {
-  io.save("in", text)
-  file = InputFile.open("in")
+  file = input_with(text)
   var reader = LinkReader(file), links = List<Link>()
   reader.each(link => links.push(link))
   links
@@ -256,9 +253,8 @@ test "a lone CR outranks a line's length, if it's among the first 65,536 bytes" 
 }
 
 test "reading stops at the first line that starts at the end or after it" {
-  io.save("in", usual_lines.repeat(2))
+  file = input_with(usual_lines.repeat(2))
   end = each(0..=96)
-  file = InputFile.open("in")
   var reader = LinkReader(file), links = [Link { first: 0, second: 0 }; 30]
   expect reader.read(edit links, end) == end.ceil_div(4)
 }

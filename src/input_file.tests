@@ -1,6 +1,7 @@
 import sim
 import system { FakeDisk }
 import tasks
+import ./fixtures { input_with }
 
 with Fs, Disk, FileInfo, FileControl = FakeDisk.new()
 
@@ -23,8 +24,7 @@ test "a change is refused exactly when it comes before the last byte is read" (
   length: Length,
   change: Change,
 ) {
-  io.save("in", "a".repeat(length))
-  file = InputFile.open("in")
+  file = input_with("a".repeat(length))
   var reader = file.reader(), count = 0
   for _ in 0..Sim.below(4) { count = file.fill(edit reader, count + 1) }
 
@@ -38,8 +38,7 @@ test "a change is refused exactly when it comes before the last byte is read" (
 
 test "a change that comes before the first read, even to or from an empty file" {
   (before, after) = each((0, 4), (4, 0), (4, 8), (8, 4))
-  io.save("in", "a".repeat(before))
-  file = InputFile.open("in")
+  file = input_with("a".repeat(before))
   io.open_to_write("in").resize(after)
   var reader = file.reader()
   expect file.fill(edit reader, 1) fails InputChanged {}

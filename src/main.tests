@@ -4,7 +4,6 @@ import server/scenarios {
   write_file,
 }
 import ./fixtures { Person }
-import ./made_up
 import ./plain
 import ./rows { Entry, Link }
 
@@ -84,8 +83,7 @@ test "agrees with the plain version, whatever the budget" (
 
 test "a long input is taken in batches, from a file or a pipe" with scenarios {
   set_time_limit(120s)
-  var links = List<Link>()
-  made_up.each_link(3500, 1, link => links.push(link))
+  links = fixtures.made_up_links(3500, 1)
   text = fixtures.text_of(links)
   with_tool(() => {
     write_file("in", text)
@@ -567,8 +565,7 @@ test "files and budgets that can't be used" with scenarios {
 }
 
 test "the demo finds the clusters of what make-up prints, in several rounds" with scenarios {
-  var links = List<Link>()
-  made_up.each_link(30, 1, link => links.push(link))
+  links = fixtures.made_up_links(30, 1)
   with_tool(() => {
     demonstration = run_command("demo")
     check_output(links, demonstration.stdout)

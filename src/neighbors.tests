@@ -1,14 +1,11 @@
-import io
 import system { FakeDisk }
 import ./fixtures { Person, TinyPlan }
-import ./input_file { InputFile }
 import ./rows { Link }
 
 with Fs, Disk, FileInfo, FileControl = FakeDisk.new()
 
 fn neighbors_in(text: Str, workspace: Workspace) -> Neighbors {
-  io.save("in", text)
-  Neighbors.read(LinkReader(InputFile.open("in")), fixtures.no_disputes, workspace)
+  Neighbors.read(LinkReader(fixtures.input_with(text)), fixtures.no_disputes, workspace)
 }
 
 fn check_entry(edit neighbors: Neighbors, links: [Link], entry: Entry) {
@@ -48,7 +45,7 @@ test "an index of several layers, whether their last blocks are full or not" {
 }
 
 test "a line number may be wider than every entry" {
-  workspace = TinyPlan { sort_rows: 1, block_rows: 1, fan_in: 2 }.workspace()
+  workspace = fixtures.tiniest.workspace()
   var neighbors = neighbors_in("{"\n".repeat(255)}1 2\n", workspace), lines = List<u64>()
   neighbors.each_end(2, end => lines.push(end.value))
   expect lines == [256]

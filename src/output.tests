@@ -1,13 +1,11 @@
 import system { FakeDisk }
 import ./fixtures { TinyBatching, no_disputes }
-import ./input_file { InputFile }
 
 with Fs, Disk, FileInfo, FileControl = FakeDisk.new()
 
 // No two of the links meet, so the batches are never given up.
 fn found_in_batches(tiny: TinyBatching) -> Found {
-  io.save("in", "9 8\n1 2\n7 3\n4 6\n")
-  file = InputFile.open("in")
+  file = fixtures.input_with("9 8\n1 2\n7 3\n4 6\n")
   answer = clusters.find(file, no_disputes, tiny.later.workspace(), tiny.plan(), _ => {})
   expect answer is :batched(_)
   :clusters(answer)

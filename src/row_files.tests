@@ -1,11 +1,9 @@
 import system { FakeDisk }
-import ./fixtures { TinyPlan }
+import ./fixtures { TinyPlan, tiny }
 import ./plain { row_of }
 import ./temporary { TempError }
 
 with Fs, Disk, FileInfo, FileControl = FakeDisk.new()
-
-const tiny = TinyPlan { sort_rows: 1, block_rows: 2, fan_in: 2 }
 
 type RowLimit = Int where 1 <= it <= 5
 

@@ -1,7 +1,5 @@
 import system { FakeDisk }
-import ./batches { Source }
-import ./fixtures { Person, TinyBatching, TinyPlan, no_disputes }
-import ./input_file { InputFile }
+import ./fixtures { Person, TinyBatching }
 import ./rows { Link, Row }
 
 with Fs, Disk, FileInfo, FileControl = FakeDisk.new()
@@ -16,10 +14,7 @@ fn all_batches(batches: Batches, notes: Bins) -> List<Batch> {
 }
 
 fn check_sharing(links: [Link], plan: Batching) {
-  io.save("in", fixtures.text_of(links))
-  file = InputFile.open("in")
-  source = Source(file, no_disputes, plan.head_links)
-  batches = Batches.read(source, ".", plan)
+  batches = fixtures.read_batches(fixtures.input_of(links), plan)
   (shared, notes) = find_shared(batches, ".", plan)
 
   var roles = Map<Entry, List<Role>>()
@@ -37,7 +32,7 @@ fn check_sharing(links: [Link], plan: Batching) {
 
   // If every entry's label is 0, just the trees that have a shared entry are renamed.
   zeros = roles.keys().sorted().map(entry => Row { ..rows.name_label(entry), value: 0 })
-  var labels = Tape.of(zeros, TinyPlan { sort_rows: 1, block_rows: 2, fan_in: 2 }.workspace())
+  var labels = Tape.of(zeros, fixtures.tiny.workspace())
   for batch in all_batches(batches, shared.into_named_notes(edit labels)) {
     places = List.filled_by(batch.forest.count, place => u16(place))
     for root in places.map(place => batch.forest.at(place).root) {

@@ -1,11 +1,9 @@
 import system { FakeDisk }
-import ./fixtures { TinyPlan, rest_of }
+import ./fixtures { TinyPlan, rest_of, tiny }
 import ./plain { row_of }
 import ./rows { Link }
 
 with Fs, Disk, FileInfo, FileControl = FakeDisk.new()
-
-const tiny = TinyPlan { sort_rows: 1, block_rows: 2, fan_in: 2 }
 
 test "a tape reads back what was written, and again after a rewind" (
   rows: List<Row>,
