@@ -9,24 +9,26 @@ import ./rows { Entry, Link }
 
 const family = "# Two families, and a stray\n12 7\n30,41\n\n7\t19\r\n55 55\n41 30\n19 3"
 
-const family_answer = """
-  entry 3 cluster 3
-  entry 7 cluster 3
-  entry 12 cluster 3
-  entry 19 cluster 3
-  entry 30 cluster 30
-  entry 41 cluster 30
-  entry 55 cluster 55
-  link 7 19 cluster 3
-  link 12 7 cluster 3
-  link 19 3 cluster 3
-  link 30 41 cluster 30
-
-  """
+const family_answer = answered([
+  "entry 3 cluster 3",
+  "entry 7 cluster 3",
+  "entry 12 cluster 3",
+  "entry 19 cluster 3",
+  "entry 30 cluster 30",
+  "entry 41 cluster 30",
+  "entry 55 cluster 55",
+  "link 7 19 cluster 3",
+  "link 12 7 cluster 3",
+  "link 19 3 cluster 3",
+  "link 30 41 cluster 30",
+])
 
 fn with_tool(scene: fn()) {
   scenarios.run(main, autostart: false, files: [("in", family)], scene)
 }
+
+// A run that prints these lines, and succeeds.
+fn answered(lines: [Str]) -> CommandResult { CommandResult { stdout: "{lines.join("\n")}\n" } }
 
 fn refusal(exit_code: Int, message: Str) -> CommandResult {
   CommandResult { exit_code, stderr: "clusters: {message}\n" }
@@ -52,11 +54,11 @@ fn number(word: Str) -> Entry { word.to_u64() else panic("not a number: {word}")
 
 test "a file or standard input, printed or saved" with scenarios {
   with_tool(() => {
-    expect run_command("find in") == CommandResult { stdout: family_answer }
-    expect run_command("find", input: family) == CommandResult { stdout: family_answer }
-    expect run_command("find - -o -", input: family) == CommandResult { stdout: family_answer }
+    expect run_command("find in") == family_answer
+    expect run_command("find", input: family) == family_answer
+    expect run_command("find - -o -", input: family) == family_answer
     expect run_command("find in --out out --temp .") == CommandResult {}
-    expect read_file("out") == family_answer
+    expect read_file("out") == family_answer.stdout
     expect run_command("find", input: "") == CommandResult {}
   })
 }
@@ -155,27 +157,23 @@ test "lines that end in a lone CR are refused, even behind a comment" with scena
     write_file("kept", "9 8\n")
     expect run_command("find links --out kept") == refusal_of_cr(2)
     expect run_command("find kept --out -")
-      == CommandResult { stdout: "entry 8 cluster 8\nentry 9 cluster 8\nlink 9 8 cluster 8\n" }
+      == answered(["entry 8 cluster 8", "entry 9 cluster 8", "link 9 8 cluster 8"])
   })
 }
 
 test "comments and blank lines may end in CR LF" with scenarios {
-  expected = """
-    entry 7 cluster 7
-    entry 12 cluster 7
-    entry 30 cluster 30
-    entry 41 cluster 30
-    link 12 7 cluster 7
-    link 41 30 cluster 30
-
-    """
   with_tool(() => {
     expect run_command("find", input: "# links\r\n\r\n12 7\r\n  # more\r\n41,30\n# end")
-      == CommandResult { stdout: expected }
+      == answered([
+        "entry 7 cluster 7",
+        "entry 12 cluster 7",
+        "entry 30 cluster 30",
+        "entry 41 cluster 30",
+        "link 12 7 cluster 7",
+        "link 41 30 cluster 30",
+      ])
   })
 }
-
-fn answered(lines: [Str]) -> CommandResult { CommandResult { stdout: "{lines.join("\n")}\n" } }
 
 test "pooled files may each start with a byte-order mark" with scenarios {
   mark = "\u{feff}"
@@ -280,10 +278,14 @@ test "of the shortest chains, it's the one that's lower first, starting from FRO
   links = "1 2\n2 3\n3 4\n4 5\n1 10\n10 20\n20 5\n9 1\n9 30\n5 30\n"
   with_tool(() => {
     write_file("links", links)
-    expect run_command("chain 1 5 links").stdout
-      == "entry 1\nlink 9 1 line 8\nentry 9\nlink 9 30 line 9\nentry 30\nlink 5 30 line 10\nentry 5\n"
-    expect run_command("chain 5 1 --memory 1K", input: links).stdout
-      == "entry 5\nlink 20 5 line 7\nentry 20\nlink 10 20 line 6\nentry 10\nlink 1 10 line 5\nentry 1\n"
+    expect run_command("chain 1 5 links") == answered([
+      "entry 1", "link 9 1 line 8", "entry 9", "link 9 30 line 9", "entry 30", "link 5 30 line 10",
+      "entry 5",
+    ])
+    expect run_command("chain 5 1 --memory 1K", input: links) == answered([
+      "entry 5", "link 20 5 line 7", "entry 20", "link 10 20 line 6", "entry 10",
+      "link 1 10 line 5", "entry 1",
+    ])
   })
 }
 
@@ -294,9 +296,13 @@ test "a chain names each link's earliest line, counting comments and blank lines
       "links",
       "# first tree\r\n7 7\r\n\r\n007,0\r\n0 7\n# second tree\n7\t{highest}\n{highest} 7\n7 0",
     )
-    expect run_command("chain 000 {highest} links") == CommandResult {
-      stdout: "entry 0\nlink 7 0 line 4\nentry 7\nlink 7 {highest} line 7\nentry {highest}\n",
-    }
+    expect run_command("chain 000 {highest} links") == answered([
+      "entry 0",
+      "link 7 0 line 4",
+      "entry 7",
+      "link 7 {highest} line 7",
+      "entry {highest}",
+    ])
   })
 }
 
@@ -584,63 +590,35 @@ test "a larger demo gets a larger budget, unless it's given one" with scenarios 
 // It has one link more than the least budget holds, so it needs a round.
 const seven_links = "5 1\n5 2\n3 4\n4 5\n7 8\n8 9\n9 7\n"
 
-test "whatever fails, the output file has the old answer or the whole new one" with scenarios {
-  set_time_limit(120s)
-  with_tool(() => {
-    write_file("in", seven_links)
-    write_file("out", family_answer)
-    check_all_or_nothing("find in -m 1K -o out")
-  })
-}
-
 // It has enough links to be taken in batches, and two spans at the least budget for that.
 const long_input = "{seven_links.repeat(600)}{"#".repeat(60_000)}\n{"#".repeat(9000)}\n9 2\n1 4\n"
 
-test "whatever fails on a long input, the output file has the old answer or the whole new one"
-    with scenarios {
-  set_time_limit(120s)
-  with_tool(() => {
-    write_file("in", long_input)
-    write_file("out", family_answer)
-    check_all_or_nothing("find in -m 256K -o out")
-  })
+// The source is where the links come from when the answer is printed.
+table Work | command: Str      | links: Str  | source: Str {
+  rounds   | "find -m 1K"      | seven_links | "-"
+  batches  | "find -m 256K"    | long_input  | "in"
+  chain    | "chain 1 3 -m 1K" | seven_links | "-"
 }
 
-test "a disk that fails never gives a wrong answer for a long input" with scenarios {
+test "whatever fails, the output file has the old answer or the whole new one" with scenarios {
   set_time_limit(120s)
+  work = each(Work.all)
   with_tool(() => {
-    write_file("in", long_input)
-    expected = run_command("find in -m 256K")
-    outcome = simulate(() => run_command("find in -m 256K"))
-    expect outcome == expected
-      or (outcome.exit_code != 0 and expected.stdout.starts_with(outcome.stdout))
+    write_file("in", work.links)
+    write_file("out", family_answer.stdout)
+    check_all_or_nothing("{work.command} in -o out")
   })
 }
 
 test "a disk that fails at any point never gives a wrong answer" with scenarios {
   set_time_limit(120s)
+  work = each(Work.all)
+  command = "{work.command} {work.source}"
   with_tool(() => {
-    expected = run_command("find -m 1K", input: seven_links)
-    outcome = simulate(() => run_command("find -m 1K", input: seven_links))
-    expect outcome == expected
-      or (outcome.exit_code != 0 and expected.stdout.starts_with(outcome.stdout))
-  })
-}
-
-test "whatever fails, the output file has the old answer or the whole chain" with scenarios {
-  set_time_limit(120s)
-  with_tool(() => {
-    write_file("in", seven_links)
-    write_file("out", family_answer)
-    check_all_or_nothing("chain 1 3 in -m 1K -o out")
-  })
-}
-
-test "a disk that fails at any point never gives a wrong chain" with scenarios {
-  set_time_limit(120s)
-  with_tool(() => {
-    expected = run_command("chain 1 3 -m 1K", input: seven_links)
-    outcome = simulate(() => run_command("chain 1 3 -m 1K", input: seven_links))
+    write_file("in", work.links)
+    expected = run_command(command, input: work.links)
+    outcome = simulate(() => run_command(command, input: work.links))
+    expect expected.exit_code == 0
     expect outcome == expected
       or (outcome.exit_code != 0 and expected.stdout.starts_with(outcome.stdout))
   })
