@@ -4,24 +4,17 @@ import server/scenarios {
 }
 import ./tool { family, family_answer, refusal, seven_links, with_tool }
 
-test "files that find can't use" with scenarios {
+test "files that can't be used" with scenarios {
+  command = each("find", "chain 12 7")
   with_tool(() => {
-    expect run_command("find x") == refusal(2, "\"x\": no such file or folder")
-    expect run_command("find in -o x/out") == refusal(2, "\"x/out\": no such file or folder")
-    expect run_command("find in --temp x")
+    expect run_command("{command} x") == refusal(2, "\"x\": no such file or folder")
+    expect run_command("{command} in -o x/out") == refusal(2, "\"x/out\": no such file or folder")
+    expect run_command("{command} in --temp x")
       == refusal(2, "can't sort on disk: \"x\": no such file or folder")
-    expect run_command("find in -o ./in") == refusal(2, "--out would overwrite the input")
-    expect read_file("in") == family
-  })
-}
+    for out in ["-o ./in", "--out in"] {
+      expect run_command("{command} in {out}") == refusal(2, "--out would overwrite the input")
+    }
 
-test "files that a chain can't use" with scenarios {
-  with_tool(() => {
-    expect run_command("chain 12 7 x") == refusal(2, "\"x\": no such file or folder")
-    expect run_command("chain 12 7 in -o x/out") == refusal(2, "\"x/out\": no such file or folder")
-    expect run_command("chain 12 7 in --temp x")
-      == refusal(2, "can't sort on disk: \"x\": no such file or folder")
-    expect run_command("chain 12 7 in --out in") == refusal(2, "--out would overwrite the input")
     expect read_file("in") == family
   })
 }
