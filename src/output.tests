@@ -3,7 +3,7 @@ import ./fixtures { TinyBatching, no_disputes }
 
 with Fs, Disk, FileInfo, FileControl = FakeDisk.new()
 
-// No two of the links meet, so the batches are never given up.
+// These fill any tiny plan's head, and no two of them meet, so the batches are never given up.
 fn found_in_batches(tiny: TinyBatching) -> Found {
   file = fixtures.input_with("9 8\n1 2\n7 3\n4 6\n")
   answer = clusters.find(file, no_disputes, tiny.later.workspace(), tiny.plan(), _ => {})
@@ -32,8 +32,9 @@ test "a batched answer is saved as it's printed, whatever the plan" (tiny: TinyB
 
 test "however the links are dealt among the turns, a save is whole and durable or it fails" {
   set_time_limit(120s)
-  expected = printed(found_in_batches(fixtures.taking_turns))
-  var held = some(found_in_batches(fixtures.taking_turns))
+  tiny = TinyBatching { ..fixtures.taking_turns, span_bytes: 8, batch_entries: 4 }
+  expected = printed(found_in_batches(tiny))
+  var held = some(found_in_batches(tiny))
   io.save("out", "old")
   is_saved = simulate(() => {
     save_to_out(held.take() else panic("it's only saved once")) catch _ { return false }
